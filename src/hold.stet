@@ -1,0 +1,70 @@
+// The hold and everything in it.
+part falling
+
+import ./grid { Cell }
+import ./pull { Pull }
+
+// Ladders and the hatch are on the back wall, so only a bulkhead gets in anything's way.
+pub table Tile | symbol: Char {
+  open         | '.'
+  bulkhead     | '#'
+  ladder       | '|'
+  hatch        | '_'
+}
+
+pub table Kind | symbol: Char {
+  deckhand     | '@'
+  eggs         | 'e'
+  box          | 'b'
+  crate        | 'C'
+}
+
+pub data Deck { tiles: [[Tile; grid.columns]; grid.rows] }
+
+pub fn Deck.at(self, cell: Cell) -> Tile { @tiles[cell.y][cell.x] }
+
+pub data Body { kind: Kind, cell: Cell }
+
+// A body keeps its index for the whole flight, and the deckhand's is 0.
+pub type Hold { pub readonly deck: Deck, pub readonly bodies: List<Body> }
+  claim is_stowed(@deck, @bodies)
+
+// Everything has a cell to itself, and none of those is a bulkhead.
+fn is_stowed(deck: Deck, bodies: [Body]) -> Bool {
+  bodies.size > 0 and bodies[0].kind is :deckhand and every i in 0..bodies.size {
+    deck.at(bodies[i].cell) is not :bulkhead
+      and every j in 0..bodies.size { i == j or bodies[i].cell != bodies[j].cell }
+  }
+}
+
+// Reads a map, which has the symbol of a Tile or a Kind for each cell. Maps are part of the
+// program, so a bad one is a bug.
+pub fn Hold.new(map: [Str]) -> Hold {
+  require map.size == grid.rows and map.all(line => line.size == grid.columns)
+
+  var deck = Deck { tiles: [[Tile.open; grid.columns]; grid.rows] }, bodies = List<Body>()
+  for y, line in map {
+    for x, symbol in line.char_list() {
+      if Kind.all.first_where(each => each.symbol == symbol) is some(kind) {
+        bodies.insert(if kind is :deckhand { 0 } else { bodies.size }, Body {
+          kind,
+          cell: Cell { x, y },
+        })
+      } else {
+        deck.tiles[y][x] = Tile.all.first_where(tile => tile.symbol == symbol)
+          else panic("a map has an unknown symbol")
+      }
+    }
+  }
+
+  if not is_stowed(deck, bodies) { panic("a map has no deckhand") }
+  Hold { deck, bodies }
+}
+
+pub fn Hold.deckhand(self) -> Body { @bodies[0] }
+
+pub fn Hold.index_at(self, cell: Cell) -> Size? { @bodies.find_where(body => body.cell == cell) }
+
+fn Hold.is_free(self, cell: Cell) -> Bool {
+  @deck.at(cell) is not :bulkhead and @bodies.all(body => body.cell != cell)
+}
