@@ -12,18 +12,23 @@ pub table Tile | symbol: Char {
   hatch        | '_'
 }
 
-pub table Kind | symbol: Char {
-  deckhand     | '@'
-  eggs         | 'e'
-  box          | 'b'
-  crate        | 'C'
+pub type Weight = Int where 1 <= it <= 5
+
+// `limit` is the total damage that breaks it. Boxes and crates only dent.
+pub table Kind | symbol: Char | weight: Weight | limit: Int? {
+  deckhand     | '@'          | 1              | 10
+  eggs         | 'e'          | 1              | 3
+  box          | 'b'          | 2              | none
+  crate        | 'C'          | 5              | none
 }
 
 pub data Deck { tiles: [[Tile; grid.columns]; grid.rows] }
 
 pub fn Deck.at(self, cell: Cell) -> Tile { @tiles[cell.y][cell.x] }
 
-pub data Body { kind: Kind, cell: Cell }
+pub data Body { kind: Kind, cell: Cell, damage: Size = 0 }
+
+pub fn Body.is_broken(self) -> Bool { @kind.limit is some(limit) and @damage >= limit }
 
 // A body keeps its index for the whole flight, and the deckhand's is 0.
 pub type Hold { pub readonly deck: Deck, pub readonly bodies: List<Body> }
