@@ -1,7 +1,7 @@
 // The hold and everything in it.
-part falling
+part falling, deckhand
 
-import ./grid { Cell }
+import ./grid { Cell, Direction }
 import ./pull { Pull }
 
 // Ladders and the hatch are on the back wall, so only a bulkhead gets in anything's way.

@@ -1,0 +1,52 @@
+// What the deckhand can do. Nothing falls until the hold is settled afterward.
+part of hold
+
+const heaviest_push = 2
+
+pub type Refusal = blocked | no_ladder | too_heavy
+
+// Takes one step. She pushes what's in her way if she can, and otherwise clambers onto it.
+pub fn Hold.walk(edit self, direction: Direction, pull: Pull) {
+  here = @deckhand().cell
+  ahead = here.neighbor(direction) else fail Refusal.blocked
+  if pull.at(here) == direction.opposite() and @deck.at(ahead) is not :ladder {
+    fail Refusal.no_ladder
+  }
+
+  if @is_free(ahead) {
+    @bodies[0].cell = ahead
+  } else if @push_from(ahead, direction) is some((index, beyond)) {
+    @bodies[index].cell = beyond
+    @bodies[0].cell = ahead
+  } else {
+    @bodies[0].cell = @ledge(direction, pull) else fail @obstacle_at(ahead)
+  }
+}
+
+// If the cargo in this cell can be pushed, returns its index and where it would go.
+fn Hold.push_from(self, cell: Cell, direction: Direction) -> (Size, Cell)? {
+  index = try @index_at(cell)
+  beyond = try cell.neighbor(direction)
+  if @bodies[index].push_refusal() is none and @is_free(beyond) { (index, beyond) } else { none }
+}
+
+fn Body.push_refusal(self) -> Refusal? {
+  if @kind.weight > heaviest_push { :too_heavy } else { none }
+}
+
+// Returns the cell on top of what's beside her, if she has room to get there. "On top" goes by the
+// pull where she stands.
+fn Hold.ledge(self, direction: Direction, pull: Pull) -> Cell? {
+  here = @deckhand().cell
+  down = try pull.at(here)
+  if direction == down or direction == down.opposite() { return none }
+
+  overhead = try here.neighbor(down.opposite())
+  top = try overhead.neighbor(direction)
+  if @is_free(overhead) and @is_free(top) { top } else { none }
+}
+
+fn Hold.obstacle_at(self, cell: Cell) -> Refusal {
+  index = @index_at(cell) else return :blocked
+  @bodies[index].push_refusal() else :blocked
+}

@@ -1,0 +1,44 @@
+import ./maps { hold_of, map_of }
+
+fn walked(map: [Str], direction: Direction, pull: Pull = :downward) -> List<Text> {
+  var hold = hold_of(map)
+  hold.walk(direction, pull)
+  map_of(hold)
+}
+
+test "she walks as far as the hull" {
+  expect walked([".@........."], :left) == ["@.........."]
+  expect walked(["@.........."], :left) fails :blocked
+}
+
+test "she pushes eggs and boxes" {
+  expect walked(["@e........."], :right) == [".@e........"]
+  expect walked([".b@........"], :left) == ["b@........."]
+}
+
+test "she clambers onto what she can't push" {
+  obstacle = each("C.", "#.", "bb", "e#")
+  expect walked(["@{obstacle}........"], :right) == [".@.........", ".{obstacle}........"]
+}
+
+test "clambering needs headroom" {
+  expect walked(["#..........", "@C........."], :right) fails :too_heavy
+  expect walked([".#.........", "@#........."], :right) fails :blocked
+}
+
+test "only a ladder leads against the pull" {
+  expect walked(["@.........."], :up) fails :no_ladder
+  expect walked(["|..........", "@.........."], :up) == ["@..........", "..........."]
+}
+
+test "in a coast she goes any way, but still can't shift a crate" {
+  expect walked(["b..........", "@.........."], :up, :weightless)
+    == ["b..........", "@..........", "..........."]
+  expect walked(["@C........."], :right, :weightless) fails :too_heavy
+}
+
+test "in the spin the side wall is her floor" {
+  expect walked(["@.........."], :up, :outward) == ["@..........", "..........."]
+  expect walked(["@.........."], :right, :outward) fails :no_ladder
+  expect walked(["#..........", "@.........."], :up, :outward) == ["#@.........", "..........."]
+}
