@@ -3,7 +3,7 @@ part of hold
 
 const heaviest_push = 2
 
-pub type Refusal = blocked | no_ladder | too_heavy
+pub type Refusal = blocked | no_ladder | too_heavy | strapped | no_cargo | no_straps
 
 // Takes one step. She pushes what's in her way if she can, and otherwise clambers onto it.
 pub fn Hold.walk(edit self, direction: Direction, pull: Pull) {
@@ -31,7 +31,7 @@ fn Hold.push_from(self, cell: Cell, direction: Direction) -> (Size, Cell)? {
 }
 
 fn Body.push_refusal(self) -> Refusal? {
-  if @kind.weight > heaviest_push { :too_heavy } else { none }
+  if @kind.weight > heaviest_push { :too_heavy } else if @is_strapped { :strapped } else { none }
 }
 
 // Returns the cell on top of what's beside her, if she has room to get there. "On top" goes by the
@@ -49,4 +49,15 @@ fn Hold.ledge(self, direction: Direction, pull: Pull) -> Cell? {
 fn Hold.obstacle_at(self, cell: Cell) -> Refusal {
   index = @index_at(cell) else return :blocked
   @bodies[index].push_refusal() else :blocked
+}
+
+// Straps the cargo next to her to the back wall, or takes its strap back if it has one.
+pub fn Hold.toggle_strap(edit self, direction: Direction) {
+  index = @cargo_toward(direction) else fail Refusal.no_cargo
+  if not @bodies[index].is_strapped and @spare_straps() == 0 { fail Refusal.no_straps }
+  @bodies[index].is_strapped = not @bodies[index].is_strapped
+}
+
+pub fn Hold.cargo_toward(self, direction: Direction) -> Size? {
+  @index_at(try @deckhand().cell.neighbor(direction))
 }

@@ -42,3 +42,21 @@ test "in the spin the side wall is her floor" {
   expect walked(["@.........."], :right, :outward) fails :no_ladder
   expect walked(["#..........", "@.........."], :up, :outward) == ["#@.........", "..........."]
 }
+
+test "a strap has to come off before it can be used again" {
+  var hold = hold_of(["e@C........"])
+  expect hold.toggle_strap(:up) fails :no_cargo
+  hold.toggle_strap(:left)
+  expect hold.toggle_strap(:right) fails :no_straps
+  hold.toggle_strap(:left)
+  hold.toggle_strap(:right)
+  expect hold.bodies.map(body => body.is_strapped) == [false, false, true]
+}
+
+test "strapped cargo can't be pushed, and hangs in midair as a shelf" {
+  var hold = hold_of([".C.........", "@b.........", "..........."])
+  hold.toggle_strap(:right)
+  expect hold.walk(:right, :weightless) fails :strapped
+  _ = hold.settle(:downward)
+  expect map_of(hold) == [".C.........", ".b.........", "@.........."]
+}

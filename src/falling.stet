@@ -52,5 +52,5 @@ fn Hold.next_to_fall(self, pull: Pull) -> (Size, Cell)? {
 }
 
 fn Hold.is_held(self, body: Body) -> Bool {
-  body.kind is :deckhand and @deck.at(body.cell) is :ladder
+  body.is_strapped or (body.kind is :deckhand and @deck.at(body.cell) is :ladder)
 }

@@ -26,12 +26,17 @@ pub data Deck { tiles: [[Tile; grid.columns]; grid.rows] }
 
 pub fn Deck.at(self, cell: Cell) -> Tile { @tiles[cell.y][cell.x] }
 
-pub data Body { kind: Kind, cell: Cell, damage: Size = 0 }
+pub data Body { kind: Kind, cell: Cell, damage: Size = 0, is_strapped: Bool = false }
 
 pub fn Body.is_broken(self) -> Bool { @kind.limit is some(limit) and @damage >= limit }
 
-// A body keeps its index for the whole flight, and the deckhand's is 0.
-pub type Hold { pub readonly deck: Deck, pub readonly bodies: List<Body> }
+pub type Hold {
+  pub readonly deck: Deck,
+  // A body keeps its index for the whole flight, and the deckhand's is 0.
+  pub readonly bodies: List<Body>,
+  // All the straps on board, whether they're in use or not.
+  pub readonly straps: Size,
+}
   claim is_stowed(@deck, @bodies)
 
 // Everything has a cell to itself, and none of those is a bulkhead.
@@ -44,7 +49,7 @@ fn is_stowed(deck: Deck, bodies: [Body]) -> Bool {
 
 // Reads a map, which has the symbol of a Tile or a Kind for each cell. Maps are part of the
 // program, so a bad one is a bug.
-pub fn Hold.new(map: [Str]) -> Hold {
+pub fn Hold.new(map: [Str], straps: Size) -> Hold {
   require map.size == grid.rows and map.all(line => line.size == grid.columns)
 
   var deck = Deck { tiles: [[Tile.open; grid.columns]; grid.rows] }, bodies = List<Body>()
@@ -63,10 +68,12 @@ pub fn Hold.new(map: [Str]) -> Hold {
   }
 
   if not is_stowed(deck, bodies) { panic("a map has no deckhand") }
-  Hold { deck, bodies }
+  Hold { deck, bodies, straps }
 }
 
 pub fn Hold.deckhand(self) -> Body { @bodies[0] }
+
+pub fn Hold.spare_straps(self) -> Int { @straps - @bodies.count(body => body.is_strapped) }
 
 pub fn Hold.index_at(self, cell: Cell) -> Size? { @bodies.find_where(body => body.cell == cell) }
 

@@ -3,11 +3,11 @@ import random
 import ./grid { Cell }
 import ./hold { Hold }
 
-// Makes a hold from its bottom rows. The rest are empty.
+// Makes a hold with one strap, from its bottom rows. The rest are empty.
 pub fn hold_of(bottom: [Str]) -> Hold {
   var map = List<Str>.filled(grid.rows - bottom.size, "...........")
   map.extend(bottom)
-  Hold.new(map)
+  Hold.new(map, straps: 1)
 }
 
 // Draws a hold, from its first row that isn't empty.
@@ -37,5 +37,5 @@ pub fn random_hold(seed: u64) -> Hold {
   text = symbols.into_text() else panic("the symbols are ASCII")
   var map = List<Str>()
   for y in 0..grid.rows { map.push(text[y * grid.columns..(y + 1) * grid.columns]) }
-  Hold.new(map)
+  Hold.new(map, straps: 2)
 }
