@@ -1,0 +1,60 @@
+// One flight: a hold, a plan, and the turns that pass until the ship docks.
+import ./grid { Direction }
+import ./hold { Fall, Hold }
+import ./plan { Plan }
+import ./pull { Pull }
+
+// Each of these takes one turn.
+pub type Action = walk(Direction) | strap(Direction) | wait
+
+pub type Outcome = delivered | missed_hatch | eggs_crushed | knocked_out
+
+// What fell during a turn: first because of the deckhand, and then because of a maneuver.
+pub data TurnReport { after_action: List<Fall>, after_maneuver: List<Fall> }
+
+pub type Flight { pub readonly plan: Plan, pub readonly hold: Hold, pub readonly turn: Size = 0 }
+
+pub fn Flight.new(take plan: Plan, take hold: Hold) -> Flight {
+  var flight = Flight { plan, hold }
+  _ = flight.hold.settle(flight.pull())
+  flight
+}
+
+pub fn Flight.pull(self) -> Pull { @plan.pull_on(@turn) }
+
+// Plays one turn. An action that's refused takes no time.
+pub fn Flight.act(edit self, action: Action) -> TurnReport {
+  require @outcome() is none
+
+  current_pull = @pull()
+  match action {
+    :walk(direction) => @hold.walk(direction, current_pull)
+    :strap(direction) => @hold.toggle_strap(direction)
+    :wait => {}
+  }
+
+  after_action = @hold.settle(current_pull)
+  @turn += 1
+  TurnReport { after_action, after_maneuver: @hold.settle(@plan.pull_on(@turn)) }
+}
+
+// Returns none while the flight is still going.
+pub fn Flight.outcome(self) -> Outcome? {
+  outcome = outcome_on_docking(@hold)
+  if outcome is :eggs_crushed | :knocked_out or @turn >= @plan.docking_turn {
+    outcome
+  } else {
+    none
+  }
+}
+
+// Returns how a flight would end if it docked with this hold.
+pub fn outcome_on_docking(docked: Hold) -> Outcome {
+  if docked.bodies.any(body => body.kind is :eggs and body.is_broken()) { return :eggs_crushed }
+  if docked.deckhand().is_broken() { return :knocked_out }
+  if docked.bodies.any(body => body.kind is :crate and docked.deck.at(body.cell) is not :hatch) {
+    return :missed_hatch
+  }
+
+  :delivered
+}
