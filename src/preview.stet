@@ -1,0 +1,49 @@
+// Looking ahead, by trying things on a copy of the flight.
+import ./flight { Action, Flight }
+import ./grid { Direction }
+import ./hold { Fall, Hold }
+import ./plan { Leg }
+
+// What a maneuver will do, and the hold that it will leave.
+pub data Forecast { leg: Leg, falls: List<Fall>, hold: Hold }
+
+// Returns a forecast for each maneuver that's still to come, supposing that the deckhand only
+// waits.
+pub fn forecasts(current: Flight) -> List<Forecast> {
+  var hold = current.hold, found = List<Forecast>()
+  for leg in current.plan.legs_after(current.turn) {
+    falls = hold.settle(leg.maneuver.pull)
+    found.push(Forecast { leg, falls, hold })
+  }
+
+  found
+}
+
+// The damage that an action would lead to this turn, for the body at `index`.
+pub data Risk { action: Action, index: Size, damage: Int, breaks_it: Bool }
+
+// Lists the actions that would hurt the eggs or the deckhand more this turn than waiting would.
+pub fn risks(current: Flight) -> List<Risk> {
+  waited = hold_after(current, :wait) else return []
+  var found = List<Risk>()
+  for direction in Direction.all {
+    for action in [Action.walk(direction), Action.strap(direction)] {
+      acted = hold_after(current, action) else continue
+      for index, body in acted.bodies {
+        if body.kind.limit is not none and body.damage > waited.bodies[index].damage {
+          damage = body.damage - current.hold.bodies[index].damage
+          found.push(Risk { action, index, damage, breaks_it: body.is_broken() })
+        }
+      }
+    }
+  }
+
+  found
+}
+
+// Returns none if the action can't be taken.
+fn hold_after(take trial: Flight, action: Action) -> Hold? {
+  if trial.outcome() is not none { return none }
+  _ = trial.act(action) catch _ { return none }
+  trial.hold
+}
