@@ -7,6 +7,13 @@ pub type Refusal = blocked | no_ladder | too_heavy | strapped | no_cargo | no_st
 
 // Takes one step. She pushes what's in her way if she can, and otherwise clambers onto it.
 pub fn Hold.walk(edit self, direction: Direction, pull: Pull) {
+  claim has_same_load(old self, self)
+  claim if fails { self == old self }
+  claim every i, was in old @bodies {
+    @bodies[i] == Body { ..was, cell: @bodies[i].cell }
+      and if was.kind is :crate or was.is_strapped { @bodies[i].cell == was.cell }
+  }
+
   here = @deckhand().cell
   ahead = here.neighbor(direction) else fail Refusal.blocked
   if pull.at(here) == direction.opposite() and @deck.at(ahead) is not :ladder {
@@ -53,6 +60,12 @@ fn Hold.obstacle_at(self, cell: Cell) -> Refusal {
 
 // Straps the cargo next to her to the back wall, or takes its strap back if it has one.
 pub fn Hold.toggle_strap(edit self, direction: Direction) {
+  claim has_same_load(old self, self)
+  claim if fails { self == old self }
+  claim every i, was in old @bodies {
+    @bodies[i] == Body { ..was, is_strapped: @bodies[i].is_strapped }
+  }
+
   index = @cargo_toward(direction) else fail Refusal.no_cargo
   if not @bodies[index].is_strapped and @spare_straps() == 0 { fail Refusal.no_straps }
   @bodies[index].is_strapped = not @bodies[index].is_strapped

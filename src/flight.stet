@@ -1,6 +1,6 @@
 // One flight: a hold, a plan, and the turns that pass until the ship docks.
 import ./grid { Direction }
-import ./hold { Fall, Hold }
+import ./hold { Fall, Hold, is_at_rest }
 import ./plan { Plan }
 import ./pull { Pull }
 
@@ -13,11 +13,12 @@ pub type Outcome = delivered | missed_hatch | eggs_crushed | knocked_out
 pub data TurnReport { after_action: List<Fall>, after_maneuver: List<Fall> }
 
 pub type Flight { pub readonly plan: Plan, pub readonly hold: Hold, pub readonly turn: Size = 0 }
+  // A maneuver is never late: by its turn, everything that it pulls loose has landed.
+  claim is_at_rest(@hold, @plan.pull_on(@turn))
 
 pub fn Flight.new(take plan: Plan, take hold: Hold) -> Flight {
-  var flight = Flight { plan, hold }
-  _ = flight.hold.settle(flight.pull())
-  flight
+  _ = hold.settle(plan.pull_on(0))
+  Flight { plan, hold }
 }
 
 pub fn Flight.pull(self) -> Pull { @plan.pull_on(@turn) }
@@ -25,6 +26,13 @@ pub fn Flight.pull(self) -> Pull { @plan.pull_on(@turn) }
 // Plays one turn. An action that's refused takes no time.
 pub fn Flight.act(edit self, action: Action) -> TurnReport {
   require @outcome() is none
+  claim if fails { self == old self } else { @turn == old @turn + 1 and @plan == old @plan }
+
+  // A maneuver is never early: until the plan changes the pull, waiting changes nothing.
+  claim if action is :wait { succeeds }
+  claim if action is :wait and @plan.pull_on(@turn) == @plan.pull_on(old @turn) {
+    @hold == old @hold
+  }
 
   current_pull = @pull()
   match action {
@@ -40,6 +48,13 @@ pub fn Flight.act(edit self, action: Action) -> TurnReport {
 
 // Returns none while the flight is still going.
 pub fn Flight.outcome(self) -> Outcome? {
+  claim if result == :delivered {
+    @turn >= @plan.docking_turn and every body in @hold.bodies {
+      (if body.kind is :eggs { body.damage < 3 })
+        and (if body.kind is :crate { @hold.deck.at(body.cell) is :hatch })
+    }
+  }
+
   outcome = outcome_on_docking(@hold)
   if outcome is :eggs_crushed | :knocked_out or @turn >= @plan.docking_turn {
     outcome

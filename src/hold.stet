@@ -38,10 +38,12 @@ pub type Hold {
   pub readonly straps: Size,
 }
   claim is_stowed(@deck, @bodies)
+  claim @bodies.count(body => body.is_strapped) <= @straps
 
 // Everything has a cell to itself, and none of those is a bulkhead.
 fn is_stowed(deck: Deck, bodies: [Body]) -> Bool {
-  bodies.size > 0 and bodies[0].kind is :deckhand and every i in 0..bodies.size {
+  has_deckhand = bodies.size > 0 and bodies[0].kind is :deckhand and not bodies[0].is_strapped
+  has_deckhand and every i in 0..bodies.size {
     deck.at(bodies[i].cell) is not :bulkhead
       and every j in 0..bodies.size { i == j or bodies[i].cell != bodies[j].cell }
   }
@@ -79,4 +81,12 @@ pub fn Hold.index_at(self, cell: Cell) -> Size? { @bodies.find_where(body => bod
 
 fn Hold.is_free(self, cell: Cell) -> Bool {
   @deck.at(cell) is not :bulkhead and @bodies.all(body => body.cell != cell)
+}
+
+// Nothing has been added, lost or swapped for something else.
+spec fn has_same_load(before: Hold, after: Hold) -> Bool {
+  after.deck == before.deck
+    and after.straps == before.straps
+    and after.bodies.size == before.bodies.size
+    and every i in 0..after.bodies.size { after.bodies[i].kind == before.bodies[i].kind }
 }

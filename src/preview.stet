@@ -28,7 +28,7 @@ pub fn risks(current: Flight) -> List<Risk> {
   var found = List<Risk>()
   for direction in Direction.all {
     for action in [Action.walk(direction), Action.strap(direction)] {
-      acted = hold_after(current, action) else continue
+      acted = hold_after(copy current, action) else continue
       for index, body in acted.bodies {
         if body.kind.limit is not none and body.damage > waited.bodies[index].damage {
           damage = body.damage - current.hold.bodies[index].damage
