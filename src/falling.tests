@@ -1,4 +1,4 @@
-import ./maps { hold_of, map_of }
+import ./maps { hold_of, map_of, random_hold }
 
 fn settled(map: [Str], pull: Pull) -> List<Text> {
   var hold = hold_of(map)
@@ -84,4 +84,47 @@ test "damage adds up, and eggs break at three" {
   _ = hold.settle(:outward)
   _ = hold.settle(:downward)
   expect hold.bodies[1].damage == 3 and hold.bodies[1].is_broken()
+}
+
+// A plain model of the rules, which shares no code with the game.
+fn model_step(pull: Pull, x: Int, y: Int) -> (Int, Int) {
+  match pull {
+    :downward => (0, 1)
+    :weightless => (0, 0)
+    :outward if (x - 5).abs() > (y - 3).abs() => ((x - 5).sign(), 0)
+    :outward => (0, (y - 3).sign())
+  }
+}
+
+// A body stops one cell short of wherever the next one in its path ends up.
+fn model_landing(start: Hold, pull: Pull, body: Body) -> (Int, Int) {
+  var x: Int = body.cell.x, y: Int = body.cell.y
+  (dx, dy) = model_step(pull, x, y)
+  if body.is_strapped or (dx, dy) == (0, 0) { return (x, y) }
+
+  var stop: (Int, Int)? = none
+  loop {
+    if body.kind is :deckhand and start.deck.tiles[y][x] is :ladder { return (x, y) }
+    if not (0 <= x + dx < 11 and 0 <= y + dy < 7) { return (x, y) }
+    if start.deck.tiles[y + dy][x + dx] is :bulkhead { return (x, y) }
+
+    ahead = start.bodies.first_where(other => other.cell.x == x + dx and other.cell.y == y + dy)
+    if stop is none and ahead is some(leader) { stop = model_landing(start, pull, leader) }
+    if stop == (x + dx, y + dy) { return (x, y) }
+    (x, y) = (x + dx, y + dy)
+  }
+}
+
+test "falls agree with the model" (seed: u64, steps: List<(Direction, Pull)>) {
+  var hold = random_hold(seed)
+  for (direction, pull) in steps {
+    if hold.spare_straps() > 0 and hold.cargo_toward(direction) is not none {
+      hold.toggle_strap(direction)
+    }
+
+    start = hold
+    for index, fall in hold.settle(pull) {
+      expect (Int(fall.to.x), Int(fall.to.y)) == model_landing(start, pull, start.bodies[index])
+    }
+  }
 }
