@@ -9,6 +9,9 @@ pub type Action = walk(Direction) | strap(Direction) | wait
 
 pub type Outcome = delivered | missed_hatch | eggs_crushed | knocked_out
 
+// An accident ends the flight at once.
+pub fn Outcome.is_accident(self) -> Bool { self is :eggs_crushed | :knocked_out }
+
 // What fell during a turn: first because of the deckhand, and then because of a maneuver.
 pub data TurnReport { after_action: List<Fall>, after_maneuver: List<Fall> }
 
@@ -56,11 +59,7 @@ pub fn Flight.outcome(self) -> Outcome? {
   }
 
   outcome = outcome_on_docking(@hold)
-  if outcome is :eggs_crushed | :knocked_out or @turn >= @plan.docking_turn {
-    outcome
-  } else {
-    none
-  }
+  if outcome.is_accident() or @turn >= @plan.docking_turn { outcome } else { none }
 }
 
 // Returns how a flight would end if it docked with this hold.

@@ -1,5 +1,5 @@
 // Looking ahead, by trying things on a copy of the flight.
-import ./flight { Action, Flight }
+import ./flight { Action, Flight, Outcome, outcome_on_docking }
 import ./grid { Direction }
 import ./hold { Fall, Hold }
 import ./plan { Leg }
@@ -17,6 +17,19 @@ pub fn forecasts(current: Flight) -> List<Forecast> {
   }
 
   found
+}
+
+// Returns how the flight will end if the deckhand only waits, and on which turn.
+pub fn ending(current: Flight) -> (Outcome, Size) {
+  if current.outcome() is some(ended) { return (ended, current.turn) }
+
+  var outcome = outcome_on_docking(current.hold)
+  for forecast in forecasts(current) {
+    outcome = outcome_on_docking(forecast.hold)
+    if outcome.is_accident() { return (outcome, forecast.leg.turn) }
+  }
+
+  (outcome, current.plan.docking_turn)
 }
 
 // The damage that an action would lead to this turn, for the body at `index`.

@@ -1,4 +1,5 @@
-import ./maps { hold_of }
+import ./levels
+import ./maps { hold_of, random_hold }
 import ./plan { Plan }
 
 const hop = Plan {
@@ -28,4 +29,33 @@ test "so is stepping into a crate's path on the last turn before a maneuver" {
   firing_line = hold_of(["........C..", "........#@#"])
   expect risks(Flight.new(hop, firing_line))
     == [Risk { action: :walk(:right), index: 0, damage: 5, breaks_it: false }]
+}
+
+// Waits until the flight ends, and compares each turn with what the preview said at the start.
+fn expect_preview_comes_true(take current: Flight) {
+  (promised, promised_ending) = (forecasts(current), ending(current))
+  while current.outcome() is none {
+    before = current.hold
+    report = current.act(:wait)
+    if promised.first_where(each => each.leg.turn == current.turn) is some(forecast) {
+      expect report.after_maneuver == forecast.falls and current.hold == forecast.hold
+    } else {
+      expect current.hold == before
+    }
+  }
+
+  expect current.outcome() == promised_ending.0 and current.turn == promised_ending.1
+}
+
+test "the preview comes true in any hold" (seed: u64) {
+  expect_preview_comes_true(Flight.new(hop, random_hold(seed)))
+}
+
+test "the preview comes true after any play" (level: u8, actions: List<Action>) {
+  var current = levels.all[level % levels.all.size].launch()
+  for action in actions {
+    if current.outcome() is not none { break }
+    _ = current.act(action) catch _ { continue }
+    expect_preview_comes_true(copy current)
+  }
 }
