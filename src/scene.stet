@@ -1,0 +1,104 @@
+// Draws the ship from the side.
+import extra/tui { Color, Frame, Style }
+import ./flight { Flight }
+import ./grid { Cell, Direction }
+import ./hold { Body, Deck }
+import ./palette
+import ./plan { Maneuver }
+import ./pull { Pull }
+import ./sprites { Sprite }
+
+const inner_width = grid.columns * sprites.width
+const inner_height = grid.rows * sprites.height
+
+// The hull goes all around the hold, and there's a row under it for the exhaust.
+pub const width = inner_width + 2
+pub const height = inner_height + 3
+
+const strap_style = Style { color: palette.space, background: :numbered(226), bold: true }
+
+pub table arrow(direction: Direction) -> Str {
+  :up    => "↑"
+  :down  => "↓"
+  :left  => "←"
+  :right => "→"
+}
+
+pub fn draw(edit frame: Frame, current: Flight) {
+  draw_ship(edit frame, current)
+  for index, body in current.hold.bodies {
+    draw_body(edit frame, body, index, corner(body.cell), current.pull())
+  }
+}
+
+fn draw_ship(edit frame: Frame, current: Flight) {
+  maneuver = current.plan.leg_on(current.turn).maneuver
+  draw_hull(edit frame, maneuver)
+  for y in 0..grid.rows {
+    for x in 0..grid.columns {
+      draw_tile(edit frame, current.hold.deck, Cell { x, y }, maneuver.pull)
+    }
+  }
+}
+
+// The sides that are floors light up in the maneuver's color.
+fn draw_hull(edit frame: Frame, maneuver: Maneuver) {
+  lit = palette.of_maneuver(maneuver)
+  walls = if maneuver.pull is :outward { lit } else { palette.faint }
+  floor = if maneuver.pull is :weightless { palette.faint } else { lit }
+  frame.put(0, 0, "▗{"▄".repeat(inner_width)}▖", walls)
+  for row in 1..=inner_height {
+    frame.put(0, row, "▐", walls)
+    frame.put(width - 1, row, "▌", walls)
+  }
+
+  frame.put(0, inner_height + 1, "▝{"▀".repeat(inner_width)}▘", floor)
+
+  exhaust = match maneuver.pull {
+    :downward => "▝▜█▛▘  ▝▜██▛▘  ▝▜█▛▘"
+    :weightless => "engine off"
+    :outward => "↻ turning end over end ↻"
+  }
+
+  centered = exhaust.pad_start((width + exhaust.char_count()) / 2).pad_end(width)
+  frame.put(0, height - 1, centered, lit)
+}
+
+fn draw_tile(edit frame: Frame, deck: Deck, cell: Cell, pull: Pull) {
+  (column, row) = corner(cell)
+  style = Style { color: :numbered(240), background: back_wall(cell) }
+  match deck.at(cell) {
+    :open =>
+      put(edit frame, (column, row), [" {pull.at(cell).map(arrow) else "·"}  ", "    "], style)
+    :bulkhead =>
+      put(edit frame, (column, row), ["████", "████"], Style { ..style, color: :numbered(60) })
+    :ladder =>
+      put(edit frame, (column, row), ["├──┤", "├──┤"], Style { ..style, color: :numbered(66) })
+    :hatch => {
+      put(edit frame, (column, row), ["░░░░", "░░░░"], Style { ..style, color: palette.good.color })
+      frame.put(column, row + sprites.height + 1, "hatch", palette.good)
+    }
+  }
+
+  if cell == grid.pivot {
+    frame.put(column + 1, row, "◖◗", Style { ..style, color: palette.of_maneuver(:flip).color })
+  }
+}
+
+fn draw_body(edit frame: Frame, body: Body, index: Size, at: (Int, Int), pull: Pull) {
+  style = Style { ..sprites.style_of(body.kind), background: back_wall(body.cell) }
+  put(edit frame, at, sprites.of_body(body, index, pull.at(body.cell)), style)
+  if body.is_strapped { put(edit frame, (at.0 + 2, at.1), ["║", "║"], strap_style) }
+}
+
+// The back wall is painted lighter where the spin pulls sideways.
+fn back_wall(cell: Cell) -> Color {
+  :numbered(if Pull.outward.at(cell) is some(:left | :right) { 236 } else { 233 })
+}
+
+// Returns the column and row of a cell's top left character.
+fn corner(cell: Cell) -> (Int, Int) { (1 + cell.x * sprites.width, 1 + cell.y * sprites.height) }
+
+fn put(edit frame: Frame, at: (Int, Int), sprite: Sprite, style: Style) {
+  for offset, line in sprite { frame.put(at.0, at.1 + offset, line, style) }
+}
