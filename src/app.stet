@@ -3,6 +3,7 @@ import ./flight { Action, Flight }
 import ./grid { Direction }
 import ./hold { Refusal }
 import ./levels { Level }
+import ./preview { Forecast }
 
 // What the game has to say, until the next command.
 pub type Prompt = refused(Refusal) | which_cargo | hint
@@ -13,6 +14,8 @@ pub type App {
   // The flight before each command that can be undone.
   history: List<Flight> = [],
   pub prompt: Prompt? = none,
+  // The preview shows the first maneuver that's still to come after this turn.
+  previews_after: Size = 0,
 }
 
 pub fn App.new() -> App { App { flight: levels.all[0].launch() } }
@@ -28,6 +31,20 @@ pub fn App.is_last_level(self) -> Bool { @level_index == levels.all.size - 1 }
 // Goes on to the next flight, if this one is won.
 pub fn App.go_on(edit self) {
   if @flight.outcome() == :delivered and not @is_last_level() { @launch(@level_index + 1) }
+}
+
+// A coast moves nothing, so it has no preview.
+pub fn App.forecast(self) -> Forecast? {
+  if @flight.outcome() is not none { return none }
+
+  preview.forecasts(@flight)
+    .first_where(each => each.leg.maneuver is not :coast and each.leg.turn > @previews_after)
+}
+
+// Looks one maneuver further ahead, or back to the next one after the last.
+pub fn App.look_ahead(edit self) {
+  if @forecast() is some(shown) { @previews_after = shown.leg.turn }
+  if @forecast() is none { @previews_after = 0 }
 }
 
 // A direction is a step, unless it answers the question of which cargo to strap.

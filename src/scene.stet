@@ -5,6 +5,7 @@ import ./grid { Cell, Direction }
 import ./hold { Body, Deck }
 import ./palette
 import ./plan { Maneuver }
+import ./preview { Forecast }
 import ./pull { Pull }
 import ./sprites { Sprite }
 
@@ -24,8 +25,9 @@ pub table arrow(direction: Direction) -> Str {
   :right => "→"
 }
 
-pub fn draw(edit frame: Frame, current: Flight) {
+pub fn draw(edit frame: Frame, current: Flight, forecast: Forecast?) {
   draw_ship(edit frame, current)
+  if forecast is some(ahead) { draw_landings(edit frame, ahead) }
   for index, body in current.hold.bodies {
     draw_body(edit frame, body, index, corner(body.cell), current.pull())
   }
@@ -82,6 +84,21 @@ fn draw_tile(edit frame: Frame, deck: Deck, cell: Cell, pull: Pull) {
 
   if cell == grid.pivot {
     frame.put(column + 1, row, "◖◗", Style { ..style, color: palette.of_maneuver(:flip).color })
+  }
+}
+
+// Outlines where each thing will land, with its tag and the damage that it will take.
+fn draw_landings(edit frame: Frame, forecast: Forecast) {
+  for index, fall in forecast.falls {
+    body = forecast.hold.bodies[index]
+    style = Style {
+      color: if body.is_broken() { palette.bad.color } else { sprites.style_of(body.kind).color },
+      background: back_wall(fall.to),
+      dim: not body.is_broken(),
+    }
+
+    outline: Sprite = ["╭ {sprites.tag(index)}╮", "╰{"{fall.damage()}".pad_start(2)}╯"]
+    put(edit frame, corner(fall.to), outline, style)
   }
 }
 

@@ -7,9 +7,9 @@ fn flown(level: Size, script: Str) -> Flight {
   current
 }
 
-fn picture(current: Flight) -> Frame {
+fn picture(current: Flight, forecast: Forecast? = none) -> Frame {
   var frame = Frame.new((width, height))
-  draw(edit frame, current)
+  draw(edit frame, current, forecast)
   frame
 }
 
@@ -39,4 +39,9 @@ test "the arrows and the deckhand follow the pull" {
   spinning = picture(flown(2, ">>^^^^^^<"))
   expect cell_in(spinning, 9, 0)[0] == " →  "
   expect cell_in(spinning, 4, 0) == [" \\/ ", "╰()╯"]
+}
+
+test "an outline shows where a crate will land, and its damage" {
+  start = flown(0, "")
+  expect cell_in(picture(start, preview.forecasts(start)[1]), 10, 2) == ["╭ A╮", "╰15╯"]
 }

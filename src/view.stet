@@ -6,6 +6,7 @@ import ./flight { Flight, Outcome }
 import ./grid { Direction }
 import ./hold { Refusal }
 import ./palette
+import ./preview_panel
 import ./scene
 
 const screen_width = 80
@@ -46,8 +47,13 @@ pub fn show(edit app: App) {
 fn flight_screen(edit app: App) {
   heading(app)
   flight_plan(app.flight)
+  forecast = app.forecast()
   ui.row(height: :fixed(scene.height), gap: 1, () => {
-    ui.canvas(width: :fixed(scene.width), (edit frame) => scene.draw(edit frame, app.flight))
+    ui.canvas(
+      width: :fixed(scene.width),
+      (edit frame) => scene.draw(edit frame, app.flight, forecast),
+    )
+    ui.column(width: :fill, padding: (0, 1), () => preview_panel.show(app.flight, forecast))
   })
 
   ui.column(height: :fixed(2), () => ui.styled_text(message(app)))
@@ -57,7 +63,7 @@ fn flight_screen(edit app: App) {
     ("Space", "wait"),
     ("f", "wait for the next maneuver"),
   ])
-  key_line([("u", "undo"), ("r", "restart"), ("i", "hint"), ("q", "quit")])
+  key_line([("Tab", "look ahead"), ("u", "undo"), ("r", "restart"), ("i", "hint"), ("q", "quit")])
   flight_keys(edit app)
 }
 
@@ -69,6 +75,7 @@ fn flight_keys(edit app: App) {
   if ui.is_pressed(:char('s')) { app.strap() }
   if ui.is_pressed(:char(' ')) or ui.is_pressed(:char('.')) { app.play(:wait) }
   if ui.is_pressed(:char('f')) { app.fast_forward() }
+  if ui.is_pressed(:tab) { app.look_ahead() }
   if ui.is_pressed(:char('u')) { app.undo() }
   if ui.is_pressed(:char('r')) { app.restart() }
   if ui.is_pressed(:char('i')) { app.prompt = :hint }
@@ -141,7 +148,10 @@ fn message(app: App) -> List<Run> {
     ]
     some(:hint) => [Run { text: "Hint: ", style: palette.good }, Run { text: app.level().hint }]
     none if app.flight.outcome() is some(outcome) => verdict(outcome, app.is_last_level())
-    none => [Run { text: app.level().briefing }]
+    none => {
+      warnings = preview_panel.warnings(app.flight)
+      if warnings.is_empty() { [Run { text: app.level().briefing }] } else { warnings }
+    }
   }
 }
 

@@ -30,6 +30,7 @@ test "every flight can be won from the keyboard, one after another" {
   for index, script in solutions.by_level {
     expect app.level_index == index
     for symbol in script.chars {
+      expect not press(edit app, "\t").contains("…")
       match solutions.action_of(symbol) {
         :wait => _ = press(edit app, " ")
         :walk(direction) => _ = press(edit app, arrow_key(direction))
@@ -108,4 +109,22 @@ test "a small terminal asks for more room, and no turn is played blind" {
   var app = launched(0), session = ui.Session.new(each((79, 24), (80, 23)))
   session.send_keys("l")
   expect render(edit session, edit app).contains("80 by 24") and app.flight.turn == 0
+}
+
+test "the preview shows weight times cells, and Tab goes around the maneuvers" {
+  flip = screen_after(0, "")
+  expect flip.contains("Preview: flip on turn 13") and flip.contains("crate A  →3  5×3 = 15")
+  expect flip.contains("eggs crushed on turn 16")
+
+  brake = screen_after(0, "\t")
+  expect brake.contains("eggs C   –   hit 5×3 = 15") and brake.contains("total 1→16: CRUSHED")
+  expect screen_after(0, "\t\t") == flip
+}
+
+test "the damage that the preview showed is the damage that's done" {
+  expect screen_after(0, "fff").contains("total 16: CRUSHED")
+}
+
+test "a step that would do harm has a warning" {
+  expect screen_after(1, "hkkkkl").contains("Going → does 4 damage to eggs B!")
 }

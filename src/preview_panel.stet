@@ -1,0 +1,94 @@
+// The preview in words: what will fall, and how its damage is worked out.
+import extra/term_ui as ui
+import extra/tui { Run }
+import ./flight { Flight }
+import ./hold { Body, Fall }
+import ./palette
+import ./preview { Forecast }
+import ./scene
+import ./sprites
+
+// With no forecast, it lists the damage so far.
+pub fn show(current: Flight, forecast: Forecast?) {
+  if forecast is some(ahead) {
+    ui.label(
+      "Preview: {ahead.leg.maneuver} on turn {ahead.leg.turn}",
+      style: palette.of_maneuver(ahead.leg.maneuver),
+    )
+    ui.label("      falls  weight×cells", style: palette.faint)
+    for index, body in ahead.hold.bodies {
+      fall = ahead.falls[index]
+      path = if fall.own.cells > 0 and ahead.leg.maneuver.pull.at(fall.from) is some(direction) {
+        "{scene.arrow(direction)}{fall.own.cells}"
+      } else {
+        "–"
+      }
+
+      entry(body, index, "{path.pad_end(4)}{working(fall)}", added: fall.damage())
+    }
+  } else {
+    ui.label("Damage so far", style: palette.strong)
+    for index, body in current.hold.bodies { entry(body, index, "{body.damage}", added: 0) }
+  }
+
+  if current.outcome() is none { prospects(current) }
+}
+
+fn entry(body: Body, index: Size, details: Str, added: Size) {
+  title = Run { text: name(body, index).pad_end(9), style: sprites.style_of(body.kind) }
+  ui.styled_text([title, Run { text: details }], wraps: false)
+
+  limit = body.kind.limit else return
+  total = if added > 0 { "{body.damage - added}→{body.damage}" } else { "{body.damage}" }
+  fate = if body.kind is :deckhand { "knocked out" } else { "crushed" }
+  if body.is_broken() {
+    ui.label(" total {total}: {fate.upper_ascii()}", style: palette.bad)
+  } else {
+    ui.label(" total {total}, {fate} at {limit}", style: palette.faint)
+  }
+}
+
+fn name(body: Body, index: Size) -> Text {
+  if body.kind is :deckhand { "you" } else { "{body.kind} {sprites.tag(index)}" }
+}
+
+fn working(fall: Fall) -> Text {
+  var terms = List<Text>()
+  if fall.own.cells > 0 { terms.push("{fall.own.weight}×{fall.own.cells}") }
+  if fall.received is some(blow) and blow.cells > 0 { terms.push("hit {blow.weight}×{blow.cells}") }
+  if terms.is_empty() { "" } else { "{terms.join(" + ")} = {fall.damage()}" }
+}
+
+fn prospects(current: Flight) {
+  (outcome, turn) = preview.ending(current)
+  ending = match outcome {
+    :delivered => "delivered"
+    :missed_hatch => "hatch missed"
+    :eggs_crushed => "eggs crushed"
+    :knocked_out => "knocked out"
+  }
+
+  ui.column(padding: (0, 1), () => {
+    ui.label("If you only wait from here:", style: palette.faint)
+    ui.label(
+      "{ending} on turn {turn}",
+      style: if outcome is :delivered { palette.good } else { palette.bad },
+    )
+  })
+}
+
+// Warns of each key that would do harm this turn, worst first. It's empty if none would.
+pub fn warnings(current: Flight) -> List<Run> {
+  preview.risks(current).sorted_by(risk => not risk.breaks_it).map(risk => {
+    action = match risk.action {
+      :walk(direction) => "Going {scene.arrow(direction)}"
+      :strap(direction) => "The strap {scene.arrow(direction)}"
+      :wait => "Waiting"
+    }
+
+    Run {
+      text: "{action} does {risk.damage} damage to {name(current.hold.bodies[risk.index], risk.index)}{if risk.breaks_it { "!" } else { "." }} ",
+      style: if risk.breaks_it { palette.bad } else { palette.caution },
+    }
+  })
+}
