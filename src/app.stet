@@ -9,6 +9,9 @@ import ./preview { Forecast }
 pub type Prompt = refused(Refusal) | which_cargo | hint
 
 pub type App {
+  // The level that's highlighted, while the menu is open.
+  pub readonly menu_choice: Size? = none,
+  pub is_reading_rules: Bool = false,
   pub readonly level_index: Size = 0,
   pub readonly flight: Flight,
   // The flight before each command that can be undone.
@@ -18,7 +21,7 @@ pub type App {
   previews_after: Size = 0,
 }
 
-pub fn App.new() -> App { App { flight: levels.all[0].launch() } }
+pub fn App.new() -> App { App { menu_choice: 0, flight: levels.all[0].launch() } }
 
 pub fn App.level(self) -> Level { levels.all[@level_index] }
 
@@ -26,11 +29,23 @@ pub fn App.launch(edit self, level_index: Size) {
   self = App { level_index, flight: levels.all[level_index].launch() }
 }
 
+pub fn App.open_menu(edit self) { @menu_choice = @level_index }
+
+pub fn App.move_choice(edit self, rows: Int) {
+  if @menu_choice is some(choice) { @menu_choice = (choice + rows).floor_mod(levels.all.size) }
+}
+
+// Choosing the flight that's under way goes back to it, so a look at the menu loses nothing.
+pub fn App.choose(edit self, level_index: Size) {
+  if level_index == @level_index { @menu_choice = none } else { @launch(level_index) }
+}
+
 pub fn App.is_last_level(self) -> Bool { @level_index == levels.all.size - 1 }
 
-// Goes on to the next flight, if this one is won.
+// If this flight is won, goes on to the next, or to the menu after the last.
 pub fn App.go_on(edit self) {
-  if @flight.outcome() == :delivered and not @is_last_level() { @launch(@level_index + 1) }
+  if @flight.outcome() != :delivered { return }
+  if @is_last_level() { @open_menu() } else { @launch(@level_index + 1) }
 }
 
 // A coast moves nothing, so it has no preview.

@@ -5,9 +5,11 @@ import ./app { App }
 import ./flight { Flight, Outcome }
 import ./grid { Direction }
 import ./hold { Refusal }
+import ./pages
 import ./palette
 import ./preview_panel
 import ./scene
+import ./levels
 
 const screen_width = 80
 const screen_height = 24
@@ -38,10 +40,34 @@ pub fn show(edit app: App) {
     }
 
     margins = ((columns - screen_width) / 2 + 1, (rows - screen_height) / 2)
-    ui.column(height: :fill, padding: margins, () => flight_screen(edit app))
+    ui.column(height: :fill, padding: margins, () => current_screen(edit app))
   }))
 
   if ui.is_pressed(:char('q')) { ui.quit() }
+}
+
+fn current_screen(edit app: App) {
+  if app.is_reading_rules {
+    pages.rules()
+    if ui.is_pressed(:escape) or ui.is_pressed(:enter) { app.is_reading_rules = false }
+  } else if app.menu_choice is some(choice) {
+    pages.menu(choice)
+    menu_keys(edit app, choice)
+  } else {
+    flight_screen(edit app)
+  }
+
+  if ui.is_pressed(:char('?')) { app.is_reading_rules = not app.is_reading_rules }
+}
+
+fn menu_keys(edit app: App, choice: Size) {
+  if is_pointing(:up) { app.move_choice(-1) }
+  if is_pointing(:down) { app.move_choice(1) }
+  if ui.is_pressed(:enter) { app.choose(choice) }
+  if ui.is_pressed(:escape) { app.choose(app.level_index) }
+  for index in 0..levels.all.size {
+    if ui.is_pressed(:char(Char(u8(Int('1') + index)))) { app.choose(index) }
+  }
 }
 
 fn flight_screen(edit app: App) {
@@ -63,7 +89,15 @@ fn flight_screen(edit app: App) {
     ("Space", "wait"),
     ("f", "wait for the next maneuver"),
   ])
-  key_line([("Tab", "look ahead"), ("u", "undo"), ("r", "restart"), ("i", "hint"), ("q", "quit")])
+  key_line([
+    ("Tab", "look ahead"),
+    ("u", "undo"),
+    ("r", "restart"),
+    ("i", "hint"),
+    ("m", "menu"),
+    ("?", "rules"),
+    ("q", "quit"),
+  ])
   flight_keys(edit app)
 }
 
@@ -78,6 +112,7 @@ fn flight_keys(edit app: App) {
   if ui.is_pressed(:tab) { app.look_ahead() }
   if ui.is_pressed(:char('u')) { app.undo() }
   if ui.is_pressed(:char('r')) { app.restart() }
+  if ui.is_pressed(:char('m')) { app.open_menu() }
   if ui.is_pressed(:char('i')) { app.prompt = :hint }
   if ui.is_pressed(:escape) { app.prompt = none }
   if ui.is_pressed(:enter) { app.go_on() }

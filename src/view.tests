@@ -128,3 +128,18 @@ test "the damage that the preview showed is the damage that's done" {
 test "a step that would do harm has a warning" {
   expect screen_after(1, "hkkkkl").contains("Going → does 4 damage to eggs B!")
 }
+
+test "the game opens on the menu, where a flight is chosen by arrows or its number" {
+  var app = App.new()
+  expect press(edit app, "").contains("8. The Long Way Home")
+  expect press(edit app, each("8", "k\r")).contains("Turn 0") and app.level_index == 7
+}
+
+test "a look at the menu or the rules leaves the flight as it was" {
+  expect screen_after(1, "hk{each("m\r", "mj\x1b", "?kf?", "?\x1b")}") == screen_after(1, "hk")
+}
+
+test "the menu and the rules fit on the screen" {
+  expect screen_after(0, "?").contains("Esc back")
+  expect not screen_after(0, each("m", "?")).contains("…")
+}

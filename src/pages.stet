@@ -1,0 +1,85 @@
+// The screens outside a flight: the list of flights, and the rules.
+import extra/term_ui as ui
+import extra/tui { Frame, Style }
+import ./grid
+import ./hold { Body, Kind }
+import ./levels
+import ./palette
+import ./sprites
+
+const banner = [
+  "               ▗▄▄▄▄▄▄▄▄▄▄▄▄▄▄▄▄▄▄▄▄▄▄▄▄▄▄▄▄▄▄▄▄▄▄▄▄▄▄▄▄▄▄▄▄▄▄▄▖        ·",
+  "   ·    ░▒▓▙▄▄▟█                                               █▙▄▖",
+  "      ░░▒▒▓█████   B E F O R E   T H E   S H I P   F L I P S   ██ ○█▶",
+  "        ░▒▓▛▀▀▜█                                               █▛▀▘",
+  " ·             ▝▀▀▀▀▀▀▀▀▀▀▀▀▀▀▀▀▀▀▀▀▀▀▀▀▀▀▀▀▀▀▀▀▀▀▀▀▀▀▀▀▀▀▀▀▀▀▀▘     ·",
+]
+
+pub fn menu(selected: Size) {
+  ui.column(
+    padding: (0, 1),
+    () => for line in banner { ui.label(line, style: palette.of_maneuver(:burn)) },
+  )
+  ui.label("One deckhand, too few straps, and a great many eggs.", align: :center)
+  ui.column(
+    padding: (25, 2),
+    () => for index, level in levels.all {
+      ui.label(" {index + 1}. {level.title.pad_end(23)}", style: Style {
+        reverse: index == selected,
+      })
+    },
+  )
+  ui.label("↑↓ choose   Enter fly   ? rules   q quit", style: palette.faint, align: :center)
+}
+
+pub fn rules() {
+  ui.column(gap: 1, () => {
+    ui.label(
+      "Have every crate in front of the hatch when the ship docks. Spare the eggs.",
+      style: palette.strong,
+    )
+    ui.column(() => {
+      ui.label("burn, brake  Loose things fall down.", style: palette.of_maneuver(:burn))
+      ui.label(
+        "coast        Nothing falls, and you can float any way.",
+        style: palette.of_maneuver(:coast),
+      )
+      ui.label(
+        "flip         Loose things fall away from the pivot ◖◗: sideways where the back",
+        style: palette.of_maneuver(:flip),
+      )
+      ui.label(
+        "             wall is lighter, and up or down where it's darker.",
+        style: palette.of_maneuver(:flip),
+      )
+    })
+
+    ui.canvas(height: :fixed(5), (edit frame) => legend(edit frame))
+    ui.text(
+      "A fall does weight × cells in damage, to what fell and to what it lands on, and damage adds up. Outlines show where things will land, and what they'll take."
+    )
+    ui.text(
+      "A step, a strap or a wait takes one turn. Walk into eggs or a box to push it. You clamber onto whatever won't move, and you can't fall while on a ladder."
+    )
+    ui.text("A strap holds the cargo next to you, even in midair. Press s again to take it back.")
+    ui.label("Esc back", style: palette.faint)
+  })
+}
+
+fn legend(edit frame: Frame) {
+  for index, kind in Kind.all {
+    (column, row) = (index % 2 * 39, index / 2 * 3)
+    for offset, line in sprites.of_body(Body { kind, cell: grid.pivot }, index, :down) {
+      frame.put(column, row + offset, line, sprites.style_of(kind))
+    }
+
+    remark = match kind.limit {
+      some(limit) => "can take {limit - 1} damage, and no more"
+      none if kind is :crate => "only dents, too heavy to push"
+      none => "only dents"
+    }
+
+    frame.put(column + 6, row, "{kind}, weight {kind.weight}", palette.plain)
+    frame.put(column + 6, row + 1, remark, palette.faint)
+  }
+}
