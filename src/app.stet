@@ -1,4 +1,5 @@
-// The state of a sitting, and what the player can do to it. It knows nothing about the screen.
+// The state of a sitting, and what the player can do to it.
+import ./animation { Animation }
 import ./flight { Action, Flight }
 import ./grid { Direction }
 import ./hold { Refusal }
@@ -16,6 +17,7 @@ pub type App {
   pub readonly flight: Flight,
   // The flight before each command that can be undone.
   history: List<Flight> = [],
+  pub animation: Animation = Animation.still(),
   pub prompt: Prompt? = none,
   // The preview shows the first maneuver that's still to come after this turn.
   previews_after: Size = 0,
@@ -82,12 +84,13 @@ pub fn App.play(edit self, action: Action) {
   if @flight.outcome() is not none { return }
 
   var next = @flight
-  _ = next.act(action) catch refusal {
+  report = next.act(action) catch refusal {
     @prompt = :refused(refusal)
     return
   }
 
   @advance_to(next)
+  @animation = Animation.of(report)
 }
 
 // Waits until the next maneuver has happened, or the ship has docked. That's one step to undo.
@@ -96,11 +99,14 @@ pub fn App.fast_forward(edit self) {
 
   leg = @flight.plan.leg_on(@flight.turn)
   var next = @flight
-  while next.outcome() is none and next.plan.leg_on(next.turn) == leg {
-    _ = next.act(:wait) catch _ { panic("waiting is never refused") }
+  loop {
+    report = next.act(:wait) catch _ { panic("waiting is never refused") }
+    if next.outcome() is not none or next.plan.leg_on(next.turn) != leg {
+      @advance_to(next)
+      @animation = Animation.of(report)
+      return
+    }
   }
-
-  @advance_to(next)
 }
 
 // A restart can be undone too.
@@ -119,5 +125,6 @@ fn App.advance_to(edit self, take next: Flight) {
 
 fn App.show(edit self, take shown: Flight) {
   @flight = shown
+  @animation = Animation.still()
   @prompt = none
 }

@@ -1,5 +1,6 @@
 // Draws the ship from the side.
 import extra/tui { Color, Frame, Style }
+import ./animation { Animation }
 import ./flight { Flight }
 import ./grid { Cell, Direction }
 import ./hold { Body, Deck }
@@ -30,6 +31,15 @@ pub fn draw(edit frame: Frame, current: Flight, forecast: Forecast?) {
   if forecast is some(ahead) { draw_landings(edit frame, ahead) }
   for index, body in current.hold.bodies {
     draw_body(edit frame, body, index, corner(body.cell), current.pull())
+  }
+}
+
+pub fn draw_falling(edit frame: Frame, current: Flight, falling: Animation) {
+  draw_ship(edit frame, current)
+  for index, body in current.hold.bodies {
+    (x, y) = falling.position(index, sprites.width, sprites.height)
+    in_midair = Body { ..body, damage: body.damage - falling.damage_to_come(index) }
+    draw_body(edit frame, in_midair, index, (1 + x, 1 + y), current.pull())
   }
 }
 

@@ -1,6 +1,7 @@
 // What the screen shows, and what each key does.
 import extra/term_ui as ui
 import extra/tui { Key, Run }
+import ./animation
 import ./app { App }
 import ./flight { Flight, Outcome }
 import ./grid { Direction }
@@ -13,6 +14,7 @@ import ./levels
 
 const screen_width = 80
 const screen_height = 24
+const message_height = 2
 
 table keys_for(direction: Direction) -> (Key, Key) {
   :up    => (:up, :char('k'))
@@ -73,16 +75,7 @@ fn menu_keys(edit app: App, choice: Size) {
 fn flight_screen(edit app: App) {
   heading(app)
   flight_plan(app.flight)
-  forecast = app.forecast()
-  ui.row(height: :fixed(scene.height), gap: 1, () => {
-    ui.canvas(
-      width: :fixed(scene.width),
-      (edit frame) => scene.draw(edit frame, app.flight, forecast),
-    )
-    ui.column(width: :fill, padding: (0, 1), () => preview_panel.show(app.flight, forecast))
-  })
-
-  ui.column(height: :fixed(2), () => ui.styled_text(message(app)))
+  if app.animation.is_running() { falling_cargo(edit app) } else { resting_cargo(app) }
   key_line([
     ("←↓↑→", "walk, push"),
     ("s", "strap"),
@@ -99,6 +92,28 @@ fn flight_screen(edit app: App) {
     ("q", "quit"),
   ])
   flight_keys(edit app)
+}
+
+// The preview and the verdict are held back until everything has landed.
+fn falling_cargo(edit app: App) {
+  ui.canvas(height: :fixed(scene.height + message_height), (edit frame) => {
+    scene.draw_falling(edit frame, app.flight, app.animation)
+  })
+
+  if ui.every("fall", animation.frame_time) { app.animation.advance() }
+}
+
+fn resting_cargo(app: App) {
+  forecast = app.forecast()
+  ui.row(height: :fixed(scene.height), gap: 1, () => {
+    ui.canvas(
+      width: :fixed(scene.width),
+      (edit frame) => scene.draw(edit frame, app.flight, forecast),
+    )
+    ui.column(width: :fill, padding: (0, 1), () => preview_panel.show(app.flight, forecast))
+  })
+
+  ui.column(height: :fixed(message_height), () => ui.styled_text(message(app)))
 }
 
 fn flight_keys(edit app: App) {

@@ -6,12 +6,16 @@ fn render(edit session: ui.Session, edit app: App) -> Text {
   session.render((edit provider) => with ui.View = edit provider { show(edit app) }).text()
 }
 
-// Types the keys, and returns the text on the screen.
+// Types the keys, and returns the text on the screen once everything has landed.
 fn press(edit app: App, keys: Str) -> Text {
   var session = ui.Session.new((80, 24))
   _ = render(edit session, edit app)
   session.send_keys(keys, uses_alt: false)
-  render(edit session, edit app)
+  loop {
+    screen = render(edit session, edit app)
+    if not app.animation.is_running() { return screen }
+    session.advance(animation.frame_time)
+  }
 }
 
 fn launched(level: Size) -> App {
@@ -142,4 +146,20 @@ test "a look at the menu or the rules leaves the flight as it was" {
 test "the menu and the rules fit on the screen" {
   expect screen_after(0, "?").contains("Esc back")
   expect not screen_after(0, each("m", "?")).contains("…")
+}
+
+test "the crate is seen to fall, and the eggs are whole until it lands" {
+  var app = launched(0), session = ui.Session.new((80, 24)), rows = List<Size>()
+  session.send_keys("fff")
+  var screen = render(edit session, edit app)
+  while app.animation.is_running() {
+    expect screen.contains("%000") and not screen.contains("crushed")
+    rows.push_unique(
+      screen.lines().find_where(line => line.contains("▙A▄▟")) else panic("no crate")
+    )
+    session.advance(animation.frame_time)
+    screen = render(edit session, edit app)
+  }
+
+  expect rows == [9, 10, 11, 12, 13, 14] and screen.contains("~*~*")
 }
