@@ -86,9 +86,12 @@ pub fn warnings(current: Flight) -> List<Run> {
       :wait => "Waiting"
     }
 
-    Run {
-      text: "{action} does {risk.damage} damage to {name(current.hold.bodies[risk.index], risk.index)}{if risk.breaks_it { "!" } else { "." }} ",
-      style: if risk.breaks_it { palette.bad } else { palette.caution },
+    victim = name(current.hold.bodies[risk.index], risk.index)
+    warning = "{action} does {risk.damage} damage to {victim}"
+    if risk.breaks_it {
+      Run { text: "{warning}! ", style: palette.bad }
+    } else {
+      Run { text: "{warning}. ", style: palette.caution }
     }
   })
 }

@@ -77,21 +77,20 @@ fn draw_hull(edit frame: Frame, maneuver: Maneuver) {
 }
 
 fn draw_tile(edit frame: Frame, deck: Deck, cell: Cell, pull: Pull) {
-  (column, row) = corner(cell)
-  style = Style { color: :numbered(240), background: back_wall(cell) }
-  match deck.at(cell) {
-    :open =>
-      put(edit frame, (column, row), [" {pull.at(cell).map(arrow) else "·"}  ", "    "], style)
-    :bulkhead =>
-      put(edit frame, (column, row), ["████", "████"], Style { ..style, color: :numbered(60) })
-    :ladder =>
-      put(edit frame, (column, row), ["├──┤", "├──┤"], Style { ..style, color: :numbered(66) })
-    :hatch => {
-      put(edit frame, (column, row), ["░░░░", "░░░░"], Style { ..style, color: palette.good.color })
-      frame.put(column, row + sprites.height + 1, "hatch", palette.good)
-    }
+  tile = deck.at(cell)
+  (top, bottom, shade) = match tile {
+    :open => (" {pull.at(cell).map(arrow) else "·"}  ", "    ", 240)
+    :bulkhead => ("████", "████", 60)
+    :ladder => ("├──┤", "├──┤", 66)
+    :hatch => ("░░░░", "░░░░", 78)
   }
 
+  (column, row) = corner(cell)
+  style = Style { color: :numbered(u8(shade)), background: back_wall(cell) }
+  put(edit frame, (column, row), [top, bottom], style)
+
+  // The label is under the hull, where cargo can't cover it.
+  if tile is :hatch { frame.put(column, height - 1, "hatch", palette.good) }
   if cell == grid.pivot {
     frame.put(column + 1, row, "◖◗", Style { ..style, color: palette.of_maneuver(:flip).color })
   }
