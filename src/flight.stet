@@ -1,6 +1,6 @@
 // One flight: a hold, a plan, and the turns that pass until the ship docks.
 import ./grid { Direction }
-import ./hold { Fall, Hold, is_at_rest }
+import ./hold { Fall, Hold, has_same_load, is_at_rest }
 import ./plan { Plan }
 import ./pull { Pull }
 
@@ -31,6 +31,12 @@ pub fn Flight.act(edit self, action: Action) -> TurnReport {
   require @outcome() is none
   claim if fails { self == old self } else { @turn == old @turn + 1 and @plan == old @plan }
 
+  // Nothing is lost, and what stays strapped stays put.
+  claim has_same_load(old @hold, @hold)
+  claim every i, body in @hold.bodies {
+    if body.is_strapped { body.cell == (old @hold).bodies[i].cell }
+  }
+
   // A maneuver is never early: until the plan changes the pull, waiting changes nothing.
   claim if action is :wait { succeeds }
   claim if action is :wait and @plan.pull_on(@turn) == @plan.pull_on(old @turn) {
@@ -51,12 +57,7 @@ pub fn Flight.act(edit self, action: Action) -> TurnReport {
 
 // Returns none while the flight is still going.
 pub fn Flight.outcome(self) -> Outcome? {
-  claim if result == :delivered {
-    @turn >= @plan.docking_turn and every body in @hold.bodies {
-      (if body.kind is :eggs { body.damage < 3 })
-        and (if body.kind is :crate { @hold.deck.at(body.cell) is :hatch })
-    }
-  }
+  claim (result == :delivered) == (@turn >= @plan.docking_turn and is_ready_to_unload(@hold))
 
   outcome = outcome_on_docking(@hold)
   if outcome.is_accident() or @turn >= @plan.docking_turn { outcome } else { none }
@@ -71,4 +72,14 @@ pub fn outcome_on_docking(docked: Hold) -> Outcome {
   }
 
   :delivered
+}
+
+spec fn is_ready_to_unload(docked: Hold) -> Bool {
+  docked.deckhand().damage < 10 and every body in docked.bodies {
+    match body.kind {
+      :eggs => body.damage < 3
+      :crate => docked.deck.at(body.cell) is :hatch
+      :deckhand | :box => true
+    }
+  }
 }

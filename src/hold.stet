@@ -84,7 +84,7 @@ fn Hold.is_free(self, cell: Cell) -> Bool {
 }
 
 // Nothing has been added, lost or swapped for something else.
-spec fn has_same_load(before: Hold, after: Hold) -> Bool {
+pub spec fn has_same_load(before: Hold, after: Hold) -> Bool {
   after.deck == before.deck
     and after.straps == before.straps
     and after.bodies.size == before.bodies.size
