@@ -13,3 +13,15 @@
 5. Strapped cargo never moves, I can't move a heavy crate by hand, and I can't use more straps than I have.
 6. Nothing vanishes, enters a bulkhead or shares a cell.
 7. Every flight can be won, none by just waiting, and none has a strap for every piece of cargo.
+
+## Other rules
+- A flight starts on turn 0. The deckhand acts under the current pull and things land. Then the turn advances, and any maneuver for the new turn happens at once.
+- A fall finishes within its turn. Its animation is only a replay, and a move cuts it short.
+- Things that fall together still hit each other as they land. A blow doesn't pass through to what's under the thing that's hit, and weight at rest does no harm, even on the deckhand's head.
+- A strap doesn't protect cargo from being hit.
+- The deckhand catches a ladder that she falls past, and that counts as a landing. Cargo ignores ladders.
+- She pushes one thing at a time, and can't pull.
+- A coast moves nothing, so the preview skips it. Tab can look past a maneuver that would end the flight, as if the flight went on.
+- If a key would hurt the eggs or the deckhand more this turn than waiting would, a warning replaces the briefing.
+- Undo has no limit, and also takes back a restart, a loss or a whole `f`. Starting another flight clears it.
+- Every flight is open from the start, and nothing is saved.
