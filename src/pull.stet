@@ -24,6 +24,14 @@ pub fn Pull.at(self, cell: Cell) -> Direction? {
 
 // Returns the cell that an object here is pulled into, or none if it floats or lies on the hull.
 pub fn Pull.below(self, cell: Cell) -> Cell? {
+  claim if @at(cell) is some(way) {
+    (x, y) = (cell.x + way.dx, cell.y + way.dy)
+    is_inside = 0 <= x < grid.columns and 0 <= y < grid.rows
+    if result is some(next) { next.x == x and next.y == y } else { not is_inside }
+  } else {
+    result is none
+  }
+
   // A fall never turns a corner, so the paths of two falls never cross.
   claim if result is some(next) { @at(next) == @at(cell) }
 
