@@ -1,22 +1,29 @@
 // A Session runs the view with no terminal.
+import extra/tui { Frame }
+import ./frames { text_in_style }
 import ./levels
+import ./plan { Leg, Maneuver, Plan }
 import ./solutions
 
-fn render(edit session: ui.Session, edit app: App) -> Text {
-  session.render((edit provider) => with ui.View = edit provider { show(edit app) }).text()
+fn draw(edit session: ui.Session, edit app: App) -> Frame {
+  session.render((edit provider) => with ui.View = edit provider { show(edit app) })
 }
 
-// Types the keys, and returns the text on the screen once everything has landed.
-fn press(edit app: App, keys: Str) -> Text {
+fn render(edit session: ui.Session, edit app: App) -> Text { draw(edit session, edit app).text() }
+
+// Types the keys, and returns the screen once everything has landed.
+fn frame_after(edit app: App, keys: Str) -> Frame {
   var session = ui.Session.new((80, 24))
-  _ = render(edit session, edit app)
+  _ = draw(edit session, edit app)
   session.send_keys(keys, uses_alt: false)
   loop {
-    screen = render(edit session, edit app)
-    if not app.animation.is_running() { return screen }
+    frame = draw(edit session, edit app)
+    if not app.animation.is_running() { return frame }
     session.advance(animation.frame_time)
   }
 }
+
+fn press(edit app: App, keys: Str) -> Text { frame_after(edit app, keys).text() }
 
 fn launched(level: Size) -> App {
   var app = App.new()
@@ -66,6 +73,90 @@ test "the whole plan, the briefing and the hint fit on the screen" {
 test "the heading counts down to the next maneuver" {
   expect screen_after(0, "   ").contains("Turn 3, coast in 1")
   expect screen_after(0, "ff").contains("Turn 13, brake in 3")
+}
+
+test "the plan gives each maneuver's turn, and the track has a mark for every turn" {
+  expect screen_after(0, "f ").lines()[1..3].map(line => line.trim()) == [
+    "Plan burn 0  coast 4  flip 13  brake 16  dock 18",
+    "━━━━━━━━━━━━━━━━━━━━▶   ·   ·   ·   ·   ·   ·   ·   ·   ·   ·   ·   ·   ◆",
+  ]
+}
+
+// Returns the leg for each turn, up to and including the docking, without the plan's own methods.
+fn legs_by_turn(schedule: Plan) -> List<Leg> {
+  var legs = List.filled(schedule.docking_turn + 1, schedule.legs[0])
+  for leg in schedule.legs {
+    for turn in leg.turn..legs.size { legs[turn] = leg }
+  }
+
+  legs
+}
+
+fn expect_countdown(frame: Frame, schedule: Plan, now: Size) {
+  next = match schedule.legs.first_where(leg => leg.turn > now) {
+    some(leg) => "{leg.maneuver} in {leg.turn - now}"
+    none if now < schedule.docking_turn => "dock in {schedule.docking_turn - now}"
+    none => "docked"
+  }
+
+  expect frame.text().lines()[0].trim().ends_with(" Turn {now}, {next}")
+}
+
+fn expect_plan_line(frame: Frame, schedule: Plan, now: Size) {
+  names = schedule.legs.map(leg => "{leg.maneuver} {leg.turn}").join("  ")
+  expect frame.text().lines()[1].trim() == "Plan {names}  dock {schedule.docking_turn}"
+
+  flying = legs_by_turn(schedule)[now]
+  expect text_in_style(frame, 1, style => style.reverse).trim() == "{flying.maneuver} {flying.turn}"
+
+  // The names are the key to the track's colors.
+  for maneuver in Maneuver.all {
+    color = palette.of_maneuver(maneuver).color
+    alike = schedule.legs.filter(leg => leg.maneuver.pull == maneuver.pull)
+    expect text_in_style(frame, 1, style => style.color == color).words().list().join(" ")
+      == alike.map(leg => "{leg.maneuver} {leg.turn}").join(" ")
+  }
+}
+
+fn expect_track(frame: Frame, schedule: Plan, now: Size) {
+  (legs, width) = (legs_by_turn(schedule), 77 / schedule.docking_turn)
+  expect width > 0
+
+  var marks = List.filled(now, "━".repeat(width))
+  if now < schedule.docking_turn { marks.push("▶".pad_end(width)) }
+  marks.grow_to(schedule.docking_turn, "·".pad_end(width))
+  expect frame.text().lines()[2].trim() == "{marks.join("")}◆"
+
+  for maneuver in Maneuver.all {
+    var alike = " "
+    for turn, mark in marks {
+      alike.add(if legs[turn].maneuver.pull == maneuver.pull { mark } else { " ".repeat(width) })
+    }
+
+    color = palette.of_maneuver(maneuver).color
+    expect text_in_style(frame, 2, style => style.color == color) == alike.trim_end()
+  }
+}
+
+table sign_of(maneuver: Maneuver) -> Str {
+  :burn or :brake => "▝▜██▛▘"
+  :coast          => "engine off"
+  :flip           => "turning end over end"
+}
+
+test "the screen has the plan right on every turn of every flight" {
+  level = each(0..levels.all.size)
+  schedule = levels.all[level].plan
+  script = solutions.by_level[level].pad_end(schedule.docking_turn + 1, '.')
+  var app = launched(level)
+  for now, symbol in script.char_list() {
+    frame = frame_after(edit app, "")
+    expect_countdown(frame, schedule, now)
+    expect_plan_line(frame, schedule, now)
+    expect_track(frame, schedule, now)
+    expect frame.text().contains(sign_of(legs_by_turn(schedule)[now].maneuver))
+    app.play(solutions.action_of(symbol))
+  }
 }
 
 test "a refusal is explained, and takes no turn" {
