@@ -1,7 +1,9 @@
-// Helpers that let tests write a hold as a map, or generate one.
+// Helpers that let tests write a hold as a map, or generate one, and fly it.
 import random
+import ./flight { Flight }
 import ./grid { Cell }
 import ./hold { Hold }
+import ./plan { Leg, Plan }
 
 // Makes a hold with one strap, from its bottom rows. The rest are empty.
 pub fn hold_of(bottom: [Str]) -> Hold {
@@ -38,4 +40,29 @@ pub fn random_hold(seed: u64) -> Hold {
   var map = List<Str>()
   for y in 0..grid.rows { map.push(text[y * grid.columns..(y + 1) * grid.columns]) }
   Hold.new(map, straps: 2)
+}
+
+pub const hop = Plan {
+  legs: [
+    Leg { turn: 0, maneuver: :burn },
+    Leg { turn: 1, maneuver: :flip },
+    Leg { turn: 3, maneuver: :brake },
+  ],
+  docking_turn: 4,
+}
+
+// This begins with a coast, so a generated hold is still scattered and unharmed at the flip.
+pub const drift = Plan {
+  legs: [
+    Leg { turn: 0, maneuver: :coast },
+    Leg { turn: 2, maneuver: :flip },
+    Leg { turn: 4, maneuver: :brake },
+  ],
+  docking_turn: 6,
+}
+
+// Waits until this turn, unless the flight ends first.
+pub fn waited_until(take current: Flight, turn: Int) -> Flight {
+  while current.outcome() is none and current.turn < turn { _ = current.act(:wait) }
+  current
 }

@@ -1,15 +1,5 @@
 import ./levels
-import ./maps { hold_of, random_hold }
-import ./plan { Plan }
-
-const hop = Plan {
-  legs: [
-    Leg { turn: 0, maneuver: :burn },
-    Leg { turn: 1, maneuver: :flip },
-    Leg { turn: 3, maneuver: :brake },
-  ],
-  docking_turn: 4,
-}
+import ./maps { hold_of, hop, random_hold }
 
 test "each forecast starts from the one before" {
   ahead = forecasts(Flight.new(hop, hold_of(["........C..", "........#..", ".....@..#.e"])))

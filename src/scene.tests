@@ -1,4 +1,6 @@
+import ./frames { text_in_style }
 import ./levels
+import ./maps { drift, hold_of, hop, random_hold, waited_until }
 import ./solutions
 
 fn flown(level: Size, script: Str) -> Flight {
@@ -44,4 +46,37 @@ test "the arrows and the deckhand follow the pull" {
 test "an outline shows where a crate will land, and its damage" {
   start = flown(0, "")
   expect cell_in(picture(start, preview.forecasts(start)[1]), 10, 2) == ["╭ A╮", "╰15╯"]
+}
+
+test "an outline's damage includes the blow from what lands on top" {
+  start = Flight.new(hop, hold_of([".......Ce..", ".......##..", ".....@....."]))
+  expect cell_in(picture(start, preview.forecasts(start)[0]), 10, 4) == ["╭ B╮", "╰12╯"]
+}
+
+// `before` and `after` are the holds on either side of the maneuver that's previewed.
+fn expect_outlines(current: Flight, forecast: Forecast, before: hold.Hold, after: hold.Hold) {
+  (plain, outlined) = (picture(current), picture(current, forecast))
+  for y in 0..grid.rows {
+    alarms = text_in_style(outlined, 1 + 2 * y, style => style.color == palette.bad.color)
+    for x in 0..grid.columns {
+      cell = Cell { x, y }
+      if current.hold.index_at(cell) is none and after.index_at(cell) is some(index) {
+        top = "╭ {sprites.tag(index)}╮"
+        damage = "{after.bodies[index].damage - before.bodies[index].damage}"
+        expect cell_in(outlined, x, y) == [top, "╰{damage.pad_start(2)}╯"]
+        expect alarms.contains(top) == after.bodies[index].is_broken()
+      } else {
+        expect cell_in(outlined, x, y) == cell_in(plain, x, y)
+      }
+    }
+  }
+}
+
+test "the outlines show where waiting then puts things, and what they take" (seed: u64) {
+  start = Flight.new(drift, random_hold(seed))
+  for forecast in preview.forecasts(start) {
+    before = waited_until(start, forecast.leg.turn - 1)
+    if before.outcome() is not none { break }
+    expect_outlines(start, forecast, before.hold, waited_until(start, forecast.leg.turn).hold)
+  }
 }

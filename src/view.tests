@@ -216,6 +216,30 @@ test "the preview shows weight times cells, and Tab goes around the maneuvers" {
   expect screen_after(0, "\t\t") == flip
 }
 
+test "the outlines are for the same maneuver as the panel" {
+  (flip, brake) = (screen_after(7, ""), screen_after(7, "\t"))
+  expect flip.contains("crate C  →3  5×3 = 15") and flip.lines()[9].contains("╰15╯▌")
+  expect brake.contains("crate C  ↓4  5×4 = 20") and brake.lines()[17].contains("╰20╯▌")
+  expect not flip.contains("╰20╯") and not brake.contains("╰15╯")
+}
+
+test "on every turn, the preview is of the next maneuver, and Tab visits each later one" {
+  level = each(0..levels.all.size)
+  schedule = levels.all[level].plan
+  var app = launched(level)
+  for now, symbol in solutions.by_level[level].pad_end(schedule.docking_turn, '.').char_list() {
+    ahead = schedule.legs.filter(leg => leg.turn > now and leg.maneuver is not :coast)
+    var screen = press(edit app, "")
+    expect screen.contains("Damage so far") == ahead.is_empty()
+    for leg in ahead {
+      expect screen.contains("Preview: {leg.maneuver} on turn {leg.turn}\n")
+      screen = press(edit app, "\t")
+    }
+
+    app.play(solutions.action_of(symbol))
+  }
+}
+
 test "the damage that the preview showed is the damage that's done" {
   expect screen_after(0, "fff").contains("total 16: CRUSHED")
 }
