@@ -1,6 +1,10 @@
+import ./flight { Action }
+import ./grid { Direction }
 import ./hold { Hold }
-import ./maps { hold_of, hop, random_hold, waited_until }
+import ./levels
+import ./maps { drift, hold_of, hop, random_hold, waited_until }
 import ./pull { Pull }
+import ./solutions
 
 // The panel is as wide here as on the real screen, but tall enough for any hold.
 fn panel(current: Flight, forecast: Forecast?) -> List<Text> {
@@ -77,7 +81,7 @@ fn model_rows(before: Hold, after: Hold, pull: Pull, index: Size) -> List<Text> 
 }
 
 test "the panel says what waiting then does, in any hold" (seed: u64) {
-  start = Flight.new(maps.drift, random_hold(seed))
+  start = Flight.new(drift, random_hold(seed))
   ended = waited_until(start, start.plan.docking_turn)
   ending = match ended.outcome() else panic("the flight is over") {
     :delivered => "delivered"
@@ -116,4 +120,54 @@ test "with no maneuver to preview, it lists the damage so far" {
   expect panel(waited_until(start, 3), none)
     == so_far + ["If you only wait from here:", "delivered on turn 4"]
   expect panel(waited_until(start, 4), none) == so_far
+}
+
+// Tries every key, and writes a warning for each harm that's worse than waiting's.
+fn model_warnings(current: Flight) -> List<Run> {
+  if current.outcome() is not none { return [] }
+
+  idle = waited_until(current, current.turn + 1).hold
+  var grave = List<Run>(), mild = List<Run>()
+  for (direction, arrow) in [(Direction.up, "↑"), (:down, "↓"), (:left, "←"), (:right, "→")] {
+    for (action, cause) in [(Action.walk(direction), "Going"), (:strap(direction), "The strap")] {
+      var trial = copy current
+      _ = trial.act(action) catch _ { continue }
+      for index, body in trial.hold.bodies {
+        if body.kind is :box | :crate or body.damage <= idle.bodies[index].damage { continue }
+
+        victim = if index == 0 { "you" } else { "eggs {sprites.tag(index)}" }
+        damage = body.damage - current.hold.bodies[index].damage
+        text = "{cause} {arrow} does {damage} damage to {victim}"
+        if body.damage >= (if index == 0 { 10 } else { 3 }) {
+          grave.push(Run { text: "{text}! ", style: palette.bad })
+        } else {
+          mild.push(Run { text: "{text}. ", style: palette.caution })
+        }
+      }
+    }
+  }
+
+  grave + mild
+}
+
+fn expect_warnings_throughout(take current: Flight, actions: [Action]) {
+  for action in actions {
+    if current.outcome() is not none { break }
+    _ = current.act(action) catch _ { continue }
+    expect warnings(current) == model_warnings(current)
+  }
+}
+
+test "just the harmful keys have warnings, on the eve of a flip" (seed: u64, first: Action) {
+  expect_warnings_throughout(Flight.new(drift, random_hold(seed)), [first, :wait, :wait])
+}
+
+test "just the harmful keys have warnings, on and off the way to a win" (
+  level: u8,
+  turns: u8,
+  detour: List<Action>,
+) {
+  index = level % levels.all.size
+  script = solutions.by_level[index].char_list().map(solutions.action_of)
+  expect_warnings_throughout(levels.all[index].launch(), script.first_items(turns) + detour)
 }

@@ -244,8 +244,20 @@ test "the damage that the preview showed is the damage that's done" {
   expect screen_after(0, "fff").contains("total 16: CRUSHED")
 }
 
+fn message_in(screen: Str) -> Text {
+  screen.lines()[20..22].map(line => line.trim()).join(" ").trim()
+}
+
 test "a step that would do harm has a warning" {
   expect screen_after(1, "hkkkkl").contains("Going → does 4 damage to eggs B!")
+}
+
+test "so does taking off a strap that the eggs need" {
+  // She's standing on the eggs, so both would fall three cells.
+  (warned, done) = (screen_after(5, "lkkhsf"), screen_after(5, "lkkhsfs"))
+  expect message_in(warned)
+    == "The strap ← does 6 damage to eggs B! Going ↑ does 2 damage to you. The strap ← does 3 damage to you."
+  expect done.contains("total 6: CRUSHED") and done.contains("total 3, knocked out at 10")
 }
 
 test "the game opens on the menu, where a flight is chosen by arrows or its number" {
