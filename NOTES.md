@@ -22,6 +22,6 @@
 - The deckhand catches a ladder that she falls past, and that counts as a landing. Cargo ignores ladders.
 - She pushes one thing at a time, and can't pull.
 - A coast moves nothing, so the preview skips it. Tab can look past a maneuver that would end the flight, as if the flight went on.
-- If a key would hurt the eggs or the deckhand more this turn than waiting would, a warning replaces the briefing.
+- If a key would hurt the eggs or the deckhand more this turn than waiting would, a warning replaces the briefing, worst first. If there are more than four, three are given in full, and the rest only by their keys.
 - Undo has no limit, and also takes back a restart, a loss or a whole `f`. Starting another flight clears it.
 - Every flight is open from the start, and nothing is saved.

@@ -1,10 +1,11 @@
 // The preview in words: what will fall, and how its damage is worked out.
 import extra/term_ui as ui
 import extra/tui { Run }
-import ./flight { Flight }
+import ./flight { Action, Flight }
+import ./grid { Direction }
 import ./hold { Body, Fall }
 import ./palette
-import ./preview { Forecast }
+import ./preview { Forecast, Risk }
 import ./scene
 import ./sprites
 
@@ -77,21 +78,44 @@ fn prospects(current: Flight) {
   })
 }
 
-// Warns of each key that would do harm this turn, worst first. It's empty if none would.
-pub fn warnings(current: Flight) -> List<Run> {
-  preview.risks(current).sorted_by(risk => not risk.breaks_it).map(risk => {
-    action = match risk.action {
-      :walk(direction) => "Going {scene.arrow(direction)}"
-      :strap(direction) => "The strap {scene.arrow(direction)}"
-      :wait => "Waiting"
-    }
+// Warns of each key that would do harm this turn, worst first. It's empty if none would. If there's
+// not `room` for a sentence about each harm, the last one names the keys for all the rest.
+pub fn warnings(current: Flight, room: Size) -> List<Run> {
+  require room > 0
 
-    victim = name(current.hold.bodies[risk.index], risk.index)
-    warning = "{action} does {risk.damage} damage to {victim}"
-    if risk.breaks_it {
-      Run { text: "{warning}! ", style: palette.bad }
-    } else {
-      Run { text: "{warning}. ", style: palette.caution }
-    }
-  })
+  risks = preview.risks(current).sorted_by(risk => not risk.breaks_it)
+  if risks.size <= room { return risks.map(risk => warning(current, risk)) }
+  risks[..room - 1].map(risk => warning(current, risk)) + [summary(risks[room - 1..])]
+}
+
+fn warning(current: Flight, risk: Risk) -> Run {
+  action = match risk.action {
+    :walk(direction) => "Going {scene.arrow(direction)}"
+    :strap(direction) => "The strap {scene.arrow(direction)}"
+    :wait => "Waiting"
+  }
+
+  victim = name(current.hold.bodies[risk.index], risk.index)
+  sentence("{action} does {risk.damage} damage to {victim}", is_grave: risk.breaks_it)
+}
+
+fn summary(risks: [Risk]) -> Run {
+  var steps = "", straps = ""
+  for direction in Direction.all {
+    if risks.any(risk => risk.action == :walk(direction)) { steps.add(scene.arrow(direction)) }
+    if risks.any(risk => risk.action == :strap(direction)) { straps.add(scene.arrow(direction)) }
+  }
+
+  var keys = List<Text>()
+  if not steps.is_empty() { keys.push("going {steps}") }
+  if not straps.is_empty() { keys.push("strap {straps}") }
+  sentence("More harm: {keys.join(", ")}", is_grave: risks.any(risk => risk.breaks_it))
+}
+
+fn sentence(words: Str, is_grave: Bool) -> Run {
+  if is_grave {
+    Run { text: "{words}! ", style: palette.bad }
+  } else {
+    Run { text: "{words}. ", style: palette.caution }
+  }
 }

@@ -150,11 +150,30 @@ fn model_warnings(current: Flight) -> List<Run> {
   grave + mild
 }
 
+fn expect_warnings(current: Flight) {
+  in_full = model_warnings(current)
+  expect warnings(current, room: max(in_full.size, 1)) == in_full
+
+  for room in 1..in_full.size {
+    (kept, rest) = (in_full[..room - 1], in_full[room - 1..])
+    keys = [("Going", "going"), ("The strap", "strap")].filter_map(((long, short)) => {
+      arrows = ["↑", "↓", "←", "→"].filter(
+        arrow => rest.any(run => run.text.starts_with("{long} {arrow}"))
+      )
+      if arrows.is_empty() { none } else { "{short} {arrows.join("")}" }
+    })
+
+    // The worst of the rest comes first, and sets the tone.
+    last = Run { ..rest[0], text: "More harm: {keys.join(", ")}{rest[0].text.last_bytes(2)}" }
+    expect warnings(current, room) == kept + [last]
+  }
+}
+
 fn expect_warnings_throughout(take current: Flight, actions: [Action]) {
   for action in actions {
     if current.outcome() is not none { break }
     _ = current.act(action) catch _ { continue }
-    expect warnings(current) == model_warnings(current)
+    expect_warnings(current)
   }
 }
 

@@ -15,6 +15,7 @@ import ./levels
 const screen_width = 80
 const screen_height = 24
 const message_height = 2
+const warnings_per_line = 2
 
 table keys_for(direction: Direction) -> (Key, Key) {
   :up    => (:up, :char('k'))
@@ -199,7 +200,7 @@ fn message(app: App) -> List<Run> {
     some(:hint) => [Run { text: "Hint: ", style: palette.good }, Run { text: app.level().hint }]
     none if app.flight.outcome() is some(outcome) => verdict(outcome, app.is_last_level())
     none => {
-      warnings = preview_panel.warnings(app.flight)
+      warnings = preview_panel.warnings(app.flight, room: message_height * warnings_per_line)
       if warnings.is_empty() { [Run { text: app.level().briefing }] } else { warnings }
     }
   }

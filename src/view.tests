@@ -260,6 +260,23 @@ test "so does taking off a strap that the eggs need" {
   expect done.contains("total 6: CRUSHED") and done.contains("total 3, knocked out at 10")
 }
 
+fn message_after(level: Size, script: Str) -> Text {
+  var app = launched(level)
+  for symbol in script.chars { app.play(solutions.action_of(symbol)) }
+  message_in(press(edit app, ""))
+}
+
+test "every harmful key is named, even with more warnings than fit" {
+  expect message_after(6, "...^^<<>>>v>>><<^^<D")
+    == "The strap ↓ does 4 damage to eggs B! Going ↑ does 1 damage to you. Going ↑ does 1 damage to eggs B. More harm: going ↓, strap ↓."
+
+  // Each of these has six.
+  (level, script) =
+    each((3, ".><..>><<<<^^^<<vv^.>>"), (4, ">>^^^<L>><<<<R>>^v^.>"), (5, ">^^<<<L^^^>vv^^vv."))
+  crowded = message_after(level, script)
+  expect crowded.contains("More harm: ") and not crowded.contains("…")
+}
+
 test "the game opens on the menu, where a flight is chosen by arrows or its number" {
   var app = App.new()
   expect press(edit app, "").contains("8. The Long Way Home")
