@@ -14,6 +14,24 @@ pub fn Hold.walk(edit self, direction: Direction, pull: Pull) {
       and if was.kind is :crate or was.is_strapped { @bodies[i].cell == was.cell }
   }
 
+  // She goes where the rules say, or is refused if that's nowhere.
+  claim if destination(old self, direction, pull) is some(cell) {
+    succeeds and @deckhand().cell == cell
+  } else {
+    fails
+  }
+
+  // Cargo moves only if she takes its cell, and then by one cell in her direction.
+  claim every i in 1..@bodies.size {
+    from = (old @bodies)[i].cell
+    @bodies[i].cell == if from == @deckhand().cell { from.neighbor(direction) } else { from }
+  }
+
+  // Nothing leaps, whatever those rules say.
+  claim every i, was in old @bodies {
+    (@bodies[i].cell.x - was.cell.x).abs() <= 1 and (@bodies[i].cell.y - was.cell.y).abs() <= 1
+  }
+
   here = @deckhand().cell
   ahead = here.neighbor(direction) else fail Refusal.blocked
   if pull.at(here) == direction.opposite() and @deck.at(ahead) is not :ladder {
@@ -66,6 +84,19 @@ pub fn Hold.toggle_strap(edit self, direction: Direction) {
     @bodies[i] == Body { ..was, is_strapped: @bodies[i].is_strapped }
   }
 
+  // It works on any cargo in that cell, if there's a strap for it, and on nothing else.
+  spec target = (old @deckhand()).cell.neighbor(direction)
+  claim succeeds == any was in old @bodies {
+    was.cell == target
+      and (was.is_strapped or (old @bodies).count(body => body.is_strapped) < @straps)
+  }
+
+  claim if succeeds {
+    every i, was in old @bodies {
+      (@bodies[i].is_strapped != was.is_strapped) == (was.cell == target)
+    }
+  }
+
   index = @cargo_toward(direction) else fail Refusal.no_cargo
   if not @bodies[index].is_strapped and @spare_straps() == 0 { fail Refusal.no_straps }
   @bodies[index].is_strapped = not @bodies[index].is_strapped
@@ -73,4 +104,31 @@ pub fn Hold.toggle_strap(edit self, direction: Direction) {
 
 pub fn Hold.cargo_toward(self, direction: Direction) -> Size? {
   @index_at(try @deckhand().cell.neighbor(direction))
+}
+
+// Where a step takes her, or none if it isn't allowed.
+spec fn destination(hold: Hold, direction: Direction, pull: Pull) -> Cell? {
+  here = hold.bodies[0].cell
+  ahead = try here.neighbor(direction)
+  gives_way = is_vacant(hold, ahead) or can_push(hold, ahead, direction)
+  floor = pull.at(here) else return if gives_way { ahead } else { none }
+  is_climbing = direction == floor.opposite()
+  if is_climbing and hold.deck.at(ahead) is not :ladder { return none }
+  if gives_way { return ahead }
+  if is_climbing or direction == floor { return none }
+
+  top = ahead.neighbor(floor.opposite())
+  if is_vacant(hold, here.neighbor(floor.opposite())) and is_vacant(hold, top) { top } else { none }
+}
+
+spec fn can_push(hold: Hold, cell: Cell, direction: Direction) -> Bool {
+  is_vacant(hold, cell.neighbor(direction)) and any body in hold.bodies {
+    body.cell == cell and body.kind is not :crate and not body.is_strapped
+  }
+}
+
+spec fn is_vacant(hold: Hold, place: Cell?) -> Bool {
+  place is some(cell)
+    and hold.deck.at(cell) is not :bulkhead
+    and every body in hold.bodies { body.cell != cell }
 }

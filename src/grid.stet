@@ -20,6 +20,8 @@ pub table Direction | dx: Int | dy: Int {
 }
 
 pub fn Direction.opposite(self) -> Direction {
+  claim result.dx == -@dx and result.dy == -@dy
+
   match self {
     :up => :down
     :down => :up
@@ -30,7 +32,18 @@ pub fn Direction.opposite(self) -> Direction {
 
 // Returns the next cell that way, or none at the hull.
 pub fn Cell.neighbor(self, direction: Direction) -> Cell? {
+  claim match direction {
+    :up => result == cell_at(@x, @y - 1)
+    :down => result == cell_at(@x, @y + 1)
+    :left => result == cell_at(@x - 1, @y)
+    :right => result == cell_at(@x + 1, @y)
+  }
+
   Cell { x: try Column.of(@x + direction.dx), y: try Row.of(@y + direction.dy) }
 }
 
 pub fn Cell.distance(self, other: Cell) -> Distance { (@x - other.x).abs() + (@y - other.y).abs() }
+
+spec fn cell_at(x: Int, y: Int) -> Cell? {
+  if 0 <= x < columns and 0 <= y < rows { Cell { x, y } } else { none }
+}
