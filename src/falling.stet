@@ -14,8 +14,10 @@ pub fn Fall.damage(self) -> Size { @own.damage() + (@received?.damage() else 0) 
 
 // Lets everything fall until it lands, and deals the damage. Returns a Fall for each body.
 pub fn Hold.settle(edit self, pull: Pull) -> List<Fall> {
+  claim terminates
   claim has_same_load(old self, self) and result.size == @bodies.size
   claim every i in 0..@bodies.size { could_fall_to(pull, (old @bodies)[i], @bodies[i]) }
+  claim passes_through_nothing(@deck, old @bodies, @bodies)
   claim is_at_rest(self, pull)
   claim if is_at_rest(old self, pull) { self == old self }
 
@@ -38,14 +40,58 @@ pub fn Hold.settle(edit self, pull: Pull) -> List<Fall> {
       and result[i].damage() == @bodies[i].damage - (old @bodies)[i].damage
   }
 
+  // So is its working.
+  claim every i in 0..@bodies.size {
+    result[i].own.weight == @bodies[i].kind.weight
+      and result[i].own.cells == cells_between((old @bodies)[i].cell, @bodies[i].cell)
+      and (result[i].received is none
+        or any other in @bodies { pull.below(other.cell) == @bodies[i].cell })
+      and every j in 0..@bodies.size {
+        if pull.below(@bodies[j].cell) == @bodies[i].cell { result[i].received == result[j].own }
+      }
+  }
+
   before = @bodies
   @drop_everything(pull)
   falls = List.filled_by(before.size, index => fall_of(before, @bodies, pull, index))
-  for index, fall in falls { @bodies[index].damage += fall.damage() }
+  spec landed = @bodies
+  prove every i in 0..landed.size { falls[i] == fall_of(before, landed, pull, i) }
+  prove every i in 0..landed.size {
+    falls[i].own == blow_of(before[i], landed[i])
+      and falls[i].own.damage() == impact(before[i], landed[i])
+  }
+
+  prove every i in 0..landed.size {
+    every j in 0..landed.size {
+      if pull.below(landed[j].cell) == landed[i].cell { falls[i].received == falls[j].own }
+    }
+  }
+
+  for index, fall in falls {
+    invariant @bodies.size == landed.size and every i in 0..landed.size {
+      @bodies[i].cell == landed[i].cell
+        and @bodies[i].damage == landed[i].damage + (if i < index { falls[i].damage() } else { 0 })
+    }
+
+    @bodies[index].damage += fall.damage()
+  }
+
   falls
 }
 
 fn fall_of(before: [Body], after: [Body], pull: Pull, index: Size) -> Fall {
+  proved require before.size == after.size and index < after.size
+  proved require every i in 0..after.size {
+    every j in 0..after.size { i == j or after[i].cell != after[j].cell }
+  }
+
+  // Only one body can be on top, so the first that's found is the only one.
+  claim every j in 0..after.size {
+    if pull.below(after[j].cell) == after[index].cell {
+      result.received == blow_of(before[j], after[j])
+    }
+  }
+
   on_top = after.find_where(other => pull.below(other.cell) == after[index].cell)
   Fall {
     from: before[index].cell,
@@ -56,6 +102,8 @@ fn fall_of(before: [Body], after: [Body], pull: Pull, index: Size) -> Fall {
 }
 
 fn blow_of(before: Body, after: Body) -> Blow {
+  claim result.damage() == impact(before, after)
+
   Blow { weight: before.kind.weight, cells: before.cell.distance(after.cell) }
 }
 
@@ -66,10 +114,15 @@ fn Hold.drop_everything(edit self, pull: Pull) {
       and @bodies[i].damage == (old @bodies)[i].damage
   }
 
+  claim passes_through_nothing(@deck, old @bodies, @bodies)
   claim is_at_rest(self, pull)
   claim if is_at_rest(old self, pull) { self == old self }
 
-  while @next_to_fall(pull) is some((index, below)) { @bodies[index].cell = below }
+  while @next_to_fall(pull) is some((index, below)) {
+    decreases @bodies.sum(body => cells_to_hull(pull, body.cell))
+
+    @bodies[index].cell = below
+  }
 }
 
 // Finds a body that can fall, and the cell that it falls into. Falls never cross, so it makes no
@@ -103,6 +156,42 @@ spec fn could_fall_to(pull: Pull, before: Body, after: Body) -> Bool {
     and (to == from or (is_along_pull and not before.is_strapped))
 }
 
+// No fall crosses a bulkhead, and the deckhand's doesn't leave a ladder. If a body was in another's
+// path, it has fallen out of the way, so nothing overtakes, or goes through strapped cargo.
+spec fn passes_through_nothing(deck: Deck, before: [Body], after: [Body]) -> Bool {
+  before.size == after.size and every i in 0..after.size {
+    (from, to) = (before[i].cell, after[i].cell)
+    is_open_path(deck, before[i].kind, from, to) and every j in 0..after.size {
+      if j != i and is_on_path(before[j].cell, from, to) { not is_on_path(after[j].cell, from, to) }
+    }
+  }
+}
+
+spec fn is_open_path(deck: Deck, kind: Kind, from: Cell, to: Cell) -> Bool {
+  every cell: Cell {
+    if is_on_path(cell, from, to) {
+      deck.at(cell) is not :bulkhead
+        and if kind is :deckhand and deck.at(cell) is :ladder { cell == to }
+    }
+  }
+}
+
+// A path is straight, and includes both its ends.
+spec fn is_on_path(cell: Cell, from: Cell, to: Cell) -> Bool {
+  (from.x <= cell.x <= to.x or to.x <= cell.x <= from.x)
+    and (from.y <= cell.y <= to.y or to.y <= cell.y <= from.y)
+}
+
+spec fn cells_to_hull(pull: Pull, cell: Cell) -> Int {
+  match pull.at(cell) {
+    some(:up) => cell.y
+    some(:down) => grid.rows - 1 - cell.y
+    some(:left) => cell.x
+    some(:right) => grid.columns - 1 - cell.x
+    none => 0
+  }
+}
+
 pub spec fn is_at_rest(hold: Hold, pull: Pull) -> Bool {
   every body in hold.bodies { not can_fall(hold, pull, body) }
 }
@@ -116,5 +205,7 @@ spec fn can_fall(hold: Hold, pull: Pull, body: Body) -> Bool {
 }
 
 spec fn impact(before: Body, after: Body) -> Int {
-  before.kind.weight * ((after.cell.x - before.cell.x).abs() + (after.cell.y - before.cell.y).abs())
+  before.kind.weight * cells_between(before.cell, after.cell)
 }
+
+spec fn cells_between(from: Cell, to: Cell) -> Int { (to.x - from.x).abs() + (to.y - from.y).abs() }
