@@ -79,6 +79,15 @@ pub fn Hold.settle(edit self, pull: Pull) -> List<Fall> {
   falls
 }
 
+pub data Settled { hold: Hold, falls: List<Fall> }
+
+// `settle` on a copy, since a claim can't call a function that edits.
+pub fn Hold.settled(self, pull: Pull) -> Settled {
+  var hold = self
+  falls = hold.settle(pull)
+  Settled { hold, falls }
+}
+
 fn fall_of(before: [Body], after: [Body], pull: Pull, index: Size) -> Fall {
   proved require before.size == after.size and index < after.size
   proved require every i in 0..after.size {

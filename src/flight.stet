@@ -43,6 +43,18 @@ pub fn Flight.act(edit self, action: Action) -> TurnReport {
     @hold == old @hold
   }
 
+  // A turn is one action, its falls, and then the falls under the next turn's pull, and no more.
+  claim if handled(old @hold, action, old @pull()) is some(moved) {
+    landed = moved.settled(old @pull())
+    maneuvered = landed.hold.settled(@pull())
+    succeeds
+      and @hold == maneuvered.hold
+      and result.after_action == landed.falls
+      and result.after_maneuver == maneuvered.falls
+  } else {
+    fails
+  }
+
   current_pull = @pull()
   match action {
     :walk(direction) => @hold.walk(direction, current_pull)
@@ -55,9 +67,28 @@ pub fn Flight.act(edit self, action: Action) -> TurnReport {
   TurnReport { after_action, after_maneuver: @hold.settle(@plan.pull_on(@turn)) }
 }
 
+// For claims: the hold after an action and before anything falls, or none if it's refused.
+fn handled(take moved: Hold, action: Action, current_pull: Pull) -> Hold? {
+  match action {
+    :walk(direction) => moved.walk(direction, current_pull) catch _ { return none }
+    :strap(direction) => moved.toggle_strap(direction) catch _ { return none }
+    :wait => {}
+  }
+
+  moved
+}
+
 // Returns none while the flight is still going.
 pub fn Flight.outcome(self) -> Outcome? {
   claim (result == :delivered) == (@turn >= @plan.docking_turn and is_ready_to_unload(@hold))
+
+  // It ends early only by an accident, and the verdict names what went wrong.
+  spec has_crushed_eggs = any body in @hold.bodies { body.kind is :eggs and body.damage >= 3 }
+  spec is_knocked_out = @hold.deckhand().damage >= 10
+  claim (result == :eggs_crushed) == has_crushed_eggs
+  claim (result == :knocked_out) == (is_knocked_out and not has_crushed_eggs)
+  claim (result is none)
+    == (@turn < @plan.docking_turn and not has_crushed_eggs and not is_knocked_out)
 
   outcome = outcome_on_docking(@hold)
   if outcome.is_accident() or @turn >= @plan.docking_turn { outcome } else { none }
