@@ -28,4 +28,15 @@ pub fn Plan.leg_on(self, turn: Size) -> Leg {
 
 pub fn Plan.pull_on(self, turn: Size) -> Pull { @leg_on(turn).maneuver.pull }
 
-pub fn Plan.legs_after(self, turn: Size) -> List<Leg> { @legs.filter(leg => leg.turn > turn) }
+pub fn Plan.legs_after(self, turn: Size) -> List<Leg> {
+  claim every leg in @legs {
+    if leg.turn > turn { result.has(leg) }
+  }
+
+  claim every leg in result { leg.turn > turn and @legs.has(leg) }
+  claim every i in 0..result.size {
+    every j in 0..i { result[j].turn < result[i].turn }
+  }
+
+  @legs.filter(leg => leg.turn > turn)
+}

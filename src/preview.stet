@@ -1,4 +1,6 @@
 // Looking ahead, by trying things on a copy of the flight.
+part preview_proof
+
 import ./flight { Action, Flight, Outcome, outcome_on_docking }
 import ./grid { Direction }
 import ./hold { Fall, Hold }
@@ -10,8 +12,21 @@ pub data Forecast { leg: Leg, falls: List<Fall>, hold: Hold }
 // Returns a forecast for each maneuver that's still to come, supposing that the deckhand only
 // waits.
 pub fn forecasts(current: Flight) -> List<Forecast> {
+  // There's one for each maneuver to come, and each starts from the hold that the last one left.
+  claim result.map(forecast => forecast.leg) == current.plan.legs_after(current.turn)
+  claim every i, forecast in result {
+    settled = hold_before(current, result, i).settled(forecast.leg.maneuver.pull)
+    forecast.hold == settled.hold and forecast.falls == settled.falls
+  }
+
   var hold = current.hold, found = List<Forecast>()
   for leg in current.plan.legs_after(current.turn) {
+    invariant hold == hold_before(current, found, found.size)
+    invariant every i, forecast in found {
+      settled = hold_before(current, found, i).settled(forecast.leg.maneuver.pull)
+      forecast.hold == settled.hold and forecast.falls == settled.falls
+    }
+
     falls = hold.settle(leg.maneuver.pull)
     found.push(Forecast { leg, falls, hold })
   }
