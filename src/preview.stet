@@ -36,6 +36,13 @@ pub fn forecasts(current: Flight) -> List<Forecast> {
 
 // Returns how the flight will end if the deckhand only waits, and on which turn.
 pub fn ending(current: Flight) -> (Outcome, Size) {
+  // That's at the first forecast that has an accident, or else at the docking.
+  claim if current.outcome() is some(ended) {
+    result == (ended, current.turn)
+  } else {
+    follows_from(current, forecasts(current), result.0, result.1)
+  }
+
   if current.outcome() is some(ended) { return (ended, current.turn) }
 
   var outcome = outcome_on_docking(current.hold)

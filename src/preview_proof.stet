@@ -7,12 +7,22 @@ pub fn comes_true(start: Flight) -> Bool {
   claim result
 
   promised = forecasts(start)
+  (outcome, last_turn) = ending(start)
   var current = copy start
   spec var done = 0
   while current.outcome() is none {
     invariant current.plan == start.plan and current.turn >= start.turn
     invariant has_passed(promised, done, current.turn)
     invariant current.hold == hold_before(start, promised, done)
+    invariant is_safe_until(promised, done - 1)
+    invariant if start.outcome() is none {
+      current.turn <= start.plan.docking_turn
+        and if outcome_on_docking(current.hold).is_accident() {
+          done > 0 and promised[done - 1].leg.turn == current.turn
+        }
+    } else {
+      current == start
+    }
 
     before = copy current.hold
     proof next_turn(start.plan, start.turn, promised, done, current.turn)
@@ -26,12 +36,32 @@ pub fn comes_true(start: Flight) -> Bool {
     }
   }
 
-  true
+  current.outcome() == outcome and current.turn == last_turn
 }
 
 // The hold that the forecast at this index starts from.
 spec fn hold_before(start: Flight, promised: [Forecast], index: Int) -> Hold {
   if 0 < index <= promised.size { promised[index - 1].hold } else { start.hold }
+}
+
+spec fn follows_from(start: Flight, promised: [Forecast], outcome: Outcome, turn: Int) -> Bool {
+  if is_safe_until(promised, promised.size) {
+    docked = hold_before(start, promised, promised.size)
+    return outcome == outcome_on_docking(docked) and turn == start.plan.docking_turn
+  }
+
+  every i, forecast in promised {
+    if is_safe_until(promised, i) and outcome_on_docking(forecast.hold).is_accident() {
+      outcome == outcome_on_docking(forecast.hold) and turn == forecast.leg.turn
+    }
+  }
+}
+
+// None of the forecasts before this index has an accident.
+spec fn is_safe_until(promised: [Forecast], index: Int) -> Bool {
+  every i, forecast in promised {
+    i >= index or not outcome_on_docking(forecast.hold).is_accident()
+  }
 }
 
 // By this turn, just the first `done` maneuvers have happened.
