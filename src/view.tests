@@ -54,6 +54,8 @@ test "every flight can be won from the keyboard, one after another" {
     expect press(edit app, "fffffff").contains("Delivered")
     _ = press(edit app, "\r")
   }
+
+  expect press(edit app, "").contains("Enter fly")
 }
 
 table arrow_key(direction: Direction) -> Str {
@@ -175,6 +177,21 @@ test "a lost flight stops, and can be undone" {
   lost = screen_after(0, "fff hsf")
   expect lost.contains("The eggs are crushed") and lost.contains("Turn 16,")
   expect screen_after(0, "fff hsfu") == screen_after(0, "ff")
+}
+
+test "each loss has its own verdict, and Enter doesn't go past it" {
+  (level, keys, news) = each(
+    (0, "fff", "The eggs are crushed. It's omelettes for a month."),
+    (3, "hhkksffff", "The ship has docked, and a crate isn't at the hatch."),
+    (0, "lll kkllkkf", "You've been knocked out."),
+  )
+  expect message_in(screen_after(level, "{keys}\r")) == "{news} Press u to undo, or r to restart."
+}
+
+test "a hint or a refusal takes no turn, and lasts until the next is played" {
+  expect message_in(screen_after(0, "i")) == "Hint: {levels.all[0].hint}"
+  expect message_in(screen_after(0, "s")) == "There's no cargo there to strap. Stand next to some."
+  expect screen_after(0, each("i.", "s.", "k.")) == screen_after(0, " ")
 }
 
 test "a restart can be undone" {
