@@ -80,3 +80,45 @@ test "the outlines show where waiting then puts things, and what they take" (see
     expect_outlines(start, forecast, before.hold, waited_until(start, forecast.leg.turn).hold)
   }
 }
+
+fn model_cell(current: Flight, cell: Cell) -> List<Text> {
+  match current.hold.deck.at(cell) {
+    :bulkhead => ["████", "████"]
+    :ladder => ["├──┤", "├──┤"]
+    :hatch => ["░░░░", "░░░░"]
+    :open if current.pull().at(cell) is some(way) => [" {arrow(way)}  ", "    "]
+    :open => [" ·  ", "    "]
+  }
+}
+
+test "on every turn of every flight, each cell shows what's in it, or this turn's pull" {
+  level = each(0..levels.all.size)
+  var current = flown(level, "")
+  for symbol in solutions.by_level[level].pad_end(current.plan.docking_turn, '.').char_list() {
+    frame = picture(current)
+    for y in 0..grid.rows {
+      for x in 0..grid.columns {
+        (cell, drawn) = (Cell { x, y }, cell_in(frame, x, y))
+        match current.hold.index_at(cell) {
+          some(0) => expect drawn.join("").contains("()")
+          some(index) => expect drawn[1].char_list()[1] == sprites.tag(index)
+          none if (x, y) == (5, 3) => expect drawn[0].contains("◖◗")
+          none => expect drawn == model_cell(current, cell)
+        }
+      }
+    }
+
+    _ = current.act(solutions.action_of(symbol))
+  }
+}
+
+test "each hatch has its label under it" {
+  expect picture(flown(7, "")).text().lines()[height - 1].trim_end()
+    == " hatch       ▝▜█▛▘  ▝▜██▛▘  ▝▜█▛▘    hatch"
+}
+
+test "the back wall is lighter just where the spin pulls sideways" {
+  (x, y) = (each(0..grid.columns), each(0..grid.rows))
+  expect back_wall(Cell { x, y })
+    == :numbered(if (x - 5).abs() > (y - 3).abs() { 236 } else { 233 })
+}

@@ -309,6 +309,15 @@ test "the menu and the rules fit on the screen" {
   expect not screen_after(0, each("m", "?")).contains("…")
 }
 
+test "the rules give the real weights and limits" {
+  rules = screen_after(0, "?").lines().map(line => line.words().list().join(" ")).join("\n")
+  for fact in ["deckhand, weight 1", "eggs, weight 1", "box, weight 2", "crate, weight 5"] {
+    expect rules.contains(fact)
+  }
+
+  expect rules.contains("/\\ can take 9 damage") and rules.contains("═╛ can take 2 damage")
+}
+
 test "the crate is seen to fall, and the eggs are whole until it lands" {
   var app = launched(0), session = ui.Session.new((80, 24)), rows = List<Size>()
   session.send_keys("fff")
