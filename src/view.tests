@@ -191,6 +191,7 @@ test "each loss has its own verdict, and Enter doesn't go past it" {
 test "a hint or a refusal takes no turn, and lasts until the next is played" {
   expect message_in(screen_after(0, "i")) == "Hint: {levels.all[0].hint}"
   expect message_in(screen_after(0, "s")) == "There's no cargo there to strap. Stand next to some."
+  expect message_in(screen_after(0, "hhs")) == "You have no strap to spare."
   expect screen_after(0, each("i.", "s.", "k.")) == screen_after(0, " ")
 }
 
