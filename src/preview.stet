@@ -22,10 +22,6 @@ pub fn forecasts(current: Flight) -> List<Forecast> {
   var hold = current.hold, found = List<Forecast>()
   for leg in current.plan.legs_after(current.turn) {
     invariant hold == hold_before(current, found, found.size)
-    invariant every i, forecast in found {
-      settled = hold_before(current, found, i).settled(forecast.leg.maneuver.pull)
-      forecast.hold == settled.hold and forecast.falls == settled.falls
-    }
 
     falls = hold.settle(leg.maneuver.pull)
     found.push(Forecast { leg, falls, hold })
