@@ -7,7 +7,7 @@
 
 ## Rules that must always hold
 1. A maneuver happens on exactly the turn that the flight plan shows, whatever I do.
-2. Everything loose falls as far as it can: down in a burn, nowhere in a coast, and away from the pivot in the spin, by its own position.
+2. Everything loose falls as far as it can: down in a burn, nowhere in a coast, and away from the pivot in the spin, by its own position. It passes through nothing.
 3. A fall does its weight times the cells fallen in damage, to what fell and to what it landed on. Nothing else does damage.
 4. What the preview shows is what happens if I leave things alone.
 5. Strapped cargo never moves, I can't move a heavy crate by hand, and I can't use more straps than I have.
@@ -20,8 +20,10 @@
 - Things that fall together still hit each other as they land. A blow doesn't pass through to what's under the thing that's hit, and weight at rest does no harm, even on the deckhand's head.
 - A strap doesn't protect cargo from being hit.
 - The deckhand catches a ladder that she falls past, and that counts as a landing. Cargo ignores ladders.
-- She pushes one thing at a time, and can't pull.
+- She pushes one thing at a time, by one cell, and can't pull.
 - A coast moves nothing, so the preview skips it. Tab can look past a maneuver that would end the flight, as if the flight went on.
+- A landing outline is hidden if something is in that cell now. The panel still has its damage.
+- If the eggs are crushed and the deckhand is knocked out on the same turn, the verdict is about the eggs.
 - If a key would hurt the eggs or the deckhand more this turn than waiting would, a warning replaces the briefing, worst first. If there are more than four, three are given in full, and the rest only by their keys.
 - Undo has no limit, and also takes back a restart, a loss or a whole `f`. Starting another flight clears it.
 - Every flight is open from the start, and nothing is saved.

@@ -28,19 +28,26 @@ Loose things fall down in a burn, float in a coast, and fall away from the pivot
 | crate | 5 | only dents |
 
 ## What's proved
-These are about the rules, for any hold and any plan.
+These are about the rules, for any hold and any plan. They stop short of the keys and the screen, and don't rule out a panic.
 - An action takes exactly one turn, or is refused and changes nothing. On every turn, everything loose has landed under the pull that the plan gives for that turn, and waiting changes nothing until that pull changes.
+- The preview comes true. If you only wait, each maneuver has exactly the falls and the damage that were forecast, on its turn, and nothing changes in between. The flight ends as "If you only wait from here" says, on the turn that it says. That leaves out the forecasts for after an accident, since those never happen. Choosing a forecast and drawing it are only tested.
 - A loose thing falls only straight along the pull in its own cell. In the spin, that's a direction that leads farthest from the pivot.
-- When things fall, each takes its weight times the cells it fell, plus the same for whatever ends up directly on top of it. A step or a strap does no damage by itself.
+- Every fall ends, and only when something stops it. Nothing passes through a bulkhead, strapped cargo or anything else in its way, and the deckhand never falls past a ladder.
+- When things fall, each takes its weight times the cells it fell, plus the same for whatever ends up directly on top of it. The weights and cells in a forecast are those same ones. A step or a strap does no damage by itself.
+- A step takes the deckhand one cell, or onto what's beside her if that won't move and she has room. It's refused just when she can do neither, or would go against the pull with no ladder. She pushes only the loose eggs or box whose cell she takes, by one cell.
+- A strap goes on or comes off only the cargo next to her, in the direction chosen. That's refused just when there's no cargo there, or it needs a strap and none is spare.
 - Strapped cargo never moves, a push never moves a crate, and no more straps are in use than are on board.
 - Nothing vanishes, shares a cell or is ever inside a bulkhead.
-- A flight is won exactly when the ship has docked with every crate at a hatch, no eggs crushed and the deckhand conscious.
+- A flight is won exactly when the ship has docked with every crate at a hatch, no eggs crushed and the deckhand conscious. It ends before docking exactly when eggs are crushed or she's knocked out.
 
 ## What's only tested
-- The preview comes true, in generated holds and after generated play.
-- Each fall stops at the first thing in its way, as in a separate model.
-- Which steps, pushes and straps are allowed.
+- The screen has the plan, the track, the countdown and the hold right, and previews the right maneuver, on every turn of a win of each flight.
+- The outlines and the panel show what waiting then does, in generated holds.
+- Just the harmful keys have warnings, in generated holds and after generated play. That the warnings fit on the screen is tested in four crowded positions.
+- Undo, restart and `f` agree with a model, after generated play.
+- The weights above, the pull of each maneuver, and that a diagonal falls up or down in the spin.
 - Every flight can be won from the keyboard, can't be won by waiting, and has too few straps.
-- The screen, the keys and the handling of the terminal.
+- The other keys, the messages, the menu, the rules page, the animation and the handling of the terminal, by examples.
 
-The flights' maps and the order of their plans are checked as they're loaded.
+## What's checked as it runs
+A flight's map is checked when it's launched, and the order of a plan when the plan is made.
