@@ -334,3 +334,12 @@ test "the crate is seen to fall, and the eggs are whole until it lands" {
 
   expect rows == [9, 10, 11, 12, 13, 14] and screen.contains("~*~*")
 }
+
+test "a fall on the last turn of a burn is seen before the engine stops" {
+  var app = launched(1), session = ui.Session.new((80, 24))
+  session.send_keys("hkkkk......h")
+  screen = render(edit session, edit app)
+  expect app.animation.is_running()
+  expect screen.contains("Turn 11, coast in 1") and screen.contains(sign_of(:burn))
+  expect press(edit app, "").contains("Turn 12, flip in 10")
+}
