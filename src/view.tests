@@ -1,9 +1,12 @@
 // A Session runs the view with no terminal.
 import extra/tui { Frame }
 import ./frames { text_in_style }
+import ./grid
+import ./hold
 import ./levels
 import ./plan { Leg, Maneuver, Plan }
 import ./solutions
+import ./sprites
 
 fn draw(edit session: ui.Session, edit app: App) -> Frame {
   session.render((edit provider) => with ui.View = edit provider { show(edit app) })
@@ -342,4 +345,77 @@ test "a fall on the last turn of a burn is seen before the engine stops" {
   expect app.animation.is_running()
   expect screen.contains("Turn 11, coast in 1") and screen.contains(sign_of(:burn))
   expect press(edit app, "").contains("Turn 12, flip in 10")
+}
+
+fn turn_in(frame: Frame) -> Size {
+  text = frame.text()
+  (_, some(rest)) = text.cut_text("Turn ") else panic("the heading has no turn")
+  rest.cut(',').0.to_int() else panic("the turn isn't a number")
+}
+
+// Returns what's in the hold's picture at this position, and is the size of a sprite.
+fn sprite_in(frame: Frame, at: (Int, Int)) -> List<Text> {
+  text = frame.text()
+  text.lines()[4 + at.1..6 + at.1].map(line => {
+    line.char_list()[2 + at.0..6 + at.0].map(char => "{char}").join("")
+  })
+}
+
+// Watches the replay. Whatever moves has to go the way that the turn on the screen pulls it.
+fn expect_falls_follow_the_screen(take app: App) {
+  (schedule, bodies) = (copy app.flight.plan, copy app.flight.hold.bodies)
+  var session = ui.Session.new((80, 24)), earlier = List<(Int, Int)>()
+  while app.animation.is_running() {
+    frame = draw(edit session, edit app)
+    now = turn_in(frame)
+    maneuver = legs_by_turn(schedule)[now].maneuver
+    expect_countdown(frame, schedule, now)
+    expect_plan_line(frame, schedule, now)
+    expect_track(frame, schedule, now)
+    expect frame.text().contains(sign_of(maneuver))
+
+    positions = List.filled_by(bodies.size, index => app.animation.position(index, 4, 2))
+    for index, (x, y) in earlier {
+      step = ((positions[index].0 - x).sign(), (positions[index].1 - y).sign())
+      if step == (0, 0) { continue }
+
+      way = maneuver.pull.at(grid.Cell { x: x / 4, y: y / 2 })
+      expect way.map(pulled => (pulled.dx, pulled.dy)) == step
+
+      // The deckhand falls feet first.
+      drawn = sprite_in(frame, positions[index])
+      if index == 0 {
+        expect drawn == sprites.of_body(hold.Body { ..bodies[0], damage: 0 }, 0, way)[..]
+      } else {
+        expect drawn[1].char_list()[1] == sprites.tag(index)
+      }
+    }
+
+    earlier = positions
+    app.animation.advance()
+  }
+}
+
+// Waits until the turn before the next maneuver.
+fn on_the_eve(take app: App) -> App {
+  next = app.flight.plan.legs_after(app.flight.turn).first()?.turn else return app
+  for _ in app.flight.turn + 1..next { app.play(:wait) }
+  app
+}
+
+test "every fall is seen under the pull that caused it, whatever key is pressed" {
+  level = each(0..levels.all.size)
+  var app = launched(level)
+  for symbol in solutions.by_level[level].chars {
+    for start in [app, on_the_eve(app)] {
+      for key in "<>^vLRUD.".chars {
+        var trial = copy start
+        trial.animation = animation.Animation.still()
+        trial.play(solutions.action_of(key))
+        expect_falls_follow_the_screen(trial)
+      }
+    }
+
+    app.play(solutions.action_of(symbol))
+  }
 }
