@@ -16,7 +16,7 @@
 
 ## Other rules
 - A flight starts on turn 0. The deckhand acts under the current pull and things land. Then the turn advances, and any maneuver for the new turn happens at once.
-- A fall finishes within its turn. Its animation is only a replay, and a move cuts it short.
+- A fall finishes within its turn. Its animation is only a replay, which shows the turn and the pull that it fell under, and a move cuts it short.
 - Things that fall together still hit each other as they land. A blow doesn't pass through to what's under the thing that's hit, and weight at rest does no harm, even on the deckhand's head.
 - A strap doesn't protect cargo from being hit.
 - The deckhand catches a ladder that she falls past, and that counts as a landing. Cargo ignores ladders.

@@ -27,6 +27,9 @@ pub fn App.new() -> App { App { menu_choice: 0, flight: levels.all[0].launch() }
 
 pub fn App.level(self) -> Level { levels.all[@level_index] }
 
+// While a fall is replayed, the screen stays on the turn that it happened on.
+pub fn App.shown_turn(self) -> Size { @animation.turn() else @flight.turn }
+
 pub fn App.launch(edit self, level_index: Size) {
   self = App { level_index, flight: levels.all[level_index].launch() }
 }

@@ -12,8 +12,9 @@ pub type Outcome = delivered | missed_hatch | eggs_crushed | knocked_out
 // An accident ends the flight at once.
 pub fn Outcome.is_accident(self) -> Bool { self is :eggs_crushed | :knocked_out }
 
-// What fell during a turn: first because of the deckhand, and then because of a maneuver.
-pub data TurnReport { after_action: List<Fall>, after_maneuver: List<Fall> }
+// What fell when `turn` was played: first because of the deckhand, and then because of the next
+// turn's maneuver.
+pub data TurnReport { turn: Size, after_action: List<Fall>, after_maneuver: List<Fall> }
 
 pub type Flight { pub readonly plan: Plan, pub readonly hold: Hold, pub readonly turn: Size = 0 }
   // A maneuver is never late: by its turn, everything that it pulls loose has landed.
@@ -49,13 +50,14 @@ pub fn Flight.act(edit self, action: Action) -> TurnReport {
     maneuvered = landed.hold.settled(@pull())
     succeeds
       and @hold == maneuvered.hold
+      and result.turn == old @turn
       and result.after_action == landed.falls
       and result.after_maneuver == maneuvered.falls
   } else {
     fails
   }
 
-  current_pull = @pull()
+  (turn, current_pull) = (@turn, @pull())
   match action {
     :walk(direction) => @hold.walk(direction, current_pull)
     :strap(direction) => @hold.toggle_strap(direction)
@@ -64,7 +66,7 @@ pub fn Flight.act(edit self, action: Action) -> TurnReport {
 
   after_action = @hold.settle(current_pull)
   @turn += 1
-  TurnReport { after_action, after_maneuver: @hold.settle(@plan.pull_on(@turn)) }
+  TurnReport { turn, after_action, after_maneuver: @hold.settle(@plan.pull_on(@turn)) }
 }
 
 // For claims: the hold after an action and before anything falls, or none if it's refused.

@@ -27,7 +27,7 @@ pub table arrow(direction: Direction) -> Str {
 }
 
 pub fn draw(edit frame: Frame, current: Flight, forecast: Forecast?) {
-  draw_ship(edit frame, current)
+  draw_ship(edit frame, current, current.turn)
   if forecast is some(ahead) { draw_landings(edit frame, ahead) }
   for index, body in current.hold.bodies {
     draw_body(edit frame, body, index, corner(body.cell), current.pull())
@@ -35,16 +35,17 @@ pub fn draw(edit frame: Frame, current: Flight, forecast: Forecast?) {
 }
 
 pub fn draw_falling(edit frame: Frame, current: Flight, falling: Animation) {
-  draw_ship(edit frame, current)
+  turn = falling.turn() else panic("nothing is falling")
+  draw_ship(edit frame, current, turn)
   for index, body in current.hold.bodies {
     (x, y) = falling.position(index, sprites.width, sprites.height)
-    in_midair = Body { ..body, damage: body.damage - falling.damage_to_come(index) }
-    draw_body(edit frame, in_midair, index, (1 + x, 1 + y), current.pull())
+    in_midair = falling.rewound(body, index)
+    draw_body(edit frame, in_midair, index, (1 + x, 1 + y), current.plan.pull_on(turn))
   }
 }
 
-fn draw_ship(edit frame: Frame, current: Flight) {
-  maneuver = current.plan.leg_on(current.turn).maneuver
+fn draw_ship(edit frame: Frame, current: Flight, turn: Size) {
+  maneuver = current.plan.leg_on(turn).maneuver
   draw_hull(edit frame, maneuver)
   for y in 0..grid.rows {
     for x in 0..grid.columns {

@@ -3,11 +3,12 @@ import extra/term_ui as ui
 import extra/tui { Key, Run }
 import ./animation
 import ./app { App }
-import ./flight { Flight, Outcome }
+import ./flight { Outcome }
 import ./grid { Direction }
 import ./hold { Refusal }
 import ./pages
 import ./palette
+import ./plan { Plan }
 import ./preview_panel
 import ./scene
 import ./levels
@@ -75,7 +76,7 @@ fn menu_keys(edit app: App, choice: Size) {
 
 fn flight_screen(edit app: App) {
   heading(app)
-  flight_plan(app.flight)
+  flight_plan(app.flight.plan, app.shown_turn())
   if app.animation.is_running() { falling_cargo(edit app) } else { resting_cargo(app) }
   key_line([
     ("←↓↑→", "walk, push"),
@@ -140,51 +141,46 @@ fn is_pointing(direction: Direction) -> Bool {
 }
 
 fn heading(app: App) {
-  current = app.flight
+  (current, now) = (app.flight, app.shown_turn())
   ui.row(gap: 3, () => {
     ui.label("{app.level_index + 1}. {app.level().title}", style: palette.strong, width: :fill)
     ui.label(
       "Spare straps {current.hold.spare_straps()}/{current.hold.straps}",
       style: palette.caution,
     )
-    ui.label("Turn {current.turn}, {countdown(current)}", style: palette.strong)
+    ui.label("Turn {now}, {countdown(current.plan, now)}", style: palette.strong)
   })
 }
 
-fn countdown(current: Flight) -> Text {
-  if current.plan.legs_after(current.turn).first() is some(next) {
-    return "{next.maneuver} in {next.turn - current.turn}"
+fn countdown(schedule: Plan, now: Size) -> Text {
+  if schedule.legs_after(now).first() is some(next) {
+    return "{next.maneuver} in {next.turn - now}"
   }
 
-  turns_left = current.plan.docking_turn - current.turn
+  turns_left = schedule.docking_turn - now
   if turns_left > 0 { "dock in {turns_left}" } else { "docked" }
 }
 
 // Lists each maneuver with its turn, above a track that has a mark for every turn.
-fn flight_plan(current: Flight) {
-  plan = current.plan
+fn flight_plan(schedule: Plan, now: Size) {
   var names: List<Run> = [Run { text: "Plan", style: palette.faint }]
-  for leg in plan.legs {
-    style = tui.Style {
-      ..palette.of_maneuver(leg.maneuver),
-      reverse: leg == plan.leg_on(current.turn),
-    }
-
+  for leg in schedule.legs {
+    style = tui.Style { ..palette.of_maneuver(leg.maneuver), reverse: leg == schedule.leg_on(now) }
     names.push(Run { text: " {leg.maneuver} {leg.turn} ", style })
   }
 
-  names.push(Run { text: " dock {plan.docking_turn}", style: palette.good })
+  names.push(Run { text: " dock {schedule.docking_turn}", style: palette.good })
   ui.styled_text(names, wraps: false)
 
-  mark_width = (screen_width - 3) / plan.docking_turn
-  var track = List.filled_by(plan.docking_turn, turn => {
-    text = if turn < current.turn {
+  mark_width = (screen_width - 3) / schedule.docking_turn
+  var track = List.filled_by(schedule.docking_turn, turn => {
+    text = if turn < now {
       "━".repeat(mark_width)
     } else {
-      (if turn == current.turn { "▶" } else { "·" }).pad_end(mark_width)
+      (if turn == now { "▶" } else { "·" }).pad_end(mark_width)
     }
 
-    Run { text, style: palette.of_maneuver(plan.leg_on(turn).maneuver) }
+    Run { text, style: palette.of_maneuver(schedule.leg_on(turn).maneuver) }
   })
 
   track.push(Run { text: "◆", style: palette.good })

@@ -364,7 +364,7 @@ fn sprite_in(frame: Frame, at: (Int, Int)) -> List<Text> {
 // Watches the replay. Whatever moves has to go the way that the turn on the screen pulls it.
 fn expect_falls_follow_the_screen(take app: App) {
   (schedule, bodies) = (copy app.flight.plan, copy app.flight.hold.bodies)
-  var session = ui.Session.new((80, 24)), earlier = List<(Int, Int)>()
+  var session = ui.Session.new((80, 24))
   while app.animation.is_running() {
     frame = draw(edit session, edit app)
     now = turn_in(frame)
@@ -375,24 +375,25 @@ fn expect_falls_follow_the_screen(take app: App) {
     expect frame.text().contains(sign_of(maneuver))
 
     positions = List.filled_by(bodies.size, index => app.animation.position(index, 4, 2))
-    for index, (x, y) in earlier {
-      step = ((positions[index].0 - x).sign(), (positions[index].1 - y).sign())
+    app.animation.advance()
+    if not app.animation.is_running() { break }
+
+    for index, (x, y) in positions {
+      (next_x, next_y) = app.animation.position(index, 4, 2)
+      step = ((next_x - x).sign(), (next_y - y).sign())
       if step == (0, 0) { continue }
 
       way = maneuver.pull.at(grid.Cell { x: x / 4, y: y / 2 })
       expect way.map(pulled => (pulled.dx, pulled.dy)) == step
 
       // The deckhand falls feet first.
-      drawn = sprite_in(frame, positions[index])
+      drawn = sprite_in(frame, (x, y))
       if index == 0 {
         expect drawn == sprites.of_body(hold.Body { ..bodies[0], damage: 0 }, 0, way)[..]
       } else {
         expect drawn[1].char_list()[1] == sprites.tag(index)
       }
     }
-
-    earlier = positions
-    app.animation.advance()
   }
 }
 
