@@ -150,7 +150,16 @@ fn model_warnings(current: Flight) -> List<Run> {
   grave + mild
 }
 
+// Reads from a warning whether its harm ends the flight, and how much damage it does.
+fn harm_in(run: Run) -> (Bool, Int) {
+  damage = run.text.words().list().filter_map(word => word.to_int()).first()
+  (run.text.ends_with("! "), damage else panic("a warning has no damage"))
+}
+
 fn expect_warnings(current: Flight) {
+  // No warning comes after a milder one, so a shortage of room never hides the worst.
+  expect warnings(current, room: 1000).map(harm_in).reversed().is_sorted()
+
   in_full = model_warnings(current)
   expect warnings(current, room: max(in_full.size, 1)) == in_full
 
