@@ -24,6 +24,6 @@
 - A coast moves nothing, so the preview skips it. Tab can look past a maneuver that would end the flight, as if the flight went on.
 - A landing outline is hidden if something is in that cell now. The panel still has its damage.
 - If the eggs are crushed and the deckhand is knocked out on the same turn, the verdict is about the eggs.
-- If a key would hurt the eggs or the deckhand more this turn than waiting would, a warning replaces the briefing, worst first. If there are more than four, three are given in full, and the rest only by their keys.
+- If a key would hurt the eggs or the deckhand more this turn than waiting would, a warning replaces the briefing. Those that end the flight come first, and then the greatest damage. If there are more than four, three are given in full, and the rest only by their keys.
 - Undo has no limit, and also takes back a restart, a loss or a whole `f`. Starting another flight clears it.
 - Every flight is open from the start, and nothing is saved.

@@ -83,7 +83,7 @@ fn prospects(current: Flight) {
 pub fn warnings(current: Flight, room: Size) -> List<Run> {
   require room > 0
 
-  risks = preview.risks(current).sorted_by(risk => not risk.breaks_it)
+  risks = preview.risks(current).sorted_by(risk => (not risk.breaks_it, -risk.damage))
   if risks.size <= room { return risks.map(risk => warning(current, risk)) }
   risks[..room - 1].map(risk => warning(current, risk)) + [summary(risks[room - 1..])]
 }

@@ -147,7 +147,7 @@ fn model_warnings(current: Flight) -> List<Run> {
     }
   }
 
-  grave + mild
+  grave.sorted_by(run => -harm_in(run).1) + mild.sorted_by(run => -harm_in(run).1)
 }
 
 // Reads from a warning whether its harm ends the flight, and how much damage it does.

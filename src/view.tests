@@ -277,7 +277,7 @@ test "so does taking off a strap that the eggs need" {
   // She's standing on the eggs, so both would fall three cells.
   (warned, done) = (screen_after(5, "lkkhsf"), screen_after(5, "lkkhsfs"))
   expect message_in(warned)
-    == "The strap ← does 6 damage to eggs B! Going ↑ does 2 damage to you. The strap ← does 3 damage to you."
+    == "The strap ← does 6 damage to eggs B! The strap ← does 3 damage to you. Going ↑ does 2 damage to you."
   expect done.contains("total 6: CRUSHED") and done.contains("total 3, knocked out at 10")
 }
 
@@ -289,7 +289,7 @@ fn message_after(level: Size, script: Str) -> Text {
 
 test "every harmful key is named, even with more warnings than fit" {
   expect message_after(6, "...^^<<>>>v>>><<^^<D")
-    == "The strap ↓ does 4 damage to eggs B! Going ↑ does 1 damage to you. Going ↑ does 1 damage to eggs B. More harm: going ↓, strap ↓."
+    == "The strap ↓ does 4 damage to eggs B! Going ↓ does 2 damage to you. The strap ↓ does 2 damage to you. More harm: going ↑."
 
   // Each of these has six.
   (level, script) =
