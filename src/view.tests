@@ -203,6 +203,10 @@ test "a restart can be undone" {
   expect screen_after(0, "llru") == screen_after(0, "ll")
 }
 
+test "a restart previews the first maneuver, wherever Tab had got to" {
+  expect screen_after(7, "\t\t\tlr").contains("Preview: flip on turn 18")
+}
+
 test "any keys can be pressed on a screen of any size" (
   level: u8,
   columns: u8,
