@@ -207,6 +207,17 @@ test "a restart previews the first maneuver, wherever Tab had got to" {
   expect screen_after(7, "\t\t\tlr").contains("Preview: flip on turn 18")
 }
 
+test "a restart brings back the opening screen, whatever came before" (
+  level: u8,
+  choices: List<u8>,
+) {
+  index = level % levels.all.size
+  keys = "hjkls.f\tuir"
+  var typed = ""
+  for choice in choices { typed.push_char(Char(keys[choice % keys.size])) }
+  expect screen_after(index, "{typed}r") == screen_after(index, "")
+}
+
 test "any keys can be pressed on a screen of any size" (
   level: u8,
   columns: u8,
