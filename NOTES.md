@@ -22,6 +22,7 @@
 - The deckhand catches a ladder that she falls past, and that counts as a landing. Cargo ignores ladders.
 - She pushes one thing at a time, by one cell, and can't pull.
 - A coast moves nothing, so the preview skips it. Tab can look past a maneuver that would end the flight, as if the flight went on.
+- A maneuver that's chosen with Tab stays in the preview through moves and undo, while it's still to come. A restart goes back to the first.
 - A landing outline is hidden if something is in that cell now. The panel still has its damage.
 - If the eggs are crushed and the deckhand is knocked out on the same turn, the verdict is about the eggs.
 - If a key would hurt the eggs or the deckhand more this turn than waiting would, a warning replaces the briefing. Those that end the flight come first, and then the greatest damage. If there are more than four, three are given in full, and the rest only by their keys.

@@ -112,9 +112,12 @@ pub fn App.fast_forward(edit self) {
   }
 }
 
-// A restart can be undone too.
+// Only the history is kept, so that a restart can be undone too.
 pub fn App.restart(edit self) {
-  if @flight.turn > 0 { @advance_to(@level().launch()) }
+  var history = replace(edit @history, [])
+  if @flight.turn > 0 { history.push(@flight) }
+  @launch(@level_index)
+  @history = history
 }
 
 pub fn App.undo(edit self) {
