@@ -28,7 +28,7 @@ Loose things fall down in a burn, float in a coast, and fall away from the pivot
 | crate | 5 | only dents |
 
 ## What's proved
-These are about the rules, for any hold and any plan. They stop short of the keys and the screen, and don't rule out a panic.
+These are about the rules, for any hold and any plan. They stop short of the keys and the screen.
 - An action takes exactly one turn, or is refused and changes nothing. On every turn, everything loose has landed under the pull that the plan gives for that turn, and waiting changes nothing until that pull changes.
 - The preview comes true. If you only wait, each maneuver has exactly the falls and the damage that were forecast, on its turn, and nothing changes in between. The flight ends as "If you only wait from here" says, on the turn that it says. That leaves out the forecasts for after an accident, since those never happen. Choosing a forecast and drawing it are only tested.
 - A loose thing falls only straight along the pull in its own cell. In the spin, that's a direction that leads farthest from the pivot.
@@ -39,6 +39,7 @@ These are about the rules, for any hold and any plan. They stop short of the key
 - Strapped cargo never moves, a push never moves a crate, and no more straps are in use than are on board.
 - Nothing vanishes, shares a cell or is ever inside a bulkhead.
 - A flight is won exactly when the ship has docked with every crate at a hatch, no eggs crushed and the deckhand conscious. It ends before docking exactly when eggs are crushed or she's knocked out.
+- Playing a turn and making a forecast both come to an end. They can't panic in the game's own code, unless a count of turns or damage passes 2^56, or the flight is already over.
 
 ## What's only tested
 - The screen has the plan, the track, the countdown and the hold right, and previews the right maneuver, on every turn of a win of each flight.

@@ -73,7 +73,8 @@ pub fn Hold.settle(edit self, pull: Pull) -> List<Fall> {
         and @bodies[i].damage == landed[i].damage + (if i < index { falls[i].damage() } else { 0 })
     }
 
-    @bodies[index].damage += fall.damage()
+    total = @bodies[index].damage + fall.damage()
+    @bodies[index].damage = Size.of(total) else panic("no flight is long enough to do 2^56 damage")
   }
 
   falls

@@ -1,4 +1,6 @@
 // One flight: a hold, a plan, and the turns that pass until the ship docks.
+must only panic explicitly
+
 import ./grid { Direction }
 import ./hold { Fall, Hold, has_same_load, is_at_rest }
 import ./plan { Plan }
@@ -30,6 +32,7 @@ pub fn Flight.pull(self) -> Pull { @plan.pull_on(@turn) }
 // Plays one turn. An action that's refused takes no time.
 pub fn Flight.act(edit self, action: Action) -> TurnReport {
   require @outcome() is none
+  claim terminates
   claim if fails { self == old self } else { @turn == old @turn + 1 and @plan == old @plan }
 
   // Nothing is lost, and what stays strapped stays put.

@@ -1,4 +1,5 @@
 // The cells of the hold, seen from the side. Row 0 is at the top, and the engine is under the last.
+must only panic explicitly
 
 pub const columns = 11
 pub const rows = 7

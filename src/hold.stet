@@ -1,4 +1,6 @@
 // The hold and everything in it.
+must only panic explicitly
+
 part falling, deckhand
 
 import ./grid { Cell, Direction }

@@ -1,4 +1,6 @@
 // The flight plan: which maneuver begins on which turn.
+must only panic explicitly
+
 import ./pull { Pull }
 
 pub table Maneuver | pull: Pull {
@@ -18,6 +20,7 @@ pub data Plan { legs: List<Leg>, docking_turn: Size }
 
 // Returns the leg that the ship is flying on this turn.
 pub fn Plan.leg_on(self, turn: Size) -> Leg {
+  claim never panics
   claim @legs.has(result) and result.turn <= turn
   claim every leg in @legs {
     if leg.turn <= turn { leg.turn < result.turn or leg == result }

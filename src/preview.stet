@@ -1,4 +1,6 @@
 // Looking ahead, by trying things on a copy of the flight.
+must only panic explicitly
+
 part preview_proof
 
 import ./flight { Action, Flight, Outcome, outcome_on_docking }
@@ -12,6 +14,8 @@ pub data Forecast { leg: Leg, falls: List<Fall>, hold: Hold }
 // Returns a forecast for each maneuver that's still to come, supposing that the deckhand only
 // waits.
 pub fn forecasts(current: Flight) -> List<Forecast> {
+  claim terminates
+
   // There's one for each maneuver to come, and each starts from the hold that the last one left.
   claim result.map(forecast => forecast.leg) == current.plan.legs_after(current.turn)
   claim every i, forecast in result {

@@ -4,6 +4,7 @@ part of preview
 // Reads the preview, waits a turn at a time until the flight ends, and returns whether all of it
 // came true. The game never calls this. It's here for its claim, which covers every flight.
 pub fn comes_true(start: Flight) -> Bool {
+  claim terminates
   claim result
 
   promised = forecasts(start)

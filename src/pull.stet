@@ -1,4 +1,6 @@
 // Which way things fall.
+must only panic explicitly
+
 import ./grid { Cell, Direction, pivot }
 
 pub type Pull = downward | weightless | outward
