@@ -40,7 +40,7 @@ pub fn App.move_choice(edit self, rows: Int) {
   if @menu_choice is some(choice) { @menu_choice = (choice + rows).floor_mod(levels.all.size) }
 }
 
-// Choosing the flight that's under way goes back to it, so a look at the menu loses nothing.
+// Choosing the current flight goes back to it, so a look at the menu loses nothing.
 pub fn App.choose(edit self, level_index: Size) {
   if level_index == @level_index { @menu_choice = none } else { @launch(level_index) }
 }

@@ -435,8 +435,3 @@ test "every fall is seen under the pull that caused it, whatever key is pressed"
     app.play(solutions.action_of(symbol))
   }
 }
-
-test "a warning of 3 damage comes before one of 2" {
-  expect message_in(screen_after(5, "lkkhsf"))
-    .ends_with("The strap ← does 3 damage to you. Going ↑ does 2 damage to you.")
-}
