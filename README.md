@@ -34,7 +34,7 @@ These are about the rules, for any hold and any plan. They stop short of the key
 - A loose thing falls only straight along the pull in its own cell. In the spin, that's a direction that leads farthest from the pivot.
 - Every fall ends, and only when something stops it. Nothing passes through a bulkhead, strapped cargo or anything else in its way, and the deckhand never falls past a ladder.
 - When things fall, each takes its weight times the cells it fell, plus the same for whatever ends up directly on top of it. The weights and cells in a forecast are those same ones. A step or a strap does no damage by itself.
-- A step takes the deckhand one cell, or onto what's beside her if that won't move and she has room. It's refused just when she can do neither, or would go against the pull with no ladder. She pushes only the loose eggs or box whose cell she takes, by one cell.
+- A step takes the deckhand one cell, or onto what's beside her if that won't move, she has room and she isn't weightless. It's refused just when she can do neither, or would go against the pull with no ladder. She pushes only the loose eggs or box whose cell she takes, by one cell.
 - A strap goes on or comes off only the cargo next to her, in the direction chosen. That's refused just when there's no cargo there, or it needs a strap and none is spare.
 - Strapped cargo never moves, a push never moves a crate, and no more straps are in use than are on board.
 - Nothing vanishes, shares a cell or is ever inside a bulkhead.
@@ -44,11 +44,12 @@ These are about the rules, for any hold and any plan. They stop short of the key
 ## What's only tested
 - The screen has the plan, the track, the countdown and the hold right, and previews the right maneuver, on every turn of a win of each flight.
 - The outlines and the panel show what waiting then does, in generated holds.
-- Just the harmful keys have warnings, in generated holds and after generated play. That the warnings fit on the screen is tested in four crowded positions.
-- Undo, restart and `f` agree with a model, after generated play.
-- The weights above, the pull of each maneuver, and that a diagonal falls up or down in the spin.
+- Just the keys that do more harm than waiting have warnings, worst first, in generated holds and after generated play. That the warnings fit on the screen is tested in four crowded positions.
+- Undo, restart and `f` agree with a model, after generated play. A restart brings back the opening screen, after generated keys.
+- A fall is replayed on the turn and along the pull that it fell under, for every key on each turn of a win of each flight.
+- Reading a map, the weights above, the pull of each maneuver, and that a diagonal falls up or down in the spin.
 - Every flight can be won from the keyboard, can't be won by waiting, and has too few straps.
-- The other keys, the messages, the menu, the rules page, the animation and the handling of the terminal, by examples.
+- The other keys, the messages, the menu, the rules page, the rest of the animation and the handling of the terminal, by examples.
 
 ## What's checked as it runs
-A flight's map is checked when it's launched, and the order of a plan when the plan is made.
+A flight's map is checked for its size, its symbols and a deckhand when it's launched, and the order of a plan when the plan is made.
