@@ -21,6 +21,19 @@ pub fn Hold.walk(edit self, direction: Direction, pull: Pull) {
     fails
   }
 
+  // A refusal gives the first reason that applies.
+  claim if fails Refusal(reason) { reason == reason_against(old self, direction, pull) }
+
+  // She's never told of a crate or a strap that isn't in her way, whatever that rule says.
+  spec target = (old @deckhand()).cell.neighbor(direction)
+  claim if fails :too_heavy {
+    any was in old @bodies { was.cell == target and was.kind is :crate }
+  }
+
+  claim if fails :strapped {
+    any was in old @bodies { was.cell == target and was.is_strapped }
+  }
+
   // Cargo moves only if she takes its cell, and then by one cell in her direction.
   claim every i in 1..@bodies.size {
     from = (old @bodies)[i].cell
@@ -97,6 +110,11 @@ pub fn Hold.toggle_strap(edit self, direction: Direction) {
     }
   }
 
+  // A refusal blames the straps just when there's cargo there.
+  claim if fails Refusal(reason) {
+    reason == if (old @bodies).any(was => was.cell == target) { :no_straps } else { :no_cargo }
+  }
+
   index = @cargo_toward(direction) else fail Refusal.no_cargo
   if not @bodies[index].is_strapped and @spare_straps() == 0 { fail Refusal.no_straps }
   @bodies[index].is_strapped = not @bodies[index].is_strapped
@@ -119,6 +137,17 @@ spec fn destination(hold: Hold, direction: Direction, pull: Pull) -> Cell? {
 
   top = ahead.neighbor(floor.opposite())
   if is_vacant(hold, here.neighbor(floor.opposite())) and is_vacant(hold, top) { top } else { none }
+}
+
+// Why a step isn't allowed, supposing that it isn't.
+spec fn reason_against(hold: Hold, direction: Direction, pull: Pull) -> Refusal {
+  here = hold.bodies[0].cell
+  ahead = here.neighbor(direction) else return :blocked
+  is_climbing = pull.at(here) is some(floor) and direction == floor.opposite()
+  if is_climbing and hold.deck.at(ahead) is not :ladder { return :no_ladder }
+  if hold.bodies.any(body => body.cell == ahead and body.kind is :crate) { return :too_heavy }
+  if hold.bodies.any(body => body.cell == ahead and body.is_strapped) { return :strapped }
+  :blocked
 }
 
 spec fn can_push(hold: Hold, cell: Cell, direction: Direction) -> Bool {

@@ -26,6 +26,17 @@ test "clambering needs headroom" {
   expect walked([".#.........", "@#........."], :right) fails :blocked
 }
 
+test "eggs or a box that's jammed has no room, and isn't too heavy" {
+  jam = each("e#", "b#", "eb", "bC")
+  expect walked(["@{jam}........"], :right, :weightless) fails :blocked
+}
+
+test "a strapped crate is too heavy, since taking its strap off wouldn't help" {
+  var hold = hold_of(["@C........."])
+  hold.toggle_strap(:right)
+  expect hold.walk(:right, :weightless) fails :too_heavy
+}
+
 test "only a ladder leads against the pull" {
   expect walked(["@.........."], :up) fails :no_ladder
   expect walked(["|..........", "@.........."], :up) == ["@..........", "..........."]

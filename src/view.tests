@@ -169,6 +169,24 @@ test "a refusal is explained, and takes no turn" {
   expect screen.contains("You need a ladder") and screen.contains("Turn 0,")
 }
 
+test "each refusal has its own words" {
+  (level, keys, reason) = each(
+    (0, "j", "There's no room to go that way."),
+    (0, "k", "You need a ladder to go against the pull."),
+    (0, "fkkkkkllj", "That crate is too heavy to push. Only the ship can move it."),
+    (1, "hkkkksfl", "That's strapped in place."),
+    (0, "s", "There's no cargo there to strap. Stand next to some."),
+    (4, "llkkkhlllsj", "There's no cargo there to strap. Stand next to some."),
+    (0, "hhs", "You have no strap to spare."),
+  )
+  expect screen_after(level, keys).lines()[20].trim() == reason
+}
+
+test "eggs that are jammed against the hull leave no room" {
+  screen = screen_after(0, "lllll")
+  expect message_in(screen) == "There's no room to go that way." and screen.contains("Turn 4,")
+}
+
 test "with cargo on two sides, s asks which, and Esc takes the question back" {
   between = "llkkkhlll"
   expect screen_after(4, "{between}s").contains("Which cargo?")
