@@ -197,9 +197,20 @@ fn message(app: App) -> List<Run> {
     none if app.flight.outcome() is some(outcome) => verdict(outcome, app.is_last_level())
     none => {
       warnings = preview_panel.warnings(app.flight, room: message_height * warnings_per_line)
-      if warnings.is_empty() { [Run { text: app.level().briefing }] } else { warnings }
+      if warnings.is_empty() { [Run { text: app.level().briefing }] } else { in_lines(warnings) }
     }
   }
+}
+
+// Left to wrap by itself, a line would end in the middle of a warning.
+fn in_lines(warnings: [Run]) -> List<Run> {
+  var runs = List<Run>()
+  for index, warning in warnings {
+    if index > 0 and index % warnings_per_line == 0 { runs.push(Run { text: "\n" }) }
+    runs.push(warning)
+  }
+
+  runs
 }
 
 fn verdict(outcome: Outcome, is_last_level: Bool) -> List<Run> {

@@ -298,9 +298,9 @@ test "the damage that the preview showed is the damage that's done" {
   expect screen_after(0, "fff").contains("total 16: CRUSHED")
 }
 
-fn message_in(screen: Str) -> Text {
-  screen.lines()[20..22].map(line => line.trim()).join(" ").trim()
-}
+fn message_lines(screen: Str) -> List<Text> { screen.lines()[20..22].map(line => copy line.trim()) }
+
+fn message_in(screen: Str) -> Text { message_lines(screen).join(" ").trim() }
 
 test "a step that would do harm has a warning" {
   expect screen_after(1, "hkkkkl").contains("Going → does 4 damage to eggs B!")
@@ -312,6 +312,16 @@ test "so does taking off a strap that the eggs need" {
   expect message_in(warned)
     == "The strap ← does 6 damage to eggs B! The strap ← does 3 damage to you. Going ↑ does 2 damage to you."
   expect done.contains("total 6: CRUSHED") and done.contains("total 3, knocked out at 10")
+}
+
+// In flight 7, these keys leave her beside two pieces of cargo, with four harms to be warned of.
+const to_four_warnings = "lhlhlhlklljhhkhsh."
+
+test "each warning is whole on a line" {
+  expect message_lines(screen_after(6, to_four_warnings)) == [
+    "The strap ← does 4 damage to eggs B! Going ↑ does 3 damage to you.",
+    "The strap ← does 2 damage to you. Going → does 1 damage to you.",
+  ]
 }
 
 fn message_after(level: Size, script: Str) -> Text {
