@@ -80,10 +80,13 @@ fn prospects(current: Flight) {
 
 // Warns of each key that would do harm this turn, worst first. It's empty if none would. If there's
 // not `room` for a sentence about each harm, the last one names the keys for all the rest.
-pub fn warnings(current: Flight, room: Size) -> List<Run> {
+// `only_straps` is for when a direction can't be a step.
+pub fn warnings(current: Flight, room: Size, only_straps: Bool = false) -> List<Run> {
   require room > 0
 
-  risks = preview.risks(current).sorted_by(risk => (not risk.breaks_it, -risk.damage))
+  risks = preview.risks(current)
+    .filter(risk => risk.action is :strap(_) or not only_straps)
+    .sorted_by(risk => (not risk.breaks_it, -risk.damage))
   if risks.size <= room { return risks.map(risk => warning(current, risk)) }
   risks[..room - 1].map(risk => warning(current, risk)) + [summary(risks[room - 1..])]
 }

@@ -161,7 +161,13 @@ fn expect_warnings(current: Flight) {
   expect warnings(current, room: 1000).map(harm_in).reversed().is_sorted()
 
   in_full = model_warnings(current)
-  expect warnings(current, room: max(in_full.size, 1)) == in_full
+  of_straps = in_full.filter(run => run.text.starts_with("The strap"))
+  expect_in_any_room(current, in_full, only_straps: false)
+  expect_in_any_room(current, of_straps, only_straps: true)
+}
+
+fn expect_in_any_room(current: Flight, in_full: [Run], only_straps: Bool) {
+  expect warnings(current, max(in_full.size, 1), only_straps) == in_full
 
   for room in 1..in_full.size {
     (kept, rest) = (in_full[..room - 1], in_full[room - 1..])
@@ -174,7 +180,7 @@ fn expect_warnings(current: Flight) {
 
     // The worst of the rest comes first, and sets the tone.
     last = Run { ..rest[0], text: "More harm: {keys.join(", ")}{rest[0].text.last_bytes(2)}" }
-    expect warnings(current, room) == kept + [last]
+    expect warnings(current, room, only_straps) == kept + [last]
   }
 }
 

@@ -3,7 +3,7 @@ import extra/term_ui as ui
 import extra/tui { Key, Run }
 import ./animation
 import ./app { App }
-import ./flight { Outcome }
+import ./flight { Flight, Outcome }
 import ./grid { Direction }
 import ./hold { Refusal }
 import ./pages
@@ -189,10 +189,9 @@ fn flight_plan(schedule: Plan, now: Size) {
 
 fn message(app: App) -> List<Run> {
   match app.prompt {
-    some(:refused(refusal)) => [Run { text: explain(refusal), style: palette.caution }]
-    some(:which_cargo) => [
-      Run { text: "Which cargo? Press its direction, or Esc.", style: palette.caution },
-    ]
+    some(:refused(refusal)) => above_warnings(explain(refusal), app.flight, only_straps: false)
+    some(:which_cargo) =>
+      above_warnings("Which cargo? Press its direction, or Esc.", app.flight, only_straps: true)
     some(:hint) => [Run { text: "Hint: ", style: palette.good }, Run { text: app.level().hint }]
     none if app.flight.outcome() is some(outcome) => verdict(outcome, app.is_last_level())
     none => {
@@ -200,6 +199,11 @@ fn message(app: App) -> List<Run> {
       if warnings.is_empty() { [Run { text: app.level().briefing }] } else { in_lines(warnings) }
     }
   }
+}
+
+fn above_warnings(notice: Str, current: Flight, only_straps: Bool) -> List<Run> {
+  warnings = preview_panel.warnings(current, room: warnings_per_line, only_straps: only_straps)
+  [Run { text: "{notice}\n", style: palette.caution }] + warnings
 }
 
 // Left to wrap by itself, a line would end in the middle of a warning.

@@ -324,6 +324,69 @@ test "each warning is whole on a line" {
   ]
 }
 
+test "the warnings stay up under a refusal" {
+  expect message_lines(screen_after(1, "hkkkkk"))
+    == ["You need a ladder to go against the pull.", "Going ← does 4 damage to you."]
+  expect message_lines(screen_after(6, "{to_four_warnings}h")) == [
+    "That's strapped in place.",
+    "The strap ← does 4 damage to eggs B! More harm: going ↑→, strap ←.",
+  ]
+}
+
+test "under the question of which cargo, only straps are warned of" {
+  expect message_lines(screen_after(6, "{to_four_warnings}s")) == [
+    "Which cargo? Press its direction, or Esc.",
+    "The strap ← does 4 damage to eggs B! The strap ← does 2 damage to you.",
+  ]
+  expect screen_after(6, "{to_four_warnings}s\x1b") == screen_after(6, to_four_warnings)
+}
+
+// Returns whether the screen has a sentence about this key, or names it after "More harm".
+fn warns_of(screen: Str, cause: Str, summed_up: Str, arrow: Str) -> Bool {
+  message_lines(screen).any(line => {
+    line.contains("{cause} {arrow} does ")
+      or line.cut_text("More harm: ").1 is some(keys)
+        and keys.split(',').any(part => part.contains(summed_up) and part.contains(arrow))
+  })
+}
+
+fn does_more_harm(take tried: App, action: flight.Action) -> Bool {
+  var idle = copy tried
+  idle.play(:wait)
+  tried.play(action)
+  tried.flight.turn == idle.flight.turn and any index, body in tried.flight.hold.bodies {
+    body.kind is :eggs | :deckhand and body.damage > idle.flight.hold.bodies[index].damage
+  }
+}
+
+fn expect_harm_is_on_screen(app: App, screen: Str) {
+  can_step = not screen.contains("Which cargo?")
+  for direction in Direction.all {
+    arrow = scene.arrow(direction)
+    expect warns_of(screen, "Going", "going", arrow)
+      == (can_step and does_more_harm(app, :walk(direction)))
+    expect warns_of(screen, "The strap", "strap", arrow) == does_more_harm(app, :strap(direction))
+  }
+}
+
+test "just the harmful keys are warned of on the screen, whatever else it has to say" (
+  level: u8,
+  turns: u8,
+  choices: List<u8>,
+) {
+  index = level % levels.all.size
+  script = solutions.by_level[index].char_list()
+  var app = launched(index)
+  for symbol in script[..turns % (script.size + 1)] { app.play(solutions.action_of(symbol)) }
+
+  keys = "hjklhjklss.fu\x1b"
+  for choice in choices {
+    screen = press(edit app, "{Char(keys[choice % keys.size])}")
+    expect_harm_is_on_screen(app, screen)
+    expect not screen.contains("…")
+  }
+}
+
 fn message_after(level: Size, script: Str) -> Text {
   var app = launched(level)
   for symbol in script.chars { app.play(solutions.action_of(symbol)) }
@@ -339,6 +402,20 @@ test "every harmful key is named, even with more warnings than fit" {
     each((3, ".><..>><<<<^^^<<vv^.>>"), (4, ">>^^^<L>><<<<R>>^v^.>"), (5, ">^^<<<L^^^>vv^^vv."))
   crowded = message_after(level, script)
   expect crowded.contains("More harm: ") and not crowded.contains("…")
+}
+
+test "in a crowded spot, no key hides a warning or cuts one off" {
+  (level, script) = each(
+    (3, ".><..>><<<<^^^<<vv^.>>"),
+    (4, ">>^^^<L>><<<<R>>^v^.>"),
+    (5, ">^^<<<L^^^>vv^^vv."),
+    (6, "...^^<<>>>v>>><<^^<D"),
+  )
+  var app = launched(level)
+  for symbol in script.chars { app.play(solutions.action_of(symbol)) }
+  screen = press(edit app, "{each("", "s")}{each("", "h", "j", "k", "l")}")
+  expect_harm_is_on_screen(app, screen)
+  expect not screen.contains("…")
 }
 
 test "the game opens on the menu, where a flight is chosen by arrows or its number" {
