@@ -16,6 +16,11 @@ pub fn show(current: Flight, forecast: Forecast?) {
       "Preview: {ahead.leg.maneuver} on turn {ahead.leg.turn}",
       style: palette.of_maneuver(ahead.leg.maneuver),
     )
+    (_, last_turn) = preview.ending(current)
+    if ahead.leg.turn > last_turn {
+      ui.label("Only if you get past turn {last_turn}", style: palette.caution)
+    }
+
     ui.label("      falls  weight×cells", style: palette.faint)
     for index, body in ahead.hold.bodies {
       fall = ahead.falls[index]

@@ -107,6 +107,19 @@ test "the panel says what waiting then does, in any hold" (seed: u64) {
   }
 }
 
+test "it says so just when waiting wouldn't get as far as the maneuver" (seed: u64) {
+  start = Flight.new(drift, random_hold(seed))
+  last_turn = waited_until(start, start.plan.docking_turn).turn
+  for forecast in preview.forecasts(start) {
+    provisos = panel(start, forecast).filter(row => row.contains("Only if"))
+    if forecast.leg.turn > last_turn {
+      expect provisos == ["Only if you get past turn {last_turn}"]
+    } else {
+      expect provisos.is_empty()
+    }
+  }
+}
+
 test "with no maneuver to preview, it lists the damage so far" {
   start = Flight.new(hop, hold_of([".e......C..", ".#...@..#._"]))
   so_far: List<Text> = [

@@ -270,6 +270,27 @@ test "the preview shows weight times cells, and Tab goes around the maneuvers" {
   expect screen_after(0, "\t\t") == flip
 }
 
+test "Tab looks past an accident, and says so" {
+  brake = screen_after(1, "\t")
+  expect brake.contains("Preview: brake on turn 25") and brake.contains("eggs crushed on turn 22")
+  expect brake.contains("Only if you get past turn 22")
+
+  flip = screen_after(1, "\t\t")
+  expect flip.contains("Preview: flip on turn 22") and not flip.contains("Only if")
+}
+
+test "the maneuver that ends the flight is still reached" {
+  burn = screen_after(7, "\t")
+  expect burn.contains("Preview: burn on turn 21") and burn.contains("eggs crushed on turn 21")
+  expect not burn.contains("Only if")
+}
+
+test "the tallest panel fits on the screen" {
+  screen = screen_after(7, "\t\t")
+  expect screen.contains("Only if you get past turn 21") and not screen.contains("…")
+  expect screen.contains("box E") and screen.contains("eggs crushed on turn 21")
+}
+
 test "the outlines are for the same maneuver as the panel" {
   (flip, brake) = (screen_after(7, ""), screen_after(7, "\t"))
   expect flip.contains("crate C  →3  5×3 = 15") and flip.lines()[9].contains("╰15╯▌")
