@@ -9,6 +9,10 @@ import ./preview { Forecast, Risk }
 import ./scene
 import ./sprites
 
+// The longest working, such as "5×4 + hit 5×4 = 40", just fits after these two columns.
+const name_width = 8
+const path_width = 6
+
 // With no forecast, it lists the damage so far.
 pub fn show(current: Flight, forecast: Forecast?) {
   if forecast is some(ahead) {
@@ -21,7 +25,10 @@ pub fn show(current: Flight, forecast: Forecast?) {
       ui.label("Only if you get past turn {last_turn}", style: palette.caution)
     }
 
-    ui.label("      falls  weight×cells", style: palette.faint)
+    ui.label(
+      "{" ".repeat(name_width)}{"falls".pad_end(path_width)}weight×cells",
+      style: palette.faint,
+    )
     for index, body in ahead.hold.bodies {
       fall = ahead.falls[index]
       path = if fall.own.cells > 0 and ahead.leg.maneuver.pull.at(fall.from) is some(direction) {
@@ -30,7 +37,7 @@ pub fn show(current: Flight, forecast: Forecast?) {
         "–"
       }
 
-      entry(body, index, "{path.pad_end(4)}{working(fall)}", added: fall.damage())
+      entry(body, index, "{path.pad_end(path_width)}{working(fall)}", added: fall.damage())
     }
   } else {
     ui.label("Damage so far", style: palette.strong)
@@ -41,7 +48,7 @@ pub fn show(current: Flight, forecast: Forecast?) {
 }
 
 fn entry(body: Body, index: Size, details: Str, added: Size) {
-  title = Run { text: name(body, index).pad_end(9), style: sprites.style_of(body.kind) }
+  title = Run { text: name(body, index).pad_end(name_width), style: sprites.style_of(body.kind) }
   ui.styled_text([title, Run { text: details }], wraps: false)
 
   limit = body.kind.limit else return

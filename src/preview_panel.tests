@@ -8,7 +8,7 @@ import ./solutions
 
 // The panel is as wide here as on the real screen, but tall enough for any hold.
 fn panel(current: Flight, forecast: Forecast?) -> List<Text> {
-  var session = ui.Session.new((31, 200))
+  var session = ui.Session.new((32, 200))
   frame =
     session.render((edit provider) => with ui.View = edit provider { show(current, forecast) })
 
@@ -19,11 +19,11 @@ test "what falls and is then hit has both in its working" {
   start = Flight.new(hop, hold_of([".......Ce..", ".......##..", ".....@....."]))
   expect panel(start, preview.forecasts(start)[0]) == [
     "Preview: flip on turn 1",
-    "      falls  weight×cells",
-    "you      –",
+    "        falls weight×cells",
+    "you     –",
     " total 0, knocked out at 10",
-    "crate A  →2  5×2 = 10",
-    "eggs B   →2  1×2 + hit 5×2 = 12",
+    "crate A →2    5×2 = 10",
+    "eggs B  →2    1×2 + hit 5×2 = 12",
     " total 0→12: CRUSHED",
     "If you only wait from here:",
     "eggs crushed on turn 1",
@@ -33,7 +33,7 @@ test "what falls and is then hit has both in its working" {
 test "it foretells a knockout" {
   start = Flight.new(hop, hold_of([".......C..@", ".......#..#", "..........."]))
   rows = panel(start, preview.forecasts(start)[0])
-  expect rows[2..4] == ["you      –   hit 5×2 = 10", " total 0→10: KNOCKED OUT"]
+  expect rows[2..4] == ["you     –     hit 5×2 = 10", " total 0→10: KNOCKED OUT"]
   expect rows.last() == "knocked out on turn 1"
 }
 
@@ -66,7 +66,7 @@ fn model_rows(before: Hold, after: Hold, pull: Pull, index: Size) -> List<Text> 
   title = if index == 0 { "you" } else { "{now.kind} {sprites.tag(index)}" }
   path = if cells > 0 { "{way}{cells}" } else { "–" }
   sum = if terms.is_empty() { "" } else { "{terms.join(" + ")} = {now.damage - was.damage}" }
-  var rows: List<Text> = ["{title.pad_end(9)}{path.pad_end(4)}{sum}".trim_end()]
+  var rows: List<Text> = ["{title.pad_end(8)}{path.pad_end(6)}{sum}".trim_end()]
 
   total = if now.damage > was.damage { "{was.damage}→{now.damage}" } else { "{now.damage}" }
   match now.kind {
@@ -96,7 +96,7 @@ test "the panel says what waiting then does, in any hold" (seed: u64) {
     (before, after) = (waited_until(start, leg.turn - 1).hold, waited_until(start, leg.turn).hold)
     var rows: List<Text> = [
       "Preview: {leg.maneuver} on turn {leg.turn}",
-      "      falls  weight×cells",
+      "        falls weight×cells",
     ]
     for index in 0..after.bodies.size {
       rows += model_rows(before, after, leg.maneuver.pull, index)
@@ -124,11 +124,11 @@ test "with no maneuver to preview, it lists the damage so far" {
   start = Flight.new(hop, hold_of([".e......C..", ".#...@..#._"]))
   so_far: List<Text> = [
     "Damage so far",
-    "you      0",
+    "you     0",
     " total 0, knocked out at 10",
-    "eggs A   2",
+    "eggs A  2",
     " total 2, crushed at 3",
-    "crate B  15",
+    "crate B 15",
   ]
   expect panel(waited_until(start, 3), none)
     == so_far + ["If you only wait from here:", "delivered on turn 4"]

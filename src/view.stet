@@ -107,7 +107,7 @@ fn falling_cargo(edit app: App) {
 
 fn resting_cargo(app: App) {
   forecast = app.forecast()
-  ui.row(height: :fixed(scene.height), gap: 1, () => {
+  ui.row(height: :fixed(scene.height), () => {
     ui.canvas(
       width: :fixed(scene.width),
       (edit frame) => scene.draw(edit frame, app.flight, forecast),

@@ -262,12 +262,18 @@ test "a small terminal asks for more room, and no turn is played blind" {
 
 test "the preview shows weight times cells, and Tab goes around the maneuvers" {
   flip = screen_after(0, "")
-  expect flip.contains("Preview: flip on turn 13") and flip.contains("crate A  →3  5×3 = 15")
+  expect flip.contains("Preview: flip on turn 13") and flip.contains("crate A →3    5×3 = 15")
   expect flip.contains("eggs crushed on turn 16")
 
   brake = screen_after(0, "\t")
-  expect brake.contains("eggs C   –   hit 5×3 = 15") and brake.contains("total 1→16: CRUSHED")
+  expect brake.contains("eggs C  –     hit 5×3 = 15") and brake.contains("total 1→16: CRUSHED")
   expect screen_after(0, "\t\t") == flip
+}
+
+test "the headings stand over their columns, and the longest working fits" {
+  screen = screen_after(0, "llllkkkk")
+  expect screen.lines()[5..7].map(line => copy line.cut_text("▌").1)
+    == ["        falls weight×cells", "you     →1    1×1 + hit 5×2 = 11"]
 }
 
 test "Tab looks past an accident, and says so" {
@@ -293,8 +299,8 @@ test "the tallest panel fits on the screen" {
 
 test "the outlines are for the same maneuver as the panel" {
   (flip, brake) = (screen_after(7, ""), screen_after(7, "\t"))
-  expect flip.contains("crate C  →3  5×3 = 15") and flip.lines()[9].contains("╰15╯▌")
-  expect brake.contains("crate C  ↓4  5×4 = 20") and brake.lines()[17].contains("╰20╯▌")
+  expect flip.contains("crate C →3    5×3 = 15") and flip.lines()[9].contains("╰15╯▌")
+  expect brake.contains("crate C ↓4    5×4 = 20") and brake.lines()[17].contains("╰20╯▌")
   expect not flip.contains("╰20╯") and not brake.contains("╰15╯")
 }
 
