@@ -37,27 +37,35 @@ pub fn show(current: Flight, forecast: Forecast?) {
         "–"
       }
 
-      entry(body, index, "{path.pad_end(path_width)}{working(fall)}", added: fall.damage())
+      entry(body, index, Run { text: "{path.pad_end(path_width)}{working(fall)}" })
+      if standing(body, added: fall.damage()) is some(total) {
+        ui.label(" total {total.text}", style: total.style)
+      }
     }
   } else {
     ui.label("Damage so far", style: palette.strong)
-    for index, body in current.hold.bodies { entry(body, index, "{body.damage}", added: 0) }
+    for index, body in current.hold.bodies {
+      entry(body, index, standing(body, added: 0) else Run { text: "{body.damage}" })
+    }
   }
 
   if current.outcome() is none { prospects(current) }
 }
 
-fn entry(body: Body, index: Size, details: Str, added: Size) {
+fn entry(body: Body, index: Size, details: Run) {
   title = Run { text: name(body, index).pad_end(name_width), style: sprites.style_of(body.kind) }
-  ui.styled_text([title, Run { text: details }], wraps: false)
+  ui.styled_text([title, details], wraps: false)
+}
 
-  limit = body.kind.limit else return
+// Returns a body's total damage with its limit or its fate, or none if it only dents.
+fn standing(body: Body, added: Size) -> Run? {
+  limit = try body.kind.limit
   total = if added > 0 { "{body.damage - added}→{body.damage}" } else { "{body.damage}" }
   fate = if body.kind is :deckhand { "knocked out" } else { "crushed" }
   if body.is_broken() {
-    ui.label(" total {total}: {fate.upper_ascii()}", style: palette.bad)
+    Run { text: "{total}: {fate.upper_ascii()}", style: palette.bad }
   } else {
-    ui.label(" total {total}, {fate} at {limit}", style: palette.faint)
+    Run { text: "{total}, {fate} at {limit}", style: palette.faint }
   }
 }
 

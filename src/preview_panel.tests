@@ -124,10 +124,8 @@ test "with no maneuver to preview, it lists the damage so far" {
   start = Flight.new(hop, hold_of([".e......C..", ".#...@..#._"]))
   so_far: List<Text> = [
     "Damage so far",
-    "you     0",
-    " total 0, knocked out at 10",
-    "eggs A  2",
-    " total 2, crushed at 3",
+    "you     0, knocked out at 10",
+    "eggs A  2, crushed at 3",
     "crate B 15",
   ]
   expect panel(waited_until(start, 3), none)

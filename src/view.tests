@@ -322,7 +322,20 @@ test "on every turn, the preview is of the next maneuver, and Tab visits each la
 }
 
 test "the damage that the preview showed is the damage that's done" {
-  expect screen_after(0, "fff").contains("total 16: CRUSHED")
+  expect screen_after(0, "fff").contains("eggs C  16: CRUSHED")
+}
+
+test "the damage so far gives each total once" {
+  screen = screen_after(0, "lllllrfff")
+  expect screen.lines()[0].contains("Turn 16,")
+  expect screen.lines()[4..10].map(line => copy line.cut_text("▌").1) == [
+    "Damage so far",
+    "you     0, knocked out at 10",
+    "crate A 30",
+    "box B   0",
+    "eggs C  16: CRUSHED",
+    "",
+  ]
 }
 
 fn message_lines(screen: Str) -> List<Text> { screen.lines()[20..22].map(line => copy line.trim()) }
@@ -338,7 +351,7 @@ test "so does taking off a strap that the eggs need" {
   (warned, done) = (screen_after(5, "lkkhsf"), screen_after(5, "lkkhsfs"))
   expect message_in(warned)
     == "The strap ← does 6 damage to eggs B! The strap ← does 3 damage to you. Going ↑ does 2 damage to you."
-  expect done.contains("total 6: CRUSHED") and done.contains("total 3, knocked out at 10")
+  expect done.contains("eggs B  6: CRUSHED") and done.contains("you     3, knocked out at 10")
 }
 
 // In flight 7, these keys leave her beside two pieces of cargo, with four harms to be warned of.
