@@ -28,10 +28,11 @@ pub table arrow(direction: Direction) -> Str {
 
 pub fn draw(edit frame: Frame, current: Flight, forecast: Forecast?) {
   draw_ship(edit frame, current, current.turn)
-  if forecast is some(ahead) { draw_landings(edit frame, ahead) }
   for index, body in current.hold.bodies {
     draw_body(edit frame, body, index, corner(body.cell), current.pull())
   }
+
+  if forecast is some(ahead) { draw_marks(edit frame, current, ahead) }
 }
 
 pub fn draw_falling(edit frame: Frame, current: Flight, falling: Animation) {
@@ -97,9 +98,11 @@ fn draw_tile(edit frame: Frame, deck: Deck, cell: Cell, pull: Pull) {
   }
 }
 
-// Outlines where each thing will land, with its tag and the damage that it will take.
-fn draw_landings(edit frame: Frame, forecast: Forecast) {
+// Marks where each thing ends up, if that's somewhere new or it takes damage.
+fn draw_marks(edit frame: Frame, current: Flight, forecast: Forecast) {
   for index, fall in forecast.falls {
+    if fall.to == current.hold.bodies[index].cell and fall.damage() == 0 { continue }
+
     body = forecast.hold.bodies[index]
     style = Style {
       color: if body.is_broken() { palette.bad.color } else { sprites.style_of(body.kind).color },
@@ -107,15 +110,28 @@ fn draw_landings(edit frame: Frame, forecast: Forecast) {
       dim: not body.is_broken(),
     }
 
-    outline: Sprite = ["╭ {sprites.tag(index)}╮", "╰{"{fall.damage()}".pad_start(2)}╯"]
-    put(edit frame, corner(fall.to), outline, style)
+    (column, row) = corner(fall.to)
+    if current.hold.index_at(fall.to) is some(occupant) {
+      // The mark takes the top row. Cargo has its tag and its strap in the other, but she may have
+      // to duck.
+      frame.put(column, row, sprites.label(index, fall.damage()), style)
+      if occupant == 0 {
+        head = sprites.head_row(current.pull().at(fall.to))
+        frame.put(column, row + 1, head, body_style(current.hold.deckhand()))
+      }
+    } else {
+      put(edit frame, (column, row), sprites.outline(index, fall.damage()), style)
+    }
   }
 }
 
 fn draw_body(edit frame: Frame, body: Body, index: Size, at: (Int, Int), pull: Pull) {
-  style = Style { ..sprites.style_of(body.kind), background: back_wall(body.cell) }
-  put(edit frame, at, sprites.of_body(body, index, pull.at(body.cell)), style)
+  put(edit frame, at, sprites.of_body(body, index, pull.at(body.cell)), body_style(body))
   if body.is_strapped { put(edit frame, (at.0 + 2, at.1), ["║", "║"], strap_style) }
+}
+
+fn body_style(body: Body) -> Style {
+  Style { ..sprites.style_of(body.kind), background: back_wall(body.cell) }
 }
 
 // The back wall is painted lighter where the spin pulls sideways.

@@ -1,4 +1,4 @@
-import ./frames { text_in_style }
+import ./flight
 import ./levels
 import ./maps { drift, hold_of, hop, random_hold, waited_until }
 import ./solutions
@@ -53,31 +53,116 @@ test "an outline's damage includes the blow from what lands on top" {
   expect cell_in(picture(start, preview.forecasts(start)[0]), 10, 4) == ["╭ B╮", "╰12╯"]
 }
 
+// Returns the style of one character, by its column and row within a cell.
+fn style_in(frame: Frame, cell: Cell, column: Size, row: Size) -> Style {
+  styles = frame.runs()[1 + 2 * cell.y + row]
+    .flat_map(run => List.filled(run.text.char_count(), run.style))
+  styles[1 + 4 * cell.x + column]
+}
+
+fn is_red(frame: Frame, x: Int, y: Int) -> Bool {
+  style_in(frame, Cell { x, y }, 2, 0).color == palette.bad.color
+}
+
+fn previewed(current: Flight, turn: Size) -> Frame {
+  picture(current, preview.forecasts(current).first_where(each => each.leg.turn == turn))
+}
+
+test "eggs that will be crushed where a crate is now are marked above it, in red" {
+  frame = previewed(flown(7, ""), turn: 21)
+  expect cell_in(frame, 7, 2) == ["╭A2╮", "▙C▄▟"] and is_red(frame, 7, 2)
+}
+
+test "eggs that are hit where they stand are marked, and still show their strap" {
+  frame = previewed(flown(5, ">^^<<^<D^"), turn: 19)
+  expect cell_in(frame, 0, 3) == ["╭B1╮", "╘B║╛"] and is_red(frame, 0, 3)
+  expect cell_in(frame, 0, 2) == ["╭ @╮", "╰ 1╯"] and not is_red(frame, 0, 2)
+}
+
+test "the deckhand's head shows under a mark" {
+  frame = previewed(flown(0, ">>>>^^^^"), turn: 13)
+  expect cell_in(frame, 9, 2) == ["A10╮", "╰()╯"] and not is_red(frame, 9, 2)
+  expect cell_in(frame, 10, 2) == ["╭ @╮", "╰11╯"] and is_red(frame, 10, 2)
+}
+
+// `plain` is the picture with no preview.
+fn expect_mark(frame: Frame, plain: Frame, current: Flight, index: Size, body: Body, damage: Int) {
+  (cell, tag) = (body.cell, sprites.tag(index))
+  (drawn, under) = (cell_in(frame, cell.x, cell.y), cell_in(plain, cell.x, cell.y))
+  color = if body.is_broken() { palette.bad.color } else { sprites.style_of(body.kind).color }
+  expect style_in(frame, cell, 2, 0).color == color
+
+  occupant = current.hold.index_at(cell) else {
+    expect drawn == ["╭ {tag}╮", "╰{"{damage}".pad_start(2)}╯"]
+    return
+  }
+
+  expect drawn[0] == if damage < 10 { "╭{tag}{damage}╮" } else { "{tag}{damage}╮" }
+  expect drawn[1]
+    == if occupant == 0 { under.first_where(row => row.contains("()")) } else { under[1] }
+  for column in 0..4 {
+    expect style_in(frame, cell, column, 1) == style_in(plain, cell, column, 1)
+  }
+}
+
 // `before` and `after` are the holds on either side of the maneuver that's previewed.
-fn expect_outlines(current: Flight, forecast: Forecast, before: hold.Hold, after: hold.Hold) {
-  (plain, outlined) = (picture(current), picture(current, forecast))
+fn expect_preview(current: Flight, forecast: Forecast, before: hold.Hold, after: hold.Hold) {
+  (plain, frame) = (picture(current), picture(current, forecast))
+  var marked = List<Cell>()
+  for index, body in after.bodies {
+    damage = body.damage - before.bodies[index].damage
+    if damage > 0 or body.cell != current.hold.bodies[index].cell {
+      expect_mark(frame, plain, current, index, body, damage)
+      marked.push(body.cell)
+    }
+  }
+
   for y in 0..grid.rows {
-    alarms = text_in_style(outlined, 1 + 2 * y, style => style.color == palette.bad.color)
     for x in 0..grid.columns {
-      cell = Cell { x, y }
-      if current.hold.index_at(cell) is none and after.index_at(cell) is some(index) {
-        top = "╭ {sprites.tag(index)}╮"
-        damage = "{after.bodies[index].damage - before.bodies[index].damage}"
-        expect cell_in(outlined, x, y) == [top, "╰{damage.pad_start(2)}╯"]
-        expect alarms.contains(top) == after.bodies[index].is_broken()
-      } else {
-        expect cell_in(outlined, x, y) == cell_in(plain, x, y)
-      }
+      if not marked.has(Cell { x, y }) { expect cell_in(frame, x, y) == cell_in(plain, x, y) }
     }
   }
 }
 
-test "the outlines show where waiting then puts things, and what they take" (seed: u64) {
+test "the preview shows where waiting then puts things, and what they take" (seed: u64) {
   start = Flight.new(drift, random_hold(seed))
   for forecast in preview.forecasts(start) {
     before = waited_until(start, forecast.leg.turn - 1)
     if before.outcome() is not none { break }
-    expect_outlines(start, forecast, before.hold, waited_until(start, forecast.leg.turn).hold)
+    expect_preview(start, forecast, before.hold, waited_until(start, forecast.leg.turn).hold)
+  }
+}
+
+// Waiting stops at an accident, so this goes by the forecasts' own holds.
+fn expect_every_preview(current: Flight) {
+  var before = current.hold
+  for forecast in preview.forecasts(current) {
+    if forecast.leg.maneuver is not :coast {
+      expect_preview(current, forecast, before, forecast.hold)
+    }
+
+    before = forecast.hold
+  }
+}
+
+test "on every turn of every flight, no preview hides anything" {
+  level = each(0..levels.all.size)
+  var current = flown(level, "")
+  for symbol in solutions.by_level[level].pad_end(current.plan.docking_turn, '.').chars {
+    expect_every_preview(current)
+    _ = current.act(solutions.action_of(symbol))
+  }
+}
+
+test "nor does one hide anything after any play, in any hold" (
+  seed: u64,
+  actions: [flight.Action; 3],
+) {
+  var current = Flight.new(drift, random_hold(seed))
+  for action in actions {
+    _ = current.act(action) catch _ { continue }
+    if current.outcome() is not none { break }
+    expect_every_preview(current)
   }
 }
 

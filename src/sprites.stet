@@ -21,6 +21,21 @@ pub fn of_body(body: Body, index: Size, down: Direction?) -> Sprite {
   }
 }
 
+// The preview's mark in an empty cell.
+pub fn outline(index: Size, damage: Size) -> Sprite {
+  ["╭ {tag(index)}╮", "╰{"{damage}".pad_start(2)}╯"]
+}
+
+// The preview's mark in one row, for a cell that's occupied.
+pub fn label(index: Size, damage: Size) -> Text {
+  if damage < 10 { "╭{tag(index)}{damage}╮" } else { "{tag(index)}{damage}╮" }
+}
+
+// The deckhand in one row, to go under a label. There's no preview once she's knocked out.
+pub fn head_row(down: Direction?) -> Text {
+  deckhand(down, "()")[if down is none | some(:down) { 0 } else { 1 }]
+}
+
 pub fn style_of(kind: Kind) -> Style {
   number: u8 = match kind {
     :deckhand => 123
