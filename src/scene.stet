@@ -107,7 +107,7 @@ fn draw_marks(edit frame: Frame, current: Flight, forecast: Forecast) {
     style = Style {
       color: if body.is_broken() { palette.bad.color } else { sprites.style_of(body.kind).color },
       background: back_wall(fall.to),
-      dim: not body.is_broken(),
+      bold: body.is_broken(),
     }
 
     (column, row) = corner(fall.to)

@@ -85,12 +85,35 @@ test "the deckhand's head shows under a mark" {
   expect cell_in(frame, 10, 2) == ["╭ @╮", "╰11╯"] and is_red(frame, 10, 2)
 }
 
+// Returns the WCAG luminance of one of the 240 fixed colors.
+fn luminance(color: Color) -> F64 {
+  :numbered(number) = color else panic("the game uses only numbered colors")
+  cube = Int(number) - 16
+  shades = [cube / 36, cube / 6 % 6, cube % 6].map(step => {
+    level = if cube >= 216 { 8 + 10 * (cube - 216) } else if step == 0 { 0 } else { 55 + 40 * step }
+    if level <= 10 { F64(level) / 3294.6 } else { ((F64(level) / 255.0 + 0.055) / 1.055).pow(2.4) }
+  })
+
+  0.2126 * shades[0] + 0.7152 * shades[1] + 0.0722 * shades[2]
+}
+
+test "the outline of a crate or a box is easy to read on the lighter wall, and unlike cargo" {
+  start = Flight.new(hop, hold_of([".......{each("C", "b")}...", ".......#...", ".....@....."]))
+  frame = previewed(start, turn: 1)
+  (outline, cargo) =
+    (style_in(frame, Cell { x: 10, y: 4 }, 2, 0), style_in(frame, Cell { x: 7, y: 4 }, 2, 0))
+  expect not outline.dim and outline.background == :numbered(236)
+  expect (luminance(outline.color) + 0.05) / (luminance(outline.background) + 0.05) >= 4.5
+  expect cargo.bold and not outline.bold
+  expect cell_in(frame, 10, 4)[0] == "╭ A╮" and not cell_in(frame, 7, 4).join("").contains("╭")
+}
+
 // `plain` is the picture with no preview.
 fn expect_mark(frame: Frame, plain: Frame, current: Flight, index: Size, body: Body, damage: Int) {
   (cell, tag) = (body.cell, sprites.tag(index))
   (drawn, under) = (cell_in(frame, cell.x, cell.y), cell_in(plain, cell.x, cell.y))
   color = if body.is_broken() { palette.bad.color } else { sprites.style_of(body.kind).color }
-  expect style_in(frame, cell, 2, 0).color == color
+  expect style_in(frame, cell, 2, 0).color == color and not style_in(frame, cell, 2, 0).dim
 
   occupant = current.hold.index_at(cell) else {
     expect drawn == ["╭ {tag}╮", "╰{"{damage}".pad_start(2)}╯"]
