@@ -17,6 +17,7 @@ const inner_height = grid.rows * sprites.height
 pub const width = inner_width + 2
 pub const height = inner_height + 3
 
+const hatch_shade = 78
 const strap_style = Style { color: palette.space, background: :numbered(226), bold: true }
 
 pub table arrow(direction: Direction) -> Str {
@@ -84,7 +85,7 @@ fn draw_tile(edit frame: Frame, deck: Deck, cell: Cell, pull: Pull) {
     :open => (" {pull.at(cell).map(arrow) else "·"}  ", "    ", 240)
     :bulkhead => ("████", "████", 60)
     :ladder => ("├──┤", "├──┤", 66)
-    :hatch => ("░░░░", "░░░░", 78)
+    :hatch => ("░░░░", "░░░░", hatch_shade)
   }
 
   (column, row) = corner(cell)
@@ -110,17 +111,28 @@ fn draw_marks(edit frame: Frame, current: Flight, forecast: Forecast) {
       bold: body.is_broken(),
     }
 
+    is_on_hatch = current.hold.deck.at(fall.to) is :hatch
     (column, row) = corner(fall.to)
     if current.hold.index_at(fall.to) is some(occupant) {
       // The mark takes the top row. Cargo has its tag and its strap in the other, but she may have
       // to duck.
-      frame.put(column, row, sprites.label(index, fall.damage()), style)
+      put_mark(edit frame, (column, row), [sprites.label(index, fall.damage(), is_on_hatch)], style)
       if occupant == 0 {
         head = sprites.head_row(current.pull().at(fall.to))
         frame.put(column, row + 1, head, body_style(current.hold.deckhand()))
       }
     } else {
-      put(edit frame, (column, row), sprites.outline(index, fall.damage()), style)
+      put_mark(edit frame, (column, row), sprites.outline(index, fall.damage(), is_on_hatch), style)
+    }
+  }
+}
+
+// Whatever shows of a hatch keeps the hatch's color.
+fn put_mark(edit frame: Frame, at: (Int, Int), lines: [Text], style: Style) {
+  hatch = Style { color: :numbered(hatch_shade), background: style.background }
+  for down, line in lines {
+    for across, symbol in line.char_list() {
+      frame.put(at.0 + across, at.1 + down, "{symbol}", if symbol == '░' { hatch } else { style })
     }
   }
 }

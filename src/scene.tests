@@ -85,6 +85,16 @@ test "the deckhand's head shows under a mark" {
   expect cell_in(frame, 10, 2) == ["╭ @╮", "╰11╯"] and is_red(frame, 10, 2)
 }
 
+test "a hatch shows under a mark" {
+  start = flown(0, "")
+  expect cell_in(previewed(start, turn: 13), 10, 6) == ["░░C╮", "░░1╯"]
+  expect cell_in(previewed(start, turn: 16), 10, 6) == ["░░C╮", "░15╯"]
+  expect cell_in(previewed(flown(0, ">>>>"), turn: 16), 10, 6) == ["C15░", "╘C═╛"]
+
+  hatch = Cell { x: 10, y: 6 }
+  expect style_in(previewed(start, turn: 16), hatch, 0, 0) == style_in(picture(start), hatch, 0, 0)
+}
+
 // Returns the WCAG luminance of one of the 240 fixed colors.
 fn luminance(color: Color) -> F64 {
   :numbered(number) = color else panic("the game uses only numbered colors")
@@ -115,12 +125,25 @@ fn expect_mark(frame: Frame, plain: Frame, current: Flight, index: Size, body: B
   color = if body.is_broken() { palette.bad.color } else { sprites.style_of(body.kind).color }
   expect style_in(frame, cell, 2, 0).color == color and not style_in(frame, cell, 2, 0).dim
 
+  is_on_hatch = current.hold.deck.at(cell) is :hatch
   occupant = current.hold.index_at(cell) else {
-    expect drawn == ["╭ {tag}╮", "╰{"{damage}".pad_start(2)}╯"]
+    expect drawn == match (is_on_hatch, damage < 10) {
+      (false, true) => ["╭ {tag}╮", "╰ {damage}╯"]
+      (false, false) => ["╭ {tag}╮", "╰{damage}╯"]
+      (true, true) => ["░░{tag}╮", "░░{damage}╯"]
+      (true, false) => ["░░{tag}╮", "░{damage}╯"]
+    }
+
     return
   }
 
-  expect drawn[0] == if damage < 10 { "╭{tag}{damage}╮" } else { "{tag}{damage}╮" }
+  expect drawn[0] == match (is_on_hatch, damage < 10) {
+    (false, true) => "╭{tag}{damage}╮"
+    (false, false) => "{tag}{damage}╮"
+    (true, true) => "░{tag}{damage}░"
+    (true, false) => "{tag}{damage}░"
+  }
+
   expect drawn[1]
     == if occupant == 0 { under.first_where(row => row.contains("()")) } else { under[1] }
   for column in 0..4 {

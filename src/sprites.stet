@@ -21,14 +21,20 @@ pub fn of_body(body: Body, index: Size, down: Direction?) -> Sprite {
   }
 }
 
-// The preview's mark in an empty cell.
-pub fn outline(index: Size, damage: Size) -> Sprite {
-  ["╭ {tag(index)}╮", "╰{"{damage}".pad_start(2)}╯"]
+// The preview's mark in an empty cell. A hatch shows in place of its left side.
+pub fn outline(index: Size, damage: Size, is_on_hatch: Bool) -> Sprite {
+  number = "{damage}".pad_start(2)
+  if is_on_hatch {
+    ["░░{tag(index)}╮", "░{number.replace(" ", "░")}╯"]
+  } else {
+    ["╭ {tag(index)}╮", "╰{number}╯"]
+  }
 }
 
-// The preview's mark in one row, for a cell that's occupied.
-pub fn label(index: Size, damage: Size) -> Text {
-  if damage < 10 { "╭{tag(index)}{damage}╮" } else { "{tag(index)}{damage}╮" }
+// The preview's mark in one row, for a cell that's occupied. A hatch shows in place of its corners.
+pub fn label(index: Size, damage: Size, is_on_hatch: Bool) -> Text {
+  (left, right) = if is_on_hatch { ("░", "░") } else { ("╭", "╮") }
+  "{if damage < 10 { left } else { "" }}{tag(index)}{damage}{right}"
 }
 
 // The deckhand in one row, to go under a label. There's no preview once she's knocked out.
