@@ -29,6 +29,7 @@ pub table arrow(direction: Direction) -> Str {
 
 pub fn draw(edit frame: Frame, current: Flight, forecast: Forecast?) {
   draw_ship(edit frame, current, current.turn)
+  if forecast is some(ahead) { draw_trails(edit frame, ahead) }
   for index, body in current.hold.bodies {
     draw_body(edit frame, body, index, corner(body.cell), current.pull())
   }
@@ -96,6 +97,23 @@ fn draw_tile(edit frame: Frame, deck: Deck, cell: Cell, pull: Pull) {
   if tile is :hatch { frame.put(column, height - 1, "hatch", palette.good) }
   if cell == grid.pivot {
     frame.put(column + 1, row, "◖◗", Style { ..style, color: palette.of_maneuver(:flip).color })
+  }
+}
+
+// A trail takes just the middle of a cell's bottom row. That's clear of the pull's arrow and the
+// pivot, and leaves most of a ladder or a hatch. Things and marks are drawn over it.
+fn draw_trails(edit frame: Frame, forecast: Forecast) {
+  for index, fall in forecast.falls {
+    way = forecast.leg.maneuver.pull.at(fall.from) else continue
+    color = sprites.style_of(forecast.hold.bodies[index].kind).color
+    for step in 0..fall.own.cells {
+      cell = Cell { x: fall.from.x + step * way.dx, y: fall.from.y + step * way.dy }
+      (column, row) = corner(cell)
+      frame.put(column + 1, row + 1, sprites.trail(way), Style {
+        color,
+        background: back_wall(cell),
+      })
+    }
   }
 }
 

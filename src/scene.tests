@@ -95,6 +95,29 @@ test "a hatch shows under a mark" {
   expect style_in(previewed(start, turn: 16), hatch, 0, 0) == style_in(picture(start), hatch, 0, 0)
 }
 
+test "a trail leads from where a fall starts to its outline" {
+  start = flown(0, "")
+  (flip, brake) = (previewed(start, turn: 13), previewed(start, turn: 16))
+  for x in 8..=9 {
+    expect cell_in(flip, x, 2) == [" ↓  ", " ►► "] and cell_in(brake, x, 2) == [" ↓  ", "    "]
+  }
+
+  for y in 2..=4 { expect cell_in(brake, 10, y) == [" ↓  ", " ▼▼ "] }
+  expect cell_in(brake, 10, 5) == ["╭ A╮", "╰15╯"]
+
+  burn = previewed(flown(7, ""), turn: 21)
+  for y in 2..=5 { expect cell_in(burn, 2, y) == [" ↓  ", " ▼▼ "] }
+  expect cell_in(burn, 2, 6) == ["╭ B╮", "╰20╯"]
+}
+
+test "a ladder, the pivot and a hatch all show behind a trail" {
+  shaft = [".....b.....", ".....|.....", "...........", "....._.....", "...........", "@.........."]
+  frame = previewed(Flight.new(drift, hold_of(shaft)), turn: 4)
+  expect cell_in(frame, 5, 2) == ["├──┤", "├▼▼┤"]
+  expect cell_in(frame, 5, 3) == [" ◖◗ ", " ▼▼ "]
+  expect cell_in(frame, 5, 4) == ["░░░░", "░▼▼░"]
+}
+
 // Returns the WCAG luminance of one of the 240 fixed colors.
 fn luminance(color: Color) -> F64 {
   :numbered(number) = color else panic("the game uses only numbered colors")
@@ -151,6 +174,35 @@ fn expect_mark(frame: Frame, plain: Frame, current: Flight, index: Size, body: B
   }
 }
 
+// Returns the triangles and the color of each fall that starts in this cell or goes through it.
+fn model_trails(cell: Cell, before: hold.Hold, after: hold.Hold) -> List<(Text, Color)> {
+  var trails = List<(Text, Color)>()
+  for index, body in after.bodies {
+    (from, to) = (before.bodies[index].cell, body.cell)
+    color = sprites.style_of(body.kind).color
+    if cell.x == from.x and from.y >= cell.y > to.y { trails.push(("▲▲", color)) }
+    if cell.x == from.x and from.y <= cell.y < to.y { trails.push(("▼▼", color)) }
+    if cell.y == from.y and from.x >= cell.x > to.x { trails.push(("◄◄", color)) }
+    if cell.y == from.y and from.x <= cell.x < to.x { trails.push(("►►", color)) }
+  }
+
+  trails
+}
+
+// The cell has one of these trails, if there are any, and is otherwise as it was.
+fn expect_trail(frame: Frame, plain: Frame, cell: Cell, trails: [(Text, Color)]) {
+  (drawn, under) = (cell_in(frame, cell.x, cell.y), cell_in(plain, cell.x, cell.y))
+  if trails.is_empty() {
+    expect drawn == under
+    return
+  }
+
+  edges = under[1].char_list()
+  expect drawn[0] == under[0] and trails.any(((triangles, color)) => {
+    drawn[1] == "{edges[0]}{triangles}{edges[3]}" and style_in(frame, cell, 1, 1).color == color
+  })
+}
+
 // `before` and `after` are the holds on either side of the maneuver that's previewed.
 fn expect_preview(current: Flight, forecast: Forecast, before: hold.Hold, after: hold.Hold) {
   (plain, frame) = (picture(current), picture(current, forecast))
@@ -165,7 +217,16 @@ fn expect_preview(current: Flight, forecast: Forecast, before: hold.Hold, after:
 
   for y in 0..grid.rows {
     for x in 0..grid.columns {
-      if not marked.has(Cell { x, y }) { expect cell_in(frame, x, y) == cell_in(plain, x, y) }
+      cell = Cell { x, y }
+      if marked.has(cell) { continue }
+
+      trails = if current.hold.index_at(cell) is none {
+        model_trails(cell, before, after)
+      } else {
+        []
+      }
+
+      expect_trail(frame, plain, cell, trails)
     }
   }
 }

@@ -42,6 +42,13 @@ pub fn head_row(down: Direction?) -> Text {
   deckhand(down, "()")[if down is none | some(:down) { 0 } else { 1 }]
 }
 
+pub table trail(way: Direction) -> Str {
+  :up    => "▲▲"
+  :down  => "▼▼"
+  :left  => "◄◄"
+  :right => "►►"
+}
+
 pub fn style_of(kind: Kind) -> Style {
   number: u8 = match kind {
     :deckhand => 123
