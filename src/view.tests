@@ -473,6 +473,13 @@ test "the menu and the rules fit on the screen" {
   expect not screen_after(0, each("m", "?")).contains("…")
 }
 
+test "the rules explain marks and trails" {
+  rules = screen_after(0, "?").words().list().join(" ")
+  expect rules.contains("A mark shows where a thing will end up")
+    and rules.contains("or ╭A2╮ above")
+  expect rules.contains("A trail, ►►, shows where it falls from and which way.")
+}
+
 test "the rules give the real weights and limits" {
   rules = screen_after(0, "?").lines().map(line => line.words().list().join(" ")).join("\n")
   for fact in ["deckhand, weight 1", "eggs, weight 1", "box, weight 2", "crate, weight 5"] {
