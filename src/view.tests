@@ -409,16 +409,21 @@ fn expect_harm_is_on_screen(app: App, screen: Str) {
   }
 }
 
+// Plays some of the way to a win of any flight.
+fn part_way(level: u8, turns: u8) -> App {
+  index = level % levels.all.size
+  script = solutions.by_level[index].char_list()
+  var app = launched(index)
+  for symbol in script[..turns % (script.size + 1)] { app.play(solutions.action_of(symbol)) }
+  app
+}
+
 test "just the harmful keys are warned of on the screen, whatever else it has to say" (
   level: u8,
   turns: u8,
   choices: List<u8>,
 ) {
-  index = level % levels.all.size
-  script = solutions.by_level[index].char_list()
-  var app = launched(index)
-  for symbol in script[..turns % (script.size + 1)] { app.play(solutions.action_of(symbol)) }
-
+  var app = part_way(level, turns)
   keys = "hjklhjklss.fu\x1b"
   for choice in choices {
     screen = press(edit app, "{Char(keys[choice % keys.size])}")
@@ -526,6 +531,66 @@ fn sprite_in(frame: Frame, at: (Int, Int)) -> List<Text> {
   text.lines()[4 + at.1..6 + at.1].map(line => {
     line.char_list()[2 + at.0..6 + at.0].map(char => "{char}").join("")
   })
+}
+
+test "keys lead to marks in occupied cells and on the hatch, and to trails" {
+  // Columns and rows count from 1.
+  (level, keys, column, row, drawn) = each(
+    (7, "\t", 8, 3, "╭A2╮ ▙C▄▟"),
+    (7, "\t", 3, 3, " ↓    ▼▼ "),
+    (5, "lkkhhkhsk", 1, 4, "╭B1╮ ╘B║╛"),
+    (0, "llllkkkk", 10, 3, "A10╮ ╰()╯"),
+    (0, "", 11, 7, "░░C╮ ░░1╯"),
+    (0, "", 9, 3, " ↓    ►► "),
+    (0, "\t", 11, 3, " ↓    ▼▼ "),
+  )
+  var app = launched(level)
+  expect sprite_in(frame_after(edit app, keys), (4 * (column - 1), 2 * (row - 1))).join(" ")
+    == drawn
+}
+
+// Reads each thing's damage from the panel, and looks for it in the hold.
+fn expect_panel_is_marked(app: App, frame: Frame) {
+  forecast = app.forecast() else return
+  text = frame.text()
+  rows = text.lines()[4..19].filter_map(line => line.cut_text("▌").1)
+  for index, body in forecast.hold.bodies {
+    tag = sprites.tag(index)
+    name = if index == 0 { "you " } else { "{body.kind} {tag} " }
+    row = rows.first_where(each => each.starts_with(name)) else panic("the panel has no {name}")
+    if row.cut_text(" = ").1 is some(damage) {
+      drawn = sprite_in(frame, (4 * body.cell.x, 2 * body.cell.y))
+      mark = if app.flight.hold.index_at(body.cell) is none { drawn.join("") } else { drawn[0] }
+      expect mark.char_list().filter(char => char is '0'..='9' | '@'..='Z')
+        == "{tag}{damage}".char_list()
+    }
+  }
+
+  // Everything can still be seen where it is now.
+  for index, body in app.flight.hold.bodies {
+    drawn = sprite_in(frame, (4 * body.cell.x, 2 * body.cell.y))
+    expect if index == 0 {
+      drawn.join("").contains("()")
+    } else {
+      drawn[1].char_list()[1] == sprites.tag(index)
+    }
+
+    expect drawn[1].contains("║") == body.is_strapped
+  }
+}
+
+test "whatever the panel says is marked in the hold, and nothing is cut off, after any keys" (
+  level: u8,
+  turns: u8,
+  choices: List<u8>,
+) {
+  var app = part_way(level, turns)
+  keys = "hjkls.fu\t\t\t"
+  for choice in choices {
+    frame = frame_after(edit app, "{Char(keys[choice % keys.size])}")
+    expect_panel_is_marked(app, frame)
+    expect not frame.text().contains("…")
+  }
 }
 
 // Watches the replay. Whatever moves has to go the way that the turn on the screen pulls it.
