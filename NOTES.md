@@ -29,7 +29,7 @@ None.
 - If a step is refused for several reasons, she's told of the first of these: the hull, a missing ladder, a crate's weight, a strap, and any other lack of room.
 - A coast moves nothing, so the preview skips it.
 - Each thing that the preview damages, or leaves in another cell than its present one, is marked where it ends up. The mark has its tag and the damage that it takes in that maneuver, and is red if it's broken.
-- In an empty cell a mark is an outline, at full brightness. In an occupied one it takes the top row, and the bottom row shows what's there now, with any strap. A hatch shows through either, also without color.
+- In an empty cell a mark is an outline, at full brightness. In an occupied one it takes the top row, and the bottom row shows what's there now, with any strap, but not the eggs' cracks or the deckhand's feet. A hatch shows through either, also without color.
 - Each fall in the preview has a trail of triangles in the thing's color, which point its way, from the cell that it starts in to its landing. A trail never hides a thing, a mark, a ladder, a hatch or the pivot. Where two share a cell, either may show.
 - Tab looks past an accident. If waiting would end the flight on turn N, and the previewed maneuver comes after that, the panel says "Only if you get past turn N".
 - "Damage so far" gives each thing's damage once, with the limit or the fate for the eggs and the deckhand.

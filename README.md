@@ -18,7 +18,7 @@ It needs a UTF-8 terminal of at least 80 by 24.
 | `i`, `?` | a hint, the rules |
 | `m`, `q` | the menu, quit |
 
-Loose things fall down in a burn, float in a coast, and fall away from the pivot in a flip. A fall does weight × cells in damage, both to what fell and to what it lands on, and damage adds up. The preview outlines where everything will land, and works out its damage.
+Loose things fall down in a burn, float in a coast, and fall away from the pivot in a flip. A fall does weight × cells in damage, both to what fell and to what it lands on, and damage adds up. The preview marks where things will end up, draws a trail along each fall, and works out the damage.
 
 | | Weight | Damage |
 |-|-|-|
@@ -36,6 +36,7 @@ These are about the rules, for any hold and any plan. They stop short of the key
 - When things fall, each takes its weight times the cells it fell, plus the same for whatever ends up directly on top of it. The weights and cells in a forecast are those same ones. A step or a strap does no damage by itself.
 - A step takes the deckhand one cell, or onto what's beside her if that won't move, she has room and she isn't weightless. It's refused just when she can do neither, or would go against the pull with no ladder. She pushes only the loose eggs or box whose cell she takes, by one cell.
 - A strap goes on or comes off only the cargo next to her, in the direction chosen. That's refused just when there's no cargo there, or it needs a strap and none is spare.
+- A refused step or strap has the true reason: no room, no ladder, a crate, strapped cargo, no cargo there or no spare strap. Passing that on to the screen, and `s` with no cargo on any side, are only tested.
 - Strapped cargo never moves, a push never moves a crate, and no more straps are in use than are on board.
 - Nothing vanishes, shares a cell or is ever inside a bulkhead.
 - A flight is won exactly when the ship has docked with every crate at a hatch, no eggs crushed and the deckhand conscious. It ends before docking exactly when eggs are crushed or she's knocked out.
@@ -43,8 +44,10 @@ These are about the rules, for any hold and any plan. They stop short of the key
 
 ## What's only tested
 - The screen has the plan, the track, the countdown and the hold right, and previews the right maneuver, on every turn of a win of each flight.
-- The outlines and the panel show what waiting then does, in generated holds.
-- Just the keys that do more harm than waiting have warnings, worst first, in generated holds and after generated play. That the warnings fit on the screen is tested in four crowded positions.
+- The marks, the trails and the panel show what waiting then does, in generated holds. Just the previews past an accident say "Only if".
+- Every mark and trail is drawn, and hides no thing or strap, in each preview on every turn of a win of each flight, and in generated holds. A hatch shows through a mark, and a ladder, a hatch and the pivot show behind a trail.
+- After generated keys, the damage in the panel is marked in the hold, and nothing is cut off at 80 by 24.
+- Just the keys that do more harm than waiting have warnings, worst first, in generated holds and after generated play. That they're on the screen and fit, also under a refusal or "Which cargo?", is tested after generated keys and in crowded positions.
 - Undo, restart and `f` agree with a model, after generated play. A restart brings back the opening screen, after generated keys.
 - A fall is replayed on the turn and along the pull that it fell under, for every key on each turn of a win of each flight.
 - Reading a map, the weights above, the pull of each maneuver, and that a diagonal falls up or down in the spin.
