@@ -1,7 +1,8 @@
 # Notes
 
 ## Open questions
-None.
+1. Is opening a flight "playing" it? For now it's enough for the menu to open on that flight next time, but only a turn, an undo or a restart replaces its saved place.
+2. Should a running game take up a place that another game has played since? For now it doesn't, so that a flight is always as I left it in that game. It does take up the other's records, whenever it saves.
 
 ## Rules that must always hold
 1. A maneuver happens on exactly the turn that the flight plan shows, whatever I do.
@@ -15,6 +16,9 @@ None.
 9. When everything has landed and no hint is up, each key that would do more harm than waiting has a warning on the screen.
 10. A refusal gives the true reason.
 11. Nothing is cut off at 80 by 24.
+12. Every record shown is a real win of that flight, and watching it ends with exactly its score.
+13. A saved record is only ever replaced by a better one, even if the game is killed at any moment or another is running.
+14. A flight that I come back to has the turn, the hold and the score that I left, and plays on as if I'd never left.
 
 ## Other rules
 - Braking pulls down, like any burn.
@@ -38,6 +42,15 @@ None.
 - If a key would hurt the eggs or the deckhand more this turn than waiting would, a warning replaces the briefing. Those that end the flight come first, and then the greatest damage. If there are more than four, three are given in full, and the rest only by their keys. Each is whole on one line.
 - A refusal or "Which cargo?" takes the first message line, and the warnings take the second. Two fit in full. With more, the worst is in full, and the rest are given by their keys. Beside "Which cargo?" only straps are warned of.
 - A hint covers the warnings or the verdict. It lasts until the next turn, undo, restart or Esc, as a refusal and "Which cargo?" do.
-- Undo has no limit, and also takes back a restart, a loss or a whole `f`. Starting another flight clears it.
-- Choosing the current flight in the menu goes back to it as it was, even if it has ended.
-- Every flight is open from the start, and nothing is saved.
+- Each flight has its own undo. It has no limit, and also takes back a restart, a loss or a whole `f`. After quitting, it goes back one turn at a time, as far as turn 0.
+- Choosing a flight, or going on to it by Enter, returns to it as I left it, even if it has ended. The maneuver chosen with Tab and any hint, refusal or question are kept too, but only until I quit.
+- Every flight is open from the start, and every par can be met.
+- The score is on the screen whenever things have landed. When waiting would deliver, the panel gives the damage that I'd dock with.
+- A win's verdict gives its score beside the pars, and the records that it set at the time, also when I come back to it. A win is judged against the records of any other game that's running too.
+- The menu gives each flight's records, pars and stars, and my total of stars, all readable without color. A flight is under way, and has its turn there, if it's past turn 0 and hasn't ended.
+- A replay starts on turn 0, and has the preview and the score but no warnings. Watching changes no record or place, nor the flight that I last played.
+- A record is saved by the time its verdict shows. A place is saved within a second, and on quitting, also by Ctrl-C.
+- With two games running, the better records survive, and each flight keeps the place that was played last. A saved place that's dated in the future gives way to any new play.
+- A record or place that the rules couldn't have produced counts as damage to the logbook. If just one of a flight's records is lost, the best of its sound wins stands in. The menu tells of the damage until I quit.
+- A logbook that can't be read, or whose damage can't be set aside, is never written over.
+- If the logbook can't be saved, I can still play, and the menu and a win's verdict say so. The game keeps trying, and saves everything once it can.
