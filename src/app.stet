@@ -1,5 +1,6 @@
 // The state of a sitting, and what the player can do to it.
 import ./animation { Animation }
+import ./attempt { Attempt }
 import ./flight { Action, Flight }
 import ./grid { Direction }
 import ./hold { Refusal }
@@ -14,24 +15,26 @@ pub type App {
   pub readonly menu_choice: Size? = none,
   pub is_reading_rules: Bool = false,
   pub readonly level_index: Size = 0,
-  pub readonly flight: Flight,
-  // The flight before each command that can be undone.
-  history: List<Flight> = [],
+  pub readonly attempt: Attempt,
+  // The attempt before each command that can be undone.
+  history: List<Frozen<Attempt>> = [],
   pub animation: Animation = Animation.still(),
   pub prompt: Prompt? = none,
   // The preview shows the first maneuver that's still to come after this turn.
   previews_after: Size = 0,
 }
 
-pub fn App.new() -> App { App { menu_choice: 0, flight: levels.all[0].launch() } }
+pub fn App.new() -> App { App { menu_choice: 0, attempt: Attempt.new(0) } }
+
+pub fn App.flight(self) -> read Flight { @attempt.flight }
 
 pub fn App.level(self) -> Level { levels.all[@level_index] }
 
 // While a fall is replayed, the screen stays on the turn that it happened on.
-pub fn App.shown_turn(self) -> Size { @animation.turn() else @flight.turn }
+pub fn App.shown_turn(self) -> Size { @animation.turn() else @flight().turn }
 
 pub fn App.launch(edit self, level_index: Size) {
-  self = App { level_index, flight: levels.all[level_index].launch() }
+  self = App { level_index, attempt: Attempt.new(level_index) }
 }
 
 pub fn App.open_menu(edit self) { @menu_choice = @level_index }
@@ -49,15 +52,15 @@ pub fn App.is_last_level(self) -> Bool { @level_index == levels.all.size - 1 }
 
 // If this flight is won, goes on to the next, or to the menu after the last.
 pub fn App.go_on(edit self) {
-  if @flight.outcome() != :delivered { return }
+  if @flight().outcome() != :delivered { return }
   if @is_last_level() { @open_menu() } else { @launch(@level_index + 1) }
 }
 
 // A coast moves nothing, so it has no preview.
 pub fn App.forecast(self) -> Forecast? {
-  if @flight.outcome() is not none { return none }
+  if @flight().outcome() is not none { return none }
 
-  preview.forecasts(@flight)
+  preview.forecasts(@flight())
     .first_where(each => each.leg.maneuver is not :coast and each.leg.turn > @previews_after)
 }
 
@@ -74,9 +77,9 @@ pub fn App.point(edit self, direction: Direction) {
 
 // Asks which cargo only if there's a choice.
 pub fn App.strap(edit self) {
-  if @flight.outcome() is not none { return }
+  if @flight().outcome() is not none { return }
 
-  match Direction.all.filter(direction => @flight.hold.cargo_toward(direction) is not none) {
+  match Direction.all.filter(direction => @flight().hold.cargo_toward(direction) is not none) {
     [] => @prompt = :refused(:no_cargo)
     [only] => @play(:strap(only))
     else => @prompt = :which_cargo
@@ -84,9 +87,9 @@ pub fn App.strap(edit self) {
 }
 
 pub fn App.play(edit self, action: Action) {
-  if @flight.outcome() is not none { return }
+  if @flight().outcome() is not none { return }
 
-  var next = @flight
+  var next = @attempt
   report = next.act(action) catch refusal {
     @prompt = :refused(refusal)
     return
@@ -98,13 +101,13 @@ pub fn App.play(edit self, action: Action) {
 
 // Waits until the next maneuver has happened, or the ship has docked. That's one step to undo.
 pub fn App.fast_forward(edit self) {
-  if @flight.outcome() is not none { return }
+  if @flight().outcome() is not none { return }
 
-  leg = @flight.plan.leg_on(@flight.turn)
-  var next = @flight
+  leg = @flight().plan.leg_on(@flight().turn)
+  var next = @attempt
   loop {
     report = next.act(:wait) catch _ { panic("waiting is never refused") }
-    if next.outcome() is not none or next.plan.leg_on(next.turn) != leg {
+    if next.flight.outcome() is not none or next.flight.plan.leg_on(next.flight.turn) != leg {
       @advance_to(next)
       @animation = Animation.of(report)
       return
@@ -115,22 +118,22 @@ pub fn App.fast_forward(edit self) {
 // Only the history is kept, so that a restart can be undone too.
 pub fn App.restart(edit self) {
   var history = replace(edit @history, [])
-  if @flight.turn > 0 { history.push(@flight) }
+  if @flight().turn > 0 { history.push(Frozen.of(@attempt)) }
   @launch(@level_index)
   @history = history
 }
 
 pub fn App.undo(edit self) {
-  if @history.pop() is some(earlier) { @show(earlier) }
+  if @history.pop() is some(earlier) { @show(earlier.value) }
 }
 
-fn App.advance_to(edit self, take next: Flight) {
-  @history.push(@flight)
+fn App.advance_to(edit self, take next: Attempt) {
+  @history.push(Frozen.of(@attempt))
   @show(next)
 }
 
-fn App.show(edit self, take shown: Flight) {
-  @flight = shown
+fn App.show(edit self, take shown: Attempt) {
+  @attempt = shown
   @animation = Animation.still()
   @prompt = none
 }

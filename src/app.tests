@@ -35,7 +35,7 @@ test "a sitting agrees with a plain list of flights" (level: u8, commands: List<
       }
     }
 
-    expect app.flight == model.last()
+    expect app.flight() == model.last()
   }
 }
 

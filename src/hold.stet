@@ -77,6 +77,8 @@ pub fn Hold.new(map: [Str], straps: Size) -> Hold {
 
 pub fn Hold.deckhand(self) -> Body { @bodies[0] }
 
+pub fn Hold.damage(self) -> Int { @bodies.sum(body => body.damage) }
+
 pub fn Hold.spare_straps(self) -> Int { @straps - @bodies.count(body => body.is_strapped) }
 
 pub fn Hold.index_at(self, cell: Cell) -> Size? { @bodies.find_where(body => body.cell == cell) }

@@ -3,6 +3,8 @@ import ./flight { Flight }
 import ./hold { Hold }
 import ./plan { Leg, Maneuver, Plan }
 
+pub type Index = Int where 0 <= it < all.size
+
 pub data Level { title: Str, briefing: Str, hint: Str, map: [Str], straps: Size, plan: Plan }
 
 pub fn Level.launch(self) -> Flight { Flight.new(@plan, Hold.new(@map, @straps)) }

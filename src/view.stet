@@ -76,7 +76,7 @@ fn menu_keys(edit app: App, choice: Size) {
 
 fn flight_screen(edit app: App) {
   heading(app)
-  flight_plan(app.flight.plan, app.shown_turn())
+  flight_plan(app.flight().plan, app.shown_turn())
   if app.animation.is_running() { falling_cargo(edit app) } else { resting_cargo(app) }
   key_line([
     ("←↓↑→", "walk, push"),
@@ -99,7 +99,7 @@ fn flight_screen(edit app: App) {
 // The preview and the verdict are held back until everything has landed.
 fn falling_cargo(edit app: App) {
   ui.canvas(height: :fixed(scene.height + message_height), (edit frame) => {
-    scene.draw_falling(edit frame, app.flight, app.animation)
+    scene.draw_falling(edit frame, app.flight(), app.animation)
   })
 
   if ui.every("fall", animation.frame_time) { app.animation.advance() }
@@ -110,9 +110,13 @@ fn resting_cargo(app: App) {
   ui.row(height: :fixed(scene.height), () => {
     ui.canvas(
       width: :fixed(scene.width),
-      (edit frame) => scene.draw(edit frame, app.flight, forecast),
+      (edit frame) => scene.draw(edit frame, app.flight(), forecast),
     )
-    ui.column(width: :fill, padding: (0, 1), () => preview_panel.show(app.flight, forecast))
+    ui.column(width: :fill, () => {
+      score = app.attempt.score()
+      ui.label("Score: damage {score.damage}, moves {score.moves}", style: palette.strong)
+      preview_panel.show(app.flight(), forecast)
+    })
   })
 
   ui.column(height: :fixed(message_height), () => ui.styled_text(message(app)))
@@ -141,7 +145,7 @@ fn is_pointing(direction: Direction) -> Bool {
 }
 
 fn heading(app: App) {
-  (current, now) = (app.flight, app.shown_turn())
+  (current, now) = (app.flight(), app.shown_turn())
   ui.row(gap: 3, () => {
     ui.label("{app.level_index + 1}. {app.level().title}", style: palette.strong, width: :fill)
     ui.label(
@@ -189,13 +193,13 @@ fn flight_plan(schedule: Plan, now: Size) {
 
 fn message(app: App) -> List<Run> {
   match app.prompt {
-    some(:refused(refusal)) => above_warnings(explain(refusal), app.flight, only_straps: false)
+    some(:refused(refusal)) => above_warnings(explain(refusal), app.flight(), only_straps: false)
     some(:which_cargo) =>
-      above_warnings("Which cargo? Press its direction, or Esc.", app.flight, only_straps: true)
+      above_warnings("Which cargo? Press its direction, or Esc.", app.flight(), only_straps: true)
     some(:hint) => [Run { text: "Hint: ", style: palette.good }, Run { text: app.level().hint }]
-    none if app.flight.outcome() is some(outcome) => verdict(outcome, app.is_last_level())
+    none if app.flight().outcome() is some(outcome) => verdict(outcome, app.is_last_level())
     none => {
-      warnings = preview_panel.warnings(app.flight, room: message_height * warnings_per_line)
+      warnings = preview_panel.warnings(app.flight(), room: message_height * warnings_per_line)
       if warnings.is_empty() { [Run { text: app.level().briefing }] } else { in_lines(warnings) }
     }
   }

@@ -257,7 +257,7 @@ test "any keys can be pressed on a screen of any size" (
 test "a small terminal asks for more room, and no turn is played blind" {
   var app = launched(0), session = ui.Session.new(each((79, 24), (80, 23)))
   session.send_keys("l")
-  expect render(edit session, edit app).contains("80 by 24") and app.flight.turn == 0
+  expect render(edit session, edit app).contains("80 by 24") and app.flight().turn == 0
 }
 
 test "the preview shows weight times cells, and Tab goes around the maneuvers" {
@@ -394,8 +394,8 @@ fn does_more_harm(take tried: App, action: flight.Action) -> Bool {
   var idle = copy tried
   idle.play(:wait)
   tried.play(action)
-  tried.flight.turn == idle.flight.turn and any index, body in tried.flight.hold.bodies {
-    body.kind is :eggs | :deckhand and body.damage > idle.flight.hold.bodies[index].damage
+  tried.flight().turn == idle.flight().turn and any index, body in tried.flight().hold.bodies {
+    body.kind is :eggs | :deckhand and body.damage > idle.flight().hold.bodies[index].damage
   }
 }
 
@@ -560,14 +560,14 @@ fn expect_panel_is_marked(app: App, frame: Frame) {
     row = rows.first_where(each => each.starts_with(name)) else panic("the panel has no {name}")
     if row.cut_text(" = ").1 is some(damage) {
       drawn = sprite_in(frame, (4 * body.cell.x, 2 * body.cell.y))
-      mark = if app.flight.hold.index_at(body.cell) is none { drawn.join("") } else { drawn[0] }
+      mark = if app.flight().hold.index_at(body.cell) is none { drawn.join("") } else { drawn[0] }
       expect mark.char_list().filter(char => char is '0'..='9' | '@'..='Z')
         == "{tag}{damage}".char_list()
     }
   }
 
   // Everything can still be seen where it is now.
-  for index, body in app.flight.hold.bodies {
+  for index, body in app.flight().hold.bodies {
     drawn = sprite_in(frame, (4 * body.cell.x, 2 * body.cell.y))
     expect if index == 0 {
       drawn.join("").contains("()")
@@ -595,7 +595,7 @@ test "whatever the panel says is marked in the hold, and nothing is cut off, aft
 
 // Watches the replay. Whatever moves has to go the way that the turn on the screen pulls it.
 fn expect_falls_follow_the_screen(take app: App) {
-  (schedule, bodies) = (copy app.flight.plan, copy app.flight.hold.bodies)
+  (schedule, bodies) = (copy app.flight().plan, copy app.flight().hold.bodies)
   var session = ui.Session.new((80, 24))
   while app.animation.is_running() {
     frame = draw(edit session, edit app)
@@ -631,8 +631,8 @@ fn expect_falls_follow_the_screen(take app: App) {
 
 // Waits until the turn before the next maneuver.
 fn on_the_eve(take app: App) -> App {
-  next = app.flight.plan.legs_after(app.flight.turn).first()?.turn else return app
-  for _ in app.flight.turn + 1..next { app.play(:wait) }
+  next = app.flight().plan.legs_after(app.flight().turn).first()?.turn else return app
+  for _ in app.flight().turn + 1..next { app.play(:wait) }
   app
 }
 
@@ -651,4 +651,23 @@ test "every fall is seen under the pull that caused it, whatever key is pressed"
 
     app.play(solutions.action_of(symbol))
   }
+}
+
+fn shows(screen: Str, turn: Int, score: (Int, Int)) -> Bool {
+  screen.contains("Turn {turn},") and screen.contains("Score: damage {score.0}, moves {score.1}\n")
+}
+
+test "steps and straps are moves, and waits, refusals and what's undone are free" {
+  var app = launched(0)
+  expect shows(press(edit app, "lllll"), turn: 4, score: (0, 4))
+  expect shows(press(edit app, "u."), turn: 4, score: (0, 3))
+  expect shows(press(edit app, "rfff"), turn: 16, score: (46, 0))
+  expect shows(press(edit app, "m6lkkhs.....s"), turn: 11, score: (22, 6))
+}
+
+test "the score is held back while things fall" {
+  var app = launched(0), session = ui.Session.new((80, 24))
+  session.send_keys("ff")
+  expect not render(edit session, edit app).contains("Score")
+  expect shows(press(edit app, ""), turn: 13, score: (16, 0))
 }
