@@ -54,6 +54,11 @@ pub fn ending(current: Flight) -> (Outcome, Size) {
   (outcome, current.plan.docking_turn)
 }
 
+// Returns the damage that the ship will dock with if the deckhand only waits, and has no accident.
+pub fn damage_on_docking(current: Flight) -> Int {
+  if forecasts(current).last() is some(last) { last.hold.damage() } else { current.hold.damage() }
+}
+
 // The damage that an action would lead to this turn, for the body at `index`.
 pub data Risk { action: Action, index: Size, damage: Int, breaks_it: Bool }
 

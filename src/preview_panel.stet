@@ -95,6 +95,9 @@ fn prospects(current: Flight) {
       "{ending} on turn {turn}",
       style: if outcome is :delivered { palette.good } else { palette.bad },
     )
+    if outcome is :delivered {
+      ui.label("with damage {preview.damage_on_docking(current)}", style: palette.good)
+    }
   })
 }
 

@@ -103,6 +103,10 @@ test "the panel says what waiting then does, in any hold" (seed: u64) {
     }
 
     rows += ["If you only wait from here:", "{ending} on turn {ended.turn}"]
+    if ending == "delivered" {
+      rows.push("with damage {ended.hold.bodies.sum(body => body.damage)}")
+    }
+
     expect panel(start, preview.forecasts(start)[at]) == rows
   }
 }
@@ -129,7 +133,7 @@ test "with no maneuver to preview, it lists the damage so far" {
     "crate B 15",
   ]
   expect panel(waited_until(start, 3), none)
-    == so_far + ["If you only wait from here:", "delivered on turn 4"]
+    == so_far + ["If you only wait from here:", "delivered on turn 4", "with damage 17"]
   expect panel(waited_until(start, 4), none) == so_far
 }
 

@@ -671,3 +671,10 @@ test "the score is held back while things fall" {
   expect not render(edit session, edit app).contains("Score")
   expect shows(press(edit app, ""), turn: 13, score: (16, 0))
 }
+
+test "when waiting would deliver, the panel gives the damage that it would dock with" {
+  screen = screen_after(0, "lll.klljhh")
+  expect shows(screen, turn: 10, score: (0, 9))
+  expect screen.contains("▌delivered on turn 18\n") and screen.contains("▌with damage 35\n")
+  expect not screen_after(0, "").contains("with damage")
+}
