@@ -1,41 +1,44 @@
+import ./flight { Action, Flight }
 import ./maps { waited_until }
 
-type Command = play(Action) | fast_forward | restart | undo | relaunch
+type Command = play(Action) | fast_forward | restart | undo | choose(u8)
 
-// The model is a list of every flight that undo can reach, which ends with the current one.
+// For each level, the model is a list of every flight that undo can reach, which ends with the
+// current one.
 test "a sitting agrees with a plain list of flights" (level: u8, commands: List<Command>) {
-  index = level % levels.all.size
-  start = levels.all[index].launch()
-  var app = App.new(), model: List<Flight> = [start]
-  app.launch(index)
+  var app = App.new(), index = level % levels.all.size
+  var models = List.filled_by(levels.all.size, at => List.filled(1, levels.all[at].launch()))
+  app.choose(index)
   for command in commands {
+    start = levels.all[index].launch()
+    edit model = models[index]
     now = copy model[model.size - 1]
     match command {
       :play(action) => {
-        app.play(action)
+        app.place().play(action)
         if after_action(copy now, action) is some(next) { model.push(next) }
       }
       :fast_forward => {
-        app.fast_forward()
+        app.place().fast_forward()
         stop =
           now.plan.legs.first_where(leg => leg.turn > now.turn)?.turn else now.plan.docking_turn
         if now.outcome() is none { model.push(waited_until(now, stop)) }
       }
       :restart => {
-        app.restart()
+        app.place().restart()
         if now != start { model.push(start) }
       }
       :undo => {
-        app.undo()
+        app.place().undo()
         if model.size > 1 { _ = model.pop() }
       }
-      :relaunch => {
-        app.launch(index)
-        model = [start]
+      :choose(other) => {
+        index = other % levels.all.size
+        app.choose(index)
       }
     }
 
-    expect app.flight() == model.last()
+    expect app.place().flight() == models[index].last()
   }
 }
 

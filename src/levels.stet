@@ -9,6 +9,8 @@ pub data Level { title: Str, briefing: Str, hint: Str, map: [Str], straps: Size,
 
 pub fn Level.launch(self) -> Flight { Flight.new(@plan, Hold.new(@map, @straps)) }
 
+pub fn is_last(index: Index) -> Bool { index == all.size - 1 }
+
 fn schedule(legs: [(Size, Maneuver)], docking_turn: Size) -> Plan {
   Plan { legs: legs.map(((turn, maneuver)) => Leg { turn, maneuver }), docking_turn }
 }

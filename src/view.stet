@@ -8,6 +8,7 @@ import ./grid { Direction }
 import ./hold { Refusal }
 import ./pages
 import ./palette
+import ./place { Place }
 import ./plan { Plan }
 import ./preview_panel
 import ./scene
@@ -58,7 +59,9 @@ fn current_screen(edit app: App) {
     pages.menu(choice)
     menu_keys(edit app, choice)
   } else {
-    flight_screen(edit app)
+    flight_screen(edit app.place())
+    if ui.is_pressed(:char('m')) { app.open_menu() }
+    if ui.is_pressed(:enter) { app.go_on() }
   }
 
   if ui.is_pressed(:char('?')) { app.is_reading_rules = not app.is_reading_rules }
@@ -74,10 +77,10 @@ fn menu_keys(edit app: App, choice: Size) {
   }
 }
 
-fn flight_screen(edit app: App) {
-  heading(app)
-  flight_plan(app.flight().plan, app.shown_turn())
-  if app.animation.is_running() { falling_cargo(edit app) } else { resting_cargo(app) }
+fn flight_screen(edit place: Place) {
+  heading(place)
+  flight_plan(place.flight().plan, place.shown_turn())
+  if place.animation.is_running() { falling_cargo(edit place) } else { resting_cargo(place) }
   key_line([
     ("←↓↑→", "walk, push"),
     ("s", "strap"),
@@ -93,50 +96,48 @@ fn flight_screen(edit app: App) {
     ("?", "rules"),
     ("q", "quit"),
   ])
-  flight_keys(edit app)
+  flight_keys(edit place)
 }
 
 // The preview and the verdict are held back until everything has landed.
-fn falling_cargo(edit app: App) {
+fn falling_cargo(edit place: Place) {
   ui.canvas(height: :fixed(scene.height + message_height), (edit frame) => {
-    scene.draw_falling(edit frame, app.flight(), app.animation)
+    scene.draw_falling(edit frame, place.flight(), place.animation)
   })
 
-  if ui.every("fall", animation.frame_time) { app.animation.advance() }
+  if ui.every("fall", animation.frame_time) { place.animation.advance() }
 }
 
-fn resting_cargo(app: App) {
-  forecast = app.forecast()
+fn resting_cargo(place: Place) {
+  forecast = place.forecast()
   ui.row(height: :fixed(scene.height), () => {
     ui.canvas(
       width: :fixed(scene.width),
-      (edit frame) => scene.draw(edit frame, app.flight(), forecast),
+      (edit frame) => scene.draw(edit frame, place.flight(), forecast),
     )
     ui.column(width: :fill, () => {
-      score = app.attempt.score()
+      score = place.attempt.score()
       ui.label("Score: damage {score.damage}, moves {score.moves}", style: palette.strong)
-      preview_panel.show(app.flight(), forecast)
+      preview_panel.show(place.flight(), forecast)
     })
   })
 
-  ui.column(height: :fixed(message_height), () => ui.styled_text(message(app)))
+  ui.column(height: :fixed(message_height), () => ui.styled_text(message(place)))
 }
 
-fn flight_keys(edit app: App) {
+fn flight_keys(edit place: Place) {
   for direction in Direction.all {
-    if is_pointing(direction) { app.point(direction) }
+    if is_pointing(direction) { place.point(direction) }
   }
 
-  if ui.is_pressed(:char('s')) { app.strap() }
-  if ui.is_pressed(:char(' ')) or ui.is_pressed(:char('.')) { app.play(:wait) }
-  if ui.is_pressed(:char('f')) { app.fast_forward() }
-  if ui.is_pressed(:tab) { app.look_ahead() }
-  if ui.is_pressed(:char('u')) { app.undo() }
-  if ui.is_pressed(:char('r')) { app.restart() }
-  if ui.is_pressed(:char('m')) { app.open_menu() }
-  if ui.is_pressed(:char('i')) { app.prompt = :hint }
-  if ui.is_pressed(:escape) { app.prompt = none }
-  if ui.is_pressed(:enter) { app.go_on() }
+  if ui.is_pressed(:char('s')) { place.strap() }
+  if ui.is_pressed(:char(' ')) or ui.is_pressed(:char('.')) { place.play(:wait) }
+  if ui.is_pressed(:char('f')) { place.fast_forward() }
+  if ui.is_pressed(:tab) { place.look_ahead() }
+  if ui.is_pressed(:char('u')) { place.undo() }
+  if ui.is_pressed(:char('r')) { place.restart() }
+  if ui.is_pressed(:char('i')) { place.prompt = :hint }
+  if ui.is_pressed(:escape) { place.prompt = none }
 }
 
 fn is_pointing(direction: Direction) -> Bool {
@@ -144,10 +145,14 @@ fn is_pointing(direction: Direction) -> Bool {
   ui.is_pressed(arrow) or ui.is_pressed(letter)
 }
 
-fn heading(app: App) {
-  (current, now) = (app.flight(), app.shown_turn())
+fn heading(place: Place) {
+  (current, now) = (place.flight(), place.shown_turn())
   ui.row(gap: 3, () => {
-    ui.label("{app.level_index + 1}. {app.level().title}", style: palette.strong, width: :fill)
+    ui.label(
+      "{place.attempt.level_index + 1}. {place.level().title}",
+      style: palette.strong,
+      width: :fill,
+    )
     ui.label(
       "Spare straps {current.hold.spare_straps()}/{current.hold.straps}",
       style: palette.caution,
@@ -191,16 +196,17 @@ fn flight_plan(schedule: Plan, now: Size) {
   ui.styled_text(track, wraps: false)
 }
 
-fn message(app: App) -> List<Run> {
-  match app.prompt {
-    some(:refused(refusal)) => above_warnings(explain(refusal), app.flight(), only_straps: false)
+fn message(place: Place) -> List<Run> {
+  match place.prompt {
+    some(:refused(refusal)) => above_warnings(explain(refusal), place.flight(), only_straps: false)
     some(:which_cargo) =>
-      above_warnings("Which cargo? Press its direction, or Esc.", app.flight(), only_straps: true)
-    some(:hint) => [Run { text: "Hint: ", style: palette.good }, Run { text: app.level().hint }]
-    none if app.flight().outcome() is some(outcome) => verdict(outcome, app.is_last_level())
+      above_warnings("Which cargo? Press its direction, or Esc.", place.flight(), only_straps: true)
+    some(:hint) => [Run { text: "Hint: ", style: palette.good }, Run { text: place.level().hint }]
+    none if place.flight().outcome() is some(outcome) =>
+      verdict(outcome, levels.is_last(place.attempt.level_index))
     none => {
-      warnings = preview_panel.warnings(app.flight(), room: message_height * warnings_per_line)
-      if warnings.is_empty() { [Run { text: app.level().briefing }] } else { in_lines(warnings) }
+      warnings = preview_panel.warnings(place.flight(), room: message_height * warnings_per_line)
+      if warnings.is_empty() { [Run { text: place.level().briefing }] } else { in_lines(warnings) }
     }
   }
 }

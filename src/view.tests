@@ -8,6 +8,10 @@ import ./plan { Leg, Maneuver, Plan }
 import ./solutions
 import ./sprites
 
+fn App.flight(self) -> read Flight { @place().flight() }
+
+fn App.play(edit self, action: flight.Action) { @place().play(action) }
+
 fn draw(edit session: ui.Session, edit app: App) -> Frame {
   session.render((edit provider) => with ui.View = edit provider { show(edit app) })
 }
@@ -21,7 +25,7 @@ fn frame_after(edit app: App, keys: Str) -> Frame {
   session.send_keys(keys, uses_alt: false)
   loop {
     frame = draw(edit session, edit app)
-    if not app.animation.is_running() { return frame }
+    if not app.place().animation.is_running() { return frame }
     session.advance(animation.frame_time)
   }
 }
@@ -30,7 +34,7 @@ fn press(edit app: App, keys: Str) -> Text { frame_after(edit app, keys).text() 
 
 fn launched(level: Size) -> App {
   var app = App.new()
-  app.launch(level)
+  app.choose(level)
   app
 }
 
@@ -498,7 +502,7 @@ test "the crate is seen to fall, and the eggs are whole until it lands" {
   var app = launched(0), session = ui.Session.new((80, 24)), rows = List<Size>()
   session.send_keys("fff")
   var screen = render(edit session, edit app)
-  while app.animation.is_running() {
+  while app.place().animation.is_running() {
     expect screen.contains("%000") and not screen.contains("crushed")
     rows.push_unique(
       screen.lines().find_where(line => line.contains("▙A▄▟")) else panic("no crate")
@@ -514,7 +518,7 @@ test "a fall on the last turn of a burn is seen before the engine stops" {
   var app = launched(1), session = ui.Session.new((80, 24))
   session.send_keys("hkkkk......h")
   screen = render(edit session, edit app)
-  expect app.animation.is_running()
+  expect app.place().animation.is_running()
   expect screen.contains("Turn 11, coast in 1") and screen.contains(sign_of(:burn))
   expect press(edit app, "").contains("Turn 12, flip in 10")
 }
@@ -551,7 +555,7 @@ test "keys lead to marks in occupied cells and on the hatch, and to trails" {
 
 // Reads each thing's damage from the panel, and looks for it in the hold.
 fn expect_panel_is_marked(app: App, frame: Frame) {
-  forecast = app.forecast() else return
+  forecast = app.place().forecast() else return
   text = frame.text()
   rows = text.lines()[4..19].filter_map(line => line.cut_text("▌").1)
   for index, body in forecast.hold.bodies {
@@ -597,7 +601,7 @@ test "whatever the panel says is marked in the hold, and nothing is cut off, aft
 fn expect_falls_follow_the_screen(take app: App) {
   (schedule, bodies) = (copy app.flight().plan, copy app.flight().hold.bodies)
   var session = ui.Session.new((80, 24))
-  while app.animation.is_running() {
+  while app.place().animation.is_running() {
     frame = draw(edit session, edit app)
     now = turn_in(frame)
     maneuver = legs_by_turn(schedule)[now].maneuver
@@ -606,12 +610,12 @@ fn expect_falls_follow_the_screen(take app: App) {
     expect_track(frame, schedule, now)
     expect frame.text().contains(sign_of(maneuver))
 
-    positions = List.filled_by(bodies.size, index => app.animation.position(index, 4, 2))
-    app.animation.advance()
-    if not app.animation.is_running() { break }
+    positions = List.filled_by(bodies.size, index => app.place().animation.position(index, 4, 2))
+    app.place().animation.advance()
+    if not app.place().animation.is_running() { break }
 
     for index, (x, y) in positions {
-      (next_x, next_y) = app.animation.position(index, 4, 2)
+      (next_x, next_y) = app.place().animation.position(index, 4, 2)
       step = ((next_x - x).sign(), (next_y - y).sign())
       if step == (0, 0) { continue }
 
@@ -643,7 +647,7 @@ test "every fall is seen under the pull that caused it, whatever key is pressed"
     for start in [app, on_the_eve(app)] {
       for key in "<>^vLRUD.".chars {
         var trial = copy start
-        trial.animation = animation.Animation.still()
+        trial.place().animation = animation.Animation.still()
         trial.play(solutions.action_of(key))
         expect_falls_follow_the_screen(trial)
       }
@@ -677,4 +681,15 @@ test "when waiting would deliver, the panel gives the damage that it would dock 
   expect shows(screen, turn: 10, score: (0, 9))
   expect screen.contains("▌delivered on turn 18\n") and screen.contains("▌with damage 35\n")
   expect not screen_after(0, "").contains("with damage")
+}
+
+test "each flight is as it was left, even if it has ended" {
+  keys = each("hkkkks", "hk\t", "ff", "hkr")
+  expect screen_after(1, "{keys}m1llllfm2") == screen_after(1, keys)
+  expect screen_after(1, "{keys}m1lll.klljhhfff\r") == screen_after(1, keys)
+}
+
+test "each flight has its own undo" {
+  expect screen_after(1, "hkfm1llm2u") == screen_after(1, "hk")
+  expect screen_after(1, "hkm1lluuuum2") == screen_after(1, "hk")
 }
