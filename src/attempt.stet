@@ -25,6 +25,8 @@ pub fn Attempt.act(edit self, action: Action) -> TurnReport {
   report
 }
 
+pub fn Attempt.is_won(self) -> Bool { @flight.outcome() == :delivered }
+
 pub fn Attempt.score(self) -> Score {
   Score { damage: @flight.hold.damage(), moves: @actions.count(action => action is not :wait) }
 }
