@@ -1,6 +1,7 @@
 // The state of a sitting: the menu, and the player's place in each flight.
 import ./levels
 import ./place { Place }
+import ./records { Records }
 
 pub type App {
   // The level that's highlighted, while the menu is open.
@@ -9,13 +10,21 @@ pub type App {
   pub readonly level_index: levels.Index = 0,
   // There's one for each level.
   places: List<Place>,
+  pub readonly records: Records = Records.new(),
 }
 
 pub fn App.new() -> App {
   App { places: List.filled_by(levels.all.size, index => Place.new(index)) }
 }
 
-pub fn App.place(self) -> edit Place { @places[@level_index] }
+pub fn App.place(self) -> read Place { @places[@level_index] }
+
+// Lets `command` act on the current flight, and then takes note of where that has led.
+pub fn App.fly(edit self, command: fn(edit Place)) {
+  edit current = @places[@level_index]
+  command(edit current)
+  current.enter_in(edit @records)
+}
 
 pub fn App.open_menu(edit self) { @menu_choice = @level_index }
 
@@ -31,6 +40,6 @@ pub fn App.choose(edit self, level_index: levels.Index) {
 
 // If this flight is won, goes on to the next, or to the menu after the last.
 pub fn App.go_on(edit self) {
-  if @place().flight().outcome() != :delivered { return }
+  if not @place().position.attempt.is_won() { return }
   if levels.is_last(@level_index) { @open_menu() } else { @choose(@level_index + 1) }
 }

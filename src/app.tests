@@ -15,21 +15,21 @@ test "a sitting agrees with a plain list of flights" (level: u8, commands: List<
     now = copy model[model.size - 1]
     match command {
       :play(action) => {
-        app.place().play(action)
+        app.fly(current => current.play(action))
         if after_action(copy now, action) is some(next) { model.push(next) }
       }
       :fast_forward => {
-        app.place().fast_forward()
+        app.fly(current => current.fast_forward())
         stop =
           now.plan.legs.first_where(leg => leg.turn > now.turn)?.turn else now.plan.docking_turn
         if now.outcome() is none { model.push(waited_until(now, stop)) }
       }
       :restart => {
-        app.place().restart()
+        app.fly(current => current.restart())
         if now != start { model.push(start) }
       }
       :undo => {
-        app.place().undo()
+        app.fly(current => current.undo())
         if model.size > 1 { _ = model.pop() }
       }
       :choose(other) => {

@@ -2,10 +2,19 @@
 import ./flight { Flight }
 import ./hold { Hold }
 import ./plan { Leg, Maneuver, Plan }
+import ./score { Score }
 
 pub type Index = Int where 0 <= it < all.size
 
-pub data Level { title: Str, briefing: Str, hint: Str, map: [Str], straps: Size, plan: Plan }
+pub data Level {
+  title: Str,
+  briefing: Str,
+  hint: Str,
+  map: [Str],
+  straps: Size,
+  par: Score,
+  plan: Plan,
+}
 
 pub fn Level.launch(self) -> Flight { Flight.new(@plan, Hold.new(@map, @straps)) }
 
@@ -30,6 +39,7 @@ pub const all: List<Level> = [
       "..b..@...e_",
     ],
     straps: 0,
+    par: Score { damage: 35, moves: 9 },
     plan: schedule([(0, :burn), (4, :coast), (13, :flip), (16, :brake)], docking_turn: 18),
   },
   Level {
@@ -46,6 +56,7 @@ pub const all: List<Level> = [
       "_e....|@...",
     ],
     straps: 1,
+    par: Score { damage: 35, moves: 16 },
     plan: schedule([(0, :burn), (12, :coast), (22, :flip), (25, :brake)], docking_turn: 27),
   },
   Level {
@@ -62,6 +73,7 @@ pub const all: List<Level> = [
       "##.@.|...._",
     ],
     straps: 0,
+    par: Score { damage: 33, moves: 13 },
     plan: schedule([(0, :burn), (4, :coast), (6, :flip), (22, :brake)], docking_turn: 24),
   },
   Level {
@@ -78,6 +90,7 @@ pub const all: List<Level> = [
       "..|.@...._.",
     ],
     straps: 1,
+    par: Score { damage: 42, moves: 16 },
     plan: schedule([(0, :burn), (8, :coast), (23, :flip), (27, :brake)], docking_turn: 29),
   },
   Level {
@@ -94,6 +107,7 @@ pub const all: List<Level> = [
       "...@.|...._",
     ],
     straps: 1,
+    par: Score { damage: 48, moves: 15 },
     plan: schedule([(0, :burn), (14, :coast), (22, :flip), (25, :brake)], docking_turn: 27),
   },
   Level {
@@ -110,6 +124,7 @@ pub const all: List<Level> = [
       "....@|...._",
     ],
     straps: 1,
+    par: Score { damage: 37, moves: 11 },
     plan: schedule(
       [(0, :burn), (5, :coast), (7, :flip), (10, :coast), (19, :brake)],
       docking_turn: 21,
@@ -129,6 +144,7 @@ pub const all: List<Level> = [
       "..#@##...#_",
     ],
     straps: 1,
+    par: Score { damage: 45, moves: 9 },
     plan: schedule(
       [(0, :brake), (3, :coast), (18, :flip), (21, :burn), (23, :coast), (26, :flip), (29, :brake)],
       docking_turn: 31,
@@ -148,6 +164,7 @@ pub const all: List<Level> = [
       "_#.#@|..._.",
     ],
     straps: 2,
+    par: Score { damage: 96, moves: 27 },
     plan: schedule(
       [(0, :brake), (7, :coast), (18, :flip), (21, :burn), (24, :coast), (41, :flip), (45, :brake)],
       docking_turn: 47,

@@ -6,25 +6,34 @@ import ./grid { Direction }
 import ./hold { Refusal }
 import ./levels { Level }
 import ./preview { Forecast }
+import ./records { Records }
+import ./score { Measure }
 
 // What the game has to say, until the next command.
 pub type Prompt = refused(Refusal) | which_cargo | hint
 
+// What undo goes back to. A win has the records that it set at the time, for its verdict.
+pub data Position { attempt: Attempt, records_set: List<Measure> = [] }
+
 pub type Place {
-  pub readonly attempt: Attempt,
-  // The attempt before each command that can be undone.
-  history: List<Frozen<Attempt>> = [],
+  pub readonly position: Position,
+  // The position before each command that can be undone.
+  history: List<Frozen<Position>> = [],
   pub animation: Animation = Animation.still(),
   pub prompt: Prompt? = none,
   // The preview shows the first maneuver that's still to come after this turn.
   previews_after: Size = 0,
 }
 
-pub fn Place.new(level_index: levels.Index) -> Place { Place { attempt: Attempt.new(level_index) } }
+pub fn Place.new(level_index: levels.Index) -> Place {
+  Place { position: Position { attempt: Attempt.new(level_index) } }
+}
 
-pub fn Place.flight(self) -> read Flight { @attempt.flight }
+pub fn Place.flight(self) -> read Flight { @position.attempt.flight }
 
-pub fn Place.level(self) -> Level { levels.all[@attempt.level_index] }
+pub fn Place.level_index(self) -> levels.Index { @position.attempt.level_index }
+
+pub fn Place.level(self) -> Level { levels.all[@level_index()] }
 
 // While a fall is replayed, the screen stays on the turn that it happened on.
 pub fn Place.shown_turn(self) -> Size { @animation.turn() else @flight().turn }
@@ -62,7 +71,7 @@ pub fn Place.strap(edit self) {
 pub fn Place.play(edit self, action: Action) {
   if @flight().outcome() is not none { return }
 
-  var next = @attempt
+  var next = @position.attempt
   report = next.act(action) catch refusal {
     @prompt = :refused(refusal)
     return
@@ -77,7 +86,7 @@ pub fn Place.fast_forward(edit self) {
   if @flight().outcome() is not none { return }
 
   leg = @flight().plan.leg_on(@flight().turn)
-  var next = @attempt
+  var next = @position.attempt
   loop {
     report = next.act(:wait) catch _ { panic("waiting is never refused") }
     if next.flight.outcome() is not none or next.flight.plan.leg_on(next.flight.turn) != leg {
@@ -91,21 +100,27 @@ pub fn Place.fast_forward(edit self) {
 // Only the history is kept, so that a restart can be undone too.
 pub fn Place.restart(edit self) {
   var history = replace(edit @history, [])
-  if @flight().turn > 0 { history.push(Frozen.of(@attempt)) }
-  self = Place { attempt: Attempt.new(@attempt.level_index), history }
+  if @flight().turn > 0 { history.push(Frozen.of(@position)) }
+  self = Place { ..Place.new(@level_index()), history }
 }
 
 pub fn Place.undo(edit self) {
   if @history.pop() is some(earlier) { @show(earlier.value) }
 }
 
-fn Place.advance_to(edit self, take next: Attempt) {
-  @history.push(Frozen.of(@attempt))
-  @show(next)
+// A win that undo has come back to was entered before, so it keeps its verdict.
+pub fn Place.enter_in(edit self, edit best: Records) {
+  beaten = best.enter(@position.attempt)
+  if not beaten.is_empty() { @position.records_set = beaten }
 }
 
-fn Place.show(edit self, take shown: Attempt) {
-  @attempt = shown
+fn Place.advance_to(edit self, take next: Attempt) {
+  @history.push(Frozen.of(@position))
+  @show(Position { attempt: next })
+}
+
+fn Place.show(edit self, take shown: Position) {
+  @position = shown
   @animation = Animation.still()
   @prompt = none
 }

@@ -12,6 +12,7 @@ import ./place { Place }
 import ./plan { Plan }
 import ./preview_panel
 import ./scene
+import ./score { Measure }
 import ./levels
 
 const screen_width = 80
@@ -59,7 +60,7 @@ fn current_screen(edit app: App) {
     pages.menu(choice)
     menu_keys(edit app, choice)
   } else {
-    flight_screen(edit app.place())
+    app.fly(current => flight_screen(edit current))
     if ui.is_pressed(:char('m')) { app.open_menu() }
     if ui.is_pressed(:enter) { app.go_on() }
   }
@@ -116,7 +117,7 @@ fn resting_cargo(place: Place) {
       (edit frame) => scene.draw(edit frame, place.flight(), forecast),
     )
     ui.column(width: :fill, () => {
-      score = place.attempt.score()
+      score = place.position.attempt.score()
       ui.label("Score: damage {score.damage}, moves {score.moves}", style: palette.strong)
       preview_panel.show(place.flight(), forecast)
     })
@@ -149,7 +150,7 @@ fn heading(place: Place) {
   (current, now) = (place.flight(), place.shown_turn())
   ui.row(gap: 3, () => {
     ui.label(
-      "{place.attempt.level_index + 1}. {place.level().title}",
+      "{place.level_index() + 1}. {place.level().title}",
       style: palette.strong,
       width: :fill,
     )
@@ -202,8 +203,7 @@ fn message(place: Place) -> List<Run> {
     some(:which_cargo) =>
       above_warnings("Which cargo? Press its direction, or Esc.", place.flight(), only_straps: true)
     some(:hint) => [Run { text: "Hint: ", style: palette.good }, Run { text: place.level().hint }]
-    none if place.flight().outcome() is some(outcome) =>
-      verdict(outcome, levels.is_last(place.attempt.level_index))
+    none if place.flight().outcome() is some(outcome) => verdict(outcome, place)
     none => {
       warnings = preview_panel.warnings(place.flight(), room: message_height * warnings_per_line)
       if warnings.is_empty() { [Run { text: place.level().briefing }] } else { in_lines(warnings) }
@@ -227,7 +227,7 @@ fn in_lines(warnings: [Run]) -> List<Run> {
   runs
 }
 
-fn verdict(outcome: Outcome, is_last_level: Bool) -> List<Run> {
+fn verdict(outcome: Outcome, place: Place) -> List<Run> {
   news = match outcome {
     :delivered => "Delivered, and the eggs made it!"
     :missed_hatch => "The ship has docked, and a crate isn't at the hatch."
@@ -235,14 +235,36 @@ fn verdict(outcome: Outcome, is_last_level: Bool) -> List<Run> {
     :knocked_out => "You've been knocked out."
   }
 
-  advice = match outcome {
-    :delivered if is_last_level => "That was the last flight. Enjoy your shore leave."
-    :delivered => "Press Enter for the next flight."
-    else => "Press u to undo, or r to restart."
+  if outcome is not :delivered {
+    return [
+      Run { text: news, style: palette.bad },
+      Run { text: "\nPress u to undo, or r to restart." },
+    ]
   }
 
-  style = if outcome is :delivered { palette.good } else { palette.bad }
-  [Run { text: news, style }, Run { text: "\n{advice}" }]
+  (score, par) = (place.position.attempt.score(), place.level().par)
+  advice = if levels.is_last(place.level_index()) {
+    "That was the last flight. Enjoy your shore leave."
+  } else {
+    "Press Enter for the next flight."
+  }
+
+  [
+    Run { text: news, style: palette.good },
+    Run {
+      text: " Damage {score.damage} (par {par.damage}), moves {score.moves} (par {par.moves}).\n",
+    },
+    records_news(place.position.records_set),
+    Run { text: " {advice}" },
+  ]
+}
+
+fn records_news(records_set: [Measure]) -> Run {
+  match records_set {
+    [] => Run { text: "It set no record." }
+    [measure] => Run { text: "It set a new {measure} record.", style: palette.good }
+    else => Run { text: "It set both records.", style: palette.good }
+  }
 }
 
 fn key_line(keys: [(Str, Str)]) {

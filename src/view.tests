@@ -10,7 +10,7 @@ import ./sprites
 
 fn App.flight(self) -> read Flight { @place().flight() }
 
-fn App.play(edit self, action: flight.Action) { @place().play(action) }
+fn App.play(edit self, action: flight.Action) { @fly(current => current.play(action)) }
 
 fn draw(edit session: ui.Session, edit app: App) -> Frame {
   session.render((edit provider) => with ui.View = edit provider { show(edit app) })
@@ -611,7 +611,7 @@ fn expect_falls_follow_the_screen(take app: App) {
     expect frame.text().contains(sign_of(maneuver))
 
     positions = List.filled_by(bodies.size, index => app.place().animation.position(index, 4, 2))
-    app.place().animation.advance()
+    app.fly(current => current.animation.advance())
     if not app.place().animation.is_running() { break }
 
     for index, (x, y) in positions {
@@ -647,7 +647,7 @@ test "every fall is seen under the pull that caused it, whatever key is pressed"
     for start in [app, on_the_eve(app)] {
       for key in "<>^vLRUD.".chars {
         var trial = copy start
-        trial.place().animation = animation.Animation.still()
+        trial.fly(current => current.animation = animation.Animation.still())
         trial.play(solutions.action_of(key))
         expect_falls_follow_the_screen(trial)
       }
@@ -692,4 +692,30 @@ test "each flight is as it was left, even if it has ended" {
 test "each flight has its own undo" {
   expect screen_after(1, "hkfm1llm2u") == screen_after(1, "hk")
   expect screen_after(1, "hkm1lluuuum2") == screen_after(1, "hk")
+}
+
+test "a win's verdict has its score, the pars and the records that it set" {
+  var app = launched(0)
+  expect message_lines(press(edit app, "hllllklljhhfff")) == [
+    "Delivered, and the eggs made it! Damage 35 (par 35), moves 11 (par 9).",
+    "It set both records. Press Enter for the next flight.",
+  ]
+  expect message_in(press(edit app, "rlll.klljhhfff"))
+    .contains("moves 9 (par 9). It set both records.")
+  expect message_in(press(edit app, "rhllllklljhhfff"))
+    .contains("moves 11 (par 9). It set no record.")
+}
+
+// Wins flight 2 with (35, 18), and then with (39, 16).
+const two_records = "hkkkksjjj...hhhhhhjllfffr.....hkkkksh.khhhhhjllff"
+
+test "a win can set just one record" {
+  expect message_in(screen_after(1, two_records))
+    .contains("Damage 39 (par 35), moves 16 (par 16). It set a new moves record.")
+}
+
+test "undo comes back to a win with its verdict, but the same win again sets nothing" {
+  won = "lll.klljhhfff"
+  expect screen_after(0, "{won}ru") == screen_after(0, won)
+  expect screen_after(0, "{won}uf").contains("It set no record.")
 }
