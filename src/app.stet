@@ -9,7 +9,7 @@ pub type App {
   pub is_reading_rules: Bool = false,
   pub readonly level_index: levels.Index = 0,
   // There's one for each level.
-  places: List<Place>,
+  pub readonly places: List<Place>,
   pub readonly records: Records = Records.new(),
 }
 

@@ -1,10 +1,13 @@
 // The screens outside a flight: the list of flights, and the rules.
 import extra/term_ui as ui
 import extra/tui { Frame, Style }
+import ./app { App }
 import ./grid
 import ./hold { Body, Kind }
 import ./levels
 import ./palette
+import ./records
+import ./score { Measure }
 import ./sprites
 
 const banner = [
@@ -15,21 +18,47 @@ const banner = [
   " ·             ▝▀▀▀▀▀▀▀▀▀▀▀▀▀▀▀▀▀▀▀▀▀▀▀▀▀▀▀▀▀▀▀▀▀▀▀▀▀▀▀▀▀▀▀▀▀▀▀▘     ·",
 ]
 
-pub fn menu(selected: Size) {
+pub fn menu(app: App, selected: levels.Index) {
   ui.column(
     padding: (0, 1),
     () => for line in banner { ui.label(line, style: palette.of_maneuver(:burn)) },
   )
   ui.label("One deckhand, too few straps, and a great many eggs.", align: :center)
-  ui.column(
-    padding: (25, 2),
-    () => for index, level in levels.all {
-      ui.label(" {index + 1}. {level.title.pad_end(23)}", style: Style {
+  ui.column(padding: (0, 1), () => {
+    ui.label(" {in_columns("", [" Least damage", " Fewest moves"])}", style: palette.faint)
+    for index in 0..levels.all.size {
+      row = flight_row(app, index)
+      ui.label("{if index == selected { "▶" } else { " " }}{row}", style: Style {
         reverse: index == selected,
       })
-    },
+    }
+  })
+
+  ui.label(
+    "{app.records.stars()} of {records.max_stars} stars",
+    style: palette.strong,
+    align: :center,
   )
+  ui.spacer()
   ui.label("↑↓ choose   Enter fly   ? rules   q quit", style: palette.faint, align: :center)
+}
+
+fn flight_row(app: App, index: levels.Index) -> Text {
+  level = levels.all[index]
+  cells = Measure.all.map(measure => {
+    best = app.records.get(index, measure).map(record => "{record.score().by(measure)}") else "–"
+    star = if app.records.has_star(index, measure) { "★" } else { "" }
+    "{best.pad_start(3)} (par {level.par.by(measure)}) {star}"
+  })
+
+  current = app.places[index].flight()
+  is_under_way = current.turn > 0 and current.outcome() is none
+  in_columns(" {index + 1}. {level.title}", cells)
+    + if is_under_way { "under way, turn {current.turn}" } else { "" }
+}
+
+fn in_columns(title: Str, cells: [Text]) -> Text {
+  title.pad_end(26) + cells.map(cell => cell.pad_end(16)).join("")
 }
 
 pub fn rules() {

@@ -25,3 +25,14 @@ pub fn Records.is_beaten_by(self, attempt: Attempt, measure: Measure) -> Bool {
   record = @get(attempt.level_index, measure) else return true
   attempt.score().beats(record.score(), measure)
 }
+
+pub const max_stars = levels.all.size * Measure.all.size
+
+pub fn Records.has_star(self, level_index: levels.Index, measure: Measure) -> Bool {
+  record = @get(level_index, measure) else return false
+  record.score().by(measure) <= levels.all[level_index].par.by(measure)
+}
+
+pub fn Records.stars(self) -> Int {
+  @best.count(((level_index, measure), _) => @has_star(level_index, measure))
+}

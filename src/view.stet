@@ -57,7 +57,7 @@ fn current_screen(edit app: App) {
     pages.rules()
     if ui.is_pressed(:escape) or ui.is_pressed(:enter) { app.is_reading_rules = false }
   } else if app.menu_choice is some(choice) {
-    pages.menu(choice)
+    pages.menu(app, choice)
     menu_keys(edit app, choice)
   } else {
     app.fly(current => flight_screen(edit current))

@@ -18,6 +18,11 @@ fn draw(edit session: ui.Session, edit app: App) -> Frame {
 
 fn render(edit session: ui.Session, edit app: App) -> Text { draw(edit session, edit app).text() }
 
+// A fall waits while the menu or the rules are up.
+fn is_falling(app: App) -> Bool {
+  app.place().animation.is_running() and app.menu_choice is none and not app.is_reading_rules
+}
+
 // Types the keys, and returns the screen once everything has landed.
 fn frame_after(edit app: App, keys: Str) -> Frame {
   var session = ui.Session.new((80, 24))
@@ -25,7 +30,7 @@ fn frame_after(edit app: App, keys: Str) -> Frame {
   session.send_keys(keys, uses_alt: false)
   loop {
     frame = draw(edit session, edit app)
-    if not app.place().animation.is_running() { return frame }
+    if not is_falling(app) { return frame }
     session.advance(animation.frame_time)
   }
 }
@@ -718,4 +723,71 @@ test "undo comes back to a win with its verdict, but the same win again sets not
   won = "lll.klljhhfff"
   expect screen_after(0, "{won}ru") == screen_after(0, won)
   expect screen_after(0, "{won}uf").contains("It set no record.")
+}
+
+// Returns a flight's row in the menu, with single spaces.
+fn menu_row(screen: Str, number: Int) -> Text {
+  row = screen.lines().first_where(line => line.contains(" {number}. "))
+    else panic("it isn't there")
+  row.words().list().join(" ")
+}
+
+test "the menu has each flight's records, pars and stars, which undo and restart leave alone" {
+  var app = App.new()
+  empty = press(edit app, "")
+  expect menu_row(empty, 1) == "▶ 1. First Flip – (par 35) – (par 9)"
+  expect empty.contains(" 0 of 16 stars") and not empty.contains("★")
+
+  one_star = press(edit app, "1hllllklljhhfffm")
+  expect menu_row(one_star, 1) == "▶ 1. First Flip 35 (par 35) ★ 11 (par 9)"
+  expect one_star.contains(" 1 of 16 stars")
+
+  two_stars = press(edit app, "1rlll.klljhhfffurm")
+  expect menu_row(two_stars, 1) == "▶ 1. First Flip 35 (par 35) ★ 9 (par 9) ★"
+  expect two_stars.contains(" 2 of 16 stars")
+}
+
+test "the menu gives the turn of a flight that's under way" {
+  screen = screen_after(1, "{two_records}rhm1fffm")
+  expect menu_row(screen, 1) == "▶ 1. First Flip – (par 35) – (par 9)"
+  expect menu_row(screen, 2) == "2. One Strap Short 35 (par 35) ★ 16 (par 16) ★ under way, turn 1"
+}
+
+// For each flight, a win that meets its par for damage, and one that meets its par for moves.
+const par_wins: [(Size, Str, (Int, Int))] = [
+  (1, "lll.klljhhfff", (35, 9)),
+  (2, "hkkkksjjj...hhhhhhjllfff", (35, 18)),
+  (2, ".....hkkkksh.khhhhhjllff", (39, 16)),
+  (3, "llkkkkkkhhhhjjjff", (33, 15)),
+  (3, ".........llkkkkhhhhjjjf", (35, 13)),
+  (4, "......hhkkhlllllllljlkksjjjf", (42, 21)),
+  (4, ".......hhkksllllllljlkkff", (55, 16)),
+  (5, "llkkkhsllll...lljjjjhhff", (48, 19)),
+  (5, ".llkkkhsllllll......hhff", (55, 15)),
+  (6, "lkkhs.....sllkkshff", (37, 12)),
+  (6, ".lkkh.s......skkklsf", (38, 11)),
+  (7, ".........kksjllllj..lffff", (45, 10)),
+  (7, "..........kksjllll..lffff", (46, 9)),
+  (8, ".......khskllkklsh.....jjlllljlkkhk.hsksk...hf", (96, 29)),
+  (8, ".......khskllkklsh....lsksjhjjlllljl..kkfff", (103, 27)),
+]
+
+test "every par can be met, and the verdicts and the menu fit" {
+  var app = App.new()
+  for (number, keys, (damage, moves)) in par_wins {
+    screen = press(edit app, "{number}r{keys}")
+    expect screen.contains("Damage {damage} (par") and screen.contains(", moves {moves} (par")
+    expect not screen.contains("…") and not screen.contains("no record")
+    _ = press(edit app, "rfm")
+  }
+
+  menu = press(edit app, "")
+  expect menu.contains(" 16 of 16 stars") and menu.count("★") == 16 and not menu.contains("…")
+
+  // Each par is just met.
+  for index, level in levels.all {
+    for measure in Measure.all {
+      expect app.records.get(index, measure)?.score().by(measure) == level.par.by(measure)
+    }
+  }
 }
