@@ -84,13 +84,19 @@ pub fn rules() {
     })
 
     ui.canvas(height: :fixed(5), (edit frame) => legend(edit frame))
-    ui.text(
-      "A fall does weight × cells in damage, to what fell and to what it lands on, and damage adds up. A mark shows where a thing will end up, with its tag and the damage it takes, in red if it's broken. It's an outline, or {sprites.label(1, 2, is_on_hatch: false)} above what's there now. A trail, {sprites.trail(:right)}, shows where it falls from and which way."
-    )
-    ui.text(
-      "A step, a strap or a wait takes one turn. Walk into eggs or a box to push it. You clamber onto whatever won't move, and you can't fall while on a ladder. A strap holds the cargo next to you, even in midair. Press s again to take it back."
-    )
-    ui.label("Esc back", style: palette.faint)
+    ui.column(() => {
+      ui.text(
+        "A fall does weight × cells in damage, to what fell and to what it lands on, and damage adds up. A mark shows where a thing will end up, with its tag and the damage it takes, in red if it's broken. It's an outline, or {sprites.label(1, 2, is_on_hatch: false)} above what's there now. A trail, {sprites.trail(:right)}, shows where it falls from and which way."
+      )
+      ui.text(
+        "A step, a strap or a wait takes one turn. Walk into eggs or a box to push it. You clamber onto whatever won't move, and you can't fall while on a ladder. A strap holds the cargo next to you, even in midair. Press s to take it back."
+      )
+      ui.text(
+        "Your score is all the damage, dents too, and your moves: steps, and straps put on or taken back. Waits and what you undo are free. A flight's records are its wins with least damage and fewest moves. Each earns a star at or under par.",
+        style: palette.caution,
+      )
+      ui.label("Esc back", style: palette.faint)
+    })
   })
 }
 

@@ -494,6 +494,14 @@ test "the rules explain marks and trails" {
   expect rules.contains("A trail, ►►, shows where it falls from and which way.")
 }
 
+test "the rules explain the score" {
+  rules = screen_after(0, "?").words().list().join(" ")
+  expect rules.contains(
+    "Your score is all the damage, dents too, and your moves: steps, and straps"
+  )
+  expect rules.contains("Each earns a star at or under par.")
+}
+
 test "the rules give the real weights and limits" {
   rules = screen_after(0, "?").lines().map(line => line.words().list().join(" ")).join("\n")
   for fact in ["deckhand, weight 1", "eggs, weight 1", "box, weight 2", "crate, weight 5"] {
