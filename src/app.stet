@@ -2,10 +2,16 @@
 import ./levels
 import ./place { Place }
 import ./records { Records }
+import ./replay { Replay }
+import ./score { Measure }
 
 pub type App {
   // The level that's highlighted, while the menu is open.
   pub readonly menu_choice: levels.Index? = 0,
+  // The record that was asked for, if the highlighted level doesn't have it.
+  pub readonly missing_record: Measure? = none,
+  // This covers the menu, which stays open behind it.
+  pub replay: Replay? = none,
   pub is_reading_rules: Bool = false,
   pub readonly level_index: levels.Index = 0,
   // There's one for each level.
@@ -30,12 +36,19 @@ pub fn App.open_menu(edit self) { @menu_choice = @level_index }
 
 pub fn App.move_choice(edit self, rows: Int) {
   if @menu_choice is some(choice) { @menu_choice = (choice + rows).floor_mod(levels.all.size) }
+  @missing_record = none
 }
 
 // Goes to a flight, which is as it was left.
 pub fn App.choose(edit self, level_index: levels.Index) {
   @level_index = level_index
   @menu_choice = none
+  @missing_record = none
+}
+
+pub fn App.watch(edit self, level_index: levels.Index, measure: Measure) {
+  @replay = @records.get(level_index, measure).map(record => Replay.new(record, measure))
+  @missing_record = if @replay is none { measure } else { none }
 }
 
 // If this flight is won, goes on to the next, or to the menu after the last.

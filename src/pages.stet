@@ -39,9 +39,19 @@ pub fn menu(app: App, selected: levels.Index) {
     style: palette.strong,
     align: :center,
   )
+  if app.missing_record is some(measure) {
+    notice("Flight {selected + 1} has no {measure} record yet.")
+  }
+
   ui.spacer()
-  ui.label("↑↓ choose   Enter fly   ? rules   q quit", style: palette.faint, align: :center)
+  ui.label(
+    "↑↓ choose   Enter fly   d, v watch the damage, moves record   ? rules   q quit",
+    style: palette.faint,
+    align: :center,
+  )
 }
+
+fn notice(words: Str) { ui.label(words, style: palette.caution, align: :center) }
 
 fn flight_row(app: App, index: levels.Index) -> Text {
   level = levels.all[index]

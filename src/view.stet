@@ -11,6 +11,7 @@ import ./palette
 import ./place { Place }
 import ./plan { Plan }
 import ./preview_panel
+import ./replay { Replay }
 import ./scene
 import ./score { Measure }
 import ./levels
@@ -56,6 +57,9 @@ fn current_screen(edit app: App) {
   if app.is_reading_rules {
     pages.rules()
     if ui.is_pressed(:escape) or ui.is_pressed(:enter) { app.is_reading_rules = false }
+  } else if edit app.replay is some(watched) {
+    replay_screen(edit watched)
+    if ui.is_pressed(:escape) { app.replay = none }
   } else if app.menu_choice is some(choice) {
     pages.menu(app, choice)
     menu_keys(edit app, choice)
@@ -73,15 +77,15 @@ fn menu_keys(edit app: App, choice: Size) {
   if is_pointing(:down) { app.move_choice(1) }
   if ui.is_pressed(:enter) { app.choose(choice) }
   if ui.is_pressed(:escape) { app.choose(app.level_index) }
+  if ui.is_pressed(:char('d')) { app.watch(choice, :damage) }
+  if ui.is_pressed(:char('v')) { app.watch(choice, :moves) }
   for index in 0..levels.all.size {
     if ui.is_pressed(:char(Char(u8(Int('1') + index)))) { app.choose(index) }
   }
 }
 
 fn flight_screen(edit place: Place) {
-  heading(place)
-  flight_plan(place.flight().plan, place.shown_turn())
-  if place.animation.is_running() { falling_cargo(edit place) } else { resting_cargo(place) }
+  ship(edit place, message)
   key_line([
     ("←↓↑→", "walk, push"),
     ("s", "strap"),
@@ -100,7 +104,40 @@ fn flight_screen(edit place: Place) {
   flight_keys(edit place)
 }
 
-// The preview and the verdict are held back until everything has landed.
+fn replay_screen(edit watched: Replay) {
+  ship(edit watched.place, shown => {
+    if shown.position.attempt.is_won() {
+      [Run { text: "Delivered. That's the end of the replay.", style: palette.good }]
+    } else {
+      []
+    }
+  })
+
+  ui.label("Replay of your {watched.measure} record", style: palette.caution)
+  key_line([
+    ("Space", "next turn"),
+    ("u", "back a turn"),
+    ("Tab", "look ahead"),
+    ("Esc", "menu"),
+    ("?", "rules"),
+    ("q", "quit"),
+  ])
+  if ui.is_pressed(:char(' ')) { watched.play_next() }
+  if ui.is_pressed(:char('u')) { watched.place.undo() }
+  if ui.is_pressed(:tab) { watched.place.look_ahead() }
+}
+
+// All of the screen above the lists of keys.
+fn ship(edit place: Place, message_for: fn(Place) -> List<Run>) {
+  heading(place)
+  flight_plan(place.flight().plan, place.shown_turn())
+  if place.animation.is_running() { return falling_cargo(edit place) }
+
+  resting_cargo(place)
+  ui.column(height: :fixed(message_height), () => ui.styled_text(message_for(place)))
+}
+
+// The preview, the score and the verdict are held back until everything has landed.
 fn falling_cargo(edit place: Place) {
   ui.canvas(height: :fixed(scene.height + message_height), (edit frame) => {
     scene.draw_falling(edit frame, place.flight(), place.animation)
@@ -122,8 +159,6 @@ fn resting_cargo(place: Place) {
       preview_panel.show(place.flight(), forecast)
     })
   })
-
-  ui.column(height: :fixed(message_height), () => ui.styled_text(message(place)))
 }
 
 fn flight_keys(edit place: Place) {

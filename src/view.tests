@@ -20,7 +20,9 @@ fn render(edit session: ui.Session, edit app: App) -> Text { draw(edit session, 
 
 // A fall waits while the menu or the rules are up.
 fn is_falling(app: App) -> Bool {
-  app.place().animation.is_running() and app.menu_choice is none and not app.is_reading_rules
+  if app.is_reading_rules { return false }
+  if app.replay is some(watched) { return watched.place.animation.is_running() }
+  app.menu_choice is none and app.place().animation.is_running()
 }
 
 // Types the keys, and returns the screen once everything has landed.
@@ -798,4 +800,58 @@ test "every par can be met, and the verdicts and the menu fit" {
       expect app.records.get(index, measure)?.score().by(measure) == level.par.by(measure)
     }
   }
+}
+
+test "a record is watched a turn at a time, and my own flight stays as it was" {
+  var app = launched(1)
+  own = press(edit app, "{two_records}rh")
+  start = press(edit app, "mv")
+  expect shows(start, turn: 0, score: (0, 0)) and start.contains("Preview: flip on turn 22")
+  expect start.lines()[22..].map(line => line.trim()) == [
+    "Replay of your moves record",
+    "Space next turn  u back a turn  Tab look ahead  Esc menu  ? rules  q quit",
+  ]
+
+  midway = press(edit app, " ".repeat(12))
+  expect shows(midway, turn: 12, score: (4, 7))
+  expect press(edit app, "hsr") == midway
+
+  end = press(edit app, " ".repeat(15))
+  expect shows(end, turn: 27, score: (39, 16)) and end.contains("the end of the replay")
+  expect press(edit app, " ") == end
+  expect press(edit app, "u".repeat(15)) == midway
+  expect press(edit app, "u".repeat(15)) == start
+
+  other = press(edit app, "\x1bd{" ".repeat(12)}")
+  expect shows(other, turn: 12, score: (0, 9)) and other.contains("Replay of your damage record")
+  expect press(edit app, "\x1b2") == own and shows(own, turn: 1, score: (0, 1))
+}
+
+test "in a replay, Tab and ? work as usual, and other keys do nothing" {
+  watching = "{two_records}md  "
+  expect screen_after(1, "{watching}\t").contains("Preview: brake on turn 25")
+  expect screen_after(1, "{watching}?").contains("Esc back")
+  expect screen_after(1, "{watching}{each("?\x1b", "??", "jkl.fimdv1\r\x1b[A")}")
+    == screen_after(1, watching)
+}
+
+test "a replay has no warnings" {
+  expect message_in(screen_after(1, "hkkkk")) == "Going ← does 4 damage to you."
+  expect message_in(screen_after(1, "{two_records}md     ")) == ""
+}
+
+test "the menu says that there's no record to watch, until I move on" {
+  expect screen_after(0, "md").contains("Flight 1 has no damage record yet.")
+  expect screen_after(1, "{two_records}mjv").contains("Flight 3 has no moves record yet.")
+  expect not screen_after(0, each("mdj", "mv1m")).contains("yet")
+}
+
+test "watching any record ends with its score, and changes nothing" {
+  (number, keys, score) = par_wins[each(0..par_wins.size)]
+  var app = launched(number - 1)
+  menu = press(edit app, "{keys}m1m{"j".repeat(number - 1)}")
+  before = copy app
+  docking_turn = levels.all[number - 1].plan.docking_turn
+  expect shows(press(edit app, "{each("d", "v")}{" ".repeat(docking_turn)}"), docking_turn, score)
+  expect press(edit app, "\x1b") == menu and app == before
 }
