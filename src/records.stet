@@ -20,6 +20,10 @@ pub fn Records.enter(edit self, attempt: Attempt) -> List<Measure> {
   beaten
 }
 
+pub fn Records.enter_all(edit self, others: Records) {
+  for _, win in others.best { _ = @enter(win) }
+}
+
 pub fn Records.is_beaten_by(self, attempt: Attempt, measure: Measure) -> Bool {
   if not attempt.is_won() { return false }
   record = @get(attempt.level_index, measure) else return true
