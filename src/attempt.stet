@@ -16,6 +16,17 @@ pub fn Attempt.new(level_index: levels.Index) -> Attempt {
   Attempt { level_index, actions: [], flight: levels.all[level_index].launch() }
 }
 
+// Returns none if the rules don't allow these actions.
+pub fn Attempt.replayed(level_index: levels.Index, actions: [Action]) -> Attempt? {
+  var attempt = Attempt.new(level_index)
+  for action in actions {
+    if attempt.flight.outcome() is not none { return none }
+    _ = attempt.act(action) catch _ { return none }
+  }
+
+  attempt
+}
+
 // Plays one turn. An action that's refused leaves no trace.
 pub fn Attempt.act(edit self, action: Action) -> TurnReport {
   require @flight.outcome() is none
