@@ -1,26 +1,31 @@
-// The state of a sitting: the menu, and the player's place in each flight.
+// The state of a sitting: the menu, the player's place in each flight, and the logbook.
 import ./levels
+import ./logbook { Dated, Logbook }
 import ./place { Place }
-import ./records { Records }
 import ./replay { Replay }
 import ./score { Measure }
 
 pub type App {
   // The level that's highlighted, while the menu is open.
-  pub readonly menu_choice: levels.Index? = 0,
+  pub readonly menu_choice: levels.Index?,
   // The record that was asked for, if the highlighted level doesn't have it.
   pub readonly missing_record: Measure? = none,
   // This covers the menu, which stays open behind it.
   pub replay: Replay? = none,
   pub is_reading_rules: Bool = false,
-  pub readonly level_index: levels.Index = 0,
+  pub readonly level_index: levels.Index,
   // There's one for each level.
   pub readonly places: List<Place>,
-  pub readonly records: Records = Records.new(),
+  pub readonly book: Logbook,
 }
 
-pub fn App.new() -> App {
-  App { places: List.filled_by(levels.all.size, index => Place.new(index)) }
+pub fn App.new(take book: Logbook = Logbook.new()) -> App {
+  level_index = book.last_flight?.value else 0
+  places = List.filled_by(levels.all.size, index => {
+    if book.places.get(index) is some(saved) { Place.at(saved.value) } else { Place.new(index) }
+  })
+
+  App { menu_choice: level_index, level_index, places, book }
 }
 
 pub fn App.place(self) -> read Place { @places[@level_index] }
@@ -28,8 +33,13 @@ pub fn App.place(self) -> read Place { @places[@level_index] }
 // Lets `command` act on the current flight, and then takes note of where that has led.
 pub fn App.fly(edit self, command: fn(edit Place)) {
   edit current = @places[@level_index]
+  before = current.position
   command(edit current)
-  current.enter_in(edit @records)
+  if current.position == before { return }
+
+  current.enter_in(edit @book.records)
+  @book.put_place(Dated { value: current.position, at: Clock.now() })
+  @note_last_flight()
 }
 
 pub fn App.open_menu(edit self) { @menu_choice = @level_index }
@@ -44,10 +54,15 @@ pub fn App.choose(edit self, level_index: levels.Index) {
   @level_index = level_index
   @menu_choice = none
   @missing_record = none
+  @note_last_flight()
+}
+
+fn App.note_last_flight(edit self) {
+  @book.last_flight = Dated { value: @level_index, at: Clock.now() }
 }
 
 pub fn App.watch(edit self, level_index: levels.Index, measure: Measure) {
-  @replay = @records.get(level_index, measure).map(record => Replay.new(record, measure))
+  @replay = @book.records.get(level_index, measure).map(record => Replay.new(record, measure))
   @missing_record = if @replay is none { measure } else { none }
 }
 

@@ -36,6 +36,13 @@ pub fn Attempt.act(edit self, action: Action) -> TurnReport {
   report
 }
 
+pub fn Attempt.a_turn_earlier(self) -> Attempt {
+  require not @actions.is_empty()
+
+  Attempt.replayed(@level_index, @actions[..@actions.size - 1])
+    else panic("these turns were played")
+}
+
 pub fn Attempt.is_won(self) -> Bool { @flight.outcome() == :delivered }
 
 pub fn Attempt.score(self) -> Score {

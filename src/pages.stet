@@ -35,7 +35,7 @@ pub fn menu(app: App, selected: levels.Index) {
   })
 
   ui.label(
-    "{app.records.stars()} of {records.max_stars} stars",
+    "{app.book.records.stars()} of {records.max_stars} stars",
     style: palette.strong,
     align: :center,
   )
@@ -56,8 +56,9 @@ fn notice(words: Str) { ui.label(words, style: palette.caution, align: :center) 
 fn flight_row(app: App, index: levels.Index) -> Text {
   level = levels.all[index]
   cells = Measure.all.map(measure => {
-    best = app.records.get(index, measure).map(record => "{record.score().by(measure)}") else "–"
-    star = if app.records.has_star(index, measure) { "★" } else { "" }
+    best =
+      app.book.records.get(index, measure).map(record => "{record.score().by(measure)}") else "–"
+    star = if app.book.records.has_star(index, measure) { "★" } else { "" }
     "{best.pad_start(3)} (par {level.par.by(measure)}) {star}"
   })
 

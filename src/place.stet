@@ -29,6 +29,8 @@ pub fn Place.new(level_index: levels.Index) -> Place {
   Place { position: Position { attempt: Attempt.new(level_index) } }
 }
 
+pub fn Place.at(take position: Position) -> Place { Place { position } }
+
 pub fn Place.flight(self) -> read Flight { @position.attempt.flight }
 
 pub fn Place.level_index(self) -> levels.Index { @position.attempt.level_index }
@@ -104,8 +106,13 @@ pub fn Place.restart(edit self) {
   self = Place { ..Place.new(@level_index()), history }
 }
 
+// The history isn't saved, so what was played in an earlier sitting is undone a turn at a time.
 pub fn Place.undo(edit self) {
-  if @history.pop() is some(earlier) { @show(earlier.value) }
+  if @history.pop() is some(earlier) {
+    @show(earlier.value)
+  } else if @flight().turn > 0 {
+    @show(Position { attempt: @position.attempt.a_turn_earlier() })
+  }
 }
 
 // A win that undo has come back to was entered before, so it keeps its verdict.

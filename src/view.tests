@@ -797,7 +797,7 @@ test "every par can be met, and the verdicts and the menu fit" {
   // Each par is just met.
   for index, level in levels.all {
     for measure in Measure.all {
-      expect app.records.get(index, measure)?.score().by(measure) == level.par.by(measure)
+      expect app.book.records.get(index, measure)?.score().by(measure) == level.par.by(measure)
     }
   }
 }
