@@ -17,6 +17,11 @@ pub type App {
   // There's one for each level.
   pub readonly places: List<Place>,
   pub readonly book: Logbook,
+  // The last command set a record, and there has been no try at saving it.
+  pub readonly has_new_record: Bool = false,
+  // This is false from a save that fails until one works.
+  pub readonly is_being_saved: Bool = true,
+  pub was_damaged: Bool = false,
 }
 
 pub fn App.new(take book: Logbook = Logbook.new()) -> App {
@@ -37,7 +42,7 @@ pub fn App.fly(edit self, command: fn(edit Place)) {
   command(edit current)
   if current.position == before { return }
 
-  current.enter_in(edit @book.records)
+  @has_new_record = current.enter_in(edit @book.records)
   @book.put_place(Dated { value: current.position, at: Clock.now() })
   @note_last_flight()
 }
@@ -71,3 +76,17 @@ pub fn App.go_on(edit self) {
   if not @place().position.attempt.is_won() { return }
   if levels.is_last(@level_index) { @open_menu() } else { @choose(@level_index + 1) }
 }
+
+pub fn App.needs_saving(self) -> Bool { @book.has_news() or not @is_being_saved }
+
+// Takes in what's on the disk. The places on the screen stay as they are.
+pub fn App.catch_up(edit self, take stored: Logbook, now: Moment) {
+  @book = @book.merged_into(stored, now)
+}
+
+pub fn App.note_save(edit self) {
+  @book.mark_saved()
+  (@has_new_record, @is_being_saved) = (false, true)
+}
+
+pub fn App.note_failed_save(edit self) { (@has_new_record, @is_being_saved) = (false, false) }

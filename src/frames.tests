@@ -8,3 +8,14 @@ pub fn text_in_style(frame: Frame, row: Size, is_wanted: fn(Style) -> Bool) -> T
     .join("")
     .trim_end()
 }
+
+pub fn shows(screen: Str, turn: Int, score: (Int, Int)) -> Bool {
+  screen.contains("Turn {turn},") and screen.contains("Score: damage {score.0}, moves {score.1}\n")
+}
+
+// Returns a flight's row in the menu, with single spaces.
+pub fn menu_row(screen: Str, number: Int) -> Text {
+  row = screen.lines().first_where(line => line.contains(" {number}. "))
+    else panic("it isn't there")
+  row.words().list().join(" ")
+}

@@ -6,7 +6,7 @@ import io
 import screen_io { ScreenIo }
 import terminal
 import extra/term_ui as ui
-import ./app { App }
+import ./storage
 import ./view
 
 // A puzzle game about stowing cargo before the ship flips. Press ? in the game for its rules.
@@ -18,11 +18,16 @@ const time_to_stop = 5s
 const ui_options = ui.Options { uses_mouse: false, uses_alt: false }
 
 // Takes over the terminal, runs the view until it ends, and then puts the terminal back.
-fn run_on_screen(edit app: App) -> ui.Ending {
+fn run_on_screen() -> ui.Ending {
   (ending, received) = terminal.full_screen(time_to_stop, screen => with ScreenIo = screen.io() {
-    ui.run(edit app, ui_options, (edit draft, edit provider) => with ui.View = edit provider {
+    var app = storage.open()
+    how = ui.run(edit app, ui_options, (edit draft, edit provider) => with ui.View = edit provider {
       view.show(edit draft)
+      storage.keep_up(edit draft)
     })
+
+    as_cleanup(() => storage.flush(edit app))
+    how
   })
 
   // If a signal stopped the program, it exits by that signal once main has returned.
@@ -30,12 +35,9 @@ fn run_on_screen(edit app: App) -> ui.Ending {
   ending
 }
 
-fn main() -> u8 {
+pub fn main() -> u8 {
   _ = cli.read<Options>("shipflip") catch e { return cli.report(e) }
-  var app = App.new()
-  ending = run_on_screen(edit app) catch e {
-    return io.report(1, "shipflip: can't use the terminal: {e}")
-  }
+  ending = run_on_screen() catch e { return io.report(1, "shipflip: can't use the terminal: {e}") }
 
   match ending {
     :quit => 0

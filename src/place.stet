@@ -115,10 +115,12 @@ pub fn Place.undo(edit self) {
   }
 }
 
-// A win that undo has come back to was entered before, so it keeps its verdict.
-pub fn Place.enter_in(edit self, edit best: Records) {
+// Returns whether this sets a record. A win that undo has come back to was entered before, so it
+// keeps its verdict.
+pub fn Place.enter_in(edit self, edit best: Records) -> Bool {
   beaten = best.enter(@position.attempt)
   if not beaten.is_empty() { @position.records_set = beaten }
+  not beaten.is_empty()
 }
 
 fn Place.advance_to(edit self, take next: Attempt) {

@@ -1,6 +1,6 @@
 // A Session runs the view with no terminal.
 import extra/tui { Frame }
-import ./frames { text_in_style }
+import ./frames { menu_row, shows, text_in_style }
 import ./grid
 import ./hold
 import ./levels
@@ -672,10 +672,6 @@ test "every fall is seen under the pull that caused it, whatever key is pressed"
   }
 }
 
-fn shows(screen: Str, turn: Int, score: (Int, Int)) -> Bool {
-  screen.contains("Turn {turn},") and screen.contains("Score: damage {score.0}, moves {score.1}\n")
-}
-
 test "steps and straps are moves, and waits, refusals and what's undone are free" {
   var app = launched(0)
   expect shows(press(edit app, "lllll"), turn: 4, score: (0, 4))
@@ -733,13 +729,6 @@ test "undo comes back to a win with its verdict, but the same win again sets not
   won = "lll.klljhhfff"
   expect screen_after(0, "{won}ru") == screen_after(0, won)
   expect screen_after(0, "{won}uf").contains("It set no record.")
-}
-
-// Returns a flight's row in the menu, with single spaces.
-fn menu_row(screen: Str, number: Int) -> Text {
-  row = screen.lines().first_where(line => line.contains(" {number}. "))
-    else panic("it isn't there")
-  row.words().list().join(" ")
 }
 
 test "the menu has each flight's records, pars and stars, which undo and restart leave alone" {

@@ -22,6 +22,7 @@ fn main() {
     rows: 24,
     columns: 80,
     input_permit: exec.any_input(),
+    settings: [exec.EnvVar { name: "XDG_STATE_HOME", value: "state" }],  // not the user's own
   }
 
   // To pass arguments, write "{program} ARG" in place of `program`.

@@ -1,0 +1,93 @@
+// Where the logbook is kept, and when it's saved.
+import io
+import settings
+import extra/term_ui as ui
+import ./app { App }
+import ./logbook { Logbook }
+import ./logbook_file { Reading }
+
+// Places are saved this long after they're played, so that a run of keys doesn't wait for the disk.
+const save_period = 250ms
+
+// How long to wait for another game to finish its save.
+const patience = 2s
+
+// Starts a sitting from the logbook, or from nothing if that can't be read. It's saved at once, to
+// set any damage aside and to find out whether saving works.
+pub fn open() -> App {
+  reading = read(folder()) catch _ { Reading { book: Logbook.new() } }
+  var app = App.new(reading.book)
+  app.was_damaged = reading.is_damaged
+  save(edit app, patience)
+  app
+}
+
+// Call this after the view in each pass, so that a record is saved before its verdict is painted.
+pub fn keep_up(edit app: App) {
+  if app.has_new_record { save(edit app, patience) }
+
+  // The timer stops while the game is suspended. The key still goes on to suspend it.
+  ui.intercept_keys(event => {
+    if event is :key(:char('z'), :ctrl) { flush(edit app) }
+    false
+  })
+
+  // A retry doesn't wait, or a game that's stuck with the lock would keep this one frozen.
+  if app.needs_saving() and ui.every("save", save_period) {
+    save(edit app, if app.is_being_saved { patience } else { 0s })
+  }
+}
+
+pub fn flush(edit app: App) {
+  if app.needs_saving() { save(edit app, patience) }
+}
+
+fn save(edit app: App, wait: Duration) {
+  merge_and_write(edit app, wait) catch _ { return app.note_failed_save() }
+  app.note_save()
+}
+
+// The lock keeps other games out from the read to the write, so nothing of theirs is lost.
+fn merge_and_write(edit app: App, wait: Duration) {
+  home = folder()
+  io.make_folders(home)
+  _lock = io.lock("{home}/", wait)
+  stored = read(home)
+  if stored.is_damaged {
+    app.was_damaged = true
+    set_aside(home, io.read("{home}/logbook"))
+  }
+
+  app.catch_up(stored.book, Clock.now())
+  io.save("{home}/logbook", logbook_file.encode(app.book))
+}
+
+type NoHome {}
+
+fn folder() -> Path {
+  settings.path("XDG_STATE_HOME/shipflip")
+    else settings.path("HOME/.local/state/shipflip")
+    else fail NoHome {}
+}
+
+fn read(home: Path) -> Reading {
+  contents = io.read("{home}/logbook") catch io.Error { reason: :missing, .. } {
+    return Reading { book: Logbook.new() }
+  }
+
+  logbook_file.decode(contents)
+}
+
+// It's a copy, so that what's sound is still in the logbook if the game is killed before it saves.
+fn set_aside(home: Path, contents: [u8]) {
+  var number = 1
+  loop {
+    path: Path = "{home}/damaged-{number}"
+    earlier = io.read(path) catch io.Error { reason: :missing, .. } {
+      return io.save_new(path, contents)
+    }
+
+    if earlier == contents { return }
+    number += 1
+  }
+}

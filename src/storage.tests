@@ -1,0 +1,126 @@
+// These tests run whole games on a simulated machine.
+import extra/tui
+import server/scenarios { HostProcess, becomes_true, main_host, read_file, start_command, wait }
+import ./frames { menu_row, shows }
+import ./main
+
+const logbook_path = "/state/shipflip/logbook"
+
+fn on_machine(scene: fn()) {
+  scenarios.run(
+    main.main,
+    autostart: false,
+    settings: ["XDG_STATE_HOME=/state", "HOME=/home/ann"],
+    scene,
+  )
+}
+
+fn screen(game: HostProcess) -> Text {
+  var pane = tui.Pane.new(80, 24, 0)
+  _ = pane.push(game.terminal_output().bytes)
+  pane.frame(0).text()
+}
+
+fn new_game() -> HostProcess {
+  game = start_command("", has_terminal: true)
+  expect becomes_true(10s, () => screen(game).contains("Enter fly"))
+  game
+}
+
+// Returns the screen once everything has landed.
+fn press(game: HostProcess, keys: Str) -> Text {
+  game.type_text(keys)
+  wait(2s)
+  screen(game)
+}
+
+fn quit_after(game: HostProcess, keys: Str) {
+  game.type_text("{keys}q")
+  expect game.wait_for_exit(5s) == 0
+}
+
+test "each flight keeps its place, however the game ends" with scenarios {
+  on_machine(() => {
+    first = new_game()
+    first.type_text("2hkkkksm1llllf")
+    wait(10ms)
+    match each("q", "\x03", "hang up", "kill") {
+      "hang up" => first.signal(:hup)
+      "kill" => {
+        wait(990ms)
+        first.signal(:kill)
+      }
+      key => first.type_text(key)
+    }
+
+    expect first.wait_for_exit(1s) is not none
+
+    game = new_game()
+    menu = press(game, "")
+    expect menu_row(menu, 1) == "▶ 1. First Flip – (par 35) – (par 9) under way, turn 13"
+    expect menu_row(menu, 2).ends_with("under way, turn 6")
+    expect shows(press(game, "1"), turn: 13, score: (15, 4))
+    expect shows(press(game, "u"), turn: 12, score: (0, 4))
+
+    strapped = press(game, "m2")
+    expect shows(strapped, turn: 6, score: (0, 6))
+    expect strapped.contains("╘B║╛") and strapped.contains("Spare straps 0/1")
+    expect press(game, "jjj...hhhhhhjllfff").contains("Damage 35 (par 35), moves 18 (par 16).")
+  })
+}
+
+const first_win = "1lll.klljhhfff"
+
+test "a game comes back to the screen that it left" with scenarios {
+  on_machine(() => {
+    (number, keys) = each((1, "lll.klljhhfff"), (1, "fff"), (6, "lkkhsf"), (2, "hkr"))
+    first = new_game()
+    left = press(first, "{number}{keys}")
+    quit_after(first, "")
+    expect press(new_game(), each("\r", "\x1b")) == left
+  })
+}
+
+test "after quitting, undo goes back a turn at a time, as far as turn 0" with scenarios {
+  on_machine(() => {
+    quit_after(new_game(), "1hhrllf")
+    game = new_game()
+    expect shows(press(game, "1fu"), turn: 4, score: (0, 2))
+    expect shows(press(game, "u"), turn: 3, score: (0, 2))
+    expect shows(press(game, "uuuuu"), turn: 0, score: (0, 0))
+  })
+}
+
+test "a record is saved by the time its verdict shows" with scenarios {
+  on_machine(() => {
+    first = new_game()
+    first.type_text(first_win)
+    while not first.terminal_output().contains("Delivered") { wait(1ms) }
+    first.signal(:kill)
+    expect menu_row(screen(new_game()), 1) == "▶ 1. First Flip 35 (par 35) ★ 9 (par 9) ★"
+  })
+}
+
+test "watching a record leaves the logbook as it was" with scenarios {
+  on_machine(() => {
+    quit_after(new_game(), "{first_win}\rhk")
+    before = read_file(logbook_path)
+    game = new_game()
+    expect shows(press(game, "kd{" ".repeat(18)}"), turn: 18, score: (35, 9))
+    quit_after(game, "")
+    expect before is not none and read_file(logbook_path) == before
+  })
+}
+
+test "the logbook is under XDG_STATE_HOME, or else the home folder, and that's all that is written"
+    with scenarios {
+  (setting, path) = each(
+    ("XDG_STATE_HOME=/state", logbook_path),
+    ("XDG_STATE_HOME=", "/home/ann/.local/state/shipflip/logbook"),
+    ("OTHER=", "/home/ann/.local/state/shipflip/logbook"),
+  )
+  scenarios.run(main.main, autostart: false, settings: [setting, "HOME=/home/ann"], () => {
+    quit_after(new_game(), first_win)
+    expect main_host().edit_disk(disk => disk.files.keys()) == [path]
+  })
+}
