@@ -81,6 +81,12 @@ pub fn App.needs_saving(self) -> Bool { @book.has_news() or not @is_being_saved 
 
 // Takes in what's on the disk. The places on the screen stay as they are.
 pub fn App.catch_up(edit self, take stored: Logbook, now: Moment) {
+  if @has_new_record {
+    edit current = @places[@level_index]
+    current.judge_against(stored.records)
+    @book.put_place(Dated { value: current.position, at: @book.places[@level_index].at })
+  }
+
   @book = @book.merged_into(stored, now)
 }
 

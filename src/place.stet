@@ -123,6 +123,12 @@ pub fn Place.enter_in(edit self, edit best: Records) -> Bool {
   not beaten.is_empty()
 }
 
+// Takes back any record that this win seemed to set, if another game has done as well already.
+pub fn Place.judge_against(edit self, others: Records) {
+  edit won = @position
+  won.records_set.retain(measure => others.is_beaten_by(won.attempt, measure))
+}
+
 fn Place.advance_to(edit self, take next: Attempt) {
   @history.push(Frozen.of(@position))
   @show(Position { attempt: next })

@@ -124,3 +124,77 @@ test "the logbook is under XDG_STATE_HOME, or else the home folder, and that's a
     expect main_host().edit_disk(disk => disk.files.keys()) == [path]
   })
 }
+
+// These win flight 2 with (35, 18) and with (39, 16).
+const gentle_win = "2hkkkksjjj...hhhhhhjllfff"
+const quick_win = "2.....hkkkksh.khhhhhjllff"
+
+const both_records = "▶ 2. One Strap Short 35 (par 35) ★ 16 (par 16) ★"
+
+test "with two games, the better records and the last place survive, whichever quits first"
+    with scenarios {
+  on_machine(() => {
+    (one, other) = (new_game(), new_game())
+    expect press(one, gentle_win).contains("It set both records.")
+    won = press(other, quick_win)
+    expect won.contains("It set a new moves record.")
+
+    (first, second) = each((one, other), (other, one))
+    quit_after(first, "")
+    quit_after(second, "")
+
+    third = new_game()
+    expect menu_row(screen(third), 2) == both_records
+    expect press(third, "2") == won and shows(won, turn: 27, score: (39, 16))
+  })
+}
+
+test "a win that only ties another game's sets no record" with scenarios {
+  on_machine(() => {
+    (one, other) = (new_game(), new_game())
+    _ = press(one, gentle_win)
+    expect press(other, gentle_win).contains("It set no record.")
+  })
+}
+
+test "the place that was played last is kept, even if it's saved first" with scenarios {
+  on_machine(() => {
+    (one, other) = (new_game(), new_game())
+    one.type_text("2h")
+    wait(50ms)
+    quit_after(other, "2hk")
+    expect shows(press(one, ""), turn: 1, score: (0, 1))
+    quit_after(one, "")
+    expect menu_row(screen(new_game()), 2).ends_with("under way, turn 2")
+  })
+}
+
+test "a game that only looks at a flight leaves another's place alone, and keeps its own"
+    with scenarios {
+  on_machine(() => {
+    (one, other) = (new_game(), new_game())
+    _ = press(one, "2h")
+    quit_after(other, "2hkm3ll")
+    expect shows(press(one, "m3jm1lm2"), turn: 1, score: (0, 1))
+    quit_after(one, "")
+
+    menu = screen(new_game())
+    expect [1, 2, 3].map(number => copy menu_row(menu, number).cut_text("turn ").1)
+      == ["1", "2", "2"]
+    expect menu_row(menu, 2).starts_with("▶")
+  })
+}
+
+test "two games that save at the same time lose nothing" with scenarios {
+  on_machine(() => {
+    (one, other) = (new_game(), new_game())
+    _ = (press(one, gentle_win.trim_suffix("f")), press(other, quick_win.trim_suffix("f")))
+    simulate(only: [], () => {
+      one.type_text("fq")
+      other.type_text("fq")
+      expect one.wait_for_exit(1m) == 0 and other.wait_for_exit(1m) == 0
+    })
+
+    expect menu_row(screen(new_game()), 2) == both_records
+  })
+}
