@@ -18,6 +18,8 @@ const banner = [
   " ·             ▝▀▀▀▀▀▀▀▀▀▀▀▀▀▀▀▀▀▀▀▀▀▀▀▀▀▀▀▀▀▀▀▀▀▀▀▀▀▀▀▀▀▀▀▀▀▀▀▘     ·",
 ]
 
+pub const not_saved = "The logbook isn't being saved."
+
 pub fn menu(app: App, selected: levels.Index) {
   ui.column(
     padding: (0, 1),
@@ -39,6 +41,11 @@ pub fn menu(app: App, selected: levels.Index) {
     style: palette.strong,
     align: :center,
   )
+  if app.was_damaged {
+    notice("The logbook was damaged. Whatever was still sound has been kept.")
+  }
+
+  if not app.is_being_saved { notice(not_saved) }
   if app.missing_record is some(measure) {
     notice("Flight {selected + 1} has no {measure} record yet.")
   }

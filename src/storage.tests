@@ -1,6 +1,10 @@
 // These tests run whole games on a simulated machine.
+import io
 import extra/tui
-import server/scenarios { HostProcess, becomes_true, main_host, read_file, start_command, wait }
+import server/scenarios {
+  HostProcess, becomes_true, main_host, read_file, remove_file, set_disk_fault, write_file,
+  start_command, wait,
+}
 import ./frames { menu_row, shows }
 import ./main
 
@@ -196,5 +200,125 @@ test "two games that save at the same time lose nothing" with scenarios {
     })
 
     expect menu_row(screen(new_game()), 2) == both_records
+  })
+}
+
+const two_stars = "▶ 1. First Flip 35 (par 35) ★ 9 (par 9) ★"
+
+test "a damaged logbook is set aside, and the menu says so once" with scenarios {
+  on_machine(() => {
+    quit_after(new_game(), first_win)
+    write_file(logbook_path, "junk")
+
+    game = new_game()
+    expect screen(game).contains("The logbook was damaged.") and screen(game).contains(" 0 of 16")
+    quit_after(game, first_win)
+
+    menu = screen(new_game())
+    expect menu_row(menu, 1) == two_stars and not menu.contains("logbook")
+    expect read_file("/state/shipflip/damaged-1") == "junk"
+  })
+}
+
+test "what's sound is kept, and new damage doesn't replace what was set aside" with scenarios {
+  on_machine(() => {
+    quit_after(new_game(), "2hkm{first_win}")
+    damaged =
+      (read_file(logbook_path) else panic("it wasn't saved")).replace(`"up"}],`, `"down"}],`)
+    write_file(logbook_path, damaged)
+    write_file("/state/shipflip/damaged-1", "junk")
+
+    menu = screen(new_game())
+    expect menu.contains("The logbook was damaged.")
+    expect menu_row(menu, 1) == two_stars and not menu.contains("under way")
+    expect read_file("/state/shipflip/damaged-1") == "junk"
+    expect read_file("/state/shipflip/damaged-2") == damaged
+  })
+}
+
+test "a running game restores a logbook that's damaged or removed" with scenarios {
+  on_machine(() => {
+    game = new_game()
+    _ = press(game, first_win)
+    is_removed = each(true, false)
+    if is_removed { remove_file(logbook_path) } else { write_file(logbook_path, "junk") }
+    _ = press(game, "\rh")
+    expect press(game, "m").contains("The logbook was damaged.") == not is_removed
+    quit_after(game, "")
+    expect press(new_game(), "1").contains("It set both records.")
+  })
+}
+
+test "with nowhere to save, I can still play, and the verdict and the menu say so" with scenarios {
+  setting = each("XDG_STATE_HOME=/plain", "OTHER=")
+  scenarios.run(
+    main.main,
+    autostart: false,
+    settings: [setting],
+    files: [("/plain", "text")],
+    () => {
+      game = new_game()
+      expect screen(game).contains("The logbook isn't being saved.")
+
+      won = press(game, first_win)
+      expect won.contains("It set both records.") and won.contains("The logbook isn't being saved.")
+
+      menu = press(game, "m")
+      expect menu_row(menu, 1) == two_stars and menu.contains("The logbook isn't being saved.")
+      quit_after(game, "")
+      expect read_file("/plain") == "text"
+    },
+  )
+}
+
+test "once there's room on the disk, everything is saved and the notice goes" with scenarios {
+  on_machine(() => {
+    game = new_game()
+    set_disk_fault(:full)
+    expect press(game, first_win).contains("isn't being saved")
+    set_disk_fault(:ok)
+    expect not press(game, "").contains("isn't being saved")
+    game.signal(:kill)
+    expect menu_row(screen(new_game()), 1) == two_stars
+  })
+}
+
+test "damage that can't be set aside is left alone, and all the notices fit" with scenarios {
+  on_machine(() => {
+    quit_after(new_game(), first_win)
+    damaged = "junk\n{read_file(logbook_path) else panic("it wasn't saved")}"
+    write_file(logbook_path, damaged)
+    main_host().edit_disk(disk => disk.denied = ["/state/shipflip/damaged-1"])
+
+    game = new_game()
+    menu = press(game, "jd")
+    expect menu.contains("was damaged") and menu.contains("isn't being saved")
+    expect menu.contains("no damage record") and menu.contains("q quit") and not menu.contains("…")
+    expect menu.contains(" 2 of 16 stars")
+    quit_after(game, gentle_win)
+    expect read_file(logbook_path) == damaged
+  })
+}
+
+test "a logbook that can't be read isn't written over" with scenarios {
+  on_machine(() => {
+    quit_after(new_game(), first_win)
+    main_host().edit_disk(disk => disk.denied = [logbook_path])
+    game = new_game()
+    expect press(game, gentle_win).contains("isn't being saved")
+
+    main_host().edit_disk(disk => disk.denied = [])
+    expect press(game, "m").contains(" 3 of 16 stars")
+  })
+}
+
+test "a game that's stuck with the lock doesn't stop this one" with scenarios {
+  on_machine(() => {
+    quit_after(new_game(), first_win)
+    _lock = main_host().run_function(() => io.lock("/state/shipflip/") catch e { panic("{e}") })
+    game = new_game()
+    expect screen(game).contains("isn't being saved") and screen(game).contains(" 2 of 16 stars")
+    game.type_text("2hk")
+    expect becomes_true(100ms, () => shows(screen(game), turn: 2, score: (0, 2)))
   })
 }

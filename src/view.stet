@@ -64,7 +64,8 @@ fn current_screen(edit app: App) {
     pages.menu(app, choice)
     menu_keys(edit app, choice)
   } else {
-    app.fly(current => flight_screen(edit current))
+    is_being_saved = app.is_being_saved
+    app.fly(current => flight_screen(edit current, is_being_saved))
     if ui.is_pressed(:char('m')) { app.open_menu() }
     if ui.is_pressed(:enter) { app.go_on() }
   }
@@ -84,14 +85,21 @@ fn menu_keys(edit app: App, choice: Size) {
   }
 }
 
-fn flight_screen(edit place: Place) {
+fn flight_screen(edit place: Place, is_being_saved: Bool) {
   ship(edit place, message)
-  key_line([
-    ("←↓↑→", "walk, push"),
-    ("s", "strap"),
-    ("Space", "wait"),
-    ("f", "wait for the next maneuver"),
-  ])
+
+  // A win's verdict runs on into this line, whose keys have nothing left to do.
+  if place.position.attempt.is_won() and not place.animation.is_running() and not is_being_saved {
+    ui.label(pages.not_saved, style: palette.caution)
+  } else {
+    key_line([
+      ("←↓↑→", "walk, push"),
+      ("s", "strap"),
+      ("Space", "wait"),
+      ("f", "wait for the next maneuver"),
+    ])
+  }
+
   key_line([
     ("Tab", "look ahead"),
     ("u", "undo"),
