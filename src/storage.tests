@@ -322,3 +322,62 @@ test "a game that's stuck with the lock doesn't stop this one" with scenarios {
     expect becomes_true(100ms, () => shows(screen(game), turn: 2, score: (0, 2)))
   })
 }
+
+test "whatever fails, a saved record gives way only to a better one" with scenarios {
+  on_machine(() => {
+    quit_after(new_game(), gentle_win)
+    is_damaged = each(false, true)
+    if is_damaged {
+      write_file(logbook_path, "junk\n{read_file(logbook_path) else ""}")
+    }
+
+    // The first is worse by both measures, and the second has fewer moves.
+    simulate(() => {
+      games = ["2rlh.hkkkksjjjhhhhhhjllfff", "2r{quick_win[1..]}"].map(keys => {
+        game = start_command("", has_terminal: true)
+        game.type_text("{keys}q")
+        game
+      })
+
+      for game in games { _ = game.wait_for_exit(1m) }
+    })
+
+    menu = screen(new_game())
+    expect menu_row(menu, 2).starts_with(both_records)
+      or menu_row(menu, 2).starts_with("▶ 2. One Strap Short 35 (par 35) ★ 18 (par 16)")
+    if is_damaged {
+      expect read_file("/state/shipflip/damaged-1")?.starts_with("junk\n") == true
+    } else {
+      expect not menu.contains("damaged")
+    }
+  })
+}
+
+test "whatever fails, a record whose verdict didn't warn me is kept" with scenarios {
+  on_machine(() => {
+    game = new_game()
+    _ = press(game, first_win.trim_suffix("f"))
+    simulate(() => {
+      game.type_text("f")
+      _ = becomes_true(1m, () => game.terminal_output().contains("Delivered"))
+      game.signal(:kill)
+    })
+
+    shown = game.terminal_output()
+    if shown.contains("Delivered") and not shown.contains("isn't being saved") {
+      expect menu_row(screen(new_game()), 1) == two_stars
+    }
+  })
+}
+
+test "a signal in the middle of a save loses nothing" with scenarios {
+  on_machine(() => {
+    game = new_game()
+    _ = press(game, first_win.trim_suffix("f"))
+    game.type_text("f")
+    wait(2ms * each(2..12))
+    game.signal(:term)
+    expect game.wait_for_exit(5s) is not none
+    expect menu_row(screen(new_game()), 1) == two_stars
+  })
+}
