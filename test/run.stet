@@ -1,20 +1,17 @@
 // Types into the built program, PROGRAM, on a terminal of its own, and checks what it draws.
-// It wins the first flight and quits.
+// It plays several sittings, to try the logbook on a real disk.
 import exec
+import io
 import net
 import settings
 import tasks
 import extra/tui
 
-// Plays the program's output on `screen`, which is a terminal emulator, until that shows `text`.
-fn wait_for(terminal: net.Conn, edit screen: tui.Pane, text: Str) {
-  while not screen.frame(0).text().contains(text) {
-    output = tasks.limit_waits(10s, () => terminal.next()) catch _ { none }
-    _ = screen.push(output else panic("it didn't show {text}, but {screen.frame(0).text()}"))
-  }
-}
+// `screen` is a terminal emulator.
+type Game { child: exec.Child, terminal: net.ConnId, screen: tui.Pane }
 
-fn main() {
+// The logbook goes in a folder of this script's, and not the user's own.
+fn Game.new(state_home: Setting) -> Game {
   program = settings.program("PROGRAM") else panic("PROGRAM isn't set")
   options = exec.Start {
     input: :terminal,
@@ -22,21 +19,82 @@ fn main() {
     rows: 24,
     columns: 80,
     input_permit: exec.any_input(),
-    settings: [exec.EnvVar { name: "XDG_STATE_HOME", value: "state" }],  // not the user's own
+    settings: [exec.EnvVar { name: "XDG_STATE_HOME", value: state_home }],
   }
 
   // To pass arguments, write "{program} ARG" in place of `program`.
   :started(child) = exec.start(program, options) else panic("it didn't start")
   terminal = Exec.stream(child, :input) else panic("it has no terminal")
-  var screen = tui.Pane.new(80, 24, 0)
-  wait_for(terminal, edit screen, "1. First Flip")
-  terminal.add("\r".bytes)
-  wait_for(terminal, edit screen, "Turn 0")
-  terminal.add("lll klljhhfff".bytes)
-  wait_for(terminal, edit screen, "Delivered")
-  terminal.add("q".bytes)
+  var game = Game { terminal, child, screen: tui.Pane.new(80, 24, 0) }
+  game.press("", "1. First Flip")
+  game
+}
+
+// Types the keys, and plays the program's output on the screen until that shows `text`.
+fn Game.press(edit self, keys: Str, text: Str) {
+  @terminal.add(keys.bytes)
+  while not @screen.frame(0).text().contains(text) {
+    output = tasks.limit_waits(10s, () => @terminal.next()) catch _ { none }
+    _ = @screen.push(output else panic("it didn't show {text}, but {@screen.frame(0).text()}"))
+  }
+}
+
+fn Game.quit(edit self) {
+  @terminal.add("q".bytes)
 
   // Read to the end, since it can't end while the terminal's buffer is full.
-  while tasks.limit_waits(10s, () => terminal.next()) is not none {}
-  if not exec.wait_for_end(child) is :exited(0) { panic("it didn't end cleanly") }
+  while tasks.limit_waits(10s, () => @terminal.next()) is not none {}
+  if not exec.wait_for_end(@child) is :exited(0) { panic("it didn't end cleanly") }
+}
+
+fn win_first_flight(edit game: Game) {
+  game.press("\r", "Turn 0")
+  game.press("lll klljhhfff", "Delivered")
+}
+
+// These meet both pars of every other flight, and so make the longest logbook.
+const other_wins = [
+  "2hkkkksjjj...hhhhhhjllfffr.....hkkkksh.khhhhhjllff",
+  "3llkkkkkkhhhhjjjffr.........llkkkkhhhhjjjf",
+  "4......hhkkhlllllllljlkksjjjfr.......hhkksllllllljlkkff",
+  "5llkkkhsllll...lljjjjhhffr.llkkkhsllllll......hhff",
+  "6lkkhs.....sllkkshffr.lkkh.s......skkklsf",
+  "7.........kksjllllj..lffffr..........kksjllll..lffff",
+  "8.......khskllkklsh.....jjlllljlkkhk.hsksk...hfr.......khskllkklsh....lsksjhjjlllljl..kkfff",
+]
+
+fn try_full_logbook() {
+  var first = Game("state")
+  win_first_flight(edit first)
+  for index, keys in other_wins { first.press("m{keys}m", " {4 + 2 * index} of 16 stars") }
+  first.quit()
+
+  var second = Game("state")
+  second.press("", "16 of 16 stars")
+  second.press("\r", "Damage 103 (par 96), moves 27 (par 27).")
+  second.quit()
+}
+
+fn try_long_junk() {
+  junk = "junk\n".repeat(1_000_000)
+  io.save("state/shipflip/logbook", junk)
+  var game = Game("state")
+  game.press("", "The logbook was damaged.")
+  game.quit()
+  if io.read_text("state/shipflip/damaged-1") != junk { panic("the junk wasn't set aside") }
+}
+
+fn try_plain_file() {
+  io.save("plain", "")
+  var game = Game("plain")
+  win_first_flight(edit game)
+  game.press("", "The logbook isn't being saved.")
+  game.press("m", "2 of 16 stars")
+  game.quit()
+}
+
+fn main() {
+  try_full_logbook()
+  try_long_junk()
+  try_plain_file()
 }
