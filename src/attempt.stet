@@ -11,6 +11,37 @@ pub type Attempt {
   pub readonly actions: List<Action>,
   pub readonly flight: Flight,
 }
+  // The actions are all that it takes to get this flight back.
+  claim flown(@level_index, @actions) == @flight
+
+// For claims: where the rules lead from a level's start, or none if they don't allow these actions.
+spec fn flown(level_index: levels.Index, actions: [Action]) -> Flight? {
+  last = actions.last() else return start_of(level_index)
+  after(try flown(level_index, actions[..actions.size - 1]), last)
+}
+
+fn start_of(level_index: levels.Index) -> Flight? { levels.all[level_index].launch() }
+
+fn after(take current: Flight, action: Action) -> Flight? {
+  if current.outcome() is not none { return none }
+  _ = current.act(action) catch _ { return none }
+  current
+}
+
+// Playing an attempt's actions again gives that very attempt, as when it's loaded.
+pub proof fn plays_back(attempt: Attempt) {
+  claim if Attempt.replayed(attempt.level_index, attempt.actions) returns again { again == attempt }
+}
+
+// Nothing that comes later makes up for an action that isn't allowed.
+proof fn stays_refused(level_index: levels.Index, actions: [Action], turns: Int) {
+  require 0 <= turns <= actions.size
+  claim if flown(level_index, actions[..turns]) is none { flown(level_index, actions) is none }
+
+  if turns < actions.size {
+    stays_refused(level_index, actions[..actions.size - 1], turns)
+  }
+}
 
 pub fn Attempt.new(level_index: levels.Index) -> Attempt {
   Attempt { level_index, actions: [], flight: levels.all[level_index].launch() }
@@ -18,8 +49,16 @@ pub fn Attempt.new(level_index: levels.Index) -> Attempt {
 
 // Returns none if the rules don't allow these actions.
 pub fn Attempt.replayed(level_index: levels.Index, actions: [Action]) -> Attempt? {
+  claim (result is none) == (flown(level_index, actions) is none)
+  claim if result is some(attempt) {
+    attempt.level_index == level_index and attempt.actions == actions
+  }
+
   var attempt = Attempt.new(level_index)
-  for action in actions {
+  for turn, action in actions {
+    invariant attempt.level_index == level_index and attempt.actions == actions[..turn]
+
+    proof stays_refused(level_index, actions, turn + 1)
     if attempt.flight.outcome() is not none { return none }
     _ = attempt.act(action) catch _ { return none }
   }
@@ -30,6 +69,8 @@ pub fn Attempt.replayed(level_index: levels.Index, actions: [Action]) -> Attempt
 // Plays one turn. An action that's refused leaves no trace.
 pub fn Attempt.act(edit self, action: Action) -> TurnReport {
   require @flight.outcome() is none
+  claim @level_index == old @level_index
+  claim if fails { self == old self } else { @actions == old @actions + [action] }
 
   report = @flight.act(action)
   @actions.push(action)
@@ -46,5 +87,8 @@ pub fn Attempt.a_turn_earlier(self) -> Attempt {
 pub fn Attempt.is_won(self) -> Bool { @flight.outcome() == :delivered }
 
 pub fn Attempt.score(self) -> Score {
+  claim result.damage == @flight.hold.bodies.sum(body => body.damage)
+  claim result.moves == @actions.count(action => action is :walk(_) | :strap(_))
+
   Score { damage: @flight.hold.damage(), moves: @actions.count(action => action is not :wait) }
 }

@@ -77,7 +77,9 @@ pub fn Hold.new(map: [Str], straps: Size) -> Hold {
 
 pub fn Hold.deckhand(self) -> Body { @bodies[0] }
 
-pub fn Hold.damage(self) -> Int { @bodies.sum(body => body.damage) }
+pub fn Hold.damage(self) -> Int {
+  Int.of(@bodies.sum(body => i128(body.damage))) else panic("no flight does 2^63 damage")
+}
 
 pub fn Hold.spare_straps(self) -> Int { @straps - @bodies.count(body => body.is_strapped) }
 

@@ -3,7 +3,7 @@ must only panic explicitly
 
 import ./levels
 import ./place { Position }
-import ./records { Records }
+import ./records { Records, only_improves }
 
 pub data Dated<T> { value: T, at: Moment, is_saved: Bool = false }
 
@@ -33,6 +33,8 @@ pub fn Logbook.mark_saved(edit self) {
 
 // Returns what should replace `stored`, which other games may have written since this one read it.
 pub fn Logbook.merged_into(self, take stored: Logbook, now: Moment) -> Logbook {
+  claim only_improves(old stored.records, result.records)
+
   stored.records.enter_all(@records)
   for level_index, position in @places {
     if position.replaces(stored.places.get(level_index)?.at, now) { stored.put_place(position) }

@@ -37,6 +37,7 @@ pub fn comes_true(start: Flight) -> Bool {
     }
   }
 
+  if outcome is :delivered and current.hold.damage() != damage_on_docking(start) { return false }
   current.outcome() == outcome and current.turn == last_turn
 }
 

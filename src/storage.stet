@@ -5,6 +5,7 @@ import extra/term_ui as ui
 import ./app { App }
 import ./logbook { Logbook }
 import ./logbook_file { Reading }
+import ./records { only_improves }
 
 // Places are saved this long after they're played, so that a run of keys doesn't wait for the disk.
 const save_period = 250ms
@@ -49,6 +50,13 @@ fn save(edit app: App, wait: Duration) {
 
 // The lock keeps other games out from the read to the write, so nothing of theirs is lost.
 fn merge_and_write(edit app: App, wait: Duration) {
+  claim before read(_) { io.lock returned _ }
+  claim before write(_, book) {
+    last read returned stored
+      and only_improves(stored.book.records, book.records)
+      and if stored.is_damaged { set_aside returned _ }
+  }
+
   home = folder()
   io.make_folders(home)
   _lock = io.lock("{home}/", wait)
@@ -59,8 +67,10 @@ fn merge_and_write(edit app: App, wait: Duration) {
   }
 
   app.catch_up(stored.book, Clock.now())
-  io.save("{home}/logbook", logbook_file.encode(app.book))
+  write(home, app.book)
 }
+
+fn write(home: Path, book: Logbook) { io.save("{home}/logbook", logbook_file.encode(book)) }
 
 type NoHome {}
 
