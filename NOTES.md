@@ -48,8 +48,9 @@
 - The score is on the screen whenever things have landed. When waiting would deliver, the panel gives the damage that I'd dock with.
 - A win's verdict gives its score beside the pars, and the records that it set at the time, also when I come back to it. A win is judged against the records of any other game that's running too.
 - The menu gives each flight's records, pars and stars, and my total of stars, all readable without color. A flight is under way, and has its turn there, if it's past turn 0 and hasn't ended.
+- The menu opens on the flight that I last chose or played.
 - A replay starts on turn 0, and has the preview and the score but no warnings. Watching changes no record or place, nor the flight that I last played.
-- A record is saved by the time its verdict shows. A place is saved within a second, and on quitting, also by Ctrl-C.
+- A record is saved by the time its verdict shows. A place is saved within a second, and on quitting, also by Ctrl-C or a signal, and before Ctrl-Z suspends the game.
 - With two games running, the better records survive, and each flight keeps the place that was played last. A saved place that's dated in the future gives way to any new play.
 - A record or place that the rules couldn't have produced counts as damage to the logbook. If just one of a flight's records is lost, the best of its sound wins stands in. The menu tells of the damage until I quit.
 - A logbook that can't be read, or whose damage can't be set aside, is never written over.

@@ -17,6 +17,8 @@ It needs a UTF-8 terminal of at least 80 by 24.
 | `u`, `r` | undo, restart |
 | `i`, `?` | a hint, the rules |
 | `m`, `q` | the menu, quit |
+| `d`, `v` in the menu | watch a flight's damage record, or its moves record |
+| Space, `u`, Esc in a replay | the next turn, back a turn, the menu |
 
 Loose things fall down in a burn, float in a coast, and fall away from the pivot in a flip. A fall does weight × cells in damage, both to what fell and to what it lands on, and damage adds up. The preview marks where things will end up, draws a trail along each fall, and works out the damage.
 
@@ -27,10 +29,15 @@ Loose things fall down in a burn, float in a coast, and fall away from the pivot
 | box | 2 | only dents |
 | crate | 5 | only dents |
 
+## The score and the logbook
+Your score is the damage to everything, dents too, and your moves: steps, and straps put on or taken back. Waits, refusals and what you undo are free. Each flight has two records, which only a win can set: the least damage and the fewest moves. A tie goes by the other number, and a full tie keeps the old record. Each record earns a star if it's at or under its par.
+
+Records, and your place in each flight, are saved in `$XDG_STATE_HOME/shipflip/logbook`, or else `~/.local/state/shipflip/logbook`. The game can write nowhere but that folder. Two games can run at once. If the logbook is damaged, the game keeps what's sound, and puts an unchanged copy beside it, as `damaged-1`, `damaged-2` and so on.
+
 ## What's proved
 These are about the rules, for any hold and any plan. They stop short of the keys and the screen.
 - An action takes exactly one turn, or is refused and changes nothing. On every turn, everything loose has landed under the pull that the plan gives for that turn, and waiting changes nothing until that pull changes.
-- The preview comes true. If you only wait, each maneuver has exactly the falls and the damage that were forecast, on its turn, and nothing changes in between. The flight ends as "If you only wait from here" says, on the turn that it says. That leaves out the forecasts for after an accident, since those never happen. Choosing a forecast and drawing it are only tested.
+- The preview comes true. If you only wait, each maneuver has exactly the falls and the damage that were forecast, on its turn, and nothing changes in between. The flight ends as "If you only wait from here" says, on the turn that it says, and a delivery has the damage that it says. That leaves out the forecasts for after an accident, since those never happen. Choosing a forecast and drawing it are only tested.
 - A loose thing falls only straight along the pull in its own cell. In the spin, that's a direction that leads farthest from the pivot.
 - Every fall ends, and only when something stops it. Nothing passes through a bulkhead, strapped cargo or anything else in its way, and the deckhand never falls past a ladder.
 - When things fall, each takes its weight times the cells it fell, plus the same for whatever ends up directly on top of it. The weights and cells in a forecast are those same ones. A step or a strap does no damage by itself.
@@ -42,17 +49,26 @@ These are about the rules, for any hold and any plan. They stop short of the key
 - A flight is won exactly when the ship has docked with every crate at a hatch, no eggs crushed and the deckhand conscious. It ends before docking exactly when eggs are crushed or she's knocked out.
 - Playing a turn and making a forecast both come to an end. They can't panic in the game's own code, unless a count of turns or damage passes 2^56, or the flight is already over.
 
+These are about the score and the logbook, for the eight flights.
+- The score is the sum of everything's damage, and the number of steps and straps that led there.
+- Every record is a real win of its own flight. Playing the actions of a record or a place again from turn 0, as loading does, gives exactly the same turn, hold and score. Loading accepts just the actions that the rules allow. Writing those actions to the file, reading them back and stepping through a replay are only tested.
+- A win sets just the records that it beats, with ties as above, and changes no other. Nothing takes a record back or makes it worse.
+- A save takes the lock, reads the logbook, and writes one in which each sound record that it read is the same or better. If it read damage, it writes only after the step that sets that aside has succeeded. That the lock lasts until the write, that a kill can't tear the file, and that the copy is exact are only tested.
+
 ## What's only tested
 - The screen has the plan, the track, the countdown and the hold right, and previews the right maneuver, on every turn of a win of each flight.
 - The marks, the trails and the panel show what waiting then does, in generated holds. Just the previews past an accident say "Only if".
 - Every mark and trail is drawn, and hides no thing or strap, in each preview on every turn of a win of each flight, and in generated holds. A hatch shows through a mark, and a ladder, a hatch and the pivot show behind a trail.
 - After generated keys, the damage in the panel is marked in the hold, and nothing is cut off at 80 by 24.
 - Just the keys that do more harm than waiting have warnings, worst first, in generated holds and after generated play. That they're on the screen and fit, also under a refusal or "Which cargo?", is tested after generated keys and in crowded positions.
-- Undo, restart and `f` agree with a model, after generated play. A restart brings back the opening screen, after generated keys.
+- Undo, restart, `f`, the count of moves, changing flights and coming back from a saved logbook agree with a model, after generated play. A restart brings back the opening screen, after generated keys.
 - A fall is replayed on the turn and along the pull that it fell under, for every key on each turn of a win of each flight.
 - Reading a map, the weights above, the pull of each maneuver, and that a diagonal falls up or down in the spin.
 - Every flight can be won from the keyboard, can't be won by waiting, and has too few straps.
+- Every par can be met from the keyboard, and watching each of those wins ends with its score and changes nothing. The stars, and the score on the screen, in the verdict and in the menu, are tested by examples.
+- A logbook with a changed byte, a lost line, a lost end, junk or an impossible entry counts as damaged, and only its sound entries are used.
+- On a simulated machine: when records and places are saved, whose place is kept with two games, and the notices. No saved record is lost or made worse by a kill, a power cut, a failing disk or two games saving at once. The built game is tried with a full logbook, long junk and nowhere to save.
 - The other keys, the messages, the menu, the rules page, the rest of the animation and the handling of the terminal, by examples.
 
 ## What's checked as it runs
-A flight's map is checked for its size, its symbols and a deckhand when it's launched, and the order of a plan when the plan is made.
+A flight's map is checked for its size, its symbols and a deckhand when it's launched, and the order of a plan when the plan is made. A logbook's entries are checked against their checksums and the rules whenever it's read.
