@@ -1,8 +1,7 @@
 # Notes
 
 ## Open questions
-1. Is opening a flight "playing" it? For now it's enough for the menu to open on that flight next time, but only a turn, an undo or a restart replaces its saved place.
-2. Should a running game take up a place that another game has played since? For now it doesn't, so that a flight is always as I left it in that game. It does take up the other's records, whenever it saves.
+1. Should a run stop short of a step that does harm, such as one off a ledge? The ticket has her carry on until something has fallen, and rule 9 wants a warning for every harmful key. For now she carries on, and the run has a warning of its own beforehand, such as "Running → does 4 damage to you."
 
 ## Rules that must always hold
 1. A maneuver happens on exactly the turn that the flight plan shows, whatever I do.
@@ -19,6 +18,8 @@
 12. Every record shown is a real win of that flight, and watching it ends with exactly its score.
 13. A saved record is only ever replaced by a better one, even if the game is killed at any moment or another is running.
 14. A flight that I come back to has the turn, the hold and the score that I left, and plays on as if I'd never left.
+15. A run leaves the same turn, hold and score as its steps would, taken one at a time.
+16. One undo takes back a whole run, and nothing before it.
 
 ## Other rules
 - Braking pulls down, like any burn.
@@ -31,6 +32,8 @@
 - The deckhand catches a ladder that she falls past, and that counts as a landing. Cargo ignores ladders.
 - She pushes one thing at a time, by one cell, and can't pull.
 - If a step is refused for several reasons, she's told of the first of these: the hull, a missing ladder, a crate's weight, a strap, and any other lack of room.
+- A run's first step is the plain key's, even a push, a clamber or a refusal. It then stops short, with no refusal, of a step that would be refused, push or clamber. It also stops after any fall, after any maneuver, even a coast, and when the flight ends.
+- At "Which cargo?", a run key only answers. In the menu, in a replay and on the rules page it does nothing.
 - A coast moves nothing, so the preview skips it.
 - Each thing that the preview damages, or leaves in another cell than its present one, is marked where it ends up. The mark has its tag and the damage that it takes in that maneuver, and is red if it's broken.
 - In an empty cell a mark is an outline, at full brightness. In an occupied one it takes the top row, and the bottom row shows what's there now, with any strap, but not the eggs' cracks or the deckhand's feet. A hatch shows through either, also without color.
@@ -40,18 +43,21 @@
 - A maneuver that's chosen with Tab stays in the preview through moves and undo, while it's still to come. A restart goes back to the first.
 - If the eggs are crushed and the deckhand is knocked out on the same turn, the verdict is about the eggs.
 - If a key would hurt the eggs or the deckhand more this turn than waiting would, a warning replaces the briefing. Those that end the flight come first, and then the greatest damage. If there are more than four, three are given in full, and the rest only by their keys. Each is whole on one line.
+- A run is warned of if it would hurt the eggs or the deckhand more than waiting for as many turns would. A run of one step shares the plain key's warning.
 - A refusal or "Which cargo?" takes the first message line, and the warnings take the second. Two fit in full. With more, the worst is in full, and the rest are given by their keys. Beside "Which cargo?" only straps are warned of.
 - A hint covers the warnings or the verdict. It lasts until the next turn, undo, restart or Esc, as a refusal and "Which cargo?" do.
-- Each flight has its own undo. It has no limit, and also takes back a restart, a loss or a whole `f`. After quitting, it goes back one turn at a time, as far as turn 0.
+- Each flight has its own undo. It has no limit, and also takes back a restart, a loss, a whole `f` or a whole run. After quitting, it goes back one turn at a time, as far as turn 0.
 - Choosing a flight, or going on to it by Enter, returns to it as I left it, even if it has ended. The maneuver chosen with Tab and any hint, refusal or question are kept too, but only until I quit.
 - Every flight is open from the start, and every par can be met.
 - The score is on the screen whenever things have landed. When waiting would deliver, the panel gives the damage that I'd dock with.
 - A win's verdict gives its score beside the pars, and the records that it set at the time, also when I come back to it. A win is judged against the records of any other game that's running too.
 - The menu gives each flight's records, pars and stars, and my total of stars, all readable without color. A flight is under way, and has its turn there, if it's past turn 0 and hasn't ended.
-- The menu opens on the flight that I last chose or played.
+- The menu opens on the flight that I last chose or played. Just opening a flight doesn't replace its saved place. Only a turn, an undo or a restart does.
+- The rules have two pages, with a blank line between paragraphs. They open on the first, and Space turns to the other.
 - A replay starts on turn 0, and has the preview and the score but no warnings. Watching changes no record or place, nor the flight that I last played.
 - A record is saved by the time its verdict shows. A place is saved within a second, and on quitting, also by Ctrl-C or a signal, and before Ctrl-Z suspends the game.
 - With two games running, the better records survive, and each flight keeps the place that was played last. A saved place that's dated in the future gives way to any new play.
+- A game that's open takes up another's records whenever it saves, but not its places.
 - A record or place that the rules couldn't have produced counts as damage to the logbook. If just one of a flight's records is lost, the best of its sound wins stands in. The menu tells of the damage until I quit.
 - A logbook that can't be read, or whose damage can't be set aside, is never written over.
 - If the logbook can't be saved, I can still play, and the menu and a win's verdict say so. The game keeps trying, and saves everything once it can.
