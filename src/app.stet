@@ -5,6 +5,8 @@ import ./place { Place }
 import ./replay { Replay }
 import ./score { Measure }
 
+pub type RulesPage = first | second
+
 pub type App {
   // The level that's highlighted, while the menu is open.
   pub readonly menu_choice: levels.Index?,
@@ -12,7 +14,8 @@ pub type App {
   pub readonly missing_record: Measure? = none,
   // This covers the menu, which stays open behind it.
   pub replay: Replay? = none,
-  pub is_reading_rules: Bool = false,
+  // The rules cover everything else, while they're open.
+  pub rules_page: RulesPage? = none,
   pub readonly level_index: levels.Index,
   // There's one for each level.
   pub readonly places: List<Place>,

@@ -1,7 +1,7 @@
 // The screens outside a flight: the list of flights, and the rules.
 import extra/term_ui as ui
 import extra/tui { Frame, Style }
-import ./app { App }
+import ./app { App, RulesPage }
 import ./grid
 import ./hold { Body, Kind }
 import ./levels
@@ -79,43 +79,57 @@ fn in_columns(title: Str, cells: [Text]) -> Text {
   title.pad_end(26) + cells.map(cell => cell.pad_end(16)).join("")
 }
 
-pub fn rules() {
-  ui.column(gap: 1, () => {
-    ui.label(
-      "Have every crate in front of the hatch when the ship docks. Spare the eggs.",
-      style: palette.strong,
-    )
-    ui.column(() => {
-      ui.label("burn, brake  Loose things fall down.", style: palette.of_maneuver(:burn))
-      ui.label(
-        "coast        Nothing falls, and you can float any way.",
-        style: palette.of_maneuver(:coast),
-      )
-      ui.label(
-        "flip         Loose things fall away from the pivot ◖◗: sideways where the back",
-        style: palette.of_maneuver(:flip),
-      )
-      ui.label(
-        "             wall is lighter, and up or down where it's darker.",
-        style: palette.of_maneuver(:flip),
-      )
-    })
-
-    ui.canvas(height: :fixed(5), (edit frame) => legend(edit frame))
-    ui.column(() => {
-      ui.text(
-        "A fall does weight × cells in damage, to what fell and to what it lands on, and damage adds up. A mark shows where a thing will end up, with its tag and the damage it takes, in red if it's broken. It's an outline, or {sprites.label(1, 2, is_on_hatch: false)} above what's there now. A trail, {sprites.trail(:right)}, shows where it falls from and which way."
-      )
-      ui.text(
-        "A step, a strap or a wait takes one turn. Walk into eggs or a box to push it. You clamber onto whatever won't move, and you can't fall while on a ladder. A strap holds the cargo next to you, even in midair. Press s to take it back."
-      )
-      ui.text(
-        "Your score is all the damage, dents too, and your moves: steps, and straps put on or taken back. Waits and what you undo are free. A flight's records are its wins with least damage and fewest moves. Each earns a star at or under par.",
-        style: palette.caution,
-      )
-      ui.label("Esc back", style: palette.faint)
-    })
+pub fn rules(page: RulesPage) {
+  ui.column(gap: 1, () => match page {
+    :first => rules_of_the_ship()
+    :second => rules_of_play()
   })
+
+  ui.spacer()
+  turning = if page is :first {
+    "Page 1 of 2   Space next page"
+  } else {
+    "Page 2 of 2   Space first page"
+  }
+
+  ui.label("{turning}   Esc back", style: palette.faint)
+}
+
+fn rules_of_the_ship() {
+  ui.label(
+    "Have every crate in front of the hatch when the ship docks. Spare the eggs.",
+    style: palette.strong,
+  )
+  ui.column(() => {
+    ui.label("burn, brake  Loose things fall down.", style: palette.of_maneuver(:burn))
+    ui.label(
+      "coast        Nothing falls, and you can float any way.",
+      style: palette.of_maneuver(:coast),
+    )
+    ui.label(
+      "flip         Loose things fall away from the pivot ◖◗: sideways where the back",
+      style: palette.of_maneuver(:flip),
+    )
+    ui.label(
+      "             wall is lighter, and up or down where it's darker.",
+      style: palette.of_maneuver(:flip),
+    )
+  })
+
+  ui.canvas(height: :fixed(5), (edit frame) => legend(edit frame))
+  ui.text(
+    "A fall does weight × cells in damage, to what fell and to what it lands on, and damage adds up. A mark shows where a thing will end up, with its tag and the damage it takes, in red if it's broken. It's an outline, or {sprites.label(1, 2, is_on_hatch: false)} above what's there now. A trail, {sprites.trail(:right)}, shows where it falls from and which way."
+  )
+}
+
+fn rules_of_play() {
+  ui.text(
+    "A step, a strap or a wait takes one turn. Walk into eggs or a box to push it. You clamber onto whatever won't move, and you can't fall while on a ladder. A strap holds the cargo next to you, even in midair. Press s to take it back."
+  )
+  ui.text(
+    "Your score is all the damage, dents too, and your moves: steps, and straps put on or taken back. Waits and what you undo are free. A flight's records are its wins with least damage and fewest moves. Each earns a star at or under par.",
+    style: palette.caution,
+  )
 }
 
 fn legend(edit frame: Frame) {

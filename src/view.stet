@@ -54,9 +54,13 @@ pub fn show(edit app: App) {
 }
 
 fn current_screen(edit app: App) {
-  if app.is_reading_rules {
-    pages.rules()
-    if ui.is_pressed(:escape) or ui.is_pressed(:enter) { app.is_reading_rules = false }
+  if app.rules_page is some(page) {
+    pages.rules(page)
+    if ui.is_pressed(:char(' ')) {
+      app.rules_page = if page is :first { :second } else { :first }
+    }
+
+    if ui.is_pressed(:escape) or ui.is_pressed(:enter) { app.rules_page = none }
   } else if edit app.replay is some(watched) {
     replay_screen(edit watched)
     if ui.is_pressed(:escape) { app.replay = none }
@@ -70,7 +74,9 @@ fn current_screen(edit app: App) {
     if ui.is_pressed(:enter) { app.go_on() }
   }
 
-  if ui.is_pressed(:char('?')) { app.is_reading_rules = not app.is_reading_rules }
+  if ui.is_pressed(:char('?')) {
+    app.rules_page = if app.rules_page is none { :first } else { none }
+  }
 }
 
 fn menu_keys(edit app: App, choice: Size) {

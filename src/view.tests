@@ -20,7 +20,7 @@ fn render(edit session: ui.Session, edit app: App) -> Text { draw(edit session, 
 
 // A fall waits while the menu or the rules are up.
 fn is_falling(app: App) -> Bool {
-  if app.is_reading_rules { return false }
+  if app.rules_page is not none { return false }
   if app.replay is some(watched) { return watched.place.animation.is_running() }
   app.menu_choice is none and app.place().animation.is_running()
 }
@@ -485,8 +485,26 @@ test "a look at the menu or the rules leaves the flight as it was" {
 }
 
 test "the menu and the rules fit on the screen" {
-  expect screen_after(0, "?").contains("Esc back")
-  expect not screen_after(0, each("m", "?")).contains("…")
+  expect screen_after(0, each("?", "? ")).contains("Esc back")
+  expect not screen_after(0, each("m", "?", "? ")).contains("…")
+}
+
+test "the rules open on their first page, and Space turns to the other" {
+  first = screen_after(0, "?")
+  expect first.contains("Page 1 of 2   Space next page")
+  expect screen_after(0, "? ").contains("Page 2 of 2   Space first page")
+  expect screen_after(0, each("?  ", "? ??")) == first
+  expect screen_after(0, "? {each("?", "\r", "\x1b")}") == screen_after(0, "")
+}
+
+test "each paragraph of the rules is whole, and has a blank line on either side" {
+  (keys, start, end) = each(
+    ("?", "A fall does", "and which way."),
+    ("? ", "A step, a strap", "take it back."),
+    ("? ", "Your score is", "under par."),
+  )
+  paragraphs = screen_after(0, keys).split_text("\n\n").map(each => each.words().list().join(" "))
+  expect paragraphs.any(paragraph => paragraph.starts_with(start) and paragraph.ends_with(end))
 }
 
 test "the rules explain marks and trails" {
@@ -497,7 +515,7 @@ test "the rules explain marks and trails" {
 }
 
 test "the rules explain the score" {
-  rules = screen_after(0, "?").words().list().join(" ")
+  rules = screen_after(0, "? ").words().list().join(" ")
   expect rules.contains(
     "Your score is all the damage, dents too, and your moves: steps, and straps"
   )
