@@ -47,9 +47,7 @@ pub fn Hold.walk(edit self, direction: Direction, pull: Pull) {
 
   here = @deckhand().cell
   ahead = here.neighbor(direction) else fail Refusal.blocked
-  if pull.at(here) == direction.opposite() and @deck.at(ahead) is not :ladder {
-    fail Refusal.no_ladder
-  }
+  if @lacks_ladder(ahead, direction, pull) { fail Refusal.no_ladder }
 
   if @is_free(ahead) {
     @bodies[0].cell = ahead
@@ -59,6 +57,16 @@ pub fn Hold.walk(edit self, direction: Direction, pull: Pull) {
   } else {
     @bodies[0].cell = @ledge(direction, pull) else fail @obstacle_at(ahead)
   }
+}
+
+// Whether she can take a step with no push and no clamber.
+pub fn Hold.is_clear_toward(self, direction: Direction, pull: Pull) -> Bool {
+  ahead = @deckhand().cell.neighbor(direction) else return false
+  @is_free(ahead) and not @lacks_ladder(ahead, direction, pull)
+}
+
+fn Hold.lacks_ladder(self, ahead: Cell, direction: Direction, pull: Pull) -> Bool {
+  pull.at(@deckhand().cell) == direction.opposite() and @deck.at(ahead) is not :ladder
 }
 
 // If the cargo in this cell can be pushed, returns its index and where it would go.

@@ -72,6 +72,23 @@ pub fn Flight.act(edit self, action: Action) -> TurnReport {
   TurnReport { turn, after_action, after_maneuver: @hold.settle(@plan.pull_on(@turn)) }
 }
 
+// Takes any step that's allowed, and carries on that way until something stops her. Nothing can
+// have fallen before the last turn, so that's the one that it reports.
+pub fn Flight.run(edit self, direction: Direction) -> TurnReport {
+  require @outcome() is none
+
+  var report = @act(:walk(direction))
+  while @can_run_on(direction, report) { report = @act(:walk(direction)) }
+  report
+}
+
+fn Flight.can_run_on(self, direction: Direction, last: TurnReport) -> Bool {
+  @outcome() is none
+    and @plan.leg_on(@turn) == @plan.leg_on(last.turn)
+    and last.after_action.all(fall => fall.own.cells == 0)
+    and @hold.is_clear_toward(direction, @pull())
+}
+
 // For claims: the hold after an action and before anything falls, or none if it's refused.
 fn handled(take moved: Hold, action: Action, current_pull: Pull) -> Hold? {
   match action {

@@ -1,7 +1,7 @@
 // Helpers that let tests write a hold as a map, or generate one, and fly it.
 import random
 import ./flight { Flight }
-import ./grid { Cell }
+import ./grid { Cell, Direction }
 import ./hold { Hold }
 import ./plan { Leg, Plan }
 
@@ -65,4 +65,36 @@ pub const drift = Plan {
 pub fn waited_until(take current: Flight, turn: Int) -> Flight {
   while current.outcome() is none and current.turn < turn { _ = current.act(:wait) }
   current
+}
+
+// A slow model of a run, which returns the flight after each of its steps. It tries a step to see
+// whether it pushes or clambers, and knows a fall by its damage.
+pub fn steps_of_run(take current: Flight, direction: Direction) -> List<Flight> {
+  var steps = List<Flight>()
+  while current.outcome() is none {
+    before = copy current.hold
+    var moved = copy before
+    moved.walk(direction, current.pull()) catch _ { break }
+    is_push = moved.bodies[1..] != before.bodies[1..]
+    is_clamber = moved.deckhand().cell != before.deckhand().cell.neighbor(direction)
+    if not steps.is_empty() and (is_push or is_clamber) { break }
+
+    _ = current.act(:walk(direction)) catch _ { panic("that step was allowed") }
+    steps.push(current)
+    if current.hold.damage() > before.damage() { break }
+    if current.plan.legs.any(leg => leg.turn == current.turn) { break }
+  }
+
+  steps
+}
+
+// Each leg has time for a run or two.
+pub const cruise = Plan {
+  legs: [
+    Leg { turn: 0, maneuver: :coast },
+    Leg { turn: 6, maneuver: :flip },
+    Leg { turn: 12, maneuver: :brake },
+    Leg { turn: 18, maneuver: :burn },
+  ],
+  docking_turn: 24,
 }
