@@ -1,8 +1,16 @@
 import ./flight { Action, Flight }
+import ./grid { Direction }
 import ./logbook_file
-import ./maps { waited_until }
+import ./maps { steps_of_run, waited_until }
 
-type Command = play(Action) | fast_forward | restart | undo | choose(u8) | quit_and_return
+type Command =
+  | play(Action)
+  | run(Direction)
+  | fast_forward
+  | restart
+  | undo
+  | choose(u8)
+  | quit_and_return
 
 // A flight on one turn, and the moves that it took to get there.
 data Stop { flight: Flight, moves: Int = 0 }
@@ -24,6 +32,15 @@ test "a sitting agrees with a plain list of flights" (level: u8, commands: List<
           turns.push(Stop { flight: next, moves: now.moves + if action is :wait { 0 } else { 1 } })
           model.push(turns)
         }
+      }
+      :run(direction) => {
+        app.fly(current => current.run(direction))
+        steps = steps_of_run(now.flight, direction)
+        for taken, next in steps {
+          turns.push(Stop { flight: next, moves: now.moves + taken + 1 })
+        }
+
+        if not steps.is_empty() { model.push(turns) }
       }
       :fast_forward => {
         app.fly(current => current.fast_forward())

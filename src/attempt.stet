@@ -2,6 +2,7 @@
 must only panic explicitly
 
 import ./flight { Action, Flight, TurnReport }
+import ./grid { Direction }
 import ./levels
 import ./score { Score }
 
@@ -74,6 +75,16 @@ pub fn Attempt.act(edit self, action: Action) -> TurnReport {
 
   report = @flight.act(action)
   @actions.push(action)
+  report
+}
+
+// A run is kept as its steps, so it's scored, saved and replayed a turn at a time.
+pub fn Attempt.run(edit self, direction: Direction) -> TurnReport {
+  require @flight.outcome() is none
+
+  first_turn = @flight.turn
+  report = @flight.run(direction)
+  @actions.grow_by(@flight.turn - first_turn, :walk(direction))
   report
 }
 

@@ -1,7 +1,7 @@
 // Where the player is in one flight, and what the player can do there.
 import ./animation { Animation }
 import ./attempt { Attempt }
-import ./flight { Action, Flight }
+import ./flight { Action, Flight, TurnReport }
 import ./grid { Direction }
 import ./hold { Refusal }
 import ./levels { Level }
@@ -59,6 +59,12 @@ pub fn Place.point(edit self, direction: Direction) {
   @play(if @prompt == :which_cargo { :strap(direction) } else { :walk(direction) })
 }
 
+// A run is one step to undo. As an answer to the question of which cargo, it's just a direction.
+pub fn Place.run(edit self, direction: Direction) {
+  if @prompt == :which_cargo { return @point(direction) }
+  @carry_out((edit next) => next.run(direction))
+}
+
 // Asks which cargo only if there's a choice.
 pub fn Place.strap(edit self) {
   if @flight().outcome() is not none { return }
@@ -70,11 +76,13 @@ pub fn Place.strap(edit self) {
   }
 }
 
-pub fn Place.play(edit self, action: Action) {
+pub fn Place.play(edit self, action: Action) { @carry_out((edit next) => next.act(action)) }
+
+fn Place.carry_out(edit self, command: fn(edit Attempt) -> TurnReport fails Refusal) {
   if @flight().outcome() is not none { return }
 
   var next = @position.attempt
-  report = next.act(action) catch refusal {
+  report = command(edit next) catch refusal {
     @prompt = :refused(refusal)
     return
   }

@@ -7,7 +7,8 @@ import ./logbook { Logbook }
 import ./logbook_file { Reading }
 import ./records { only_improves }
 
-// Places are saved this long after they're played, so that a run of keys doesn't wait for the disk.
+// Places are saved this long after they're played, so that a burst of keys doesn't wait for the
+// disk.
 const save_period = 250ms
 
 // How long to wait for another game to finish its save.

@@ -95,6 +95,16 @@ test "after quitting, undo goes back a turn at a time, as far as turn 0" with sc
   })
 }
 
+test "after quitting, a run is undone a turn at a time, until there's a new one" with scenarios {
+  on_machine(() => {
+    quit_after(new_game(), "1L.KLuuuuL.KL")
+    game = new_game()
+    expect shows(press(game, "1u"), turn: 7, score: (0, 6))
+    expect shows(press(game, "K"), turn: 11, score: (0, 10))
+    expect shows(press(game, "u"), turn: 7, score: (0, 6))
+  })
+}
+
 test "a record is saved by the time its verdict shows" with scenarios {
   on_machine(() => {
     first = new_game()

@@ -21,11 +21,11 @@ const screen_height = 24
 const message_height = 2
 const warnings_per_line = 2
 
-table keys_for(direction: Direction) -> (Key, Key) {
-  :up    => (:up, :char('k'))
-  :down  => (:down, :char('j'))
-  :left  => (:left, :char('h'))
-  :right => (:right, :char('l'))
+table keys_for(direction: Direction) -> (Key, Key, Key) {
+  :up    => (:up, :char('k'), :char('K'))
+  :down  => (:down, :char('j'), :char('J'))
+  :left  => (:left, :char('h'), :char('H'))
+  :right => (:right, :char('l'), :char('L'))
 }
 
 table explain(refusal: Refusal) -> Str {
@@ -178,6 +178,7 @@ fn resting_cargo(place: Place) {
 fn flight_keys(edit place: Place) {
   for direction in Direction.all {
     if is_pointing(direction) { place.point(direction) }
+    if is_running(direction) { place.run(direction) }
   }
 
   if ui.is_pressed(:char('s')) { place.strap() }
@@ -191,8 +192,13 @@ fn flight_keys(edit place: Place) {
 }
 
 fn is_pointing(direction: Direction) -> Bool {
-  (arrow, letter) = keys_for(direction)
+  (arrow, letter, _) = keys_for(direction)
   ui.is_pressed(arrow) or ui.is_pressed(letter)
+}
+
+fn is_running(direction: Direction) -> Bool {
+  (arrow, _, capital) = keys_for(direction)
+  ui.is_pressed(arrow, mods: :shift) or ui.is_pressed(capital)
 }
 
 fn heading(place: Place) {

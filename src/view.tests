@@ -241,7 +241,7 @@ test "a restart brings back the opening screen, whatever came before" (
   choices: List<u8>,
 ) {
   index = level % levels.all.size
-  keys = "hjkls.f\tuir"
+  keys = "hjklHJKLs.f\tuir"
   var typed = ""
   for choice in choices { typed.push_char(Char(keys[choice % keys.size])) }
   expect screen_after(index, "{typed}r") == screen_after(index, "")
@@ -622,7 +622,7 @@ test "whatever the panel says is marked in the hold, and nothing is cut off, aft
   choices: List<u8>,
 ) {
   var app = part_way(level, turns)
-  keys = "hjkls.fu\t\t\t"
+  keys = "hjklHJKLs.fu\t\t\t"
   for choice in choices {
     frame = frame_after(edit app, "{Char(keys[choice % keys.size])}")
     expect_panel_is_marked(app, frame)
@@ -861,4 +861,120 @@ test "watching any record ends with its score, and changes nothing" {
   docking_turn = levels.all[number - 1].plan.docking_turn
   expect shows(press(edit app, "{each("d", "v")}{" ".repeat(docking_turn)}"), docking_turn, score)
   expect press(edit app, "\x1b") == menu and app == before
+}
+
+table shifted_arrow(direction: Direction) -> Str {
+  :up    => "\x1b[1;2A"
+  :down  => "\x1b[1;2B"
+  :right => "\x1b[1;2C"
+  :left  => "\x1b[1;2D"
+}
+
+const run_keys = "HJKL{Direction.all.map(shifted_arrow).join("")}"
+
+test "a run stops beside cargo, and the next pushes it one cell" {
+  var app = App.new()
+  key = each("H", shifted_arrow(:left))
+  expect shows(press(edit app, "1{key}"), turn: 2, score: (0, 2))
+  expect app.flight().hold.bodies[2].cell.x == 2
+  expect shows(press(edit app, key), turn: 3, score: (0, 3))
+  expect app.flight().hold.bodies[2].cell.x == 1
+}
+
+test "a capital, or Shift with an arrow, runs in each direction" {
+  (direction, capital, steps) = each(
+    (Direction.up, "K", "kkkk"),
+    (:down, "J", "jj"),
+    (:left, "H", "hhhhh"),
+    (:right, "L", "lllll"),
+  )
+  expect screen_after(0, "fkk{each(capital, shifted_arrow(direction))}")
+    == screen_after(0, "fkk{steps}")
+}
+
+test "a run stops at the hull with no refusal, but its first step gets the usual one" {
+  var app = App.new()
+  arrived = press(edit app, "5L")
+  expect shows(arrived, turn: 7, score: (0, 7)) and message_in(arrived) == levels.all[4].briefing
+  expect app.flight().hold.deckhand().cell == grid.Cell { x: 10, y: 6 }
+
+  refused = press(edit app, "L")
+  expect shows(refused, turn: 7, score: (0, 7))
+  expect message_in(refused) == "There's no room to go that way."
+
+  grounded = press(edit app, "m1K")
+  expect shows(grounded, turn: 0, score: (0, 0))
+  expect message_in(grounded) == "You need a ladder to go against the pull."
+}
+
+test "a run stops at each maneuver" {
+  var app = App.new()
+  expect shows(press(edit app, "1..L"), turn: 4, score: (0, 2))
+  expect shows(press(edit app, "m3llK"), turn: 4, score: (0, 4))
+  expect shows(press(edit app, "K"), turn: 6, score: (17, 6))
+  expect shows(press(edit app, "K"), turn: 8, score: (17, 8))
+}
+
+test "a run stops after a fall" {
+  var app = App.new()
+  expect shows(press(edit app, "5llkkkll"), turn: 7, score: (0, 7))
+  expect shows(press(edit app, "H"), turn: 8, score: (5, 8))
+  expect shows(press(edit app, "H"), turn: 10, score: (5, 10))
+}
+
+test "the fall that stops a run is replayed as its last step's would be" {
+  (level, before, direction, steps) = each(
+    (4, "llkkkll", Direction.left, "h"),
+    (4, "llkkkhlllh", :right, "lll"),
+    (2, "llK", :up, "kk"),
+  )
+  var ran = launched(level), walked = launched(level), session = ui.Session.new((80, 24))
+  _ = press(edit ran, before)
+  ran.fly(current => current.run(direction))
+  session.send_keys("{before}{steps}")
+  _ = draw(edit session, edit walked)
+  expect ran.place().animation.is_running() and ran.place().animation == walked.place().animation
+  expect_falls_follow_the_screen(ran)
+}
+
+test "undo takes back a whole run, and nothing before it" {
+  var app = App.new()
+  expect shows(press(edit app, "1L.KL"), turn: 8, score: (0, 7))
+  for (turn, moves) in [(6, 5), (4, 3), (3, 3), (0, 0)] {
+    expect shows(press(edit app, "u"), turn, score: (0, moves))
+  }
+
+  // A run that's refused leaves nothing to undo.
+  expect screen_after(0, "lKu") == screen_after(0, "")
+}
+
+test "a win with runs sets records, which are replayed a turn at a time" {
+  var app = App.new()
+  won = press(edit app, "1L.kLJhhfff")
+  expect shows(won, turn: 18, score: (35, 9)) and won.contains("It set both records.")
+  expect press(edit app, run_keys) == won
+
+  watching = press(edit app, "mv  ")
+  expect shows(watching, turn: 2, score: (0, 2))
+  expect press(edit app, each("L", run_keys)) == watching
+
+  end = press(edit app, " ".repeat(16))
+  expect shows(end, turn: 18, score: (35, 9)) and end.contains("the end of the replay")
+}
+
+test "a run key only answers the question of which cargo" {
+  var app = App.new()
+  screen = press(edit app, "5llkkklls{each("L", shifted_arrow(:right))}")
+  expect shows(screen, turn: 8, score: (0, 8)) and screen.contains("Spare straps 0/1")
+  expect app.flight().hold.bodies[3].is_strapped and screen == screen_after(4, "llkkkllsl")
+  expect screen_after(4, "llkkkllsH") == screen_after(4, "llkkkllsh")
+}
+
+test "a run key does nothing in the menu or on the rules page" {
+  var app = App.new()
+  before = press(edit app, each("", "1?", "1? "))
+  unchanged = copy app
+  for key in ["H", "J", "K", "L"] + Direction.all.map(shifted_arrow) {
+    expect press(edit app, key) == before and app == unchanged
+  }
 }
