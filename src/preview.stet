@@ -3,7 +3,7 @@ must only panic explicitly
 
 part preview_proof
 
-import ./flight { Action, Flight, Outcome, outcome_on_docking }
+import ./flight { Flight, Outcome, outcome_on_docking }
 import ./grid { Direction }
 import ./hold { Fall, Hold }
 import ./plan { Leg }
@@ -59,20 +59,27 @@ pub fn damage_on_docking(current: Flight) -> Int {
   if forecasts(current).last() is some(last) { last.hold.damage() } else { current.hold.damage() }
 }
 
-// The damage that an action would lead to this turn, for the body at `index`.
-pub data Risk { action: Action, index: Size, damage: Int, breaks_it: Bool }
+// What a key can set off.
+pub type Cause = step(Direction) | run(Direction) | strap(Direction)
 
-// Lists the actions that would hurt the eggs or the deckhand more this turn than waiting would.
+// The damage that a key would lead to, for the body at `index`.
+pub data Risk { cause: Cause, index: Size, damage: Int, breaks_it: Bool }
+
+// Lists the keys that would hurt the eggs or the deckhand more than waiting for as long would.
 pub fn risks(current: Flight) -> List<Risk> {
-  waited = hold_after(current, :wait) else return []
   var found = List<Risk>()
   for direction in Direction.all {
-    for action in [Action.walk(direction), Action.strap(direction)] {
-      acted = hold_after(copy current, action) else continue
-      for index, body in acted.bodies {
+    for cause in [Cause.step(direction), Cause.run(direction), Cause.strap(direction)] {
+      acted = flight_after(copy current, cause) else continue
+
+      // A run of one step is no more than that step, which is listed already.
+      if cause is :run(_) and acted.turn == current.turn + 1 { continue }
+
+      waited = hold_on(copy current, acted.turn)
+      for index, body in acted.hold.bodies {
         if body.kind.limit is not none and body.damage > waited.bodies[index].damage {
           damage = body.damage - current.hold.bodies[index].damage
-          found.push(Risk { action, index, damage, breaks_it: body.is_broken() })
+          found.push(Risk { cause, index, damage, breaks_it: body.is_broken() })
         }
       }
     }
@@ -81,9 +88,26 @@ pub fn risks(current: Flight) -> List<Risk> {
   found
 }
 
-// Returns none if the action can't be taken.
-fn hold_after(take trial: Flight, action: Action) -> Hold? {
+// Returns none if it's refused, or the flight is over.
+fn flight_after(take trial: Flight, cause: Cause) -> Flight? {
   if trial.outcome() is not none { return none }
-  _ = trial.act(action) catch _ { return none }
+
+  _ = match cause {
+    :step(direction) => trial.act(:walk(direction))
+    :run(direction) => trial.run(direction)
+    :strap(direction) => trial.act(:strap(direction))
+  } catch _ {
+    return none
+  }
+
+  trial
+}
+
+// Returns the hold after waiting until this turn.
+fn hold_on(take trial: Flight, turn: Size) -> Hold {
+  while trial.turn < turn and trial.outcome() is none {
+    _ = trial.act(:wait) catch _ { panic("waiting is never refused") }
+  }
+
   trial.hold
 }

@@ -1,5 +1,6 @@
+import ./flight { Action }
 import ./levels
-import ./maps { hold_of, hop, random_hold }
+import ./maps { cruise, hold_of, hop, random_hold, waited_until }
 
 test "each forecast starts from the one before" {
   ahead = forecasts(Flight.new(hop, hold_of(["........C..", "........#..", ".....@..#.e"])))
@@ -12,13 +13,24 @@ test "each forecast starts from the one before" {
 test "pushing a box onto the eggs is a risk" {
   ledge = hold_of(["....@b.....", "....##.....", "...........", "...#.#e...."])
   expect risks(Flight.new(hop, ledge))
-    .has(Risk { action: :walk(:right), index: 2, damage: 4, breaks_it: true })
+    .has(Risk { cause: :step(:right), index: 2, damage: 4, breaks_it: true })
 }
 
 test "so is stepping into a crate's path on the last turn before a maneuver" {
   firing_line = hold_of(["........C..", "........#@#"])
   expect risks(Flight.new(hop, firing_line))
-    == [Risk { action: :walk(:right), index: 0, damage: 5, breaks_it: false }]
+    == [Risk { cause: :step(:right), index: 0, damage: 5, breaks_it: false }]
+}
+
+test "so is a run whose first step is safe, but that ends off a ledge" {
+  ledge = Flight.new(levels.all[0].plan, hold_of(["@..........", "###........", "..........."]))
+  expect risks(ledge) == [Risk { cause: :run(:right), index: 0, damage: 2, breaks_it: false }]
+}
+
+test "a run isn't blamed for what a maneuver would do anyway" {
+  // The flip drops the eggs by a cell on the run's last turn, wherever she is.
+  floating = hold_of([".........e.", "...........", "...........", "@.........."])
+  expect risks(waited_until(Flight.new(cruise, floating), 4)).all(risk => risk.index == 0)
 }
 
 // Waits until the flight ends, and compares each turn with what the preview said at the start.

@@ -1,7 +1,7 @@
 // The preview in words: what will fall, and how its damage is worked out.
 import extra/term_ui as ui
 import extra/tui { Run }
-import ./flight { Action, Flight }
+import ./flight { Flight }
 import ./grid { Direction }
 import ./hold { Body, Fall }
 import ./palette
@@ -101,24 +101,24 @@ fn prospects(current: Flight) {
   })
 }
 
-// Warns of each key that would do harm this turn, worst first. It's empty if none would. If there's
+// Warns of each key that would do harm, worst first. It's empty if none would. If there's
 // not `room` for a sentence about each harm, the last one names the keys for all the rest.
 // `only_straps` is for when a direction can't be a step.
 pub fn warnings(current: Flight, room: Size, only_straps: Bool = false) -> List<Run> {
   require room > 0
 
   risks = preview.risks(current)
-    .filter(risk => risk.action is :strap(_) or not only_straps)
+    .filter(risk => risk.cause is :strap(_) or not only_straps)
     .sorted_by(risk => (not risk.breaks_it, -risk.damage))
   if risks.size <= room { return risks.map(risk => warning(current, risk)) }
   risks[..room - 1].map(risk => warning(current, risk)) + [summary(risks[room - 1..])]
 }
 
 fn warning(current: Flight, risk: Risk) -> Run {
-  action = match risk.action {
-    :walk(direction) => "Going {scene.arrow(direction)}"
+  action = match risk.cause {
+    :step(direction) => "Going {scene.arrow(direction)}"
+    :run(direction) => "Running {scene.arrow(direction)}"
     :strap(direction) => "The strap {scene.arrow(direction)}"
-    :wait => "Waiting"
   }
 
   victim = name(current.hold.bodies[risk.index], risk.index)
@@ -126,14 +126,16 @@ fn warning(current: Flight, risk: Risk) -> Run {
 }
 
 fn summary(risks: [Risk]) -> Run {
-  var steps = "", straps = ""
+  var steps = "", runs = "", straps = ""
   for direction in Direction.all {
-    if risks.any(risk => risk.action == :walk(direction)) { steps.add(scene.arrow(direction)) }
-    if risks.any(risk => risk.action == :strap(direction)) { straps.add(scene.arrow(direction)) }
+    if risks.any(risk => risk.cause == :step(direction)) { steps.add(scene.arrow(direction)) }
+    if risks.any(risk => risk.cause == :run(direction)) { runs.add(scene.arrow(direction)) }
+    if risks.any(risk => risk.cause == :strap(direction)) { straps.add(scene.arrow(direction)) }
   }
 
   var keys = List<Text>()
   if not steps.is_empty() { keys.push("going {steps}") }
+  if not runs.is_empty() { keys.push("run {runs}") }
   if not straps.is_empty() { keys.push("strap {straps}") }
   sentence("More harm: {keys.join(", ")}", is_grave: risks.any(risk => risk.breaks_it))
 }

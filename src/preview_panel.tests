@@ -2,7 +2,7 @@ import ./flight { Action }
 import ./grid { Direction }
 import ./hold { Hold }
 import ./levels
-import ./maps { drift, hold_of, hop, random_hold, waited_until }
+import ./maps { cruise, drift, hold_of, hop, random_hold, steps_of_run, waited_until }
 import ./pull { Pull }
 import ./solutions
 
@@ -137,16 +137,24 @@ test "with no maneuver to preview, it lists the damage so far" {
   expect panel(waited_until(start, 4), none) == so_far
 }
 
+// Returns where each key for this direction leads, with the words for it.
+fn model_trials(current: Flight, direction: Direction) -> List<(Text, Flight)> {
+  var trials = List<(Text, Flight)>(), strapped = copy current
+  steps = steps_of_run(current, direction)
+  if steps.size > 0 { trials.push(("Going", steps[0])) }
+  if steps.size > 1 { trials.push(("Running", steps[steps.size - 1])) }
+  _ = strapped.act(:strap(direction)) catch _ { return trials }
+  trials + [("The strap", strapped)]
+}
+
 // Tries every key, and writes a warning for each harm that's worse than waiting's.
 fn model_warnings(current: Flight) -> List<Run> {
   if current.outcome() is not none { return [] }
 
-  idle = waited_until(current, current.turn + 1).hold
   var grave = List<Run>(), mild = List<Run>()
   for (direction, arrow) in [(Direction.up, "↑"), (:down, "↓"), (:left, "←"), (:right, "→")] {
-    for (action, cause) in [(Action.walk(direction), "Going"), (:strap(direction), "The strap")] {
-      var trial = copy current
-      _ = trial.act(action) catch _ { continue }
+    for (cause, trial) in model_trials(current, direction) {
+      idle = waited_until(current, trial.turn).hold
       for index, body in trial.hold.bodies {
         if body.kind is :box | :crate or body.damage <= idle.bodies[index].damage { continue }
 
@@ -186,12 +194,14 @@ fn expect_in_any_room(current: Flight, in_full: [Run], only_straps: Bool) {
 
   for room in 1..in_full.size {
     (kept, rest) = (in_full[..room - 1], in_full[room - 1..])
-    keys = [("Going", "going"), ("The strap", "strap")].filter_map(((long, short)) => {
-      arrows = ["↑", "↓", "←", "→"].filter(
-        arrow => rest.any(run => run.text.starts_with("{long} {arrow}"))
-      )
-      if arrows.is_empty() { none } else { "{short} {arrows.join("")}" }
-    })
+    keys = [("Going", "going"), ("Running", "run"), ("The strap", "strap")].filter_map(
+      ((long, short)) => {
+        arrows = ["↑", "↓", "←", "→"].filter(
+          arrow => rest.any(run => run.text.starts_with("{long} {arrow}"))
+        )
+        if arrows.is_empty() { none } else { "{short} {arrows.join("")}" }
+      }
+    )
 
     // The worst of the rest comes first, and sets the tone.
     last = Run { ..rest[0], text: "More harm: {keys.join(", ")}{rest[0].text.last_bytes(2)}" }
@@ -209,6 +219,13 @@ fn expect_warnings_throughout(take current: Flight, actions: [Action]) {
 
 test "just the harmful keys have warnings, on the eve of a flip" (seed: u64, first: Action) {
   expect_warnings_throughout(Flight.new(drift, random_hold(seed)), [first, :wait, :wait])
+}
+
+test "just the harmful keys have warnings, where there's time to run" (
+  seed: u64,
+  actions: List<Action>,
+) {
+  expect_warnings_throughout(Flight.new(cruise, random_hold(seed)), actions)
 }
 
 test "just the harmful keys have warnings, on and off the way to a win" (

@@ -4,6 +4,7 @@ import ./frames { menu_row, shows, text_in_style }
 import ./grid
 import ./hold
 import ./levels
+import ./maps { waited_until }
 import ./plan { Leg, Maneuver, Plan }
 import ./solutions
 import ./sprites
@@ -357,11 +358,19 @@ test "a step that would do harm has a warning" {
   expect screen_after(1, "hkkkkl").contains("Going → does 4 damage to eggs B!")
 }
 
+test "so does a run that would, though its first step is safe" {
+  // She'd clamber onto the crate, cross the box, and fall five cells from its far side.
+  var app = launched(4)
+  expect message_in(press(edit app, "llkkkllH")) == "Running → does 5 damage to you."
+  expect shows(press(edit app, "L"), turn: 11, score: (10, 11))
+  expect app.flight().hold.deckhand().damage == 5
+}
+
 test "so does taking off a strap that the eggs need" {
   // She's standing on the eggs, so both would fall three cells.
   (warned, done) = (screen_after(5, "lkkhsf"), screen_after(5, "lkkhsfs"))
   expect message_in(warned)
-    == "The strap ← does 6 damage to eggs B! The strap ← does 3 damage to you. Going ↑ does 2 damage to you."
+    == "The strap ← does 6 damage to eggs B! The strap ← does 3 damage to you. Running → does 3 damage to you. Going ↑ does 2 damage to you."
   expect done.contains("eggs B  6: CRUSHED") and done.contains("you     3, knocked out at 10")
 }
 
@@ -401,12 +410,14 @@ fn warns_of(screen: Str, cause: Str, summed_up: Str, arrow: Str) -> Bool {
   })
 }
 
-fn does_more_harm(take tried: App, action: flight.Action) -> Bool {
-  var idle = copy tried
-  idle.play(:wait)
-  tried.play(action)
-  tried.flight().turn == idle.flight().turn and any index, body in tried.flight().hold.bodies {
-    body.kind is :eggs | :deckhand and body.damage > idle.flight().hold.bodies[index].damage
+// Compares a command with waiting for as many turns as it takes.
+fn does_more_harm(app: App, command: fn(edit Place)) -> Bool {
+  var tried = copy app.place()
+  tried.prompt = none
+  command(edit tried)
+  idle = waited_until(app.flight(), tried.flight().turn)
+  any index, body in tried.flight().hold.bodies {
+    body.kind is :eggs | :deckhand and body.damage > idle.hold.bodies[index].damage
   }
 }
 
@@ -414,9 +425,12 @@ fn expect_harm_is_on_screen(app: App, screen: Str) {
   can_step = not screen.contains("Which cargo?")
   for direction in Direction.all {
     arrow = scene.arrow(direction)
-    expect warns_of(screen, "Going", "going", arrow)
-      == (can_step and does_more_harm(app, :walk(direction)))
-    expect warns_of(screen, "The strap", "strap", arrow) == does_more_harm(app, :strap(direction))
+    step_harms = does_more_harm(app, (edit tried) => tried.play(:walk(direction)))
+    run_harms = does_more_harm(app, (edit tried) => tried.run(direction))
+    expect warns_of(screen, "Going", "going", arrow) == (can_step and step_harms)
+    expect warns_of(screen, "Running", "run", arrow) == (can_step and run_harms and not step_harms)
+    expect warns_of(screen, "The strap", "strap", arrow)
+      == does_more_harm(app, (edit tried) => tried.play(:strap(direction)))
   }
 }
 
@@ -435,7 +449,7 @@ test "just the harmful keys are warned of on the screen, whatever else it has to
   choices: List<u8>,
 ) {
   var app = part_way(level, turns)
-  keys = "hjklhjklss.fu\x1b"
+  keys = "hjklhjklHJKLss.fu\x1b"
   for choice in choices {
     screen = press(edit app, "{Char(keys[choice % keys.size])}")
     expect_harm_is_on_screen(app, screen)
