@@ -127,6 +127,9 @@ fn rules_of_play() {
     "A step, a strap or a wait takes one turn. Walk into eggs or a box to push it. You clamber onto whatever won't move, and you can't fall while on a ladder. A strap holds the cargo next to you, even in midair. Press s to take it back."
   )
   ui.text(
+    "To run, press Shift with an arrow, or a capital H, J, K or L. The first step is an ordinary one, and you carry on that way, a turn and a move for each step. You stop short of a push, a clamber or a step that you can't take, and after any fall or maneuver. Press u to take back the whole run."
+  )
+  ui.text(
     "Your score is all the damage, dents too, and your moves: steps, and straps put on or taken back. Waits and what you undo are free. A flight's records are its wins with least damage and fewest moves. Each earns a star at or under par.",
     style: palette.caution,
   )

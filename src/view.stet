@@ -100,9 +100,10 @@ fn flight_screen(edit place: Place, is_being_saved: Bool) {
   } else {
     key_line([
       ("←↓↑→", "walk, push"),
+      ("Shift+←↓↑→/HJKL", "run"),
       ("s", "strap"),
       ("Space", "wait"),
-      ("f", "wait for the next maneuver"),
+      ("f", "wait for maneuver"),
     ])
   }
 
@@ -325,8 +326,9 @@ fn records_news(records_set: [Measure]) -> Run {
 fn key_line(keys: [(Str, Str)]) {
   var runs = List<Run>()
   for (key, job) in keys {
+    if not runs.is_empty() { runs.push(Run { text: "  " }) }
     runs.push(Run { text: key, style: palette.strong })
-    runs.push(Run { text: " {job}  ", style: palette.faint })
+    runs.push(Run { text: " {job}", style: palette.faint })
   }
 
   ui.styled_text(runs, wraps: false)

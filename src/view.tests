@@ -515,6 +515,7 @@ test "each paragraph of the rules is whole, and has a blank line on either side"
   (keys, start, end) = each(
     ("?", "A fall does", "and which way."),
     ("? ", "A step, a strap", "take it back."),
+    ("? ", "To run, press Shift with an arrow, or a capital H, J, K or L.", "the whole run."),
     ("? ", "Your score is", "under par."),
   )
   paragraphs = screen_after(0, keys).split_text("\n\n").map(each => each.words().list().join(" "))
@@ -991,4 +992,11 @@ test "a run key does nothing in the menu or on the rules page" {
   for key in ["H", "J", "K", "L"] + Direction.all.map(shifted_arrow) {
     expect press(edit app, key) == before and app == unchanged
   }
+}
+
+test "a flight lists all of its keys, with those for running" {
+  expect screen_after(0, "").lines()[22..].map(line => line.trim()) == [
+    "←↓↑→ walk, push  Shift+←↓↑→/HJKL run  s strap  Space wait  f wait for maneuver",
+    "Tab look ahead  u undo  r restart  i hint  m menu  ? rules  q quit",
+  ]
 }
