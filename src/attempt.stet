@@ -1,7 +1,7 @@
 // One try at a level: what the deckhand has done since turn 0, and where that has led.
 must only panic explicitly
 
-import ./flight { Action, Flight, TurnReport }
+import ./flight { Action, Flight, TurnReport, after, stepped }
 import ./grid { Direction }
 import ./levels
 import ./score { Score }
@@ -23,12 +23,6 @@ spec fn flown(level_index: levels.Index, actions: [Action]) -> Flight? {
 
 fn start_of(level_index: levels.Index) -> Flight? { levels.all[level_index].launch() }
 
-fn after(take current: Flight, action: Action) -> Flight? {
-  if current.outcome() is not none { return none }
-  _ = current.act(action) catch _ { return none }
-  current
-}
-
 // Playing an attempt's actions again gives that very attempt, as when it's loaded.
 pub proof fn plays_back(attempt: Attempt) {
   claim if Attempt.replayed(attempt.level_index, attempt.actions) returns again { again == attempt }
@@ -42,6 +36,20 @@ proof fn stays_refused(level_index: levels.Index, actions: [Action], turns: Int)
   if turns < actions.size {
     stays_refused(level_index, actions[..actions.size - 1], turns)
   }
+}
+
+proof fn flies_as_steps(
+  level_index: levels.Index,
+  actions: [Action],
+  direction: Direction,
+  steps: Size,
+) {
+  claim if flown(level_index, actions) is some(start) {
+    flown(level_index, actions + List.filled(steps, Action.walk(direction)))
+      == stepped(start, direction, steps)
+  }
+
+  if steps > 0 { flies_as_steps(level_index, actions, direction, steps - 1) }
 }
 
 pub fn Attempt.new(level_index: levels.Index) -> Attempt {
@@ -81,9 +89,17 @@ pub fn Attempt.act(edit self, action: Action) -> TurnReport {
 // A run is kept as its steps, so it's scored, saved and replayed a turn at a time.
 pub fn Attempt.run(edit self, direction: Direction) -> TurnReport {
   require @flight.outcome() is none
+  claim @level_index == old @level_index
+  claim if fails {
+    self == old self
+  } else {
+    steps = @flight.turn - old @flight.turn
+    @actions == old @actions + List.filled(steps, Action.walk(direction))
+  }
 
   first_turn = @flight.turn
   report = @flight.run(direction)
+  proof flies_as_steps(@level_index, @actions, direction, @flight.turn - first_turn)
   @actions.grow_by(@flight.turn - first_turn, :walk(direction))
   report
 }

@@ -61,6 +61,8 @@ pub fn Hold.walk(edit self, direction: Direction, pull: Pull) {
 
 // Whether she can take a step with no push and no clamber.
 pub fn Hold.is_clear_toward(self, direction: Direction, pull: Pull) -> Bool {
+  claim result == is_plain_step(self, direction, pull)
+
   ahead = @deckhand().cell.neighbor(direction) else return false
   @is_free(ahead) and not @lacks_ladder(ahead, direction, pull)
 }
@@ -145,6 +147,12 @@ spec fn destination(hold: Hold, direction: Direction, pull: Pull) -> Cell? {
 
   top = ahead.neighbor(floor.opposite())
   if is_vacant(hold, here.neighbor(floor.opposite())) and is_vacant(hold, top) { top } else { none }
+}
+
+// The step is allowed, and takes her into the next cell, where there's nothing to push.
+pub spec fn is_plain_step(hold: Hold, direction: Direction, pull: Pull) -> Bool {
+  ahead = hold.bodies[0].cell.neighbor(direction)
+  is_vacant(hold, ahead) and destination(hold, direction, pull) == ahead
 }
 
 // Why a step isn't allowed, supposing that it isn't.

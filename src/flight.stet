@@ -2,7 +2,7 @@
 must only panic explicitly
 
 import ./grid { Direction }
-import ./hold { Fall, Hold, has_same_load, is_at_rest }
+import ./hold { Fall, Hold, has_same_load, is_at_rest, is_plain_step }
 import ./plan { Plan }
 import ./pull { Pull }
 
@@ -60,6 +60,12 @@ pub fn Flight.act(edit self, action: Action) -> TurnReport {
     fails
   }
 
+  // The report accounts for all the damage. Between maneuvers, there's some just if anything fell.
+  claim if succeeds { accounts_for(result, old @hold, @hold) }
+  claim if succeeds and @pull() == old @pull() {
+    result.after_action.all(fall => fall.own.cells == 0) == has_same_damage(old @hold, @hold)
+  }
+
   (turn, current_pull) = (@turn, @pull())
   match action {
     :walk(direction) => @hold.walk(direction, current_pull)
@@ -68,6 +74,10 @@ pub fn Flight.act(edit self, action: Action) -> TurnReport {
   }
 
   after_action = @hold.settle(current_pull)
+  prove if after_action.all(fall => fall.own.cells == 0) {
+    every fall in after_action { fall.damage() == 0 }
+  }
+
   @turn += 1
   TurnReport { turn, after_action, after_maneuver: @hold.settle(@plan.pull_on(@turn)) }
 }
@@ -76,9 +86,42 @@ pub fn Flight.act(edit self, action: Action) -> TurnReport {
 // have fallen before the last turn, so that's the one that it reports.
 pub fn Flight.run(edit self, direction: Direction) -> TurnReport {
   require @outcome() is none
+  claim terminates
 
+  // It's refused just when its first step is. Otherwise it ends where its steps would.
+  claim fails == (after(old self, :walk(direction)) is none)
+  claim if fails {
+    self == old self
+  } else {
+    @turn > old @turn and stepped(old self, direction, @turn - old @turn) == self
+  }
+
+  // She stops at the first reason to, and no sooner.
+  claim if succeeds { has_to_stop(old self, self, direction) }
+  claim every steps in 1..@turn - old @turn {
+    stepped(old self, direction, steps) is some(midway)
+      and not has_to_stop(old self, midway, direction)
+  }
+
+  // Whatever that rule says, no damage is done but by the falls that it reports.
+  claim if succeeds { accounts_for(result, old @hold, @hold) }
+
+  spec start = self
   var report = @act(:walk(direction))
-  while @can_run_on(direction, report) { report = @act(:walk(direction)) }
+  while @can_run_on(direction, report) {
+    invariant @plan == start.plan and @turn > start.turn and report.turn == @turn - 1
+    invariant stepped(start, direction, @turn - start.turn) == self
+    invariant @can_run_on(direction, report) == not has_to_stop(start, self, direction)
+    invariant every steps in 1..@turn - start.turn {
+      stepped(start, direction, steps) is some(midway) and not has_to_stop(start, midway, direction)
+    }
+
+    invariant accounts_for(report, start.hold, @hold)
+    decreases @plan.docking_turn - @turn
+
+    report = @act(:walk(direction))
+  }
+
   report
 }
 
@@ -87,6 +130,45 @@ fn Flight.can_run_on(self, direction: Direction, last: TurnReport) -> Bool {
     and @plan.leg_on(@turn) == @plan.leg_on(last.turn)
     and last.after_action.all(fall => fall.own.cells == 0)
     and @hold.is_clear_toward(direction, @pull())
+}
+
+// Whether a run from `start` has to stop at `now`. Every fall does damage, so that gives one away.
+spec fn has_to_stop(start: Flight, now: Flight, direction: Direction) -> Bool {
+  now.outcome() is not none
+    or (any leg in start.plan.legs { start.turn < leg.turn <= now.turn })
+    or not has_same_damage(start.hold, now.hold)
+    or not is_plain_step(now.hold, direction, now.pull())
+}
+
+spec fn has_same_damage(before: Hold, now: Hold) -> Bool {
+  has_same_load(before, now)
+    and every i, body in now.bodies { body.damage == before.bodies[i].damage }
+}
+
+// The falls in the report did all the damage that's been done since `before`.
+spec fn accounts_for(report: TurnReport, before: Hold, now: Hold) -> Bool {
+  has_same_load(before, now)
+    and report.after_action.size == now.bodies.size
+    and report.after_maneuver.size == now.bodies.size
+    and every i, body in now.bodies {
+      body.damage
+        == before.bodies[i].damage
+          + report.after_action[i].damage()
+          + report.after_maneuver[i].damage()
+    }
+}
+
+// For claims: the flight after this many steps, taken one at a time, or none if one isn't allowed.
+pub spec fn stepped(start: Flight, direction: Direction, steps: Int) -> Flight? {
+  if steps <= 0 { return start }
+  after(try stepped(start, direction, steps - 1), :walk(direction))
+}
+
+// For claims: the flight after an action, or none if that isn't allowed.
+pub fn after(take current: Flight, action: Action) -> Flight? {
+  if current.outcome() is not none { return none }
+  _ = current.act(action) catch _ { return none }
+  current
 }
 
 // For claims: the hold after an action and before anything falls, or none if it's refused.

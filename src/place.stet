@@ -65,6 +65,17 @@ pub fn Place.run(edit self, direction: Direction) {
   @carry_out((edit next) => next.run(direction))
 }
 
+// Runs, undoes that, and returns whether all is as it was, with as much left to undo. The game
+// never calls this. It's here for its claim, which covers every place.
+pub fn undoes_a_run(start: Place, direction: Direction) -> Bool {
+  claim result
+
+  var place = copy start
+  place.run(direction)
+  if place.position != start.position { place.undo() }
+  place.position == start.position and place.history == start.history
+}
+
 // Asks which cargo only if there's a choice.
 pub fn Place.strap(edit self) {
   if @flight().outcome() is not none { return }
