@@ -93,8 +93,18 @@ fn try_plain_file() {
   game.quit()
 }
 
+// The second run crosses the whole hold, which is as far as one can go.
+fn try_running() {
+  var game = Game("runner")
+  game.press("5H", "Turn 3,")
+  game.press("\x1b[1;2C", "Turn 13,")
+  game.press("u", "Turn 3,")
+  game.quit()
+}
+
 fn main() {
   try_full_logbook()
   try_long_junk()
   try_plain_file()
+  try_running()
 }
