@@ -32,7 +32,7 @@
 - The deckhand catches a ladder that she falls past, and that counts as a landing. Cargo ignores ladders.
 - She pushes one thing at a time, by one cell, and can't pull.
 - If a step is refused for several reasons, she's told of the first of these: the hull, a missing ladder, a crate's weight, a strap, and any other lack of room.
-- A run's first step is the plain key's, even a push, a clamber or a refusal. It then stops short, with no refusal, of a step that would be refused, push or clamber. It also stops after any fall, after any maneuver, even a coast, and when the flight ends.
+- The start of a coast is a maneuver, so it stops a run. A run that stops short shows no refusal.
 - At "Which cargo?", a run key only answers. In the menu, in a replay and on the rules page it does nothing.
 - A coast moves nothing, so the preview skips it.
 - Each thing that the preview damages, or leaves in another cell than its present one, is marked where it ends up. The mark has its tag and the damage that it takes in that maneuver, and is red if it's broken.

@@ -10,6 +10,7 @@ It needs a UTF-8 terminal of at least 80 by 24.
 | Key | |
 |-|-|
 | arrows, or `h` `j` `k` `l` | walk, climb, float or push |
+| Shift with an arrow, or `H` `J` `K` `L` | run |
 | `s` | strap the cargo next to you, or take its strap back |
 | Space or `.` | wait a turn |
 | `f` | wait for the next maneuver |
@@ -18,6 +19,7 @@ It needs a UTF-8 terminal of at least 80 by 24.
 | `i`, `?` | a hint, the rules |
 | `m`, `q` | the menu, quit |
 | `d`, `v` in the menu | watch a flight's damage record, or its moves record |
+| Space in the rules | the other page |
 | Space, `u`, Esc in a replay | the next turn, back a turn, the menu |
 
 Loose things fall down in a burn, float in a coast, and fall away from the pivot in a flip. A fall does weight × cells in damage, both to what fell and to what it lands on, and damage adds up. The preview marks where things will end up, draws a trail along each fall, and works out the damage.
@@ -28,6 +30,11 @@ Loose things fall down in a burn, float in a coast, and fall away from the pivot
 | eggs | 1 | crushed at 3 |
 | box | 2 | only dents |
 | crate | 5 | only dents |
+
+## Running
+A run's first step is the one that the plain key would take, even a push or a clamber, and it can be refused as usual. Then she carries on that way, a turn and a move for each step. She stops short of a step that would be refused, push or clamber, and she stops after any fall or maneuver, or when the flight ends. She will run off a ledge, but a warning says so first.
+
+Undo takes back the whole run. After quitting, and in a replay, it goes a turn at a time.
 
 ## The score and the logbook
 Your score is the damage to everything, dents too, and your moves: steps, and straps put on or taken back. Waits, refusals and what you undo are free. Each flight has two records, which only a win can set: the least damage and the fewest moves. A tie goes by the other number, and a full tie keeps the old record. Each record earns a star if it's at or under its par.
@@ -42,15 +49,17 @@ These are about the rules, for any hold and any plan. They stop short of the key
 - Every fall ends, and only when something stops it. Nothing passes through a bulkhead, strapped cargo or anything else in its way, and the deckhand never falls past a ladder.
 - When things fall, each takes its weight times the cells it fell, plus the same for whatever ends up directly on top of it. The weights and cells in a forecast are those same ones. A step or a strap does no damage by itself.
 - A step takes the deckhand one cell, or onto what's beside her if that won't move, she has room and she isn't weightless. It's refused just when she can do neither, or would go against the pull with no ladder. She pushes only the loose eggs or box whose cell she takes, by one cell.
+- A run is refused just when its first step is, and then changes nothing. Otherwise it leaves the same turn and hold as its steps would, taken one at a time. It stops at the first of these, and no sooner: something has fallen, a maneuver has happened, the flight has ended, or the next step would be refused, push or clamber.
 - A strap goes on or comes off only the cargo next to her, in the direction chosen. That's refused just when there's no cargo there, or it needs a strap and none is spare.
 - A refused step or strap has the true reason: no room, no ladder, a crate, strapped cargo, no cargo there or no spare strap. Passing that on to the screen, and `s` with no cargo on any side, are only tested.
 - Strapped cargo never moves, a push never moves a crate, and no more straps are in use than are on board.
 - Nothing vanishes, shares a cell or is ever inside a bulkhead.
 - A flight is won exactly when the ship has docked with every crate at a hatch, no eggs crushed and the deckhand conscious. It ends before docking exactly when eggs are crushed or she's knocked out.
-- Playing a turn and making a forecast both come to an end. They can't panic in the game's own code, unless a count of turns or damage passes 2^56, or the flight is already over.
+- Playing a turn, running and making a forecast all come to an end. They can't panic in the game's own code, unless a count of turns or damage passes 2^56, or the flight is already over.
 
 These are about the score and the logbook, for the eight flights.
 - The score is the sum of everything's damage, and the number of steps and straps that led there.
+- A run is kept as its steps, so it has their score. One undo takes back a whole run, and leaves all that came before it still to be undone.
 - Every record is a real win of its own flight. Playing the actions of a record or a place again from turn 0, as loading does, gives exactly the same turn, hold and score. Loading accepts just the actions that the rules allow. Writing those actions to the file, reading them back and stepping through a replay are only tested.
 - A win sets just the records that it beats, with ties as above, and changes no other. Nothing takes a record back or makes it worse.
 - A save takes the lock, reads the logbook, and writes one in which each sound record that it read is the same or better. If it read damage, it writes only after the step that sets that aside has succeeded. That the lock lasts until the write, that a kill can't tear the file, and that the copy is exact are only tested.
@@ -60,9 +69,10 @@ These are about the score and the logbook, for the eight flights.
 - The marks, the trails and the panel show what waiting then does, in generated holds. Just the previews past an accident say "Only if".
 - Every mark and trail is drawn, and hides no thing or strap, in each preview on every turn of a win of each flight, and in generated holds. A hatch shows through a mark, and a ladder, a hatch and the pivot show behind a trail.
 - After generated keys, the damage in the panel is marked in the hold, and nothing is cut off at 80 by 24.
-- Just the keys that do more harm than waiting have warnings, worst first, in generated holds and after generated play. That they're on the screen and fit, also under a refusal or "Which cargo?", is tested after generated keys and in crowded positions.
-- Undo, restart, `f`, the count of moves, changing flights and coming back from a saved logbook agree with a model, after generated play. A restart brings back the opening screen, after generated keys.
+- Just the keys that do more harm than waiting, runs included, have warnings, worst first, in generated holds and after generated play. That they're on the screen and fit, also under a refusal or "Which cargo?", is tested after generated keys and in crowded positions.
+- Undo, restart, `f`, runs, the count of moves, changing flights and coming back from a saved logbook agree with a model, after generated play. A restart brings back the opening screen, after generated keys.
 - A fall is replayed on the turn and along the pull that it fell under, for every key on each turn of a win of each flight.
+- The keys for running, also at "Which cargo?" and where they do nothing, and the replay of the fall that stops a run, by examples.
 - Reading a map, the weights above, the pull of each maneuver, and that a diagonal falls up or down in the spin.
 - Every flight can be won from the keyboard, can't be won by waiting, and has too few straps.
 - Every par can be met from the keyboard, and watching each of those wins ends with its score and changes nothing. The stars, and the score on the screen, in the verdict and in the menu, are tested by examples.
