@@ -42,16 +42,18 @@ Your score is the damage to everything, dents too, and your moves: steps, and st
 Records, and your place in each flight, are saved in `$XDG_STATE_HOME/shipflip/logbook`, or else `~/.local/state/shipflip/logbook`. The game can write nowhere but that folder. Two games can run at once. If the logbook is damaged, the game keeps what's sound, and puts an unchanged copy beside it, as `damaged-1`, `damaged-2` and so on.
 
 ## What's proved
-These are about the rules, for any hold and any plan. They stop short of the keys and the screen.
-- An action takes exactly one turn, or is refused and changes nothing. On every turn, everything loose has landed under the pull that the plan gives for that turn, and waiting changes nothing until that pull changes.
-- The preview comes true. If you only wait, each maneuver has exactly the falls and the damage that were forecast, on its turn, and nothing changes in between. The flight ends as "If you only wait from here" says, on the turn that it says, and a delivery has the damage that it says. That leaves out the forecasts for after an accident, since those never happen. Choosing a forecast and drawing it are only tested.
+All of the proofs stop short of the keys and the screen. That a key does the right thing, and that the screen shows the result, are only tested.
+
+These are about the rules, for any hold and any plan.
+- A step, a strap or a wait takes exactly one turn, or is refused and changes nothing. On every turn, everything loose has landed under the pull that the plan gives for that turn, and waiting changes nothing until that pull changes.
+- The preview comes true. If you only wait, each maneuver has exactly the falls and the damage that were forecast, on its turn, and nothing changes in between. The flight ends as "If you only wait from here" says, on the turn that it says, and a delivery has the damage that it says. That leaves out the forecasts for after the eggs are crushed or the deckhand is knocked out, since those never happen. Choosing which forecast to show is only tested.
 - A loose thing falls only straight along the pull in its own cell. In the spin, that's a direction that leads farthest from the pivot.
 - Every fall ends, and only when something stops it. Nothing passes through a bulkhead, strapped cargo or anything else in its way, and the deckhand never falls past a ladder.
-- When things fall, each takes its weight times the cells it fell, plus the same for whatever ends up directly on top of it. The weights and cells in a forecast are those same ones. A step or a strap does no damage by itself.
+- When things fall, each takes damage of its weight times the cells it fell, plus the same for whatever ends up directly on top of it. The weights and cells in a forecast are those same ones. A step or a strap does no damage by itself.
 - A step takes the deckhand one cell, or onto what's beside her if that won't move, she has room and she isn't weightless. It's refused just when she can do neither, or would go against the pull with no ladder. She pushes only the loose eggs or box whose cell she takes, by one cell.
 - A run is refused just when its first step is, and then changes nothing. Otherwise it leaves the same turn and hold as its steps would, taken one at a time. It stops at the first of these, and no sooner: something has fallen, a maneuver has happened, the flight has ended, or the next step would be refused, push or clamber.
 - A strap goes on or comes off only the cargo next to her, in the direction chosen. That's refused just when there's no cargo there, or it needs a strap and none is spare.
-- A refused step or strap has the true reason: no room, no ladder, a crate, strapped cargo, no cargo there or no spare strap. Passing that on to the screen, and `s` with no cargo on any side, are only tested.
+- A refused step or strap has the true reason: no room, no ladder, a crate, strapped cargo, no cargo there or no spare strap. The refusal of `s` with no cargo on any side is only tested.
 - Strapped cargo never moves, a push never moves a crate, and no more straps are in use than are on board.
 - Nothing vanishes, shares a cell or is ever inside a bulkhead.
 - A flight is won exactly when the ship has docked with every crate at a hatch, no eggs crushed and the deckhand conscious. It ends before docking exactly when eggs are crushed or she's knocked out.
@@ -59,10 +61,13 @@ These are about the rules, for any hold and any plan. They stop short of the key
 
 These are about the score and the logbook, for the eight flights.
 - The score is the sum of everything's damage, and the number of steps and straps that led there.
-- A run is kept as its steps, so it has their score. One undo takes back a whole run, and leaves all that came before it still to be undone.
-- Every record is a real win of its own flight. Playing the actions of a record or a place again from turn 0, as loading does, gives exactly the same turn, hold and score. Loading accepts just the actions that the rules allow. Writing those actions to the file, reading them back and stepping through a replay are only tested.
-- A win sets just the records that it beats, with ties as above, and changes no other. Nothing takes a record back or makes it worse.
-- A save takes the lock, reads the logbook, and writes one in which each sound record that it read is the same or better. If it read damage, it writes only after the step that sets that aside has succeeded. That the lock lasts until the write, that a kill can't tear the file, and that the copy is exact are only tested.
+- A run is kept as its steps, so it has their score. An undo straight after a run takes it all back, and leaves all that came before it still to be undone. Undoing back to a run after more play or a restart is only tested.
+- Every record is a real win of its own flight.
+- Playing the actions of a record or a place again from turn 0, as loading does, gives exactly the same turn, hold and score. That's refused just when the rules don't allow those actions. Stepping through a replay is only tested.
+- Entering a win sets just the records that it beats, with ties as above, and changes no other. That every win is entered, and that a new record is then kept and saved, are only tested.
+- A save writes only after it has taken the lock and read the logbook, and each record that it read stays or gives way to a better one. If it noticed damage, it writes only after setting that aside has succeeded.
+
+The rest of saving and loading is only tested: that records and places reach the file and come back from it, that damage is noticed and copied exactly, that the lock lasts until the write, and that a kill can't tear the file.
 
 ## What's only tested
 - The screen has the plan, the track, the countdown and the hold right, and previews the right maneuver, on every turn of a win of each flight.
