@@ -31,3 +31,36 @@ README.md said more than the claims do about the logbook and undo. In a scratch 
 - A bad line isn't counted as damage, so it's written over with no copy.
 - The command to run left takes just one step.
 - A restart forgets most of what there is to undo, runs included.
+
+## 2027-01-08, at 13d21f0
+This second review looked where the first didn't. It found three small bugs, all in what the screen says. No saved record was lost or made worse. Keys are written as above.
+
+### Bug 1: a win claims records that it didn't set, and goes on claiming them
+- **Input:** Open two games. In one, type `1L.kLJhhfffq`, which saves both records at (35, 9). Hold the lock on the logbook's folder from another process, and in the other game type `1L.kLJhhkjfff`, which wins with (35, 11). Once the verdict shows, release the lock. Then quit, start again and press `1`.
+- **Right answer:** "It set no record.", at least once the logbook has been read. NOTES.md says that a verdict gives "the records that it set at the time", and that a win "is judged against the records of any other game that's running too".
+- **What it did:** "It set both records.", also after saving had recovered and its notice had gone, and in the next sitting. The menu rightly has 35 and 9.
+- It happens with one game too, if the logbook's folder is out of reach from the start until after the win, as in the question below.
+
+### Bug 2: with 16 colors, the rules page is wrong about the wall and about red marks
+- **Input:** Start with `TERM=xterm`, `screen` or `linux`, and no COLORTERM. Press `5`, and compare the hold with the rules.
+- **Right answer:** what the rules page describes can be seen, since README.md asks only for UTF-8 and 80 by 24. The page says that things fall "sideways where the back wall is lighter, and up or down where it's darker", and that a mark is "in red if it's broken".
+- **What it did:** the whole back wall is the same black. The mark of box C, which only dents, is the same red (color 9) as that of the crushed eggs B. With NO_COLOR the wall has no shades either. The panel's words are right, and so is the screen with 256 colors.
+
+### Bug 3: the menu says that a flight has no record while it shows that record
+- **Input:** Open two games. In one, type `1L.kLJhhfffq`. In the other, type `1md` quickly, and wait a second. Or press `d` while a logbook with that record is out of reach, and then bring it back.
+- **Right answer:** the notice goes when the record arrives, since it's no longer true.
+- **What it did:** it showed "35 (par 35) ★" for flight 1, and "Flight 1 has no damage record yet." below. The harm is slight, and another `d` plays the record.
+
+### For the owner to decide
+**Should a game that couldn't read the logbook at the start take up its places once it can?** Make the logbook's folder a link, as to a drive that's mounted late, and save `5Lq`, on turn 7. Move the link's target away, start the game, and move it back. Any records return and the notice goes, so all looks well. But flight 5 is on turn 0, and one wait there replaces the saved turn 7 for good. That goes against rule 14 in NOTES.md. I haven't called it a bug, because the ticket settles that an open game doesn't take up another's places, though here no other game is running.
+
+### What I tried
+All but the search was with the built game, on a pseudo-terminal or in tmux.
+- A search of every position of flights 1 to 7, in a model of my own. All 14 pars are exactly the best possible. I searched flight 8 only to turn 21, and as its briefing says, the first flip can't deliver both crates.
+- A logbook with all 16 stars, written by the game from before running (148a4e1). It loads, and all 16 replays end with their record's number and leave the file unchanged. Each of their 318 frames of falling shows every thing once.
+- Steps that are refused, `s`, Tab, Enter, a hint, undo, restart, the menu and the rules during a fall.
+- 40 rounds of killing four games at about the time that they save, and a fifth as it starts. No record was lost, and no damage or stray file was left. Places are also saved while keys keep coming.
+- A new home folder, a linked `.local`, and the logbook's whole folder removed or replaced during play. A file in the folder's place, a folder in the logbook's, and writes that fail partway, each then mended. Everything was saved.
+- Two setups that no player is likely to have: a named pipe as the logbook hangs the game at the start, and a folder named `damaged-1` stops a damaged logbook from being saved, with the notice.
+- Entries with good checksums, but with the year 1 or 9999, no such flight, a million turns, a false verdict or an extra field.
+- Seven values of TERM, NO_COLOR, sizes from 0 by 0 to 2000 by 1000, and no terminal. Ctrl-Z, `bg` and `fg` under a shell. Arrows with other modifiers, Esc just before a key, split escape sequences, control keys and bad UTF-8.
