@@ -391,3 +391,43 @@ test "a signal in the middle of a save loses nothing" with scenarios {
     expect menu_row(screen(new_game()), 1) == two_stars
   })
 }
+
+fn saved_logbook() -> Text { read_file(logbook_path) else panic("it wasn't saved") }
+
+// These set both records of flight 1, and leave flight 5 on turn 7.
+const win_and_run = "1L.kLJhhfffm5L"
+
+fn has_win_and_run(menu: Str) -> Bool {
+  menu_row(menu, 1) == "1. First Flip 35 (par 35) ★ 9 (par 9) ★"
+    and menu.contains(" 2 of 16 stars")
+    and menu_row(menu, 5).ends_with("under way, turn 7")
+}
+
+test "a logbook with CR LF line ends isn't damaged" with scenarios {
+  on_machine(() => {
+    quit_after(new_game(), win_and_run)
+    write_file(logbook_path, saved_logbook().replace("\n", "\r\n"))
+
+    menu = screen(new_game())
+    expect has_win_and_run(menu) and not menu.contains("logbook")
+    expect read_file("/state/shipflip/damaged-1") is none
+  })
+}
+
+test "a bad line end is damage, but costs no entry" with scenarios {
+  on_machine(() => {
+    quit_after(new_game(), win_and_run)
+    sound = saved_logbook()
+    (first, some(rest)) = sound.cut('\n') else panic("it has no line end")
+    damaged = each("{first} {rest}", "{first}{rest}", sound.replace("\n", " "))
+    write_file(logbook_path, damaged)
+
+    game = new_game()
+    expect has_win_and_run(screen(game)) and screen(game).contains("The logbook was damaged.")
+    expect read_file("/state/shipflip/damaged-1") == damaged
+    quit_after(game, "")
+
+    menu = screen(new_game())
+    expect has_win_and_run(menu) and not menu.contains("logbook")
+  })
+}
