@@ -33,7 +33,7 @@ test "a changed byte is noticed, and costs no more than the lines that it touche
   flips: u8,
 ) {
   var contents = encode(sample()).into_bytes()
-  contents[at % (contents.size - 1)] ^= max(flips, 1)
+  contents[at % contents.size] ^= max(flips, 1)
   Reading { book, is_damaged } = decode(contents)
   expect is_damaged and book.places.size > 0 and book.records.get(1, :moves) is not none
   expect_only_sound_entries(book)
@@ -41,7 +41,7 @@ test "a changed byte is noticed, and costs no more than the lines that it touche
 
 test "a file that's cut short is noticed" (at: Size) {
   contents = encode(sample()).into_bytes()
-  Reading { book, is_damaged } = decode(contents[..at % (contents.size - 1)])
+  Reading { book, is_damaged } = decode(contents[..at % contents.size])
   expect is_damaged
   expect_only_sound_entries(book)
 }
@@ -50,7 +50,7 @@ test "a lost line is noticed, and the others are kept" {
   text = encode(sample())
   var lines = text.lines()
   _ = lines.remove(each(0..lines.size))
-  Reading { book, is_damaged } = decode(lines.join("\n").bytes)
+  Reading { book, is_damaged } = decode(concat([lines.join("\n"), "\n"]))
   expect is_damaged and book.places.size > 0
   expect book.records.get(1, :moves) == sample().records.get(1, :moves)
   expect_only_sound_entries(book)
@@ -60,6 +60,60 @@ test "junk is damage, and spares what's around it" (junk: List<u8>) {
   expect decode(junk) == Reading { book: Logbook.new(), is_damaged: true }
   expect decode(concat([junk, "\n", encode(sample())]))
     == Reading { book: sample(), is_damaged: true }
+}
+
+type LineEnd = lf | cr_lf | lost | byte(u8) | char(Char)
+
+fn LineEnd.bytes(self) -> List<u8> {
+  match self {
+    :lf => concat(["\n"])
+    :cr_lf => concat(["\r\n"])
+    :lost => []
+    :byte(byte) => [byte]
+    :char(char) => concat(["{char}"])
+  }
+}
+
+fn expect_line_ends_cost_nothing(ends: [LineEnd]) {
+  text = encode(sample())
+  expect text.lines().size == ends.size
+
+  var contents = List<u8>()
+  for index, line in text.lines() { contents.extend(concat([line, ends[index].bytes()])) }
+  is_damaged = ends.any(end => end.bytes().utf8() is not some("\n" | "\r\n"))
+  expect decode(contents) == Reading { book: sample(), is_damaged }
+}
+
+test "every entry is kept whatever its line ends are, and all but LF and CR LF are damage" (
+  ends: [LineEnd; 6],
+) {
+  expect_line_ends_cost_nothing(ends)
+}
+
+test "any one line end can be CR LF, lost, or any byte" {
+  var ends = [LineEnd.lf; 6]
+  odd = [LineEnd.cr_lf, LineEnd.lost] + List.filled_by(256, byte => LineEnd.byte(u8(byte)))
+  at = each(0..ends.size)
+  for end in odd {
+    ends[at] = end
+    expect_line_ends_cost_nothing(ends)
+  }
+}
+
+test "an entry outlives its line end even if the one beside it is spoiled" (at: Size, flips: u8) {
+  text = encode(sample())
+  var lines = text.lines().map(line => copy line.bytes)
+
+  // This is the moves record, which flight 2's place makes up for.
+  edit spoiled = lines[2]
+  spoiled[at % spoiled.size] ^= max(flips, 1)
+  expect decode(lines.join(each("", " ", "\r").bytes))
+    == Reading { book: sample(), is_damaged: true }
+}
+
+test "blank lines at the end aren't damage" {
+  expect decode(concat([encode(sample()), each("\n", "\r\n", " \n ")]))
+    == Reading { book: sample() }
 }
 
 test "an empty file is damaged" { expect decode([]).is_damaged }
