@@ -20,6 +20,7 @@
 14. A flight that I come back to has the turn, the hold and the score that I left, and plays on as if I'd never left.
 15. A run leaves the same turn, hold and score as its steps would, taken one at a time.
 16. One undo takes back a whole run, and nothing before it.
+17. An entry that's intact is never lost to its line ends.
 
 ## Other rules
 - Braking pulls down, like any burn.
@@ -59,5 +60,6 @@
 - With two games running, the better records survive, and each flight keeps the place that was played last. A saved place that's dated in the future gives way to any new play.
 - A game that's open takes up another's records whenever it saves, but not its places.
 - A record or place that the rules couldn't have produced counts as damage to the logbook. If just one of a flight's records is lost, the best of its sound wins stands in. The menu tells of the damage until I quit.
+- CR LF, on some lines or all, isn't damage. A line end that's lost or changed to another character is, even the last, but the entries on both sides are kept. Blank lines at the end aren't damage.
 - A logbook that can't be read, or whose damage can't be set aside, is never written over.
 - If the logbook can't be saved, I can still play, and the menu and a win's verdict say so. The game keeps trying, and saves everything once it can.

@@ -25,6 +25,8 @@ data LastFlight { level_index: levels.Index, at: Moment }
 
 Entry is Json { is_saved = true }
 
+const checksum_size = 8
+
 // What was sound, and whether anything wasn't.
 pub data Reading { book: Logbook, is_damaged: Bool = false }
 
@@ -53,22 +55,61 @@ pub fn encode(book: Logbook) -> Text {
 
 fn line_for(entry: Str) -> Text { "{checksum(entry.bytes)} {entry}\n" }
 
-fn checksum(entry: [u8]) -> Text { crc.crc32(0, entry).hex(8) }
+fn checksum(entry: [u8]) -> Text { crc.crc32(0, entry).hex(checksum_size) }
 
 pub fn decode(contents: [u8]) -> Reading {
   var book = Logbook.new(), lines = 0, restored = 0, promised: Size? = none
-  for line in contents.trim_end().split('\n') {
+  written = contents.trim_end()
+  for line in written.split('\n') {
     lines += 1
-    entry = entry_in(line) else continue
+    entry = entry_in(line.strip_suffix("\r") else line) else {
+      salvage(edit book, line)
+      continue
+    }
+
     if entry is :end(count) { promised = count }
     if restore(edit book, entry) { restored += 1 }
   }
 
-  Reading { book, is_damaged: restored < lines or promised != lines - 1 }
+  has_last_line_end = contents[written.size..].has('\n')
+  Reading { book, is_damaged: restored < lines or promised != lines - 1 or not has_last_line_end }
+}
+
+// Restores the intact entries in a damaged line, which has several if line ends were lost or
+// changed. An entry's only space is the one after its checksum.
+fn salvage(edit book: Logbook, line: [u8]) {
+  var previous = line[..0]
+  for word in line.split(' ') {
+    if previous.size >= checksum_size
+        and leading_object(word) is some(object)
+        and verified(previous.last_items(checksum_size), object) is some(entry) {
+      _ = restore(edit book, entry)
+    }
+
+    previous = word
+  }
+}
+
+// Returns as far as the brace that closes the first byte. No string in an entry has a brace.
+fn leading_object(text: [u8]) -> [u8]? {
+  if not text.starts_with("\{") { return none }
+
+  var depth = 0
+  for at, byte in text {
+    if byte == '{' { depth += 1 }
+    if byte == '}' { depth -= 1 }
+    if depth == 0 { return text[..at + 1] }
+  }
+
+  none
 }
 
 fn entry_in(line: [u8]) -> Entry? {
   (sum, some(entry)) = line.cut(' ') else return none
+  verified(sum, entry)
+}
+
+fn verified(sum: [u8], entry: [u8]) -> Entry? {
   if sum != checksum(entry).bytes { return none }
   json.decode_saved<Entry>(entry) catch _ { none }
 }

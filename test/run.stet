@@ -75,8 +75,9 @@ fn try_full_logbook() {
   second.quit()
 }
 
-fn try_long_junk() {
-  junk = "junk\n".repeat(1_000_000)
+fn try_long_junk(piece: Str) {
+  junk = piece.repeat(1_000_000)
+  io.remove("state/shipflip/damaged-1")
   io.save("state/shipflip/logbook", junk)
   var game = Game("state")
   game.press("", "The logbook was damaged.")
@@ -104,7 +105,7 @@ fn try_running() {
 
 fn main() {
   try_full_logbook()
-  try_long_junk()
+  for piece in ["junk\n", "junk ", "01234567 \{", "01234567 \{}"] { try_long_junk(piece) }
   try_plain_file()
   try_running()
 }
