@@ -1,4 +1,5 @@
 // These tests run whole games on a simulated machine.
+import file_details
 import io
 import extra/tui
 import server/scenarios {
@@ -429,5 +430,42 @@ test "a bad line end is damage, but costs no entry" with scenarios {
 
     menu = screen(new_game())
     expect has_win_and_run(menu) and not menu.contains("logbook")
+  })
+}
+
+// The logbook's folder is a link to a drive, which is there to begin with.
+fn on_machine_with_drive(scene: fn()) {
+  on_machine(() => {
+    main_host().run_function(() => {
+      io.make_folders("/drive")
+      io.make_folders("/state")
+      file_details.make_symlink("/drive", at: "/state/shipflip")
+    })
+
+    scene()
+  })
+}
+
+fn unplug_drive() { main_host().run_function(() => io.rename("/drive", "/away")) }
+
+fn plug_in_drive() { main_host().run_function(() => io.rename("/away", "/drive")) }
+
+test "a logbook that turns up late brings its places, but for a flight that I've played"
+    with scenarios {
+  on_machine_with_drive(() => {
+    quit_after(new_game(), "3llm5L")
+    unplug_drive()
+    game = new_game()
+    expect shows(press(game, "3.m5"), turn: 0, score: (0, 0))
+
+    plug_in_drive()
+    expect becomes_true(1s, () => shows(screen(game), turn: 7, score: (0, 7)))
+    expect shows(press(game, "."), turn: 8, score: (0, 7))
+
+    this_sitting = press(game, "m")
+    quit_after(game, "")
+    for menu in [this_sitting, screen(new_game())] {
+      expect menu_row(menu, 3).ends_with("turn 1") and menu_row(menu, 5).ends_with("turn 8")
+    }
   })
 }
