@@ -326,7 +326,7 @@ test "a logbook that can't be read isn't written over" with scenarios {
 test "a game that's stuck with the lock doesn't stop this one" with scenarios {
   on_machine(() => {
     quit_after(new_game(), first_win)
-    _lock = main_host().run_function(() => io.lock("/state/shipflip/") catch e { panic("{e}") })
+    _lock = hold_lock()
     game = new_game()
     expect screen(game).contains("isn't being saved") and screen(game).contains(" 2 of 16 stars")
     game.type_text("2hk")
@@ -467,5 +467,109 @@ test "a logbook that turns up late brings its places, but for a flight that I've
     for menu in [this_sitting, screen(new_game())] {
       expect menu_row(menu, 3).ends_with("turn 1") and menu_row(menu, 5).ends_with("turn 8")
     }
+  })
+}
+
+// What I do in a flight before the logbook is read, and the turn that it leaves, if it's play.
+table Visit       | keys: Str | turn: Int? {
+  look            | "\ti"     | none
+  refused_step    | "j"       | none
+  nothing_to_undo | "ur"      | none
+  one_turn        | "."       | 1
+  undone          | ".u"      | 0
+  restarted       | "..r"     | 0
+}
+
+fn turn_in_menu(menu: Str, number: Int) -> Int {
+  row = menu_row(menu, number)
+  turn = row.cut_text("under way, turn ").1 else return 0
+  turn.to_int() else panic("the turn isn't a number")
+}
+
+fn turns_in_menu(menu: Str) -> List<Int> { [1, 2, 3].map(number => turn_in_menu(menu, number)) }
+
+test "however late the logbook is, each flight has my last play in it, and no other game's" (
+  visits: [Visit?; 3],
+  is_unplugged: Bool,
+) with scenarios {
+  on_machine_with_drive(() => {
+    quit_after(new_game(), "1..m2...")
+    if is_unplugged { unplug_drive() } else { set_denied(["/drive/logbook", logbook_path]) }
+
+    game = new_game()
+    var turns: List<Int> = [2, 3, 0]
+    for index, visit in visits {
+      if visit is some(made) {
+        game.type_text("{index + 1}{made.keys}m")
+        turns[index] = made.turn else turns[index]
+      }
+    }
+
+    _ = press(game, "")
+    if is_unplugged { plug_in_drive() } else { set_denied([]) }
+    expect turns_in_menu(press(game, "")) == turns
+
+    other = new_game()
+    expect turns_in_menu(screen(other)) == turns
+    quit_after(other, "1.m2.m3.")
+    expect turns_in_menu(press(game, "4.m")) == turns
+  })
+}
+
+fn set_denied(paths: List<Text>) { main_host().edit_disk(disk => disk.denied = paths) }
+
+test "a late logbook leaves me on the same screen and flight" with scenarios {
+  on_machine_with_drive(() => {
+    quit_after(new_game(), "2.m5L")
+    unplug_drive()
+    game = new_game()
+    (keys, heading, way_back) = each(
+      ("j", "▶ 2. One Strap Short", "\r"),
+      ("2", "2. One Strap Short  ", ""),
+      ("2?", "Page 1 of 2", "?"),
+    )
+    _ = press(game, keys)
+    plug_in_drive()
+    expect press(game, "").contains(heading)
+
+    flight = press(game, way_back)
+    expect flight.contains("2. One Strap Short") and shows(flight, turn: 1, score: (0, 0))
+  })
+}
+
+test "a logbook that was in reach at the start brings no places later, even if it was locked"
+    with scenarios {
+  on_machine(() => {
+    quit_after(new_game(), "2.")
+    elsewhere = saved_logbook()
+    if each(true, false) { remove_file(logbook_path) } else { quit_after(new_game(), "2r") }
+
+    lock = hold_lock()
+    game = new_game()
+    write_file(logbook_path, elsewhere)
+    _ = take lock
+    expect turns_in_menu(press(game, "")) == [0, 0, 0]
+  })
+}
+
+fn hold_lock() -> io.Lock {
+  main_host().run_function(() => io.lock("/state/shipflip/") catch e { panic("{e}") })
+}
+
+test "a late logbook is taken up when it's read, even if it can't be written" with scenarios {
+  on_machine_with_drive(() => {
+    quit_after(new_game(), win_and_run)
+    if each(true, false) {
+      write_file("/drive/logbook", "junk\n{read_file("/drive/logbook") else ""}")
+    }
+
+    unplug_drive()
+    game = new_game()
+    _ = press(game, "j")
+    plug_in_drive()
+    set_disk_fault(:full)
+
+    menu = press(game, "")
+    expect has_win_and_run(menu) and menu.contains("isn't being saved")
   })
 }
