@@ -58,7 +58,8 @@
 - A replay starts on turn 0, and has the preview and the score but no warnings. Watching changes no record or place, nor the flight that I last played.
 - A record is saved by the time its verdict shows. A place is saved within a second, and on quitting, also by Ctrl-C or a signal, and before Ctrl-Z suspends the game.
 - With two games running, the better records survive, and each flight keeps the place that was played last. A saved place that's dated in the future gives way to any new play.
-- A game that's open takes up another's records whenever it saves, but not its places.
+- If the logbook is out of reach at the start, its places are taken up when it's first read, for each flight with no turn, undo or restart yet in this sitting, even the one on the screen. An undo or a restart that had nothing to take back doesn't count. I stay on the same screen and flight.
+- Otherwise, a game that's open takes up another's records whenever it saves, but not its places.
 - A record or place that the rules couldn't have produced counts as damage to the logbook. If just one of a flight's records is lost, the best of its sound wins stands in. The menu tells of the damage until I quit.
 - CR LF, on some lines or all, isn't damage. A line end that's lost or changed to another character is, even the last, but the entries on both sides are kept. Blank lines at the end aren't damage.
 - A logbook that can't be read, or whose damage can't be set aside, is never written over.

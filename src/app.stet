@@ -20,6 +20,8 @@ pub type App {
   // There's one for each level.
   pub readonly places: List<Place>,
   pub readonly book: Logbook,
+  // The logbook was out of reach at the start, and hasn't been read since.
+  awaits_logbook: Bool,
   // The last command set a record, and there has been no try at saving it.
   pub readonly has_new_record: Bool = false,
   // This is false from a save that fails until one works.
@@ -27,13 +29,16 @@ pub type App {
   pub was_damaged: Bool = false,
 }
 
-pub fn App.new(take book: Logbook = Logbook.new()) -> App {
+// `stored` is none if the logbook is out of reach.
+pub fn App.new(take stored: Logbook? = none) -> App {
+  awaits_logbook = stored is none
+  book = stored else Logbook.new()
   level_index = book.last_flight?.value else 0
   places = List.filled_by(levels.all.size, index => {
     if book.places.get(index) is some(saved) { Place.at(saved.value) } else { Place.new(index) }
   })
 
-  App { menu_choice: level_index, level_index, places, book }
+  App { menu_choice: level_index, level_index, places, book, awaits_logbook }
 }
 
 pub fn App.place(self) -> read Place { @places[@level_index] }
@@ -82,8 +87,16 @@ pub fn App.go_on(edit self) {
 
 pub fn App.needs_saving(self) -> Bool { @book.has_news() or not @is_being_saved }
 
-// Takes in what's on the disk. The places on the screen stay as they are.
+// Takes in what's on the disk. Its places count only if this is the first that we've seen of it.
 pub fn App.catch_up(edit self, take stored: Logbook, now: Moment) {
+  if @awaits_logbook {
+    for level_index, saved in stored.places {
+      if not @book.places.has(level_index) { @places[level_index].show(saved.value) }
+    }
+
+    @awaits_logbook = false
+  }
+
   if @has_new_record {
     edit current = @places[@level_index]
     current.judge_against(stored.records)

@@ -153,7 +153,8 @@ fn Place.advance_to(edit self, take next: Attempt) {
   @show(Position { attempt: next })
 }
 
-fn Place.show(edit self, take shown: Position) {
+// Goes to a position, and adds nothing to undo.
+pub fn Place.show(edit self, take shown: Position) {
   @position = shown
   @animation = Animation.still()
   @prompt = none

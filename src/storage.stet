@@ -17,9 +17,9 @@ const patience = 2s
 // Starts a sitting from the logbook, or from nothing if that can't be read. It's saved at once, to
 // set any damage aside and to find out whether saving works.
 pub fn open() -> App {
-  reading = read(folder()) catch _ { Reading { book: Logbook.new() } }
-  var app = App.new(reading.book)
-  app.was_damaged = reading.is_damaged
+  reading = read_if_in_reach() catch _ { none }
+  var app = App.new(reading?.book)
+  app.was_damaged = reading?.is_damaged == true
   save(edit app, patience)
   app
 }
@@ -62,12 +62,12 @@ fn merge_and_write(edit app: App, wait: Duration) {
   io.make_folders(home)
   _lock = io.lock("{home}/", wait)
   stored = read(home)
+  app.catch_up(stored.book, Clock.now())
   if stored.is_damaged {
     app.was_damaged = true
     set_aside(home, io.read("{home}/logbook"))
   }
 
-  app.catch_up(stored.book, Clock.now())
   write(home, app.book)
 }
 
@@ -79,6 +79,13 @@ fn folder() -> Path {
   settings.path("XDG_STATE_HOME/shipflip")
     else settings.path("HOME/.local/state/shipflip")
     else fail NoHome {}
+}
+
+// With no folder, there's no telling whether there's a logbook, since it may be a link to a drive
+// that isn't there yet.
+fn read_if_in_reach() -> Reading? {
+  home = folder()
+  if io.stat(home) is none { none } else { read(home) }
 }
 
 fn read(home: Path) -> Reading {
