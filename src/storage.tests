@@ -573,3 +573,37 @@ test "a late logbook is taken up when it's read, even if it can't be written" wi
     expect has_win_and_run(menu) and menu.contains("isn't being saved")
   })
 }
+
+const not_saved = "The logbook isn't being saved."
+const last_words = "shipflip: the logbook couldn't be saved"
+
+// Returns the text that's on the terminal once the game has left it.
+fn left_behind(game: HostProcess) -> Text { screen(game).trim() }
+
+test "a flight says that it isn't being saved, and so does quitting" with scenarios {
+  on_machine(() => {
+    game = new_game()
+    _lock = hold_lock()
+    game.type_text("3llK")
+    expect becomes_true(5s, () => screen(game).contains(not_saved))
+    expect screen(game).contains("Running ← does 3 damage to you.")
+
+    (key, status) = each(("q", 0), ("\x03", 130))
+    game.type_text(key)
+    expect game.wait_for_exit(5s) == status and left_behind(game) == last_words
+  })
+}
+
+test "once the lock is released, the notice goes and quitting says nothing" with scenarios {
+  on_machine(() => {
+    game = new_game()
+    lock = hold_lock()
+    game.type_text("3llK")
+    expect becomes_true(5s, () => screen(game).contains(not_saved))
+
+    _ = take lock
+    expect becomes_true(1s, () => not screen(game).contains(not_saved))
+    quit_after(game, "")
+    expect left_behind(game) == "" and turn_in_menu(screen(new_game()), 3) == 4
+  })
+}
