@@ -607,3 +607,29 @@ test "once the lock is released, the notice goes and quitting says nothing" with
     expect left_behind(game) == "" and turn_in_menu(screen(new_game()), 3) == 4
   })
 }
+
+test "however and whenever I quit, I'm told just if my place wasn't saved" with scenarios {
+  on_machine(() => {
+    game = new_game()
+    obstacle = each("none", "lock", "full disk", "no access")
+    _lock: io.Lock? = if obstacle == "lock" { hold_lock() } else { none }
+    if obstacle == "full disk" { set_disk_fault(:full) }
+    if obstacle == "no access" { set_denied([logbook_path]) }
+
+    // That's before the first try at saving, while it waits for the lock, and after it.
+    game.type_text("5L")
+    wait(each(10ms, 1s, 3s))
+    (way, status) = each(("q", 0), ("\x03", 130), ("term", 143), ("hup", 129), ("int", 130))
+    match way {
+      "term" => game.signal(:term)
+      "hup" => game.signal(:hup)
+      "int" => game.signal(:int)
+      key => game.type_text(key)
+    }
+
+    expect game.wait_for_exit(5s) == status
+    is_saved = saved_logbook().contains(`"place"`)
+    expect is_saved == (obstacle == "none")
+    expect left_behind(game) == if is_saved { "" } else { last_words }
+  })
+}

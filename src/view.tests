@@ -1000,3 +1000,53 @@ test "a flight lists all of its keys, with those for running" {
     "Tab look ahead  u undo  r restart  i hint  m menu  ? rules  q quit",
   ]
 }
+
+fn without_blank_lines(screen: Str) -> List<Text> {
+  screen.lines().filter(line => not line.is_blank()).map(line => copy line.trim_end())
+}
+
+// Nothing is given time to land, so this also sees falls.
+fn expect_notice_hides_nothing(app: App, size: (Int, Int) = (80, 24)) {
+  var saved = copy app, failing = copy app
+  failing.note_failed_save()
+  var session = ui.Session.new(size)
+  (usual, noticed) = (render(edit session, edit saved), render(edit session, edit failing))
+  expect not usual.contains(pages.not_saved) and noticed.count(pages.not_saved) == 1
+  expect without_blank_lines(noticed.replace(pages.not_saved, "")) == without_blank_lines(usual)
+}
+
+test "after any keys, the screen tells of a failed save, and hides nothing to do so" (
+  level: u8,
+  turns: u8,
+  choices: List<u8>,
+) {
+  var app = part_way(level, turns)
+  keys = "hjklHJKLs.ffu\t\tirm?d \x1b"
+  for choice in choices {
+    var session = ui.Session.new((80, 24))
+    session.send_keys("{Char(keys[choice % keys.size])}", uses_alt: false)
+    _ = draw(edit session, edit app)
+    expect_notice_hides_nothing(app)
+  }
+}
+
+test "so does each preview, on every turn of every flight" {
+  level = each(0..levels.all.size)
+  schedule = levels.all[level].plan
+  var app = launched(level)
+  for symbol in solutions.by_level[level].pad_end(schedule.docking_turn + 1, '.').chars {
+    expect_notice_hides_nothing(app)
+    for _ in schedule.legs.filter(leg => leg.maneuver is not :coast) {
+      _ = press(edit app, "\t")
+      expect_notice_hides_nothing(app)
+    }
+
+    app.play(solutions.action_of(symbol))
+  }
+}
+
+test "so does every other screen" {
+  var app = launched(1)
+  _ = press(edit app, each("?", "? ", "md", "{two_records}mv"))
+  expect_notice_hides_nothing(app, size: each((80, 24), (120, 40), (60, 20)))
+}
