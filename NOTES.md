@@ -21,6 +21,7 @@
 15. A run leaves the same turn, hold and score as its steps would, taken one at a time.
 16. One undo takes back a whole run, and nothing before it.
 17. An entry that's intact is never lost to its line ends.
+18. A failed save is never silent.
 
 ## Other rules
 - Braking pulls down, like any burn.
@@ -63,4 +64,4 @@
 - A record or place that the rules couldn't have produced counts as damage to the logbook. If just one of a flight's records is lost, the best of its sound wins stands in. The menu tells of the damage until I quit.
 - CR LF, on some lines or all, isn't damage. A line end that's lost or changed to another character is, even the last, but the entries on both sides are kept. Blank lines at the end aren't damage.
 - A logbook that can't be read, or whose damage can't be set aside, is never written over.
-- If the logbook can't be saved, I can still play, and the menu and a win's verdict say so. The game keeps trying, and saves everything once it can.
+- If the logbook can't be saved, I can still play. From a save that fails until one works, every screen says so, and hides nothing to do it. In a flight or a replay, that's at the foot of the panel. The game keeps trying, and saves everything once it can.

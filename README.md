@@ -41,6 +41,8 @@ Your score is the damage to everything, dents too, and your moves: steps, and st
 
 Records, and your place in each flight, are saved in `$XDG_STATE_HOME/shipflip/logbook`, or else `~/.local/state/shipflip/logbook`. The game can write nowhere but that folder. If the logbook is out of reach at the start, its records and places arrive when it does, but a flight that you've played meanwhile keeps that play. Two games can run at once. If the logbook is damaged, the game keeps what's sound, and puts an unchanged copy beside it, as `damaged-1`, `damaged-2` and so on. CR LF line ends aren't damage.
 
+From a save that fails until one works, the screen says "The logbook isn't being saved." If the save on quitting fails, however you quit, the game prints `shipflip: the logbook couldn't be saved` on standard error, and its exit status is the same as ever.
+
 ## What's proved
 All of the proofs stop short of the keys and the screen. That a key does the right thing, and that the screen shows the result, are only tested.
 
@@ -83,6 +85,7 @@ The rest of saving and loading is only tested: that records and places reach the
 - Every par can be met from the keyboard, and watching each of those wins ends with its score and changes nothing. The stars, and the score on the screen, in the verdict and in the menu, are tested by examples.
 - A logbook with a changed byte, a lost line, a lost end, junk or an impossible entry counts as damaged, and only its sound entries are used. Every intact entry is kept, whatever has become of its line ends.
 - On a simulated machine: when records and places are saved, whose place is kept with two games or a late logbook, and the notices. No saved record is lost or made worse by a kill, a power cut, a failing disk or two games saving at once. The built game is tried with a full logbook, long junk and nowhere to save.
+- Every screen tells of a failed save and hides nothing to do so, after generated keys and in each preview of a win of each flight. Each way of quitting prints its line just if the place wasn't saved.
 - The other keys, the messages, the menu, the rules page, the rest of the animation and the handling of the terminal, by examples.
 
 ## What's checked as it runs

@@ -17,18 +17,27 @@ const time_to_stop = 5s
 
 const ui_options = ui.Options { uses_mouse: false, uses_alt: false }
 
-// Takes over the terminal, runs the view until it ends, and then puts the terminal back.
-fn run_on_screen() -> ui.Ending {
-  (ending, received) = terminal.full_screen(time_to_stop, screen => with ScreenIo = screen.io() {
-    var app = storage.open()
-    how = ui.run(edit app, ui_options, (edit draft, edit provider) => with ui.View = edit provider {
+// Runs the view until it ends. Returns how it did, and whether everything has been saved.
+fn sitting() -> (ui.Ending, Bool) {
+  var app = storage.open()
+  ending = ui.run(
+    edit app,
+    ui_options,
+    (edit draft, edit provider) => with ui.View = edit provider {
       view.show(edit draft)
       storage.keep_up(edit draft)
-    })
+    },
+  )
 
-    as_cleanup(() => storage.flush(edit app))
-    how
-  })
+  as_cleanup(() => storage.flush(edit app))
+  (ending, app.is_being_saved)
+}
+
+// Takes over the terminal for a sitting, and then puts it back.
+fn run_on_screen() -> ui.Ending {
+  ((ending, is_saved), received) =
+    terminal.full_screen(time_to_stop, screen => with ScreenIo = screen.io() { sitting() })
+  if not is_saved { Log.line("shipflip: the logbook couldn't be saved") }
 
   // If a signal stopped the program, it exits by that signal once main has returned.
   if received is some(signal) { Signals.exit_with_signal(signal) }

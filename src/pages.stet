@@ -45,7 +45,7 @@ pub fn menu(app: App, selected: levels.Index) {
     notice("The logbook was damaged. Whatever was still sound has been kept.")
   }
 
-  if not app.is_being_saved { notice(not_saved) }
+  saving_notice(app.is_being_saved)
   if app.missing_record is some(measure) {
     notice("Flight {selected + 1} has no {measure} record yet.")
   }
@@ -56,6 +56,10 @@ pub fn menu(app: App, selected: levels.Index) {
     style: palette.faint,
     align: :center,
   )
+}
+
+pub fn saving_notice(is_being_saved: Bool) {
+  if not is_being_saved { notice(not_saved) }
 }
 
 fn notice(words: Str) { ui.label(words, style: palette.caution, align: :center) }
@@ -79,13 +83,14 @@ fn in_columns(title: Str, cells: [Text]) -> Text {
   title.pad_end(26) + cells.map(cell => cell.pad_end(16)).join("")
 }
 
-pub fn rules(page: RulesPage) {
+pub fn rules(page: RulesPage, is_being_saved: Bool) {
   ui.column(gap: 1, () => match page {
     :first => rules_of_the_ship()
     :second => rules_of_play()
   })
 
   ui.spacer()
+  saving_notice(is_being_saved)
   turning = if page is :first {
     "Page 1 of 2   Space next page"
   } else {

@@ -41,9 +41,8 @@ table explain(refusal: Refusal) -> Str {
 pub fn show(edit app: App) {
   ui.column(height: :fill, style: palette.plain, () => ui.with_size((columns, rows) => {
     if columns < screen_width or rows < screen_height {
-      return ui.text(
-        "Please make the terminal {screen_width} by {screen_height}, or press q to quit."
-      )
+      ui.text("Please make the terminal {screen_width} by {screen_height}, or press q to quit.")
+      return pages.saving_notice(app.is_being_saved)
     }
 
     margins = ((columns - screen_width) / 2 + 1, (rows - screen_height) / 2)
@@ -54,21 +53,21 @@ pub fn show(edit app: App) {
 }
 
 fn current_screen(edit app: App) {
+  is_being_saved = app.is_being_saved
   if app.rules_page is some(page) {
-    pages.rules(page)
+    pages.rules(page, is_being_saved)
     if ui.is_pressed(:char(' ')) {
       app.rules_page = if page is :first { :second } else { :first }
     }
 
     if ui.is_pressed(:escape) or ui.is_pressed(:enter) { app.rules_page = none }
   } else if edit app.replay is some(watched) {
-    replay_screen(edit watched)
+    replay_screen(edit watched, is_being_saved)
     if ui.is_pressed(:escape) { app.replay = none }
   } else if app.menu_choice is some(choice) {
     pages.menu(app, choice)
     menu_keys(edit app, choice)
   } else {
-    is_being_saved = app.is_being_saved
     app.fly(current => flight_screen(edit current, is_being_saved))
     if ui.is_pressed(:char('m')) { app.open_menu() }
     if ui.is_pressed(:enter) { app.go_on() }
@@ -92,21 +91,14 @@ fn menu_keys(edit app: App, choice: Size) {
 }
 
 fn flight_screen(edit place: Place, is_being_saved: Bool) {
-  ship(edit place, message)
-
-  // A win's verdict runs on into this line, whose keys have nothing left to do.
-  if place.position.attempt.is_won() and not place.animation.is_running() and not is_being_saved {
-    ui.label(pages.not_saved, style: palette.caution)
-  } else {
-    key_line([
-      ("←↓↑→", "walk, push"),
-      ("Shift+←↓↑→/HJKL", "run"),
-      ("s", "strap"),
-      ("Space", "wait"),
-      ("f", "wait for maneuver"),
-    ])
-  }
-
+  ship(edit place, is_being_saved, message)
+  key_line([
+    ("←↓↑→", "walk, push"),
+    ("Shift+←↓↑→/HJKL", "run"),
+    ("s", "strap"),
+    ("Space", "wait"),
+    ("f", "wait for maneuver"),
+  ])
   key_line([
     ("Tab", "look ahead"),
     ("u", "undo"),
@@ -119,8 +111,8 @@ fn flight_screen(edit place: Place, is_being_saved: Bool) {
   flight_keys(edit place)
 }
 
-fn replay_screen(edit watched: Replay) {
-  ship(edit watched.place, shown => {
+fn replay_screen(edit watched: Replay, is_being_saved: Bool) {
+  ship(edit watched.place, is_being_saved, shown => {
     if shown.position.attempt.is_won() {
       [Run { text: "Delivered. That's the end of the replay.", style: palette.good }]
     } else {
@@ -143,35 +135,47 @@ fn replay_screen(edit watched: Replay) {
 }
 
 // All of the screen above the lists of keys.
-fn ship(edit place: Place, message_for: fn(Place) -> List<Run>) {
+fn ship(edit place: Place, is_being_saved: Bool, message_for: fn(Place) -> List<Run>) {
   heading(place)
   flight_plan(place.flight().plan, place.shown_turn())
-  if place.animation.is_running() { return falling_cargo(edit place) }
+  if place.animation.is_running() { return falling_cargo(edit place, is_being_saved) }
 
-  resting_cargo(place)
+  resting_cargo(place, is_being_saved)
   ui.column(height: :fixed(message_height), () => ui.styled_text(message_for(place)))
 }
 
 // The preview, the score and the verdict are held back until everything has landed.
-fn falling_cargo(edit place: Place) {
-  ui.canvas(height: :fixed(scene.height + message_height), (edit frame) => {
-    scene.draw_falling(edit frame, place.flight(), place.animation)
-  })
+fn falling_cargo(edit place: Place, is_being_saved: Bool) {
+  hold_and_panel(
+    is_being_saved,
+    hold: (edit frame) => scene.draw_falling(edit frame, place.flight(), place.animation),
+    panel: () => {},
+  )
+  ui.column(height: :fixed(message_height), () => {})
 
   if ui.every("fall", animation.frame_time) { place.animation.advance() }
 }
 
-fn resting_cargo(place: Place) {
-  forecast = place.forecast()
-  ui.row(height: :fixed(scene.height), () => {
-    ui.canvas(
-      width: :fixed(scene.width),
-      (edit frame) => scene.draw(edit frame, place.flight(), forecast),
-    )
-    ui.column(width: :fill, () => {
-      score = place.position.attempt.score()
+fn resting_cargo(place: Place, is_being_saved: Bool) {
+  (forecast, score) = (place.forecast(), place.position.attempt.score())
+  hold_and_panel(
+    is_being_saved,
+    hold: (edit frame) => scene.draw(edit frame, place.flight(), forecast),
+    panel: () => {
       ui.label("Score: damage {score.damage}, moves {score.moves}", style: palette.strong)
       preview_panel.show(place.flight(), forecast)
+    },
+  )
+}
+
+// The tallest panel leaves just the row that the notice needs.
+fn hold_and_panel(is_being_saved: Bool, hold: fn(edit tui.Frame), panel: fn()) {
+  ui.row(height: :fixed(scene.height), () => {
+    ui.canvas(width: :fixed(scene.width), hold)
+    ui.column(width: :fill, () => {
+      panel()
+      ui.spacer()
+      pages.saving_notice(is_being_saved)
     })
   })
 }

@@ -16,6 +16,7 @@ fn Game.new(state_home: Setting) -> Game {
   options = exec.Start {
     input: :terminal,
     output: :terminal,
+    error: :terminal,
     rows: 24,
     columns: 80,
     input_permit: exec.any_input(),
@@ -41,7 +42,10 @@ fn Game.press(edit self, keys: Str, text: Str) {
 
 fn Game.quit(edit self) {
   @terminal.add("q".bytes)
+  @expect_end()
+}
 
+fn Game.expect_end(edit self) {
   // Read to the end, since it can't end while the terminal's buffer is full.
   while tasks.limit_waits(10s, () => @terminal.next()) is not none {}
   if not exec.wait_for_end(@child) is :exited(0) { panic("it didn't end cleanly") }
@@ -91,7 +95,8 @@ fn try_plain_file() {
   win_first_flight(edit game)
   game.press("", "The logbook isn't being saved.")
   game.press("m", "2 of 16 stars")
-  game.quit()
+  game.press("q", "shipflip: the logbook couldn't be saved")
+  game.expect_end()
 }
 
 // The second run crosses the whole hold, which is as far as one can go.
