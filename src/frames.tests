@@ -19,3 +19,6 @@ pub fn menu_row(screen: Str, number: Int) -> Text {
     else panic("it isn't there")
   row.words().list().join(" ")
 }
+
+// Of a terminal's 16 colors, two are red.
+pub fn is_red_style(style: Style) -> Bool { style.color is :red | :numbered(1 | 9) }
