@@ -51,3 +51,28 @@ test "with any colors or none, cells where the flip pulls sideways look differen
     }
   })
 }
+
+test "on any terminal, the rules describe the wall and the marks that I see" with scenarios {
+  settings: List<Str> = each(
+    ["TERM=xterm"],
+    ["TERM=dumb"],
+    ["TERM=xterm-256color"],
+    ["TERM=xterm", "COLORTERM=truecolor"],
+    ["TERM=xterm-256color", "NO_COLOR=1"],
+  )
+  on_terminal(settings, game => {
+    flight = press(game, "5")
+    rules = press(game, "?").text().words().list().join(" ")
+    expect not rules.contains("…")
+
+    is_shaded = look_of(flight, 1, 0)[0].1.background != look_of(flight, 2, 0)[0].1.background
+    expect rules.contains("lighter") == is_shaded and rules.contains("darker") == is_shaded
+    expect rules.contains("↔") == flight.text().contains("↔")
+
+    (broken, dented) = (mark_style(flight, 'B', 0, 2), mark_style(flight, 'C', 10, 2))
+    has_color = broken.color != dented.color
+    expect rules.contains("in red if it's broken") == has_color
+    expect rules.contains("in bold if it's broken")
+      == (not has_color and broken.bold != dented.bold)
+  })
+}

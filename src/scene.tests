@@ -1,4 +1,7 @@
+import colors { ColorSupport }
+import extra/tui
 import ./flight
+import ./frames { is_red_style }
 import ./levels
 import ./maps { drift, hold_of, hop, random_hold, waited_until }
 import ./solutions
@@ -313,4 +316,58 @@ test "the back wall is lighter just where the spin pulls sideways" {
   (x, y) = (each(0..grid.columns), each(0..grid.rows))
   expect back_wall(Cell { x, y })
     == :numbered(if (x - 5).abs() > (y - 3).abs() { 236 } else { 233 })
+}
+
+// Returns the picture as a terminal with these colors shows it.
+fn as_seen(current: Flight, forecast: Forecast, support: ColorSupport) -> Frame {
+  var display = tui.Display.new(tui.Modes { palette: support })
+  var pane = tui.Pane.new(width + 1, height, 0)
+  _ = pane.push(display.draw(picture(current, forecast)).bytes)
+  pane.frame(0)
+}
+
+fn expect_just_broken_marks_stand_out(current: Flight, forecast: Forecast) {
+  (in_16, in_none) = (as_seen(current, forecast, :ansi16), as_seen(current, forecast, :no_color))
+  for index, body in forecast.hold.bodies {
+    if body.cell == current.hold.bodies[index].cell and forecast.falls[index].damage() == 0 {
+      continue
+    }
+
+    expect is_red_style(style_in(in_16, body.cell, 2, 0)) == body.is_broken()
+    expect style_in(in_none, body.cell, 2, 0).bold == body.is_broken()
+  }
+}
+
+// The sign takes a corner of the cell, and everything else is as it is with all the colors.
+fn expect_sideways_cells_have_signs(current: Flight, forecast: Forecast, support: ColorSupport) {
+  (seen, in_256) = (as_seen(current, forecast, support), as_seen(current, forecast, :ansi256))
+  expect not in_256.text().contains("↔")
+  for y in 0..grid.rows {
+    for x in 0..grid.columns {
+      cell = Cell { x, y }
+      var expected = cell_in(in_256, x, y)
+      is_empty = current.hold.index_at(cell) is none and current.hold.deck.at(cell) is not :bulkhead
+      if is_empty and (x - 5).abs() > (y - 3).abs() {
+        expected[1] = "↔{expected[1].char_list()[1..].map(char => "{char}").join("")}"
+        expect support is :no_color
+          or style_in(seen, cell, 0, 1).color != style_in(seen, cell, 0, 1).background
+      }
+
+      expect cell_in(seen, x, y) == expected
+    }
+  }
+}
+
+test "with few colors, just a broken thing's mark is red, or else bold, in any hold" (seed: u64) {
+  start = Flight.new(drift, random_hold(seed))
+  for forecast in preview.forecasts(start) { expect_just_broken_marks_stand_out(start, forecast) }
+}
+
+test "with few colors, each empty cell shows whether the flip pulls sideways there, in any hold" (
+  seed: u64,
+) {
+  start = Flight.new(drift, random_hold(seed))
+  for forecast in preview.forecasts(start) {
+    expect_sideways_cells_have_signs(start, forecast, each(ColorSupport.ansi16, :no_color))
+  }
 }
