@@ -37,7 +37,8 @@
 - The start of a coast is a maneuver, so it stops a run. A run that stops short shows no refusal.
 - At "Which cargo?", a run key only answers. In the menu, in a replay and on the rules page it does nothing.
 - A coast moves nothing, so the preview skips it.
-- Each thing that the preview damages, or leaves in another cell than its present one, is marked where it ends up. The mark has its tag and the damage that it takes in that maneuver, and is red if it's broken.
+- Each thing that the preview damages, or leaves in another cell than its present one, is marked where it ends up. The mark has its tag and the damage that it takes in that maneuver, and is red if it's broken, or bold on a terminal with no color. No other mark is.
+- With 16 colors or none, each empty cell where the flip pulls sideways has a ↔ in its bottom left corner, on every turn, also on a ladder, a hatch or an outline. With more colors the wall is lighter there instead. The rules page describes whichever I see.
 - In an empty cell a mark is an outline, at full brightness. In an occupied one it takes the top row, and the bottom row shows what's there now, with any strap, but not the eggs' cracks or the deckhand's feet. A hatch shows through either, also without color.
 - Each fall in the preview has a trail of triangles in the thing's color, which point its way, from the cell that it starts in to its landing. A trail never hides a thing, a mark, a ladder, a hatch or the pivot. Where two share a cell, either may show.
 - Tab looks past an accident. If waiting would end the flight on turn N, and the previewed maneuver comes after that, the panel says "Only if you get past turn N".

@@ -5,7 +5,7 @@ A turn-based puzzle game for the terminal. A space freighter has to coast, turn 
     stet build
     tmp/main
 
-It needs a UTF-8 terminal of at least 80 by 24.
+It needs a UTF-8 terminal of at least 80 by 24. It can be played with 16 colors, or with NO_COLOR.
 
 | Key | |
 |-|-|
@@ -75,6 +75,7 @@ The rest of saving and loading is only tested: that records and places reach the
 - The screen has the plan, the track, the countdown and the hold right, and previews the right maneuver, on every turn of a win of each flight.
 - The marks, the trails and the panel show what waiting then does, in generated holds. Just the previews past an accident say "Only if".
 - Every mark and trail is drawn, and hides no thing or strap, in each preview on every turn of a win of each flight, and in generated holds. A hatch shows through a mark, and a ladder, a hatch and the pivot show behind a trail.
+- With 16 colors or none, just a broken thing's mark is red or bold, and each empty cell shows whether the flip pulls sideways, in generated holds. The rules page describes what each kind of terminal shows.
 - After generated keys, the damage in the panel is marked in the hold, and nothing is cut off at 80 by 24.
 - Just the keys that do more harm than waiting, runs included, have warnings, worst first, in generated holds and after generated play. That they're on the screen and fit, also under a refusal or "Which cargo?", is tested after generated keys and in crowded positions.
 - Undo, restart, `f`, runs, the count of moves, changing flights and coming back from a saved logbook agree with a model, after generated play. A restart brings back the opening screen, after generated keys.

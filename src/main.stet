@@ -6,6 +6,7 @@ import io
 import screen_io { ScreenIo }
 import terminal
 import extra/term_ui as ui
+import ./palette { Colors }
 import ./storage
 import ./view
 
@@ -20,11 +21,12 @@ const ui_options = ui.Options { uses_mouse: false, uses_alt: false }
 // Runs the view until it ends. Returns how it did, and whether everything has been saved.
 fn sitting() -> (ui.Ending, Bool) {
   var app = storage.open()
+  supported = palette.Supported { colors: ScreenIo.palette() }
   ending = ui.run(
     edit app,
     ui_options,
     (edit draft, edit provider) => with ui.View = edit provider {
-      view.show(edit draft)
+      with Colors = supported { view.show(edit draft) }
       storage.keep_up(edit draft)
     },
   )

@@ -101,6 +101,13 @@ pub fn rules(page: RulesPage, is_being_saved: Bool) {
 }
 
 fn rules_of_the_ship() {
+  wall = if palette.has_shades() {
+    "is lighter, and up or down where it's darker"
+  } else {
+    "has a {sprites.sideways_sign}, and up or down in the other empty cells"
+  }
+
+  if_broken = if palette.has_red() { "red" } else { "bold" }
   ui.label(
     "Have every crate in front of the hatch when the ship docks. Spare the eggs.",
     style: palette.strong,
@@ -115,15 +122,12 @@ fn rules_of_the_ship() {
       "flip         Loose things fall away from the pivot ◖◗: sideways where the back",
       style: palette.of_maneuver(:flip),
     )
-    ui.label(
-      "             wall is lighter, and up or down where it's darker.",
-      style: palette.of_maneuver(:flip),
-    )
+    ui.label("             wall {wall}.", style: palette.of_maneuver(:flip))
   })
 
   ui.canvas(height: :fixed(5), (edit frame) => legend(edit frame))
   ui.text(
-    "A fall does weight × cells in damage, to what fell and to what it lands on, and damage adds up. A mark shows where a thing will end up, with its tag and the damage it takes, in red if it's broken. It's an outline, or {sprites.label(1, 2, is_on_hatch: false)} above what's there now. A trail, {sprites.trail(:right)}, shows where it falls from and which way."
+    "A fall does weight × cells in damage, to what fell and to what it lands on, and damage adds up. A mark shows where a thing will end up, with its tag and the damage it takes, in {if_broken} if it's broken. It's an outline, or {sprites.label(1, 2, is_on_hatch: false)} above what's there now. A trail, {sprites.trail(:right)}, shows where it falls from and which way."
   )
 }
 

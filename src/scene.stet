@@ -91,7 +91,13 @@ fn draw_tile(edit frame: Frame, deck: Deck, cell: Cell, pull: Pull) {
 
   (column, row) = corner(cell)
   style = Style { color: :numbered(u8(shade)), background: back_wall(cell) }
-  put(edit frame, (column, row), [top, bottom], style)
+  sprite: Sprite = [top, bottom]
+  put(
+    edit frame,
+    (column, row),
+    if tile is :bulkhead { sprite } else { on_back_wall(sprite, cell) },
+    style,
+  )
 
   // The label is under the hull, where cargo can't cover it.
   if tile is :hatch { frame.put(column, height - 1, "hatch", palette.good) }
@@ -140,7 +146,8 @@ fn draw_marks(edit frame: Frame, current: Flight, forecast: Forecast) {
         frame.put(column, row + 1, head, body_style(current.hold.deckhand()))
       }
     } else {
-      put_mark(edit frame, (column, row), sprites.outline(index, fall.damage(), is_on_hatch), style)
+      outline = on_back_wall(sprites.outline(index, fall.damage(), is_on_hatch), fall.to)
+      put_mark(edit frame, (column, row), outline, style)
     }
   }
 }
@@ -166,8 +173,19 @@ fn body_style(body: Body) -> Style {
 
 // The back wall is painted lighter where the spin pulls sideways.
 fn back_wall(cell: Cell) -> Color {
-  :numbered(if Pull.outward.at(cell) is some(:left | :right) { 236 } else { 233 })
+  :numbered(if spins_sideways(cell) { 236 } else { 233 })
 }
+
+// Returns what to draw in an empty cell. If the wall's shade can't be seen, it needs a sign.
+fn on_back_wall(take sprite: Sprite, cell: Cell) -> Sprite {
+  if spins_sideways(cell) and not palette.has_shades() {
+    sprites.with_sideways_sign(sprite)
+  } else {
+    sprite
+  }
+}
+
+fn spins_sideways(cell: Cell) -> Bool { Pull.outward.at(cell) is some(:left | :right) }
 
 // Returns the column and row of a cell's top left character.
 fn corner(cell: Cell) -> (Int, Int) { (1 + cell.x * sprites.width, 1 + cell.y * sprites.height) }

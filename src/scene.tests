@@ -322,7 +322,8 @@ test "the back wall is lighter just where the spin pulls sideways" {
 fn as_seen(current: Flight, forecast: Forecast, support: ColorSupport) -> Frame {
   var display = tui.Display.new(tui.Modes { palette: support })
   var pane = tui.Pane.new(width + 1, height, 0)
-  _ = pane.push(display.draw(picture(current, forecast)).bytes)
+  frame = with palette.Colors = palette.Supported { colors: support } { picture(current, forecast) }
+  _ = pane.push(display.draw(frame).bytes)
   pane.frame(0)
 }
 

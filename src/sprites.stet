@@ -1,5 +1,5 @@
 // What each thing in the hold looks like. Each has its own shape, so the game works without color.
-import extra/tui { Style }
+import extra/tui { Color, Style }
 import ./grid { Direction }
 import ./hold { Body, Kind }
 import ./palette
@@ -42,6 +42,14 @@ pub fn head_row(down: Direction?) -> Text {
   deckhand(down, "()")[if down is none | some(:down) { 0 } else { 1 }]
 }
 
+// This stands in for the lighter wall, on a terminal that has no shades.
+pub const sideways_sign = "↔"
+
+// The sign takes the bottom left corner, which is clear of arrows, trails, tags and damage.
+pub fn with_sideways_sign(sprite: Sprite) -> Sprite {
+  [sprite[0], sideways_sign + sprite[1].char_list()[1..].map(char => "{char}").join("")]
+}
+
 pub table trail(way: Direction) -> Str {
   :up    => "▲▲"
   :down  => "▼▼"
@@ -50,14 +58,15 @@ pub table trail(way: Direction) -> Str {
 }
 
 pub fn style_of(kind: Kind) -> Style {
-  number: u8 = match kind {
-    :deckhand => 123
-    :eggs => 230
-    :box => 180
-    :crate => 208
+  color: Color = match kind {
+    :deckhand => :numbered(123)
+    :eggs => :numbered(230)
+    :box if palette.has_shades() => :numbered(180)
+    :box => :yellow  // Of 16 colors, the nearest to its tan is the red that means broken.
+    :crate => :numbered(208)
   }
 
-  Style { ..palette.strong, color: :numbered(number) }
+  Style { ..palette.strong, color }
 }
 
 // Her feet point toward whatever is the floor.
