@@ -633,3 +633,61 @@ test "however and whenever I quit, I'm told just if my place wasn't saved" with 
     expect left_behind(game) == if is_saved { "" } else { last_words }
   })
 }
+
+// One game saves the first keys. Another, which was already open, then has to take the second keys
+// while the logbook is locked. Returns that game, with the lock just released.
+fn beaten_while_locked(saved_keys: Str, locked_keys: Str) -> HostProcess {
+  (one, other) = (new_game(), new_game())
+  quit_after(one, saved_keys)
+  _lock = hold_lock()
+  other.type_text(locked_keys)
+  wait(5s)
+  expect screen(other).contains(not_saved)
+  other
+}
+
+// These win flight 1 with (35, 9) and with (35, 11).
+const best_win = "1L.kLJhhfff"
+const longer_win = "1L.kLJhhkjfff"
+
+test "a win that was beaten while the logbook was locked turns out to set no record"
+    with scenarios {
+  on_machine(() => {
+    game = beaten_while_locked(best_win, longer_win)
+    expect becomes_true(1s, () => screen(game).contains("It set no record."))
+    quit_after(game, "")
+    expect press(new_game(), "1").contains("It set no record.")
+  })
+}
+
+test "that's its verdict when I undo back to it, too" with scenarios {
+  on_machine(() => {
+    game = beaten_while_locked(best_win, "{longer_win}rm5")
+    wait(1s)
+    expect press(game, "m1u").contains("It set no record.")
+  })
+}
+
+test "a win that was made while the logbook was locked keeps the record that it did set"
+    with scenarios {
+  on_machine(() => {
+    game = beaten_while_locked(gentle_win, quick_win)
+    expect becomes_true(1s, () => screen(game).contains("It set a new moves record."))
+    expect menu_row(press(game, "m"), 2) == both_records
+  })
+}
+
+test "the menu stops saying that there's no record once it has arrived" with scenarios {
+  on_machine(() => {
+    game = beaten_while_locked(best_win, "1md")
+    menu = press(game, "")
+    expect menu_row(menu, 1) == two_stars and not menu.contains("no damage record")
+  })
+}
+
+test "a replay stops passing for my record once a better one has arrived" with scenarios {
+  on_machine(() => {
+    game = beaten_while_locked(best_win, "{longer_win}mv")
+    expect press(game, "").contains("Replay of a win that's no longer your moves record")
+  })
+}
