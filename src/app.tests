@@ -2,6 +2,7 @@ import ./flight { Action, Flight }
 import ./grid { Direction }
 import ./logbook_file
 import ./maps { steps_of_run, waited_until }
+import ./solutions { action_of, played }
 
 type Command =
   | play(Action)
@@ -89,4 +90,86 @@ fn after_action(take current: Flight, action: Action) -> Flight? {
   if current.outcome() is not none { return none }
   _ = current.act(action) catch _ { return none }
   current
+}
+
+// Wins of flights 1 and 2, which tie and beat each other in every way.
+table Win | level_index: levels.Index | script: Str                   | damage: Int | moves: Int {
+  best    | 0                         | ">>>.^>>v<<........"          | 35          | 9
+  tied    | 0                         | ".>>>^>>v<<........"          | 35          | 9
+  longer  | 0                         | "<>>>>^>>v<<......."          | 35          | 11
+  gentle  | 1                         | "<^^^^Rvvv...<<<<<<v>>......" | 35          | 18
+  slow    | 1                         | "><.<^^^^Rvvv<<<<<<v>>......" | 35          | 20
+  quick   | 1                         | ".....<^^^^R<.^<<<<<v>>....." | 39          | 16
+}
+
+// The logbook is locked, but for these last two.
+type Happening = i_win(Win) | i_restart | i_undo | another_saves(Win) | only_read | saved
+
+fn records_against(win: Win, rivals: [Win]) -> List<Measure> {
+  others = rivals.filter(other => other.level_index == win.level_index)
+  Measure.all.filter(measure => others.all(other => match measure {
+    :damage => (win.damage, win.moves) < (other.damage, other.moves)
+    :moves => (win.moves, win.damage) < (other.moves, other.damage)
+  }))
+}
+
+// Returns the records named by the verdict of each win that undo can reach, earliest first.
+fn verdicts_in_reach(take place: Place, undos: Size) -> List<List<Measure>> {
+  var verdicts = List<List<Measure>>()
+  for _ in 0..=undos {
+    if place.position.attempt.is_won() { verdicts.insert(0, place.position.records_set) }
+    place.undo()
+  }
+
+  verdicts
+}
+
+// In the model, a win is judged against my earlier wins, and then just once against the logbook.
+test "each win's verdict names just the records that it set, however the saves and wins fall" (
+  happenings: [Happening; 8],
+) {
+  var app = App.new(Logbook.new()), stored = Logbook.new()
+  var known = List<Win>(), in_logbook = List<Win>()
+  var mine = List<(Win, List<Measure>)>(), judged = 0
+  for happening in happenings[..] + [Happening.saved] {
+    match happening {
+      :i_win(win) => {
+        app.choose(win.level_index)
+        app.fly(current => current.restart())
+        app.fly(current => for symbol in win.script.chars { current.play(action_of(symbol)) })
+        app.note_failed_save()
+        mine.push((win, records_against(win, known)))
+        known.push(win)
+      }
+      :i_restart => app.fly(current => current.restart())
+      :i_undo => if app.place().flight().turn == 0 { app.fly(current => current.undo()) }
+      :another_saves(win) => {
+        _ = stored.records.enter(played(win.level_index, win.script))
+        in_logbook.push(win)
+      }
+      :only_read | :saved => {
+        app.catch_up(stored, Clock.now())
+        for edit verdict in mine[judged..] {
+          verdict.1.retain(measure => records_against(verdict.0, in_logbook).has(measure))
+        }
+
+        judged = mine.size
+        known.extend(in_logbook)
+        if happening is :only_read {
+          app.note_failed_save()
+        } else {
+          app.note_save()
+          (stored, in_logbook) = (copy app.book, copy known)
+        }
+      }
+    }
+  }
+
+  next_sitting = App.new(logbook_file.decode(logbook_file.encode(stored).bytes).book)
+  for level_index in 0..2 {
+    verdicts = mine.filter(((win, _)) => win.level_index == level_index).map(each => each.1)
+    turns = levels.all[level_index].plan.docking_turn
+    expect verdicts_in_reach(app.places[level_index], verdicts.size * (turns + 1)) == verdicts
+    expect next_sitting.places[level_index].position == app.places[level_index].position
+  }
 }

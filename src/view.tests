@@ -4,6 +4,7 @@ import ./frames { menu_row, shows, text_in_style }
 import ./grid
 import ./hold
 import ./levels
+import ./logbook { Logbook }
 import ./maps { waited_until }
 import ./plan { Leg, Maneuver, Plan }
 import ./solutions
@@ -1049,4 +1050,26 @@ test "so does every other screen" {
   var app = launched(1)
   _ = press(edit app, each("?", "? ", "md", "{two_records}mv"))
   expect_notice_hides_nothing(app, size: each((80, 24), (120, 40), (60, 20)))
+}
+
+test "whatever is on the screen when records arrive, it then says nothing false about them" (
+  choices: List<u8>,
+  has_won: Bool,
+) {
+  // This is (35, 11), and what arrives is (35, 9), or a different win of (35, 11).
+  var app = launched(0)
+  _ = press(edit app, if has_won { "L.kLJhhkjfffm" } else { "m" })
+  app.note_failed_save()
+  keys = "dvdv\x1bjk "
+  for choice in choices { _ = press(edit app, "{Char(keys[choice % keys.size])}") }
+
+  var stored = Logbook.new()
+  _ = stored.records.enter(solutions.played(0, each(">>>.^>>v<<........", "<>>>>^>>v<<.......")))
+  app.catch_up(stored, Clock.now())
+  screen = press(edit app, "")
+  expect not screen.contains("Flight 1 has no") and not screen.contains("It set both")
+
+  // The only win that I can have been watching is my own, which is no record now.
+  expect not screen.contains("Replay of your")
+  expect press(edit app, "\x1bm1md").contains("Replay of your damage record")
 }
