@@ -22,6 +22,7 @@
 16. One undo takes back a whole run, and nothing before it.
 17. An entry that's intact is never lost to its line ends.
 18. A failed save is never silent.
+19. Once the logbook has been read, the screen says nothing false about my records.
 
 ## Other rules
 - Braking pulls down, like any burn.
@@ -54,6 +55,8 @@
 - Every flight is open from the start, and every par can be met.
 - The score is on the screen whenever things have landed. When waiting would deliver, the panel gives the damage that I'd dock with.
 - A win's verdict gives its score beside the pars, and the records that it set at the time, also when I come back to it. A win is judged against the records of any other game that's running too.
+- A win that's made while saving fails is judged against what the logbook holds when it's next read, even if that save then fails too. Until then its verdict goes by the records that this game knows of. Afterwards it names only those that it really set, whether I'm looking at it, come back to it, undo to it or start again.
+- When another game's record arrives, the menu stops saying that there's none, and a replay of the one that it replaces plays on, as "a win that's no longer your" record.
 - The menu gives each flight's records, pars and stars, and my total of stars, all readable without color. A flight is under way, and has its turn there, if it's past turn 0 and hasn't ended.
 - The menu opens on the flight that I last chose or played. Just opening a flight doesn't replace its saved place. Only a turn, an undo or a restart does.
 - The rules have two pages, with a blank line between paragraphs. They open on the first, and Space turns to the other.

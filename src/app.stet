@@ -1,4 +1,5 @@
 // The state of a sitting: the menu, the player's place in each flight, and the logbook.
+import ./attempt { Attempt }
 import ./levels
 import ./logbook { Dated, Logbook }
 import ./place { Place }
@@ -24,6 +25,8 @@ pub type App {
   awaits_logbook: Bool,
   // The last command set a record, and there has been no try at saving it.
   pub readonly has_new_record: Bool = false,
+  // The wins that have seemed to set a record since the logbook was last read.
+  unjudged_wins: List<Attempt> = [],
   // This is false from a save that fails until one works.
   pub readonly is_being_saved: Bool = true,
   pub was_damaged: Bool = false,
@@ -51,6 +54,7 @@ pub fn App.fly(edit self, command: fn(edit Place)) {
   if current.position == before { return }
 
   @has_new_record = current.enter_in(edit @book.records)
+  if @has_new_record { @unjudged_wins.push(current.position.attempt) }
   @book.put_place(Dated { value: current.position, at: Clock.now() })
   @note_last_flight()
 }
@@ -87,7 +91,7 @@ pub fn App.go_on(edit self) {
 
 pub fn App.needs_saving(self) -> Bool { @book.has_news() or not @is_being_saved }
 
-// Takes in what's on the disk. Its places count only if this is the first that we've seen of it.
+// Takes in what's on the disk. Its places count only if it was out of reach until now.
 pub fn App.catch_up(edit self, take stored: Logbook, now: Moment) {
   if @awaits_logbook {
     for level_index, saved in stored.places {
@@ -97,13 +101,18 @@ pub fn App.catch_up(edit self, take stored: Logbook, now: Moment) {
     @awaits_logbook = false
   }
 
-  if @has_new_record {
-    edit current = @places[@level_index]
-    current.judge_against(stored.records)
-    @book.put_place(Dated { value: current.position, at: @book.places[@level_index].at })
+  // A win is judged just once, since it may be among the stored records after this.
+  for win in replace(edit @unjudged_wins, []) {
+    edit flown = @places[win.level_index]
+    flown.judge(win, stored.records)
+    @book.put_place(Dated { value: flown.position, at: @book.places[win.level_index].at })
   }
 
   @book = @book.merged_into(stored, now)
+  if (@menu_choice, @missing_record) is (some(choice), some(measure))
+      and @book.records.get(choice, measure) is not none {
+    @missing_record = none
+  }
 }
 
 pub fn App.note_save(edit self) {

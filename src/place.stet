@@ -142,10 +142,17 @@ pub fn Place.enter_in(edit self, edit best: Records) -> Bool {
   not beaten.is_empty()
 }
 
-// Takes back any record that this win seemed to set, if another game has done as well already.
-pub fn Place.judge_against(edit self, others: Records) {
-  edit won = @position
-  won.records_set.retain(measure => others.is_beaten_by(won.attempt, measure))
+// Takes back any record that this win seemed to set, if another game has done as well already. The
+// win may be the present position, or one that undo can come back to.
+pub fn Place.judge(edit self, win: Attempt, others: Records) {
+  if @position.attempt == win { @position.judge_against(others) }
+  for edit earlier in @history {
+    if earlier.attempt == win { earlier.edit_value(won => won.judge_against(others)) }
+  }
+}
+
+fn Position.judge_against(edit self, others: Records) {
+  @records_set.retain(measure => others.is_beaten_by(@attempt, measure))
 }
 
 fn Place.advance_to(edit self, take next: Attempt) {

@@ -11,6 +11,7 @@ import ./palette
 import ./place { Place }
 import ./plan { Plan }
 import ./preview_panel
+import ./records { Records }
 import ./replay { Replay }
 import ./scene
 import ./score { Measure }
@@ -62,7 +63,7 @@ fn current_screen(edit app: App) {
 
     if ui.is_pressed(:escape) or ui.is_pressed(:enter) { app.rules_page = none }
   } else if edit app.replay is some(watched) {
-    replay_screen(edit watched, is_being_saved)
+    replay_screen(edit watched, app.book.records, is_being_saved)
     if ui.is_pressed(:escape) { app.replay = none }
   } else if app.menu_choice is some(choice) {
     pages.menu(app, choice)
@@ -111,7 +112,7 @@ fn flight_screen(edit place: Place, is_being_saved: Bool) {
   flight_keys(edit place)
 }
 
-fn replay_screen(edit watched: Replay, is_being_saved: Bool) {
+fn replay_screen(edit watched: Replay, records: Records, is_being_saved: Bool) {
   ship(edit watched.place, is_being_saved, shown => {
     if shown.position.attempt.is_won() {
       [Run { text: "Delivered. That's the end of the replay.", style: palette.good }]
@@ -120,7 +121,8 @@ fn replay_screen(edit watched: Replay, is_being_saved: Bool) {
     }
   })
 
-  ui.label("Replay of your {watched.measure} record", style: palette.caution)
+  whose = if watched.is_still_record(records) { "your" } else { "a win that's no longer your" }
+  ui.label("Replay of {whose} {watched.measure} record", style: palette.caution)
   key_line([
     ("Space", "next turn"),
     ("u", "back a turn"),
