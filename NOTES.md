@@ -1,7 +1,8 @@
 # Notes
 
 ## Open questions
-1. Should a run stop short of a step that does harm, such as one off a ledge? The ticket has her carry on until something has fallen, and rule 9 wants a warning for every harmful key. For now she carries on, and the run has a warning of its own beforehand, such as "Running → does 4 damage to you."
+1. Should a win's verdict hold back its records while saving fails? Rule 19 is taken to start from the first read after the win. Until then the verdict goes by the records that this game knows of, beside the notice that the logbook isn't being saved.
+2. Should `u` or `r` on turn 0, with nothing to take back, keep a late logbook's place out? For now it doesn't, since a key that did nothing would then cost the saved place.
 
 ## Rules that must always hold
 1. A maneuver happens on exactly the turn that the flight plan shows, whatever I do.
@@ -44,13 +45,13 @@
 - Each fall in the preview has a trail of triangles in the thing's color, which point its way, from the cell that it starts in to its landing. A trail never hides a thing, a mark, a ladder, a hatch or the pivot. Where two share a cell, either may show.
 - Tab looks past an accident. If waiting would end the flight on turn N, and the previewed maneuver comes after that, the panel says "Only if you get past turn N".
 - "Damage so far" gives each thing's damage once, with the limit or the fate for the eggs and the deckhand.
-- A maneuver that's chosen with Tab stays in the preview through moves and undo, while it's still to come. A restart goes back to the first.
+- A maneuver that's chosen with Tab stays in the preview through moves and undo, while it's still to come. When Tab comes round to the next maneuver, that ends the choice, and the preview again follows whichever is next. A restart goes back to the first.
 - If the eggs are crushed and the deckhand is knocked out on the same turn, the verdict is about the eggs.
 - If a key would hurt the eggs or the deckhand more this turn than waiting would, a warning replaces the briefing. Those that end the flight come first, and then the greatest damage. If there are more than four, three are given in full, and the rest only by their keys. Each is whole on one line.
-- A run is warned of if it would hurt the eggs or the deckhand more than waiting for as many turns would. A run of one step shares the plain key's warning.
+- A run carries on into harm, and has its warning beforehand. It's warned of if it would hurt the eggs or the deckhand more than waiting for as many turns would. A run of one step shares the plain key's warning.
 - A refusal or "Which cargo?" takes the first message line, and the warnings take the second. Two fit in full. With more, the worst is in full, and the rest are given by their keys. Beside "Which cargo?" only straps are warned of.
 - A hint covers the warnings or the verdict. It lasts until the next turn, undo, restart or Esc, as a refusal and "Which cargo?" do.
-- Each flight has its own undo. It has no limit, and also takes back a restart, a loss, a whole `f` or a whole run. After quitting, it goes back one turn at a time, as far as turn 0.
+- Each flight has its own undo. It has no limit, and also takes back a restart, a loss, a whole `f` or a whole run. After quitting, it goes back one turn at a time, as far as turn 0, so a restart can't be undone then.
 - Choosing a flight, or going on to it by Enter, returns to it as I left it, even if it has ended. The maneuver chosen with Tab and any hint, refusal or question are kept too, but only until I quit.
 - Every flight is open from the start, and every par can be met.
 - The score is on the screen whenever things have landed. When waiting would deliver, the panel gives the damage that I'd dock with.
@@ -67,5 +68,6 @@
 - Otherwise, a game that's open takes up another's records whenever it saves, but not its places.
 - A record or place that the rules couldn't have produced counts as damage to the logbook. If just one of a flight's records is lost, the best of its sound wins stands in. The menu tells of the damage until I quit.
 - CR LF, on some lines or all, isn't damage. A line end that's lost or changed to another character is, even the last, but the entries on both sides are kept. Blank lines at the end aren't damage.
+- The logbook's folder may be a link, but the logbook itself may not link out of it.
 - A logbook that can't be read, or whose damage can't be set aside, is never written over.
 - If the logbook can't be saved, I can still play. From a save that fails until one works, every screen says so, and hides nothing to do it. In a flight or a replay, that's at the foot of the panel. The game keeps trying, and saves everything once it can.

@@ -14,7 +14,7 @@ It needs a UTF-8 terminal of at least 80 by 24. It can be played with 16 colors,
 | `s` | strap the cargo next to you, or take its strap back |
 | Space or `.` | wait a turn |
 | `f` | wait for the next maneuver |
-| Tab | preview a later maneuver |
+| Tab | preview a later maneuver, and after the last, follow whichever is next again |
 | `u`, `r` | undo, restart |
 | `i`, `?` | a hint, the rules |
 | `m`, `q` | the menu, quit |
@@ -32,14 +32,16 @@ Loose things fall down in a burn, float in a coast, and fall away from the pivot
 | crate | 5 | only dents |
 
 ## Running
-A run's first step is the one that the plain key would take, even a push or a clamber, and it can be refused as usual. Then she carries on that way, a turn and a move for each step. She stops short of a step that would be refused, push or clamber, and she stops after any fall or maneuver, or when the flight ends. She will run off a ledge, but a warning says so first.
+A run's first step is the one that the plain key would take, even a push or a clamber, and it can be refused as usual. Then she carries on that way, a turn and a move for each step. She stops short of a step that would be refused, push or clamber, and she stops after any fall or maneuver, or when the flight ends. She carries on into harm, such as off a ledge, but a warning says so first.
 
 Undo takes back the whole run. After quitting, and in a replay, it goes a turn at a time.
 
 ## The score and the logbook
 Your score is the damage to everything, dents too, and your moves: steps, and straps put on or taken back. Waits, refusals and what you undo are free. Each flight has two records, which only a win can set: the least damage and the fewest moves. A tie goes by the other number, and a full tie keeps the old record. Each record earns a star if it's at or under its par.
 
-Records, and your place in each flight, are saved in `$XDG_STATE_HOME/shipflip/logbook`, or else `~/.local/state/shipflip/logbook`. The game can write nowhere but that folder. If the logbook is out of reach at the start, its records and places arrive when it does, but a flight that you've played meanwhile keeps that play. Two games can run at once. If the logbook is damaged, the game keeps what's sound, and puts an unchanged copy beside it, as `damaged-1`, `damaged-2` and so on. CR LF line ends aren't damage.
+Records, and your place in each flight, are saved in `$XDG_STATE_HOME/shipflip/logbook`, or else `~/.local/state/shipflip/logbook`. The game can write nowhere but that folder. The folder may be a link, but the logbook itself may not link out of it: the game can neither read nor save one that does. Undo's history isn't saved, so a restart can't be undone after quitting.
+
+If the logbook is out of reach at the start, its records and places arrive when it does, but a flight that you've played meanwhile keeps that play. Two games can run at once. If the logbook is damaged, the game keeps what's sound, and puts an unchanged copy beside it, as `damaged-1`, `damaged-2` and so on. CR LF line ends aren't damage.
 
 From a save that fails until one works, the screen says "The logbook isn't being saved." If the save on quitting fails, however you quit, the game prints `shipflip: the logbook couldn't be saved` on standard error, and its exit status is the same as ever.
 

@@ -96,6 +96,13 @@ test "after quitting, undo goes back a turn at a time, as far as turn 0" with sc
   })
 }
 
+test "after quitting, a restart can't be undone" with scenarios {
+  on_machine(() => {
+    quit_after(new_game(), "5Lr")
+    expect shows(press(new_game(), "5u"), turn: 0, score: (0, 0))
+  })
+}
+
 test "after quitting, a run is undone a turn at a time, until there's a new one" with scenarios {
   on_machine(() => {
     quit_after(new_game(), "1L.KLuuuuL.KL")

@@ -298,6 +298,15 @@ test "Tab looks past an accident, and says so" {
   expect flip.contains("Preview: flip on turn 22") and not flip.contains("Only if")
 }
 
+test "a choice with Tab lasts through undo, but ends when Tab comes round to the next maneuver" {
+  keys = "...kkhhllljlllsjff"
+  expect screen_after(6, keys).contains("Turn 21,")
+
+  (tabs, previewed) = each(("\t", "brake on turn 29"), ("\t\t", "burn on turn 21"))
+  screen = screen_after(6, "{keys}{tabs}u")
+  expect screen.contains("Turn 18,") and screen.contains("Preview: {previewed}")
+}
+
 test "the maneuver that ends the flight is still reached" {
   burn = screen_after(7, "\t")
   expect burn.contains("Preview: burn on turn 21") and burn.contains("eggs crushed on turn 21")
