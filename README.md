@@ -88,7 +88,7 @@ The rest of saving and loading is only tested: that records and places reach the
 - Every par can be met from the keyboard, and watching each of those wins ends with its score and changes nothing. The stars, and the score on the screen, in the verdict and in the menu, are tested by examples.
 - Each win's verdict names just the records that it set, after generated wins by two games among failed saves, also when undo or the next sitting comes back to it.
 - A logbook with a changed byte, a lost line, a lost end, junk or an impossible entry counts as damaged, and only its sound entries are used. Every intact entry is kept, whatever has become of its line ends.
-- On a simulated machine: when records and places are saved, whose place is kept with two games or a late logbook, and the notices. No saved record is lost or made worse by a kill, a power cut, a failing disk or two games saving at once. The built game is tried with a full logbook, long junk and nowhere to save.
+- On a simulated machine: when records and places are saved, whose place is kept with two games or a late logbook, and the notices. No saved record is lost or made worse by a kill, a power cut, a failing disk or two games saving at once. The built game is tried with a full logbook, long junk, a drive that arrives late and nowhere to save.
 - Every screen tells of a failed save and hides nothing to do so, after generated keys and in each preview of a win of each flight. Each way of quitting prints its line just if the place wasn't saved.
 - The other keys, the messages, the menu, the rules page, the rest of the animation and the handling of the terminal, by examples.
 

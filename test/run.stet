@@ -1,6 +1,7 @@
 // Types into the built program, PROGRAM, on a terminal of its own, and checks what it draws.
 // It plays several sittings, to try the logbook on a real disk.
 import exec
+import file_details
 import io
 import net
 import settings
@@ -99,6 +100,22 @@ fn try_plain_file() {
   game.expect_end()
 }
 
+// The game's limits have to let it follow a link that led nowhere when it started.
+fn try_late_drive() {
+  io.make_folders("late/drive")
+  file_details.make_symlink("drive", at: "late/shipflip")
+  var first = Game("late")
+  first.press("5L", "Turn 7,")
+  first.quit()
+
+  io.rename("late/drive", "late/away")
+  var second = Game("late")
+  second.press("5", "Turn 0,")
+  io.rename("late/away", "late/drive")
+  second.press("", "Turn 7,")
+  second.quit()
+}
+
 // The second run crosses the whole hold, which is as far as one can go.
 fn try_running() {
   var game = Game("runner")
@@ -112,5 +129,6 @@ fn main() {
   try_full_logbook()
   for piece in ["junk\n", "junk ", "01234567 \{", "01234567 \{}"] { try_long_junk(piece) }
   try_plain_file()
+  try_late_drive()
   try_running()
 }
