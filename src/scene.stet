@@ -91,13 +91,8 @@ fn draw_tile(edit frame: Frame, deck: Deck, cell: Cell, pull: Pull) {
 
   (column, row) = corner(cell)
   style = Style { color: :numbered(u8(shade)), background: back_wall(cell) }
-  sprite: Sprite = [top, bottom]
-  put(
-    edit frame,
-    (column, row),
-    if tile is :bulkhead { sprite } else { on_back_wall(sprite, cell) },
-    style,
-  )
+  sprite: Sprite = if tile is :bulkhead { [top, bottom] } else { on_back_wall([top, bottom], cell) }
+  put(edit frame, (column, row), sprite, style)
 
   // The label is under the hull, where cargo can't cover it.
   if tile is :hatch { frame.put(column, height - 1, "hatch", palette.good) }
