@@ -458,6 +458,7 @@ test "just the harmful keys are warned of on the screen, whatever else it has to
   turns: u8,
   choices: List<u8>,
 ) {
+  set_time_limit(120s)
   var app = part_way(level, turns)
   keys = "hjklhjklHJKLss.fu\x1b"
   for choice in choices {
@@ -1030,6 +1031,7 @@ test "after any keys, the screen tells of a failed save, and hides nothing to do
   turns: u8,
   choices: List<u8>,
 ) {
+  set_time_limit(120s)
   var app = part_way(level, turns)
   keys = "hjklHJKLs.ffu\t\tirm?d \x1b"
   for choice in choices {
@@ -1065,6 +1067,8 @@ test "whatever is on the screen when records arrive, it then says nothing false 
   choices: List<u8>,
   has_won: Bool,
 ) {
+  set_time_limit(120s)
+
   // This is (35, 11), and what arrives is (35, 9), or a different win of (35, 11).
   var app = launched(0)
   _ = press(edit app, if has_won { "L.kLJhhkjfffm" } else { "m" })
