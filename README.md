@@ -1,6 +1,6 @@
 # Before the Ship Flips
 
-A turn-based puzzle game for the terminal. A space freighter has to coast, turn end over end and fire its engine to slow down, and you're its only deckhand. Crates are too heavy to push, so use each maneuver to drop them in front of the hatch, and don't crush the eggs. There are eight flights.
+A turn-based puzzle game for the terminal. A space freighter has to coast, turn end over end and fire its engine to slow down, and you're its only deckhand. Crates are too heavy to push, so use each maneuver to drop them in front of the hatch by the time the ship docks, and don't crush the eggs. There are eight flights.
 
     stet build
     tmp/main
@@ -22,7 +22,7 @@ It needs a UTF-8 terminal of at least 80 by 24. It can be played with 16 colors,
 | Space in the rules | the other page |
 | Space, `u`, Esc in a replay | the next turn, back a turn, the menu |
 
-Loose things fall down in a burn, float in a coast, and fall away from the pivot in a flip. A fall does weight × cells in damage, both to what fell and to what it lands on, and damage adds up. The preview marks where things will end up, draws a trail along each fall, and works out the damage.
+Loose things fall down in a burn or a brake, float in a coast, and fall away from the pivot in a flip. A fall does weight × cells in damage, both to what fell and to what it lands on, and damage adds up. The preview marks where things will end up, draws a trail along each fall, and works out the damage.
 
 | | Weight | Damage |
 |-|-|-|
@@ -32,14 +32,14 @@ Loose things fall down in a burn, float in a coast, and fall away from the pivot
 | crate | 5 | only dents |
 
 ## Running
-A run's first step is the one that the plain key would take, even a push or a clamber, and it can be refused as usual. Then she carries on that way, a turn and a move for each step. She stops short of a step that would be refused, push or clamber, and she stops after any fall or maneuver, or when the flight ends. She carries on into harm, such as off a ledge, but a warning says so first.
+A run's first step is the one that the plain key would take, even a push or a clamber, and it can be refused as usual. Then she carries on that way, a turn and a move for each step. She stops short of a step that would be refused, push or clamber, and she stops after any fall or maneuver, even the start of a coast, or when the flight ends. She carries on into harm, such as off a ledge, but a warning says so first.
 
 Undo takes back the whole run. After quitting, and in a replay, it goes a turn at a time.
 
 ## The score and the logbook
 Your score is the damage to everything, dents too, and your moves: steps, and straps put on or taken back. Waits, refusals and what you undo are free. Each flight has two records, which only a win can set: the least damage and the fewest moves. A tie goes by the other number, and a full tie keeps the old record. Each record earns a star if it's at or under its par.
 
-Records, and your place in each flight, are saved in `$XDG_STATE_HOME/shipflip/logbook`, or else `~/.local/state/shipflip/logbook`. The game can write nowhere but that folder. The folder may be a link, but the logbook itself may not link out of it: the game can neither read nor save one that does. Undo's history isn't saved, so a restart can't be undone after quitting.
+Records, and your place in each flight, are saved in `$XDG_STATE_HOME/shipflip/logbook`, or else `~/.local/state/shipflip/logbook`. The game can write nowhere but that folder. The folder may be a link, but the logbook itself may not link out of it: the game can neither read nor save one that does. Undo's history isn't saved, so after quitting it goes back a turn at a time, as far as turn 0, and a restart can't be undone.
 
 If the logbook is out of reach at the start, its records and places arrive when it does, but a flight that you've played meanwhile keeps that play. Two games can run at once. If the logbook is damaged, the game keeps what's sound, and puts an unchanged copy beside it, as `damaged-1`, `damaged-2` and so on. CR LF line ends aren't damage.
 
