@@ -1,8 +1,8 @@
 import ./flight { Action, Flight }
 import ./grid { Direction }
 import ./logbook_file
-import ./maps { steps_of_run, waited_until }
-import ./solutions { action_of, played }
+import ./test_helpers/maps { steps_of_run, waited_until }
+import ./test_helpers/solutions { action_of, played }
 
 type Command =
   | play(Action)

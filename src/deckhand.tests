@@ -1,4 +1,4 @@
-import ./maps { hold_of, map_of }
+import ./test_helpers/maps { hold_of, map_of }
 
 fn walked(map: [Str], direction: Direction, pull: Pull = :downward) -> List<Text> {
   var hold = hold_of(map)

@@ -1,4 +1,4 @@
-import ./maps { hold_of, map_of, random_hold }
+import ./test_helpers/maps { hold_of, map_of, random_hold }
 
 fn settled(map: [Str], pull: Pull) -> List<Text> {
   var hold = hold_of(map)

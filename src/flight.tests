@@ -1,5 +1,5 @@
-import ./maps { cruise, hold_of, map_of, random_hold, steps_of_run, waited_until }
 import ./plan { Leg }
+import ./test_helpers/maps { cruise, hold_of, map_of, random_hold, steps_of_run, waited_until }
 
 const short_hop = Plan {
   legs: [

@@ -1,5 +1,5 @@
 import ./flight { Outcome }
-import ./solutions
+import ./test_helpers/solutions
 
 fn outcome_of(level: Level, script: Str) -> Outcome {
   var flown = level.launch()

@@ -1,5 +1,5 @@
 import ./score { Score }
-import ./solutions { played }
+import ./test_helpers/solutions { played }
 
 fn at(seconds: Int) -> Moment { Moment.from_seconds(seconds) }
 

@@ -1,4 +1,4 @@
-import ./solutions { played }
+import ./test_helpers/solutions { played }
 
 const moment = Moment.from_ms(1_800_000_000_123) + 456us
 

@@ -1,8 +1,8 @@
 // These tests run the whole game on terminals that have few colors.
 import extra/tui { Frame }
 import server/scenarios { HostProcess, start_command, wait }
-import ./frames { is_red_style }
 import ./main
+import ./test_helpers/frames { is_red_style }
 
 fn on_terminal(settings: [Str], scene: fn(HostProcess)) {
   scenarios.run(main.main, autostart: false, settings: settings + ["HOME=/home/ann"], () => {

@@ -1,6 +1,6 @@
 import ./flight { Action }
 import ./levels
-import ./maps { cruise, hold_of, hop, random_hold, waited_until }
+import ./test_helpers/maps { cruise, hold_of, hop, random_hold, waited_until }
 
 test "each forecast starts from the one before" {
   ahead = forecasts(Flight.new(hop, hold_of(["........C..", "........#..", ".....@..#.e"])))

@@ -2,9 +2,9 @@ import ./flight { Action }
 import ./grid { Direction }
 import ./hold { Hold }
 import ./levels
-import ./maps { cruise, drift, hold_of, hop, random_hold, steps_of_run, waited_until }
 import ./pull { Pull }
-import ./solutions
+import ./test_helpers/maps { cruise, drift, hold_of, hop, random_hold, steps_of_run, waited_until }
+import ./test_helpers/solutions
 
 // The panel is as wide here as on the real screen, but tall enough for any hold.
 fn panel(current: Flight, forecast: Forecast?) -> List<Text> {

@@ -1,5 +1,5 @@
 import ./score { Score }
-import ./solutions { played }
+import ./test_helpers/solutions { played }
 
 fn scores(records: Records, level_index: levels.Index) -> List<Score> {
   Measure.all.filter_map(measure => records.get(level_index, measure)?.score())

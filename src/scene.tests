@@ -1,10 +1,10 @@
 import colors { ColorSupport }
 import extra/tui
 import ./flight
-import ./frames { is_red_style }
 import ./levels
-import ./maps { drift, hold_of, hop, random_hold, waited_until }
-import ./solutions
+import ./test_helpers/frames { is_red_style }
+import ./test_helpers/maps { drift, hold_of, hop, random_hold, waited_until }
+import ./test_helpers/solutions
 
 fn flown(level: Size, script: Str) -> Flight {
   var current = levels.all[level].launch()

@@ -6,8 +6,8 @@ import server/scenarios {
   HostProcess, becomes_true, main_host, read_file, remove_file, set_disk_fault, write_file,
   start_command, wait,
 }
-import ./frames { menu_row, shows }
 import ./main
+import ./test_helpers/frames { menu_row, shows }
 
 const logbook_path = "/state/shipflip/logbook"
 

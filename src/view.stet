@@ -6,6 +6,7 @@ import ./app { App }
 import ./flight { Flight, Outcome }
 import ./grid { Direction }
 import ./hold { Refusal }
+import ./levels
 import ./pages
 import ./palette
 import ./place { Place }
@@ -15,7 +16,6 @@ import ./records { Records }
 import ./replay { Replay }
 import ./scene
 import ./score { Measure }
-import ./levels
 
 const screen_width = 80
 const screen_height = 24

@@ -1,14 +1,14 @@
 // A Session runs the view with no terminal.
 import extra/tui { Frame }
-import ./frames { menu_row, shows, text_in_style }
 import ./grid
 import ./hold
 import ./levels
 import ./logbook { Logbook }
-import ./maps { waited_until }
 import ./plan { Leg, Maneuver, Plan }
-import ./solutions
 import ./sprites
+import ./test_helpers/frames { menu_row, shows, text_in_style }
+import ./test_helpers/maps { waited_until }
+import ./test_helpers/solutions
 
 fn App.flight(self) -> read Flight { @place().flight() }
 

@@ -1,7 +1,7 @@
 // A way to win each flight, which follows its hint.
-import ./attempt { Attempt }
-import ./flight { Action }
-import ./levels
+import ../attempt { Attempt }
+import ../flight { Action }
+import ../levels
 
 // Each symbol is a turn. The deckhand waits from the last until the ship docks.
 pub const by_level: [Str] = [

@@ -1,9 +1,9 @@
 // Helpers that let tests write a hold as a map, or generate one, and fly it.
 import random
-import ./flight { Flight }
-import ./grid { Cell, Direction }
-import ./hold { Hold }
-import ./plan { Leg, Plan }
+import ../flight { Flight }
+import ../grid { Cell, Direction }
+import ../hold { Hold }
+import ../plan { Leg, Plan }
 
 // Makes a hold with one strap, from its bottom rows. The rest are empty.
 pub fn hold_of(bottom: [Str]) -> Hold {
