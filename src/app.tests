@@ -144,7 +144,7 @@ test "each win's verdict names just the records that it set, however the saves a
       :i_restart => app.fly(current => current.restart())
       :i_undo => if app.place().flight().turn == 0 { app.fly(current => current.undo()) }
       :another_saves(win) => {
-        _ = stored.records.enter(played(win.level_index, win.script))
+        _ = stored.records.enter(played(win.level_index + 1, win.script))
         in_logbook.push(win)
       }
       :only_read | :saved => {

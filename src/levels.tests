@@ -1,19 +1,16 @@
 import ./flight { Outcome }
-import ./test_helpers/solutions
+import ./test_helpers/maps { waited_until }
+import ./test_helpers/solutions { FlightNumber, every_flight, played, solution }
 
-fn outcome_of(level: Level, script: Str) -> Outcome {
-  var flown = level.launch()
-  for symbol in script.chars { _ = flown.act(solutions.action_of(symbol)) }
-  loop {
-    if flown.outcome() is some(outcome) { return outcome }
-    _ = flown.act(:wait)
-  }
+fn outcome_of(number: FlightNumber, script: Str) -> Outcome {
+  current = played(number, script).flight
+  waited_until(current, current.plan.docking_turn).outcome() else panic("the flight didn't end")
 }
 
 test "every flight can be won, but not by waiting" {
-  index = each(0..all.size)
-  expect outcome_of(all[index], solutions.by_level[index]) == :delivered
-  expect outcome_of(all[index], "") != :delivered
+  number = each(every_flight)
+  expect outcome_of(number, solution(number)) == :delivered
+  expect outcome_of(number, "") != :delivered
 }
 
 test "every flight has eggs, a crate and too few straps, and starts at rest" {

@@ -6,7 +6,7 @@ fn at(seconds: Int) -> Moment { Moment.from_seconds(seconds) }
 // Flight 2 was played to the end of this script, at this time.
 fn logged(script: Str, seconds: Int) -> Logbook {
   var book = Logbook.new()
-  attempt = played(1, script)
+  attempt = played(2, script)
   _ = book.records.enter(attempt)
   book.put_place(Dated { value: Position { attempt }, at: at(seconds) })
   book.last_flight = Dated { value: 1, at: at(seconds) }

@@ -5,10 +5,10 @@ const moment = Moment.from_ms(1_800_000_000_123) + 456us
 // Flight 2 has two different records, and flight 1 is under way.
 fn sample() -> Logbook {
   var book = Logbook.new()
-  _ = book.records.enter(played(1, "<^^^^Rvvv...<<<<<<v>>......"))
-  fastest = played(1, ".....<^^^^R<.^<<<<<v>>.....")
+  _ = book.records.enter(played(2, "<^^^^Rvvv...<<<<<<v>>......"))
+  fastest = played(2, ".....<^^^^R<.^<<<<<v>>.....")
   records_set = book.records.enter(fastest)
-  book.put_place(Dated { value: Position { attempt: played(0, ">>>.^") }, at: moment })
+  book.put_place(Dated { value: Position { attempt: played(1, ">>>.^") }, at: moment })
   book.put_place(Dated { value: Position { attempt: fastest, records_set }, at: moment + 1s })
   book.last_flight = Dated { value: 1, at: moment + 1s }
   book.mark_saved()
@@ -140,7 +140,7 @@ test "what the rules couldn't have produced is damage, even with the right check
     json.encode(Entry.win(Win { level_index: 0, actions: List.filled(each(0, 16), Action.wait) })),
     json.encode(Entry.win(Win {
       level_index: 1,
-      actions: played(0, ">>>.^>>v<<........").actions,
+      actions: played(1, ">>>.^>>v<<........").actions,
     })),
   )
   expect decode(file_with(entry)) == Reading { book: Logbook.new(), is_damaged: true }

@@ -1,10 +1,9 @@
 import ./flight { Action }
 import ./grid { Direction }
 import ./hold { Hold }
-import ./levels
 import ./pull { Pull }
 import ./test_helpers/maps { cruise, drift, hold_of, hop, random_hold, steps_of_run, waited_until }
-import ./test_helpers/solutions
+import ./test_helpers/solutions { FlightNumber, level_of, solution }
 
 // The panel is as wide here as on the real screen, but tall enough for any hold.
 fn panel(current: Flight, forecast: Forecast?) -> List<Text> {
@@ -229,11 +228,10 @@ test "just the harmful keys have warnings, where there's time to run" (
 }
 
 test "just the harmful keys have warnings, on and off the way to a win" (
-  level: u8,
+  number: FlightNumber,
   turns: u8,
   detour: List<Action>,
 ) {
-  index = level % levels.all.size
-  script = solutions.by_level[index].char_list().map(solutions.action_of)
-  expect_warnings_throughout(levels.all[index].launch(), script.first_items(turns) + detour)
+  script = solution(number).char_list().map(solutions.action_of)
+  expect_warnings_throughout(level_of(number).launch(), script.first_items(turns) + detour)
 }

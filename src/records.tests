@@ -7,24 +7,24 @@ fn scores(records: Records, level_index: levels.Index) -> List<Score> {
 
 test "only a win sets a record" {
   var records = Records.new()
-  expect records.enter(played(0, each("", ">>>.^>>v<<", "................"))).is_empty()
+  expect records.enter(played(1, each("", ">>>.^>>v<<", "................"))).is_empty()
   expect records == Records.new()
 }
 
 test "a tie goes by the other measure, and a full tie keeps the old record" {
   var records = Records.new()
-  expect records.enter(played(0, "<>>>>^>>v<<.......")) == [:damage, :moves]
+  expect records.enter(played(1, "<>>>>^>>v<<.......")) == [:damage, :moves]
 
-  first = played(0, ">>>.^>>v<<........")
+  first = played(1, ">>>.^>>v<<........")
   expect records.enter(first) == [:damage, :moves]
-  expect records.enter(played(0, ".>>>^>>v<<........")).is_empty()
+  expect records.enter(played(1, ".>>>^>>v<<........")).is_empty()
   expect records.get(0, each(Measure.all)) == first
 }
 
 test "each flight has two records of its own" {
   var records = Records.new()
-  expect records.enter(played(1, "<^^^^Rvvv...<<<<<<v>>......")) == [:damage, :moves]
-  expect records.enter(played(1, ".....<^^^^R<.^<<<<<v>>.....")) == [:moves]
+  expect records.enter(played(2, "<^^^^Rvvv...<<<<<<v>>......")) == [:damage, :moves]
+  expect records.enter(played(2, ".....<^^^^R<.^<<<<<v>>.....")) == [:moves]
   expect scores(records, 1) == [Score { damage: 35, moves: 18 }, Score { damage: 39, moves: 16 }]
   expect scores(records, 0).is_empty()
 }

@@ -1,16 +1,9 @@
 import colors { ColorSupport }
 import extra/tui
 import ./flight
-import ./levels
 import ./test_helpers/frames { is_red_style }
 import ./test_helpers/maps { drift, hold_of, hop, random_hold, waited_until }
-import ./test_helpers/solutions
-
-fn flown(level: Size, script: Str) -> Flight {
-  var current = levels.all[level].launch()
-  for symbol in script.chars { _ = current.act(solutions.action_of(symbol)) }
-  current
-}
+import ./test_helpers/solutions { every_flight, played, solution }
 
 fn picture(current: Flight, forecast: Forecast? = none) -> Frame {
   var frame = Frame.new((width, height))
@@ -27,27 +20,27 @@ fn cell_in(frame: Frame, x: Int, y: Int) -> List<Text> {
 }
 
 test "cargo is drawn in its cell, with its tag" {
-  frame = picture(flown(0, ""))
+  frame = picture(played(1, "").flight)
   expect cell_in(frame, 7, 2) == ["▛▀▀▜", "▙A▄▟"]
   expect cell_in(frame, 9, 6) == ["0000", "╘C═╛"]
   expect cell_in(frame, 10, 6) == ["░░░░", "░░░░"]
 }
 
 test "eggs show their strap and their cracks" {
-  expect cell_in(picture(flown(1, "<^^^^R")), 7, 2) == ["00║0", "╘B║╛"]
-  expect cell_in(picture(flown(2, "......")), 0, 1) == ["%%00", "╘A═╛"]
+  expect cell_in(picture(played(2, "<^^^^R").flight), 7, 2) == ["00║0", "╘B║╛"]
+  expect cell_in(picture(played(3, "......").flight), 0, 1) == ["%%00", "╘A═╛"]
 }
 
 test "the arrows and the deckhand follow the pull" {
-  expect cell_in(picture(flown(2, "")), 9, 0)[0] == " ↓  "
+  expect cell_in(picture(played(3, "").flight), 9, 0)[0] == " ↓  "
 
-  spinning = picture(flown(2, ">>^^^^^^<"))
+  spinning = picture(played(3, ">>^^^^^^<").flight)
   expect cell_in(spinning, 9, 0)[0] == " →  "
   expect cell_in(spinning, 4, 0) == [" \\/ ", "╰()╯"]
 }
 
 test "an outline shows where a crate will land, and its damage" {
-  start = flown(0, "")
+  start = played(1, "").flight
   expect cell_in(picture(start, preview.forecasts(start)[1]), 10, 2) == ["╭ A╮", "╰15╯"]
 }
 
@@ -72,34 +65,34 @@ fn previewed(current: Flight, turn: Size) -> Frame {
 }
 
 test "eggs that will be crushed where a crate is now are marked above it, in red" {
-  frame = previewed(flown(7, ""), turn: 21)
+  frame = previewed(played(8, "").flight, turn: 21)
   expect cell_in(frame, 7, 2) == ["╭A2╮", "▙C▄▟"] and is_red(frame, 7, 2)
 }
 
 test "eggs that are hit where they stand are marked, and still show their strap" {
-  frame = previewed(flown(5, ">^^<<^<D^"), turn: 19)
+  frame = previewed(played(6, ">^^<<^<D^").flight, turn: 19)
   expect cell_in(frame, 0, 3) == ["╭B1╮", "╘B║╛"] and is_red(frame, 0, 3)
   expect cell_in(frame, 0, 2) == ["╭ @╮", "╰ 1╯"] and not is_red(frame, 0, 2)
 }
 
 test "the deckhand's head shows under a mark" {
-  frame = previewed(flown(0, ">>>>^^^^"), turn: 13)
+  frame = previewed(played(1, ">>>>^^^^").flight, turn: 13)
   expect cell_in(frame, 9, 2) == ["A10╮", "╰()╯"] and not is_red(frame, 9, 2)
   expect cell_in(frame, 10, 2) == ["╭ @╮", "╰11╯"] and is_red(frame, 10, 2)
 }
 
 test "a hatch shows under a mark" {
-  start = flown(0, "")
+  start = played(1, "").flight
   expect cell_in(previewed(start, turn: 13), 10, 6) == ["░░C╮", "░░1╯"]
   expect cell_in(previewed(start, turn: 16), 10, 6) == ["░░C╮", "░15╯"]
-  expect cell_in(previewed(flown(0, ">>>>"), turn: 16), 10, 6) == ["C15░", "╘C═╛"]
+  expect cell_in(previewed(played(1, ">>>>").flight, turn: 16), 10, 6) == ["C15░", "╘C═╛"]
 
   hatch = Cell { x: 10, y: 6 }
   expect style_in(previewed(start, turn: 16), hatch, 0, 0) == style_in(picture(start), hatch, 0, 0)
 }
 
 test "a trail leads from where a fall starts to its outline" {
-  start = flown(0, "")
+  start = played(1, "").flight
   (flip, brake) = (previewed(start, turn: 13), previewed(start, turn: 16))
   for x in 8..=9 {
     expect cell_in(flip, x, 2) == [" ↓  ", " ►► "] and cell_in(brake, x, 2) == [" ↓  ", "    "]
@@ -108,7 +101,7 @@ test "a trail leads from where a fall starts to its outline" {
   for y in 2..=4 { expect cell_in(brake, 10, y) == [" ↓  ", " ▼▼ "] }
   expect cell_in(brake, 10, 5) == ["╭ A╮", "╰15╯"]
 
-  burn = previewed(flown(7, ""), turn: 21)
+  burn = previewed(played(8, "").flight, turn: 21)
   for y in 2..=5 { expect cell_in(burn, 2, y) == [" ↓  ", " ▼▼ "] }
   expect cell_in(burn, 2, 6) == ["╭ B╮", "╰20╯"]
 }
@@ -256,9 +249,9 @@ fn expect_every_preview(current: Flight) {
 }
 
 test "on every turn of every flight, no preview hides anything" {
-  level = each(0..levels.all.size)
-  var current = flown(level, "")
-  for symbol in solutions.by_level[level].pad_end(current.plan.docking_turn, '.').chars {
+  number = each(every_flight)
+  var current = played(number, "").flight
+  for symbol in solution(number).pad_end(current.plan.docking_turn, '.').chars {
     expect_every_preview(current)
     _ = current.act(solutions.action_of(symbol))
   }
@@ -287,9 +280,9 @@ fn model_cell(current: Flight, cell: Cell) -> List<Text> {
 }
 
 test "on every turn of every flight, each cell shows what's in it, or this turn's pull" {
-  level = each(0..levels.all.size)
-  var current = flown(level, "")
-  for symbol in solutions.by_level[level].pad_end(current.plan.docking_turn, '.').char_list() {
+  number = each(every_flight)
+  var current = played(number, "").flight
+  for symbol in solution(number).pad_end(current.plan.docking_turn, '.').char_list() {
     frame = picture(current)
     for y in 0..grid.rows {
       for x in 0..grid.columns {
@@ -308,7 +301,7 @@ test "on every turn of every flight, each cell shows what's in it, or this turn'
 }
 
 test "each hatch has its label under it" {
-  expect picture(flown(7, "")).text().lines()[height - 1].trim_end()
+  expect picture(played(8, "").flight).text().lines()[height - 1].trim_end()
     == " hatch       ▝▜█▛▘  ▝▜██▛▘  ▝▜█▛▘    hatch"
 }
 

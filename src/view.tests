@@ -8,7 +8,7 @@ import ./plan { Leg, Maneuver, Plan }
 import ./sprites
 import ./test_helpers/frames { menu_row, shows, text_in_style }
 import ./test_helpers/maps { waited_until }
-import ./test_helpers/solutions
+import ./test_helpers/solutions { FlightNumber, every_flight, level_of, solution }
 
 fn App.flight(self) -> read Flight { @place().flight() }
 
@@ -41,22 +41,22 @@ fn frame_after(edit app: App, keys: Str) -> Frame {
 
 fn press(edit app: App, keys: Str) -> Text { frame_after(edit app, keys).text() }
 
-fn launched(level: Size) -> App {
+fn launched(number: FlightNumber) -> App {
   var app = App.new()
-  app.choose(level)
+  app.choose(number - 1)
   app
 }
 
-fn screen_after(level: Size, keys: Str) -> Text {
-  var app = launched(level)
+fn screen_after(number: FlightNumber, keys: Str) -> Text {
+  var app = launched(number)
   press(edit app, keys)
 }
 
 test "every flight can be won from the keyboard, one after another" {
-  var app = launched(0)
-  for index, script in solutions.by_level {
-    expect app.level_index == index
-    for symbol in script.chars {
+  var app = launched(1)
+  for number in every_flight {
+    expect app.level_index == number - 1
+    for symbol in solution(number).chars {
       expect not press(edit app, "\t").contains("…")
       match solutions.action_of(symbol) {
         :wait => _ = press(edit app, " ")
@@ -82,19 +82,19 @@ table arrow_key(direction: Direction) -> Str {
 }
 
 test "the whole plan, the briefing and the hint fit on the screen" {
-  index = each(0..levels.all.size)
-  screen = screen_after(index, each("", "i"))
-  for leg in levels.all[index].plan.legs { expect screen.contains(" {leg.maneuver} {leg.turn} ") }
+  number = each(every_flight)
+  screen = screen_after(number, each("", "i"))
+  for leg in level_of(number).plan.legs { expect screen.contains(" {leg.maneuver} {leg.turn} ") }
   expect not screen.contains("…")
 }
 
 test "the heading counts down to the next maneuver" {
-  expect screen_after(0, "   ").contains("Turn 3, coast in 1")
-  expect screen_after(0, "ff").contains("Turn 13, brake in 3")
+  expect screen_after(1, "   ").contains("Turn 3, coast in 1")
+  expect screen_after(1, "ff").contains("Turn 13, brake in 3")
 }
 
 test "the plan gives each maneuver's turn, and the track has a mark for every turn" {
-  expect screen_after(0, "f ").lines()[1..3].map(line => line.trim()) == [
+  expect screen_after(1, "f ").lines()[1..3].map(line => line.trim()) == [
     "Plan burn 0  coast 4  flip 13  brake 16  dock 18",
     "━━━━━━━━━━━━━━━━━━━━▶   ·   ·   ·   ·   ·   ·   ·   ·   ·   ·   ·   ·   ◆",
   ]
@@ -163,10 +163,10 @@ table sign_of(maneuver: Maneuver) -> Str {
 }
 
 test "the screen has the plan right on every turn of every flight" {
-  level = each(0..levels.all.size)
-  schedule = levels.all[level].plan
-  script = solutions.by_level[level].pad_end(schedule.docking_turn + 1, '.')
-  var app = launched(level)
+  number = each(every_flight)
+  schedule = level_of(number).plan
+  script = solution(number).pad_end(schedule.docking_turn + 1, '.')
+  var app = launched(number)
   for now, symbol in script.char_list() {
     frame = frame_after(edit app, "")
     expect_countdown(frame, schedule, now)
@@ -178,84 +178,83 @@ test "the screen has the plan right on every turn of every flight" {
 }
 
 test "a refusal is explained, and takes no turn" {
-  screen = screen_after(0, "k")
+  screen = screen_after(1, "k")
   expect screen.contains("You need a ladder") and screen.contains("Turn 0,")
 }
 
 test "each refusal has its own words" {
-  (level, keys, reason) = each(
-    (0, "j", "There's no room to go that way."),
-    (0, "k", "You need a ladder to go against the pull."),
-    (0, "fkkkkkllj", "That crate is too heavy to push. Only the ship can move it."),
-    (1, "hkkkksfl", "That's strapped in place."),
-    (0, "s", "There's no cargo there to strap. Stand next to some."),
-    (4, "llkkkhlllsj", "There's no cargo there to strap. Stand next to some."),
-    (0, "hhs", "You have no strap to spare."),
+  (number, keys, reason) = each(
+    (1, "j", "There's no room to go that way."),
+    (1, "k", "You need a ladder to go against the pull."),
+    (1, "fkkkkkllj", "That crate is too heavy to push. Only the ship can move it."),
+    (2, "hkkkksfl", "That's strapped in place."),
+    (1, "s", "There's no cargo there to strap. Stand next to some."),
+    (5, "llkkkhlllsj", "There's no cargo there to strap. Stand next to some."),
+    (1, "hhs", "You have no strap to spare."),
   )
-  expect screen_after(level, keys).lines()[20].trim() == reason
+  expect screen_after(number, keys).lines()[20].trim() == reason
 }
 
 test "eggs that are jammed against the hull leave no room" {
-  screen = screen_after(0, "lllll")
+  screen = screen_after(1, "lllll")
   expect message_in(screen) == "There's no room to go that way." and screen.contains("Turn 4,")
 }
 
 test "with cargo on two sides, s asks which, and Esc takes the question back" {
   between = "llkkkhlll"
-  expect screen_after(4, "{between}s").contains("Which cargo?")
-  expect screen_after(4, "{between}sl").contains("Spare straps 0/1")
-  expect screen_after(4, "{between}s\x1bl").contains("Spare straps 1/1")
+  expect screen_after(5, "{between}s").contains("Which cargo?")
+  expect screen_after(5, "{between}sl").contains("Spare straps 0/1")
+  expect screen_after(5, "{between}s\x1bl").contains("Spare straps 1/1")
 }
 
 test "a lost flight stops, and can be undone" {
-  lost = screen_after(0, "fff hsf")
+  lost = screen_after(1, "fff hsf")
   expect lost.contains("The eggs are crushed") and lost.contains("Turn 16,")
-  expect screen_after(0, "fff hsfu") == screen_after(0, "ff")
+  expect screen_after(1, "fff hsfu") == screen_after(1, "ff")
 }
 
 test "each loss has its own verdict, and Enter doesn't go past it" {
-  (level, keys, news) = each(
-    (0, "fff", "The eggs are crushed. It's omelettes for a month."),
-    (3, "hhkksffff", "The ship has docked, and a crate isn't at the hatch."),
-    (0, "lll kkllkkf", "You've been knocked out."),
+  (number, keys, news) = each(
+    (1, "fff", "The eggs are crushed. It's omelettes for a month."),
+    (4, "hhkksffff", "The ship has docked, and a crate isn't at the hatch."),
+    (1, "lll kkllkkf", "You've been knocked out."),
   )
-  expect message_in(screen_after(level, "{keys}\r")) == "{news} Press u to undo, or r to restart."
+  expect message_in(screen_after(number, "{keys}\r")) == "{news} Press u to undo, or r to restart."
 }
 
 test "a hint or a refusal takes no turn, and lasts until the next is played" {
-  expect message_in(screen_after(0, "i")) == "Hint: {levels.all[0].hint}"
-  expect message_in(screen_after(0, "s")) == "There's no cargo there to strap. Stand next to some."
-  expect message_in(screen_after(0, "hhs")) == "You have no strap to spare."
-  expect screen_after(0, each("i.", "s.", "k.")) == screen_after(0, " ")
+  expect message_in(screen_after(1, "i")) == "Hint: {level_of(1).hint}"
+  expect message_in(screen_after(1, "s")) == "There's no cargo there to strap. Stand next to some."
+  expect message_in(screen_after(1, "hhs")) == "You have no strap to spare."
+  expect screen_after(1, each("i.", "s.", "k.")) == screen_after(1, " ")
 }
 
 test "a restart can be undone" {
-  expect screen_after(0, "llr") == screen_after(0, "")
-  expect screen_after(0, "llru") == screen_after(0, "ll")
+  expect screen_after(1, "llr") == screen_after(1, "")
+  expect screen_after(1, "llru") == screen_after(1, "ll")
 }
 
 test "a restart previews the first maneuver, wherever Tab had got to" {
-  expect screen_after(7, "\t\t\tlr").contains("Preview: flip on turn 18")
+  expect screen_after(8, "\t\t\tlr").contains("Preview: flip on turn 18")
 }
 
 test "a restart brings back the opening screen, whatever came before" (
-  level: u8,
+  number: FlightNumber,
   choices: List<u8>,
 ) {
-  index = level % levels.all.size
   keys = "hjklHJKLs.f\tuir"
   var typed = ""
   for choice in choices { typed.push_char(Char(keys[choice % keys.size])) }
-  expect screen_after(index, "{typed}r") == screen_after(index, "")
+  expect screen_after(number, "{typed}r") == screen_after(number, "")
 }
 
 test "any keys can be pressed on a screen of any size" (
-  level: u8,
+  number: FlightNumber,
   columns: u8,
   rows: u8,
   choices: List<u8>,
 ) {
-  var app = launched(level % levels.all.size), session = ui.Session.new((80, 24))
+  var app = launched(number), session = ui.Session.new((80, 24))
   _ = render(edit session, edit app)
   for choice in choices {
     events = session.active_events().filter(event => event is not :key(:char('q'), _))
@@ -268,69 +267,69 @@ test "any keys can be pressed on a screen of any size" (
 }
 
 test "a small terminal asks for more room, and no turn is played blind" {
-  var app = launched(0), session = ui.Session.new(each((79, 24), (80, 23)))
+  var app = launched(1), session = ui.Session.new(each((79, 24), (80, 23)))
   session.send_keys("l")
   expect render(edit session, edit app).contains("80 by 24") and app.flight().turn == 0
 }
 
 test "the preview shows weight times cells, and Tab goes around the maneuvers" {
-  flip = screen_after(0, "")
+  flip = screen_after(1, "")
   expect flip.contains("Preview: flip on turn 13") and flip.contains("crate A →3    5×3 = 15")
   expect flip.contains("eggs crushed on turn 16")
 
-  brake = screen_after(0, "\t")
+  brake = screen_after(1, "\t")
   expect brake.contains("eggs C  –     hit 5×3 = 15") and brake.contains("total 1→16: CRUSHED")
-  expect screen_after(0, "\t\t") == flip
+  expect screen_after(1, "\t\t") == flip
 }
 
 test "the headings stand over their columns, and the longest working fits" {
-  screen = screen_after(0, "llllkkkk")
+  screen = screen_after(1, "llllkkkk")
   expect screen.lines()[5..7].map(line => copy line.cut_text("▌").1)
     == ["        falls weight×cells", "you     →1    1×1 + hit 5×2 = 11"]
 }
 
 test "Tab looks past an accident, and says so" {
-  brake = screen_after(1, "\t")
+  brake = screen_after(2, "\t")
   expect brake.contains("Preview: brake on turn 25") and brake.contains("eggs crushed on turn 22")
   expect brake.contains("Only if you get past turn 22")
 
-  flip = screen_after(1, "\t\t")
+  flip = screen_after(2, "\t\t")
   expect flip.contains("Preview: flip on turn 22") and not flip.contains("Only if")
 }
 
 test "a choice with Tab lasts through undo, but ends when Tab comes round to the next maneuver" {
   keys = "...kkhhllljlllsjff"
-  expect screen_after(6, keys).contains("Turn 21,")
+  expect screen_after(7, keys).contains("Turn 21,")
 
   (tabs, previewed) = each(("\t", "brake on turn 29"), ("\t\t", "burn on turn 21"))
-  screen = screen_after(6, "{keys}{tabs}u")
+  screen = screen_after(7, "{keys}{tabs}u")
   expect screen.contains("Turn 18,") and screen.contains("Preview: {previewed}")
 }
 
 test "the maneuver that ends the flight is still reached" {
-  burn = screen_after(7, "\t")
+  burn = screen_after(8, "\t")
   expect burn.contains("Preview: burn on turn 21") and burn.contains("eggs crushed on turn 21")
   expect not burn.contains("Only if")
 }
 
 test "the tallest panel fits on the screen" {
-  screen = screen_after(7, "\t\t")
+  screen = screen_after(8, "\t\t")
   expect screen.contains("Only if you get past turn 21") and not screen.contains("…")
   expect screen.contains("box E") and screen.contains("eggs crushed on turn 21")
 }
 
 test "the outlines are for the same maneuver as the panel" {
-  (flip, brake) = (screen_after(7, ""), screen_after(7, "\t"))
+  (flip, brake) = (screen_after(8, ""), screen_after(8, "\t"))
   expect flip.contains("crate C →3    5×3 = 15") and flip.lines()[9].contains("╰15╯▌")
   expect brake.contains("crate C ↓4    5×4 = 20") and brake.lines()[17].contains("╰20╯▌")
   expect not flip.contains("╰20╯") and not brake.contains("╰15╯")
 }
 
 test "on every turn, the preview is of the next maneuver, and Tab visits each later one" {
-  level = each(0..levels.all.size)
-  schedule = levels.all[level].plan
-  var app = launched(level)
-  for now, symbol in solutions.by_level[level].pad_end(schedule.docking_turn, '.').char_list() {
+  number = each(every_flight)
+  schedule = level_of(number).plan
+  var app = launched(number)
+  for now, symbol in solution(number).pad_end(schedule.docking_turn, '.').char_list() {
     ahead = schedule.legs.filter(leg => leg.turn > now and leg.maneuver is not :coast)
     var screen = press(edit app, "")
     expect screen.contains("Damage so far") == ahead.is_empty()
@@ -344,11 +343,11 @@ test "on every turn, the preview is of the next maneuver, and Tab visits each la
 }
 
 test "the damage that the preview showed is the damage that's done" {
-  expect screen_after(0, "fff").contains("eggs C  16: CRUSHED")
+  expect screen_after(1, "fff").contains("eggs C  16: CRUSHED")
 }
 
 test "the damage so far gives each total once" {
-  screen = screen_after(0, "lllllrfff")
+  screen = screen_after(1, "lllllrfff")
   expect screen.lines()[0].contains("Turn 16,")
   expect screen.lines()[4..10].map(line => copy line.cut_text("▌").1) == [
     "Damage so far",
@@ -365,12 +364,12 @@ fn message_lines(screen: Str) -> List<Text> { screen.lines()[20..22].map(line =>
 fn message_in(screen: Str) -> Text { message_lines(screen).join(" ").trim() }
 
 test "a step that would do harm has a warning" {
-  expect screen_after(1, "hkkkkl").contains("Going → does 4 damage to eggs B!")
+  expect screen_after(2, "hkkkkl").contains("Going → does 4 damage to eggs B!")
 }
 
 test "so does a run that would, though its first step is safe" {
   // She'd clamber onto the crate, cross the box, and fall five cells from its far side.
-  var app = launched(4)
+  var app = launched(5)
   expect message_in(press(edit app, "llkkkllH")) == "Running → does 5 damage to you."
   expect shows(press(edit app, "L"), turn: 11, score: (10, 11))
   expect app.flight().hold.deckhand().damage == 5
@@ -378,7 +377,7 @@ test "so does a run that would, though its first step is safe" {
 
 test "so does taking off a strap that the eggs need" {
   // She's standing on the eggs, so both would fall three cells.
-  (warned, done) = (screen_after(5, "lkkhsf"), screen_after(5, "lkkhsfs"))
+  (warned, done) = (screen_after(6, "lkkhsf"), screen_after(6, "lkkhsfs"))
   expect message_in(warned)
     == "The strap ← does 6 damage to eggs B! The strap ← does 3 damage to you. Running → does 3 damage to you. Going ↑ does 2 damage to you."
   expect done.contains("eggs B  6: CRUSHED") and done.contains("you     3, knocked out at 10")
@@ -388,27 +387,27 @@ test "so does taking off a strap that the eggs need" {
 const to_four_warnings = "lhlhlhlklljhhkhsh."
 
 test "each warning is whole on a line" {
-  expect message_lines(screen_after(6, to_four_warnings)) == [
+  expect message_lines(screen_after(7, to_four_warnings)) == [
     "The strap ← does 4 damage to eggs B! Going ↑ does 3 damage to you.",
     "The strap ← does 2 damage to you. Going → does 1 damage to you.",
   ]
 }
 
 test "the warnings stay up under a refusal" {
-  expect message_lines(screen_after(1, "hkkkkk"))
+  expect message_lines(screen_after(2, "hkkkkk"))
     == ["You need a ladder to go against the pull.", "Going ← does 4 damage to you."]
-  expect message_lines(screen_after(6, "{to_four_warnings}h")) == [
+  expect message_lines(screen_after(7, "{to_four_warnings}h")) == [
     "That's strapped in place.",
     "The strap ← does 4 damage to eggs B! More harm: going ↑→, strap ←.",
   ]
 }
 
 test "under the question of which cargo, only straps are warned of" {
-  expect message_lines(screen_after(6, "{to_four_warnings}s")) == [
+  expect message_lines(screen_after(7, "{to_four_warnings}s")) == [
     "Which cargo? Press its direction, or Esc.",
     "The strap ← does 4 damage to eggs B! The strap ← does 2 damage to you.",
   ]
-  expect screen_after(6, "{to_four_warnings}s\x1b") == screen_after(6, to_four_warnings)
+  expect screen_after(7, "{to_four_warnings}s\x1b") == screen_after(7, to_four_warnings)
 }
 
 // Returns whether the screen has a sentence about this key, or names it after "More harm".
@@ -445,21 +444,20 @@ fn expect_harm_is_on_screen(app: App, screen: Str) {
 }
 
 // Plays some of the way to a win of any flight.
-fn part_way(level: u8, turns: u8) -> App {
-  index = level % levels.all.size
-  script = solutions.by_level[index].char_list()
-  var app = launched(index)
+fn part_way(number: FlightNumber, turns: u8) -> App {
+  script = solution(number).char_list()
+  var app = launched(number)
   for symbol in script[..turns % (script.size + 1)] { app.play(solutions.action_of(symbol)) }
   app
 }
 
 test "just the harmful keys are warned of on the screen, whatever else it has to say" (
-  level: u8,
+  number: FlightNumber,
   turns: u8,
   choices: List<u8>,
 ) {
   set_time_limit(120s)
-  var app = part_way(level, turns)
+  var app = part_way(number, turns)
   keys = "hjklhjklHJKLss.fu\x1b"
   for choice in choices {
     screen = press(edit app, "{Char(keys[choice % keys.size])}")
@@ -468,31 +466,31 @@ test "just the harmful keys are warned of on the screen, whatever else it has to
   }
 }
 
-fn message_after(level: Size, script: Str) -> Text {
-  var app = launched(level)
+fn message_after(number: FlightNumber, script: Str) -> Text {
+  var app = launched(number)
   for symbol in script.chars { app.play(solutions.action_of(symbol)) }
   message_in(press(edit app, ""))
 }
 
 test "every harmful key is named, even with more warnings than fit" {
-  expect message_after(6, "...^^<<>>>v>>><<^^<D")
+  expect message_after(7, "...^^<<>>>v>>><<^^<D")
     == "The strap ↓ does 4 damage to eggs B! Going ↓ does 2 damage to you. The strap ↓ does 2 damage to you. More harm: going ↑."
 
   // Each of these has six.
-  (level, script) =
-    each((3, ".><..>><<<<^^^<<vv^.>>"), (4, ">>^^^<L>><<<<R>>^v^.>"), (5, ">^^<<<L^^^>vv^^vv."))
-  crowded = message_after(level, script)
+  (number, script) =
+    each((4, ".><..>><<<<^^^<<vv^.>>"), (5, ">>^^^<L>><<<<R>>^v^.>"), (6, ">^^<<<L^^^>vv^^vv."))
+  crowded = message_after(number, script)
   expect crowded.contains("More harm: ") and not crowded.contains("…")
 }
 
 test "in a crowded spot, no key hides a warning or cuts one off" {
-  (level, script) = each(
-    (3, ".><..>><<<<^^^<<vv^.>>"),
-    (4, ">>^^^<L>><<<<R>>^v^.>"),
-    (5, ">^^<<<L^^^>vv^^vv."),
-    (6, "...^^<<>>>v>>><<^^<D"),
+  (number, script) = each(
+    (4, ".><..>><<<<^^^<<vv^.>>"),
+    (5, ">>^^^<L>><<<<R>>^v^.>"),
+    (6, ">^^<<<L^^^>vv^^vv."),
+    (7, "...^^<<>>>v>>><<^^<D"),
   )
-  var app = launched(level)
+  var app = launched(number)
   for symbol in script.chars { app.play(solutions.action_of(symbol)) }
   screen = press(edit app, "{each("", "s")}{each("", "h", "j", "k", "l")}")
   expect_harm_is_on_screen(app, screen)
@@ -506,20 +504,20 @@ test "the game opens on the menu, where a flight is chosen by arrows or its numb
 }
 
 test "a look at the menu or the rules leaves the flight as it was" {
-  expect screen_after(1, "hk{each("m\r", "mj\x1b", "?kf?", "?\x1b")}") == screen_after(1, "hk")
+  expect screen_after(2, "hk{each("m\r", "mj\x1b", "?kf?", "?\x1b")}") == screen_after(2, "hk")
 }
 
 test "the menu and the rules fit on the screen" {
-  expect screen_after(0, each("?", "? ")).contains("Esc back")
-  expect not screen_after(0, each("m", "?", "? ")).contains("…")
+  expect screen_after(1, each("?", "? ")).contains("Esc back")
+  expect not screen_after(1, each("m", "?", "? ")).contains("…")
 }
 
 test "the rules open on their first page, and Space turns to the other" {
-  first = screen_after(0, "?")
+  first = screen_after(1, "?")
   expect first.contains("Page 1 of 2   Space next page")
-  expect screen_after(0, "? ").contains("Page 2 of 2   Space first page")
-  expect screen_after(0, each("?  ", "? ??")) == first
-  expect screen_after(0, "? {each("?", "\r", "\x1b")}") == screen_after(0, "")
+  expect screen_after(1, "? ").contains("Page 2 of 2   Space first page")
+  expect screen_after(1, each("?  ", "? ??")) == first
+  expect screen_after(1, "? {each("?", "\r", "\x1b")}") == screen_after(1, "")
 }
 
 test "each paragraph of the rules is whole, and has a blank line on either side" {
@@ -529,19 +527,19 @@ test "each paragraph of the rules is whole, and has a blank line on either side"
     ("? ", "To run, press Shift with an arrow, or a capital H, J, K or L.", "the whole run."),
     ("? ", "Your score is", "under par."),
   )
-  paragraphs = screen_after(0, keys).split_text("\n\n").map(each => each.words().list().join(" "))
+  paragraphs = screen_after(1, keys).split_text("\n\n").map(each => each.words().list().join(" "))
   expect paragraphs.any(paragraph => paragraph.starts_with(start) and paragraph.ends_with(end))
 }
 
 test "the rules explain marks and trails" {
-  rules = screen_after(0, "?").words().list().join(" ")
+  rules = screen_after(1, "?").words().list().join(" ")
   expect rules.contains("A mark shows where a thing will end up")
     and rules.contains("or ╭A2╮ above")
   expect rules.contains("A trail, ►►, shows where it falls from and which way.")
 }
 
 test "the rules explain the score" {
-  rules = screen_after(0, "? ").words().list().join(" ")
+  rules = screen_after(1, "? ").words().list().join(" ")
   expect rules.contains(
     "Your score is all the damage, dents too, and your moves: steps, and straps"
   )
@@ -549,7 +547,7 @@ test "the rules explain the score" {
 }
 
 test "the rules give the real weights and limits" {
-  rules = screen_after(0, "?").lines().map(line => line.words().list().join(" ")).join("\n")
+  rules = screen_after(1, "?").lines().map(line => line.words().list().join(" ")).join("\n")
   for fact in ["deckhand, weight 1", "eggs, weight 1", "box, weight 2", "crate, weight 5"] {
     expect rules.contains(fact)
   }
@@ -558,7 +556,7 @@ test "the rules give the real weights and limits" {
 }
 
 test "the crate is seen to fall, and the eggs are whole until it lands" {
-  var app = launched(0), session = ui.Session.new((80, 24)), rows = List<Size>()
+  var app = launched(1), session = ui.Session.new((80, 24)), rows = List<Size>()
   session.send_keys("fff")
   var screen = render(edit session, edit app)
   while app.place().animation.is_running() {
@@ -574,7 +572,7 @@ test "the crate is seen to fall, and the eggs are whole until it lands" {
 }
 
 test "a fall on the last turn of a burn is seen before the engine stops" {
-  var app = launched(1), session = ui.Session.new((80, 24))
+  var app = launched(2), session = ui.Session.new((80, 24))
   session.send_keys("hkkkk......h")
   screen = render(edit session, edit app)
   expect app.place().animation.is_running()
@@ -598,16 +596,16 @@ fn sprite_in(frame: Frame, at: (Int, Int)) -> List<Text> {
 
 test "keys lead to marks in occupied cells and on the hatch, and to trails" {
   // Columns and rows count from 1.
-  (level, keys, column, row, drawn) = each(
-    (7, "\t", 8, 3, "╭A2╮ ▙C▄▟"),
-    (7, "\t", 3, 3, " ↓    ▼▼ "),
-    (5, "lkkhhkhsk", 1, 4, "╭B1╮ ╘B║╛"),
-    (0, "llllkkkk", 10, 3, "A10╮ ╰()╯"),
-    (0, "", 11, 7, "░░C╮ ░░1╯"),
-    (0, "", 9, 3, " ↓    ►► "),
-    (0, "\t", 11, 3, " ↓    ▼▼ "),
+  (number, keys, column, row, drawn) = each(
+    (8, "\t", 8, 3, "╭A2╮ ▙C▄▟"),
+    (8, "\t", 3, 3, " ↓    ▼▼ "),
+    (6, "lkkhhkhsk", 1, 4, "╭B1╮ ╘B║╛"),
+    (1, "llllkkkk", 10, 3, "A10╮ ╰()╯"),
+    (1, "", 11, 7, "░░C╮ ░░1╯"),
+    (1, "", 9, 3, " ↓    ►► "),
+    (1, "\t", 11, 3, " ↓    ▼▼ "),
   )
-  var app = launched(level)
+  var app = launched(number)
   expect sprite_in(frame_after(edit app, keys), (4 * (column - 1), 2 * (row - 1))).join(" ")
     == drawn
 }
@@ -643,11 +641,11 @@ fn expect_panel_is_marked(app: App, frame: Frame) {
 }
 
 test "whatever the panel says is marked in the hold, and nothing is cut off, after any keys" (
-  level: u8,
+  number: FlightNumber,
   turns: u8,
   choices: List<u8>,
 ) {
-  var app = part_way(level, turns)
+  var app = part_way(number, turns)
   keys = "hjklHJKLs.fu\t\t\t"
   for choice in choices {
     frame = frame_after(edit app, "{Char(keys[choice % keys.size])}")
@@ -700,9 +698,9 @@ fn on_the_eve(take app: App) -> App {
 }
 
 test "every fall is seen under the pull that caused it, whatever key is pressed" {
-  level = each(0..levels.all.size)
-  var app = launched(level)
-  for symbol in solutions.by_level[level].chars {
+  number = each(every_flight)
+  var app = launched(number)
+  for symbol in solution(number).chars {
     for start in [app, on_the_eve(app)] {
       for key in "<>^vLRUD.".chars {
         var trial = copy start
@@ -717,7 +715,7 @@ test "every fall is seen under the pull that caused it, whatever key is pressed"
 }
 
 test "steps and straps are moves, and waits, refusals and what's undone are free" {
-  var app = launched(0)
+  var app = launched(1)
   expect shows(press(edit app, "lllll"), turn: 4, score: (0, 4))
   expect shows(press(edit app, "u."), turn: 4, score: (0, 3))
   expect shows(press(edit app, "rfff"), turn: 16, score: (46, 0))
@@ -725,32 +723,32 @@ test "steps and straps are moves, and waits, refusals and what's undone are free
 }
 
 test "the score is held back while things fall" {
-  var app = launched(0), session = ui.Session.new((80, 24))
+  var app = launched(1), session = ui.Session.new((80, 24))
   session.send_keys("ff")
   expect not render(edit session, edit app).contains("Score")
   expect shows(press(edit app, ""), turn: 13, score: (16, 0))
 }
 
 test "when waiting would deliver, the panel gives the damage that it would dock with" {
-  screen = screen_after(0, "lll.klljhh")
+  screen = screen_after(1, "lll.klljhh")
   expect shows(screen, turn: 10, score: (0, 9))
   expect screen.contains("▌delivered on turn 18\n") and screen.contains("▌with damage 35\n")
-  expect not screen_after(0, "").contains("with damage")
+  expect not screen_after(1, "").contains("with damage")
 }
 
 test "each flight is as it was left, even if it has ended" {
   keys = each("hkkkks", "hk\t", "ff", "hkr")
-  expect screen_after(1, "{keys}m1llllfm2") == screen_after(1, keys)
-  expect screen_after(1, "{keys}m1lll.klljhhfff\r") == screen_after(1, keys)
+  expect screen_after(2, "{keys}m1llllfm2") == screen_after(2, keys)
+  expect screen_after(2, "{keys}m1lll.klljhhfff\r") == screen_after(2, keys)
 }
 
 test "each flight has its own undo" {
-  expect screen_after(1, "hkfm1llm2u") == screen_after(1, "hk")
-  expect screen_after(1, "hkm1lluuuum2") == screen_after(1, "hk")
+  expect screen_after(2, "hkfm1llm2u") == screen_after(2, "hk")
+  expect screen_after(2, "hkm1lluuuum2") == screen_after(2, "hk")
 }
 
 test "a win's verdict has its score, the pars and the records that it set" {
-  var app = launched(0)
+  var app = launched(1)
   expect message_lines(press(edit app, "hllllklljhhfff")) == [
     "Delivered, and the eggs made it! Damage 35 (par 35), moves 11 (par 9).",
     "It set both records. Press Enter for the next flight.",
@@ -765,14 +763,14 @@ test "a win's verdict has its score, the pars and the records that it set" {
 const two_records = "hkkkksjjj...hhhhhhjllfffr.....hkkkksh.khhhhhjllff"
 
 test "a win can set just one record" {
-  expect message_in(screen_after(1, two_records))
+  expect message_in(screen_after(2, two_records))
     .contains("Damage 39 (par 35), moves 16 (par 16). It set a new moves record.")
 }
 
 test "undo comes back to a win with its verdict, but the same win again sets nothing" {
   won = "lll.klljhhfff"
-  expect screen_after(0, "{won}ru") == screen_after(0, won)
-  expect screen_after(0, "{won}uf").contains("It set no record.")
+  expect screen_after(1, "{won}ru") == screen_after(1, won)
+  expect screen_after(1, "{won}uf").contains("It set no record.")
 }
 
 test "the menu has each flight's records, pars and stars, which undo and restart leave alone" {
@@ -791,7 +789,7 @@ test "the menu has each flight's records, pars and stars, which undo and restart
 }
 
 test "the menu gives the turn of a flight that's under way" {
-  screen = screen_after(1, "{two_records}rhm1fffm")
+  screen = screen_after(2, "{two_records}rhm1fffm")
   expect menu_row(screen, 1) == "▶ 1. First Flip – (par 35) – (par 9)"
   expect menu_row(screen, 2) == "2. One Strap Short 35 (par 35) ★ 16 (par 16) ★ under way, turn 1"
 }
@@ -836,7 +834,7 @@ test "every par can be met, and the verdicts and the menu fit" {
 }
 
 test "a record is watched a turn at a time, and my own flight stays as it was" {
-  var app = launched(1)
+  var app = launched(2)
   own = press(edit app, "{two_records}rh")
   start = press(edit app, "mv")
   expect shows(start, turn: 0, score: (0, 0)) and start.contains("Preview: flip on turn 22")
@@ -862,29 +860,29 @@ test "a record is watched a turn at a time, and my own flight stays as it was" {
 
 test "in a replay, Tab and ? work as usual, and other keys do nothing" {
   watching = "{two_records}md  "
-  expect screen_after(1, "{watching}\t").contains("Preview: brake on turn 25")
-  expect screen_after(1, "{watching}?").contains("Esc back")
-  expect screen_after(1, "{watching}{each("?\x1b", "??", "jkl.fimdv1\r\x1b[A")}")
-    == screen_after(1, watching)
+  expect screen_after(2, "{watching}\t").contains("Preview: brake on turn 25")
+  expect screen_after(2, "{watching}?").contains("Esc back")
+  expect screen_after(2, "{watching}{each("?\x1b", "??", "jkl.fimdv1\r\x1b[A")}")
+    == screen_after(2, watching)
 }
 
 test "a replay has no warnings" {
-  expect message_in(screen_after(1, "hkkkk")) == "Going ← does 4 damage to you."
-  expect message_in(screen_after(1, "{two_records}md     ")) == ""
+  expect message_in(screen_after(2, "hkkkk")) == "Going ← does 4 damage to you."
+  expect message_in(screen_after(2, "{two_records}md     ")) == ""
 }
 
 test "the menu says that there's no record to watch, until I move on" {
-  expect screen_after(0, "md").contains("Flight 1 has no damage record yet.")
-  expect screen_after(1, "{two_records}mjv").contains("Flight 3 has no moves record yet.")
-  expect not screen_after(0, each("mdj", "mv1m")).contains("yet")
+  expect screen_after(1, "md").contains("Flight 1 has no damage record yet.")
+  expect screen_after(2, "{two_records}mjv").contains("Flight 3 has no moves record yet.")
+  expect not screen_after(1, each("mdj", "mv1m")).contains("yet")
 }
 
 test "watching any record ends with its score, and changes nothing" {
   (number, keys, score) = par_wins[each(0..par_wins.size)]
-  var app = launched(number - 1)
+  var app = launched(number)
   menu = press(edit app, "{keys}m1m{"j".repeat(number - 1)}")
   before = copy app
-  docking_turn = levels.all[number - 1].plan.docking_turn
+  docking_turn = level_of(number).plan.docking_turn
   expect shows(press(edit app, "{each("d", "v")}{" ".repeat(docking_turn)}"), docking_turn, score)
   expect press(edit app, "\x1b") == menu and app == before
 }
@@ -914,14 +912,14 @@ test "a capital, or Shift with an arrow, runs in each direction" {
     (:left, "H", "hhhhh"),
     (:right, "L", "lllll"),
   )
-  expect screen_after(0, "fkk{each(capital, shifted_arrow(direction))}")
-    == screen_after(0, "fkk{steps}")
+  expect screen_after(1, "fkk{each(capital, shifted_arrow(direction))}")
+    == screen_after(1, "fkk{steps}")
 }
 
 test "a run stops at the hull with no refusal, but its first step gets the usual one" {
   var app = App.new()
   arrived = press(edit app, "5L")
-  expect shows(arrived, turn: 7, score: (0, 7)) and message_in(arrived) == levels.all[4].briefing
+  expect shows(arrived, turn: 7, score: (0, 7)) and message_in(arrived) == level_of(5).briefing
   expect app.flight().hold.deckhand().cell == grid.Cell { x: 10, y: 6 }
 
   refused = press(edit app, "L")
@@ -949,12 +947,12 @@ test "a run stops after a fall" {
 }
 
 test "the fall that stops a run is replayed as its last step's would be" {
-  (level, before, direction, steps) = each(
-    (4, "llkkkll", Direction.left, "h"),
-    (4, "llkkkhlllh", :right, "lll"),
-    (2, "llK", :up, "kk"),
+  (number, before, direction, steps) = each(
+    (5, "llkkkll", Direction.left, "h"),
+    (5, "llkkkhlllh", :right, "lll"),
+    (3, "llK", :up, "kk"),
   )
-  var ran = launched(level), walked = launched(level), session = ui.Session.new((80, 24))
+  var ran = launched(number), walked = launched(number), session = ui.Session.new((80, 24))
   _ = press(edit ran, before)
   ran.fly(current => current.run(direction))
   session.send_keys("{before}{steps}")
@@ -971,7 +969,7 @@ test "undo takes back a whole run, and nothing before it" {
   }
 
   // A run that's refused leaves nothing to undo.
-  expect screen_after(0, "lKu") == screen_after(0, "")
+  expect screen_after(1, "lKu") == screen_after(1, "")
 }
 
 test "a win with runs sets records, which are replayed a turn at a time" {
@@ -992,8 +990,8 @@ test "a run key only answers the question of which cargo" {
   var app = App.new()
   screen = press(edit app, "5llkkklls{each("L", shifted_arrow(:right))}")
   expect shows(screen, turn: 8, score: (0, 8)) and screen.contains("Spare straps 0/1")
-  expect app.flight().hold.bodies[3].is_strapped and screen == screen_after(4, "llkkkllsl")
-  expect screen_after(4, "llkkkllsH") == screen_after(4, "llkkkllsh")
+  expect app.flight().hold.bodies[3].is_strapped and screen == screen_after(5, "llkkkllsl")
+  expect screen_after(5, "llkkkllsH") == screen_after(5, "llkkkllsh")
 }
 
 test "a run key does nothing in the menu or on the rules page" {
@@ -1006,7 +1004,7 @@ test "a run key does nothing in the menu or on the rules page" {
 }
 
 test "a flight lists all of its keys, with those for running" {
-  expect screen_after(0, "").lines()[22..].map(line => line.trim()) == [
+  expect screen_after(1, "").lines()[22..].map(line => line.trim()) == [
     "←↓↑→ walk, push  Shift+←↓↑→/HJKL run  s strap  Space wait  f wait for maneuver",
     "Tab look ahead  u undo  r restart  i hint  m menu  ? rules  q quit",
   ]
@@ -1027,12 +1025,12 @@ fn expect_notice_hides_nothing(app: App, size: (Int, Int) = (80, 24)) {
 }
 
 test "after any keys, the screen tells of a failed save, and hides nothing to do so" (
-  level: u8,
+  number: FlightNumber,
   turns: u8,
   choices: List<u8>,
 ) {
   set_time_limit(120s)
-  var app = part_way(level, turns)
+  var app = part_way(number, turns)
   keys = "hjklHJKLs.ffu\t\tirm?d \x1b"
   for choice in choices {
     var session = ui.Session.new((80, 24))
@@ -1043,10 +1041,10 @@ test "after any keys, the screen tells of a failed save, and hides nothing to do
 }
 
 test "so does each preview, on every turn of every flight" {
-  level = each(0..levels.all.size)
-  schedule = levels.all[level].plan
-  var app = launched(level)
-  for symbol in solutions.by_level[level].pad_end(schedule.docking_turn + 1, '.').chars {
+  number = each(every_flight)
+  schedule = level_of(number).plan
+  var app = launched(number)
+  for symbol in solution(number).pad_end(schedule.docking_turn + 1, '.').chars {
     expect_notice_hides_nothing(app)
     for _ in schedule.legs.filter(leg => leg.maneuver is not :coast) {
       _ = press(edit app, "\t")
@@ -1058,7 +1056,7 @@ test "so does each preview, on every turn of every flight" {
 }
 
 test "so does every other screen" {
-  var app = launched(1)
+  var app = launched(2)
   _ = press(edit app, each("?", "? ", "md", "{two_records}mv"))
   expect_notice_hides_nothing(app, size: each((80, 24), (120, 40), (60, 20)))
 }
@@ -1070,14 +1068,14 @@ test "whatever is on the screen when records arrive, it then says nothing false 
   set_time_limit(120s)
 
   // This is (35, 11), and what arrives is (35, 9), or a different win of (35, 11).
-  var app = launched(0)
+  var app = launched(1)
   _ = press(edit app, if has_won { "L.kLJhhkjfffm" } else { "m" })
   app.note_failed_save()
   keys = "dvdv\x1bjk "
   for choice in choices { _ = press(edit app, "{Char(keys[choice % keys.size])}") }
 
   var stored = Logbook.new()
-  _ = stored.records.enter(solutions.played(0, each(">>>.^>>v<<........", "<>>>>^>>v<<.......")))
+  _ = stored.records.enter(solutions.played(1, each(">>>.^>>v<<........", "<>>>>^>>v<<.......")))
   app.catch_up(stored, Clock.now())
   screen = press(edit app, "")
   expect not screen.contains("Flight 1 has no") and not screen.contains("It set both")

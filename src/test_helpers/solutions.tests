@@ -1,19 +1,26 @@
-// A way to win each flight, which follows its hint.
+// The flights as tests know them, and a way to win each, which follows its hint.
 import ../attempt { Attempt }
 import ../flight { Action }
-import ../levels
+import ../levels { Level }
+
+// Tests count flights from 1, as the menu does. Only what's called a `level_index` counts from 0.
+pub type FlightNumber = Int where 1 <= it <= levels.all.size
+
+pub const every_flight = List.filled_by(levels.all.size, index => FlightNumber(index + 1))
+
+pub fn level_of(number: FlightNumber) -> Level { levels.all[number - 1] }
 
 // Each symbol is a turn. The deckhand waits from the last until the ship docks.
-pub const by_level: [Str] = [
-  ">>>.^>>v<<",
-  "<^^^^Rvvv...<<<<<<v>>",
-  ">>^^^^^^<<<<vvv",
-  "<<^^L>>>>>>>v>^^<v<<<",
-  ">>^^^<L>>>>...>>vvvv<<",
-  ">^^<L.....L>>^^U<",
-  "...^^<<>>>v>>>Rv",
-  ">^^^^>R<vvv<<L>>^.......>>>>v>^^<^<L^L^<<<v",
-]
+pub table solution(number: FlightNumber) -> Str {
+  1 => ">>>.^>>v<<"
+  2 => "<^^^^Rvvv...<<<<<<v>>"
+  3 => ">>^^^^^^<<<<vvv"
+  4 => "<<^^L>>>>>>>v>^^<v<<<"
+  5 => ">>^^^<L>>>>...>>vvvv<<"
+  6 => ">^^<L.....L>>^^U<"
+  7 => "...^^<<>>>v>>>Rv"
+  8 => ">^^^^>R<vvv<<L>>^.......>>>>v>^^<^<L^L^<<<v"
+}
 
 pub table action_of(symbol: Char) -> Action {
   '<'  => :walk(:left)
@@ -28,8 +35,8 @@ pub table action_of(symbol: Char) -> Action {
 }
 
 // Plays just these turns.
-pub fn played(level_index: levels.Index, script: Str) -> Attempt {
-  var attempt = Attempt.new(level_index)
+pub fn played(number: FlightNumber, script: Str) -> Attempt {
+  var attempt = Attempt.new(number - 1)
   for symbol in script.chars {
     _ = attempt.act(action_of(symbol)) catch refusal { panic("{script} is refused: {refusal}") }
   }
