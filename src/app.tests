@@ -2,7 +2,8 @@ import ./flight { Action, Flight }
 import ./grid { Direction }
 import ./logbook_file
 import ./test_helpers/maps { steps_of_run, waited_until }
-import ./test_helpers/solutions { action_of, played }
+import ./test_helpers/solutions { attempt_of }
+import /test/wins { Win }
 
 type Command =
   | play(Action)
@@ -92,21 +93,14 @@ fn after_action(take current: Flight, action: Action) -> Flight? {
   current
 }
 
-// Wins of flights 1 and 2, which tie and beat each other in every way.
-table Win | level_index: levels.Index | script: Str                   | damage: Int | moves: Int {
-  best    | 0                         | ">>>.^>>v<<........"          | 35          | 9
-  tied    | 0                         | ".>>>^>>v<<........"          | 35          | 9
-  longer  | 0                         | "<>>>>^>>v<<......."          | 35          | 11
-  gentle  | 1                         | "<^^^^Rvvv...<<<<<<v>>......" | 35          | 18
-  slow    | 1                         | "><.<^^^^Rvvv<<<<<<v>>......" | 35          | 20
-  quick   | 1                         | ".....<^^^^R<.^<<<<<v>>....." | 39          | 16
-}
+// The wins of flights 1 and 2 tie and beat each other in every way.
+type Rival = Win where it.flight <= 2
 
 // The logbook is locked, but for these last two.
-type Happening = i_win(Win) | i_restart | i_undo | another_saves(Win) | only_read | saved
+type Happening = i_win(Rival) | i_restart | i_undo | another_saves(Rival) | only_read | saved
 
 fn records_against(win: Win, rivals: [Win]) -> List<Measure> {
-  others = rivals.filter(other => other.level_index == win.level_index)
+  others = rivals.filter(other => other.flight == win.flight)
   Measure.all.filter(measure => others.all(other => match measure {
     :damage => (win.damage, win.moves) < (other.damage, other.moves)
     :moves => (win.moves, win.damage) < (other.moves, other.damage)
@@ -134,9 +128,9 @@ test "each win's verdict names just the records that it set, however the saves a
   for happening in happenings[..] + [Happening.saved] {
     match happening {
       :i_win(win) => {
-        app.choose(win.level_index)
+        app.choose(win.flight - 1)
         app.fly(current => current.restart())
-        app.fly(current => for symbol in win.script.chars { current.play(action_of(symbol)) })
+        app.fly(current => for action in attempt_of(win).actions { current.play(action) })
         app.note_failed_save()
         mine.push((win, records_against(win, known)))
         known.push(win)
@@ -144,7 +138,7 @@ test "each win's verdict names just the records that it set, however the saves a
       :i_restart => app.fly(current => current.restart())
       :i_undo => if app.place().flight().turn == 0 { app.fly(current => current.undo()) }
       :another_saves(win) => {
-        _ = stored.records.enter(played(win.level_index + 1, win.script))
+        _ = stored.records.enter(attempt_of(win))
         in_logbook.push(win)
       }
       :only_read | :saved => {
@@ -167,7 +161,7 @@ test "each win's verdict names just the records that it set, however the saves a
 
   next_sitting = App.new(logbook_file.decode(logbook_file.encode(stored).bytes).book)
   for level_index in 0..2 {
-    verdicts = mine.filter(((win, _)) => win.level_index == level_index).map(each => each.1)
+    verdicts = mine.filter(((win, _)) => win.flight == level_index + 1).map(each => each.1)
     turns = levels.all[level_index].plan.docking_turn
     expect verdicts_in_reach(app.places[level_index], verdicts.size * (turns + 1)) == verdicts
     expect next_sitting.places[level_index].position == app.places[level_index].position

@@ -1,12 +1,12 @@
+import ./attempt { Attempt }
 import ./score { Score }
-import ./test_helpers/solutions { played }
+import ./test_helpers/solutions { attempt_of, played }
 
 fn at(seconds: Int) -> Moment { Moment.from_seconds(seconds) }
 
-// Flight 2 was played to the end of this script, at this time.
-fn logged(script: Str, seconds: Int) -> Logbook {
+// This attempt at flight 2 was played at this time.
+fn logged(attempt: Attempt, seconds: Int) -> Logbook {
   var book = Logbook.new()
-  attempt = played(2, script)
   _ = book.records.enter(attempt)
   book.put_place(Dated { value: Position { attempt }, at: at(seconds) })
   book.last_flight = Dated { value: 1, at: at(seconds) }
@@ -19,8 +19,8 @@ fn saved(take book: Logbook) -> Logbook {
 }
 
 test "the better records and the later place survive, whichever game saves first" {
-  early = logged("<^^^^Rvvv...<<<<<<v>>......", 1)
-  late = logged(".....<^^^^R<.^<<<<<v>>.....", 2)
+  early = logged(attempt_of(:gentle_2), 1)
+  late = logged(attempt_of(:quick_2), 2)
   (first, second) = each((early, late), (late, early))
   merged = saved(second.merged_into(saved(first), now: at(3)))
   expect merged.records.get(1, :damage)?.score() == Score { damage: 35, moves: 18 }
@@ -29,24 +29,25 @@ test "the better records and the later place survive, whichever game saves first
 }
 
 test "a full tie keeps the record that was saved" {
-  stored = saved(logged("<^^^^Rvvv...<<<<<<v>>......", 1))
-  tied = logged(".<^^^^Rvvv..<<<<<<v>>......", 2)
+  stored = saved(logged(attempt_of(:gentle_2), 1))
+  tied = logged(attempt_of(:tied_2), 2)
   expect tied.records.get(1, :moves)?.score() == stored.records.get(1, :moves)?.score()
   expect tied.merged_into(stored, now: at(3)).records == stored.records
 }
 
 test "a place that's dated in the future gives way to new play" {
-  mine = logged("<", 1)
-  expect mine.merged_into(saved(logged("<^", 1000)), now: at(2)) == mine
+  mine = logged(played(2, "<"), 1)
+  expect mine.merged_into(saved(logged(played(2, "<^"), 1000)), now: at(2)) == mine
 }
 
 test "what a game has saved before replaces nothing, but makes up for a loss" {
-  (mine, theirs) = (saved(logged("<", 2)), saved(logged("<^", each(1, 3, 1000))))
+  (mine, theirs) =
+    (saved(logged(played(2, "<"), 2)), saved(logged(played(2, "<^"), each(1, 3, 1000))))
   expect mine.merged_into(theirs, now: at(4)) == theirs
   expect mine.merged_into(Logbook.new(), now: at(4)) == mine
 }
 
 test "there's news until it's saved" {
-  expect logged("<", 1).has_news() and not saved(logged("<", 1)).has_news()
+  expect logged(played(2, "<"), 1).has_news() and not saved(logged(played(2, "<"), 1)).has_news()
   expect not Logbook.new().has_news()
 }

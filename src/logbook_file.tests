@@ -1,12 +1,12 @@
-import ./test_helpers/solutions { played }
+import ./test_helpers/solutions { attempt_of, played }
 
 const moment = Moment.from_ms(1_800_000_000_123) + 456us
 
 // Flight 2 has two different records, and flight 1 is under way.
 fn sample() -> Logbook {
   var book = Logbook.new()
-  _ = book.records.enter(played(2, "<^^^^Rvvv...<<<<<<v>>......"))
-  fastest = played(2, ".....<^^^^R<.^<<<<<v>>.....")
+  _ = book.records.enter(attempt_of(:gentle_2))
+  fastest = attempt_of(:quick_2)
   records_set = book.records.enter(fastest)
   book.put_place(Dated { value: Position { attempt: played(1, ">>>.^") }, at: moment })
   book.put_place(Dated { value: Position { attempt: fastest, records_set }, at: moment + 1s })
@@ -138,10 +138,7 @@ test "what the rules couldn't have produced is damage, even with the right check
     place_entry(0, waits(16), records_set: `"moves"`),
     place_entry(each(-1, 8), ""),
     json.encode(Entry.win(Win { level_index: 0, actions: List.filled(each(0, 16), Action.wait) })),
-    json.encode(Entry.win(Win {
-      level_index: 1,
-      actions: played(1, ">>>.^>>v<<........").actions,
-    })),
+    json.encode(Entry.win(Win { level_index: 1, actions: attempt_of(:best_1).actions })),
   )
   expect decode(file_with(entry)) == Reading { book: Logbook.new(), is_damaged: true }
 }

@@ -1,5 +1,5 @@
 import ./score { Score }
-import ./test_helpers/solutions { played }
+import ./test_helpers/solutions { attempt_of, played }
 
 fn scores(records: Records, level_index: levels.Index) -> List<Score> {
   Measure.all.filter_map(measure => records.get(level_index, measure)?.score())
@@ -13,18 +13,18 @@ test "only a win sets a record" {
 
 test "a tie goes by the other measure, and a full tie keeps the old record" {
   var records = Records.new()
-  expect records.enter(played(1, "<>>>>^>>v<<.......")) == [:damage, :moves]
+  expect records.enter(attempt_of(:slow_1)) == [:damage, :moves]
 
-  first = played(1, ">>>.^>>v<<........")
+  first = attempt_of(:best_1)
   expect records.enter(first) == [:damage, :moves]
-  expect records.enter(played(1, ".>>>^>>v<<........")).is_empty()
+  expect records.enter(attempt_of(:tied_1)).is_empty()
   expect records.get(0, each(Measure.all)) == first
 }
 
 test "each flight has two records of its own" {
   var records = Records.new()
-  expect records.enter(played(2, "<^^^^Rvvv...<<<<<<v>>......")) == [:damage, :moves]
-  expect records.enter(played(2, ".....<^^^^R<.^<<<<<v>>.....")) == [:moves]
+  expect records.enter(attempt_of(:gentle_2)) == [:damage, :moves]
+  expect records.enter(attempt_of(:quick_2)) == [:moves]
   expect scores(records, 1) == [Score { damage: 35, moves: 18 }, Score { damage: 39, moves: 16 }]
   expect scores(records, 0).is_empty()
 }

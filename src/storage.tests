@@ -8,6 +8,7 @@ import server/scenarios {
 }
 import ./main
 import ./test_helpers/frames { menu_row, shows }
+import /test/wins { Win, winning }
 
 const logbook_path = "/state/shipflip/logbook"
 
@@ -74,8 +75,6 @@ test "each flight keeps its place, however the game ends" with scenarios {
   })
 }
 
-const first_win = "1lll.klljhhfff"
-
 test "a game comes back to the screen that it left" with scenarios {
   on_machine(() => {
     (number, keys) = each((1, "lll.klljhhfff"), (1, "fff"), (6, "lkkhsf"), (2, "hkr"))
@@ -116,7 +115,7 @@ test "after quitting, a run is undone a turn at a time, until there's a new one"
 test "a record is saved by the time its verdict shows" with scenarios {
   on_machine(() => {
     first = new_game()
-    first.type_text(first_win)
+    first.type_text(winning(:best_1))
     while not first.terminal_output().contains("Delivered") { wait(1ms) }
     first.signal(:kill)
     expect menu_row(screen(new_game()), 1) == "▶ 1. First Flip 35 (par 35) ★ 9 (par 9) ★"
@@ -125,7 +124,7 @@ test "a record is saved by the time its verdict shows" with scenarios {
 
 test "watching a record leaves the logbook as it was" with scenarios {
   on_machine(() => {
-    quit_after(new_game(), "{first_win}\rhk")
+    quit_after(new_game(), "{winning(:best_1)}\rhk")
     before = read_file(logbook_path)
     game = new_game()
     expect shows(press(game, "kd{" ".repeat(18)}"), turn: 18, score: (35, 9))
@@ -142,14 +141,10 @@ test "the logbook is under XDG_STATE_HOME, or else the home folder, and that's a
     ("OTHER=", "/home/ann/.local/state/shipflip/logbook"),
   )
   scenarios.run(main.main, autostart: false, settings: [setting, "HOME=/home/ann"], () => {
-    quit_after(new_game(), first_win)
+    quit_after(new_game(), winning(:best_1))
     expect main_host().edit_disk(disk => disk.files.keys()) == [path]
   })
 }
-
-// These win flight 2 with (35, 18) and with (39, 16).
-const gentle_win = "2hkkkksjjj...hhhhhhjllfff"
-const quick_win = "2.....hkkkksh.khhhhhjllff"
 
 const both_records = "▶ 2. One Strap Short 35 (par 35) ★ 16 (par 16) ★"
 
@@ -157,8 +152,8 @@ test "with two games, the better records and the last place survive, whichever q
     with scenarios {
   on_machine(() => {
     (one, other) = (new_game(), new_game())
-    expect press(one, gentle_win).contains("It set both records.")
-    won = press(other, quick_win)
+    expect press(one, winning(:gentle_2)).contains("It set both records.")
+    won = press(other, winning(:quick_2))
     expect won.contains("It set a new moves record.")
 
     (first, second) = each((one, other), (other, one))
@@ -174,8 +169,8 @@ test "with two games, the better records and the last place survive, whichever q
 test "a win that only ties another game's sets no record" with scenarios {
   on_machine(() => {
     (one, other) = (new_game(), new_game())
-    _ = press(one, gentle_win)
-    expect press(other, gentle_win).contains("It set no record.")
+    _ = press(one, winning(:gentle_2))
+    expect press(other, winning(:gentle_2)).contains("It set no record.")
   })
 }
 
@@ -210,7 +205,10 @@ test "a game that only looks at a flight leaves another's place alone, and keeps
 test "two games that save at the same time lose nothing" with scenarios {
   on_machine(() => {
     (one, other) = (new_game(), new_game())
-    _ = (press(one, gentle_win.trim_suffix("f")), press(other, quick_win.trim_suffix("f")))
+    _ = (
+      press(one, winning(:gentle_2).trim_suffix("f")),
+      press(other, winning(:quick_2).trim_suffix("f")),
+    )
     simulate(only: [], () => {
       one.type_text("fq")
       other.type_text("fq")
@@ -225,12 +223,12 @@ const two_stars = "▶ 1. First Flip 35 (par 35) ★ 9 (par 9) ★"
 
 test "a damaged logbook is set aside, and the menu says so once" with scenarios {
   on_machine(() => {
-    quit_after(new_game(), first_win)
+    quit_after(new_game(), winning(:best_1))
     write_file(logbook_path, "junk")
 
     game = new_game()
     expect screen(game).contains("The logbook was damaged.") and screen(game).contains(" 0 of 16")
-    quit_after(game, first_win)
+    quit_after(game, winning(:best_1))
 
     menu = screen(new_game())
     expect menu_row(menu, 1) == two_stars and not menu.contains("logbook")
@@ -240,7 +238,7 @@ test "a damaged logbook is set aside, and the menu says so once" with scenarios 
 
 test "what's sound is kept, and new damage doesn't replace what was set aside" with scenarios {
   on_machine(() => {
-    quit_after(new_game(), "2hkm{first_win}")
+    quit_after(new_game(), "2hkm{winning(:best_1)}")
     damaged =
       (read_file(logbook_path) else panic("it wasn't saved")).replace(`"up"}],`, `"down"}],`)
     write_file(logbook_path, damaged)
@@ -257,7 +255,7 @@ test "what's sound is kept, and new damage doesn't replace what was set aside" w
 test "a running game restores a logbook that's damaged or removed" with scenarios {
   on_machine(() => {
     game = new_game()
-    _ = press(game, first_win)
+    _ = press(game, winning(:best_1))
     is_removed = each(true, false)
     if is_removed { remove_file(logbook_path) } else { write_file(logbook_path, "junk") }
     _ = press(game, "\rh")
@@ -278,7 +276,7 @@ test "with nowhere to save, I can still play, and the verdict and the menu say s
       game = new_game()
       expect screen(game).contains("The logbook isn't being saved.")
 
-      won = press(game, first_win)
+      won = press(game, winning(:best_1))
       expect won.contains("It set both records.") and won.contains("The logbook isn't being saved.")
 
       menu = press(game, "m")
@@ -293,7 +291,7 @@ test "once there's room on the disk, everything is saved and the notice goes" wi
   on_machine(() => {
     game = new_game()
     set_disk_fault(:full)
-    expect press(game, first_win).contains("isn't being saved")
+    expect press(game, winning(:best_1)).contains("isn't being saved")
     set_disk_fault(:ok)
     expect not press(game, "").contains("isn't being saved")
     game.signal(:kill)
@@ -303,7 +301,7 @@ test "once there's room on the disk, everything is saved and the notice goes" wi
 
 test "damage that can't be set aside is left alone, and all the notices fit" with scenarios {
   on_machine(() => {
-    quit_after(new_game(), first_win)
+    quit_after(new_game(), winning(:best_1))
     damaged = "junk\n{read_file(logbook_path) else panic("it wasn't saved")}"
     write_file(logbook_path, damaged)
     main_host().edit_disk(disk => disk.denied = ["/state/shipflip/damaged-1"])
@@ -313,17 +311,17 @@ test "damage that can't be set aside is left alone, and all the notices fit" wit
     expect menu.contains("was damaged") and menu.contains("isn't being saved")
     expect menu.contains("no damage record") and menu.contains("q quit") and not menu.contains("…")
     expect menu.contains(" 2 of 16 stars")
-    quit_after(game, gentle_win)
+    quit_after(game, winning(:gentle_2))
     expect read_file(logbook_path) == damaged
   })
 }
 
 test "a logbook that can't be read isn't written over" with scenarios {
   on_machine(() => {
-    quit_after(new_game(), first_win)
+    quit_after(new_game(), winning(:best_1))
     main_host().edit_disk(disk => disk.denied = [logbook_path])
     game = new_game()
-    expect press(game, gentle_win).contains("isn't being saved")
+    expect press(game, winning(:gentle_2)).contains("isn't being saved")
 
     main_host().edit_disk(disk => disk.denied = [])
     expect press(game, "m").contains(" 3 of 16 stars")
@@ -332,7 +330,7 @@ test "a logbook that can't be read isn't written over" with scenarios {
 
 test "a game that's stuck with the lock doesn't stop this one" with scenarios {
   on_machine(() => {
-    quit_after(new_game(), first_win)
+    quit_after(new_game(), winning(:best_1))
     _lock = hold_lock()
     game = new_game()
     expect screen(game).contains("isn't being saved") and screen(game).contains(" 2 of 16 stars")
@@ -343,7 +341,7 @@ test "a game that's stuck with the lock doesn't stop this one" with scenarios {
 
 test "whatever fails, a saved record gives way only to a better one" with scenarios {
   on_machine(() => {
-    quit_after(new_game(), gentle_win)
+    quit_after(new_game(), winning(:gentle_2))
     is_damaged = each(false, true)
     if is_damaged {
       write_file(logbook_path, "junk\n{read_file(logbook_path) else ""}")
@@ -351,9 +349,9 @@ test "whatever fails, a saved record gives way only to a better one" with scenar
 
     // The first is worse by both measures, and the second has fewer moves.
     simulate(() => {
-      games = ["2rlh.hkkkksjjjhhhhhhjllfff", "2r{quick_win[1..]}"].map(keys => {
+      games = [Win.slow_2, :quick_2].map(win => {
         game = start_command("", has_terminal: true)
-        game.type_text("{keys}q")
+        game.type_text("2r{win.keys}q")
         game
       })
 
@@ -374,7 +372,7 @@ test "whatever fails, a saved record gives way only to a better one" with scenar
 test "whatever fails, a record whose verdict didn't warn me is kept" with scenarios {
   on_machine(() => {
     game = new_game()
-    _ = press(game, first_win.trim_suffix("f"))
+    _ = press(game, winning(:best_1).trim_suffix("f"))
     simulate(() => {
       game.type_text("f")
       _ = becomes_true(1m, () => game.terminal_output().contains("Delivered"))
@@ -391,7 +389,7 @@ test "whatever fails, a record whose verdict didn't warn me is kept" with scenar
 test "a signal in the middle of a save loses nothing" with scenarios {
   on_machine(() => {
     game = new_game()
-    _ = press(game, first_win.trim_suffix("f"))
+    _ = press(game, winning(:best_1).trim_suffix("f"))
     game.type_text("f")
     wait(2ms * each(2..12))
     game.signal(:term)
@@ -403,7 +401,7 @@ test "a signal in the middle of a save loses nothing" with scenarios {
 fn saved_logbook() -> Text { read_file(logbook_path) else panic("it wasn't saved") }
 
 // These set both records of flight 1, and leave flight 5 on turn 7.
-const win_and_run = "1L.kLJhhfffm5L"
+const win_and_run = "{winning(:best_1)}m5L"
 
 fn has_win_and_run(menu: Str) -> Bool {
   menu_row(menu, 1) == "1. First Flip 35 (par 35) ★ 9 (par 9) ★"
@@ -653,14 +651,10 @@ fn beaten_while_locked(saved_keys: Str, locked_keys: Str) -> HostProcess {
   other
 }
 
-// These win flight 1 with (35, 9) and with (35, 11).
-const best_win = "1L.kLJhhfff"
-const longer_win = "1L.kLJhhkjfff"
-
 test "a win that was beaten while the logbook was locked turns out to set no record"
     with scenarios {
   on_machine(() => {
-    game = beaten_while_locked(best_win, longer_win)
+    game = beaten_while_locked(winning(:best_1), winning(:as_slow_1))
     expect becomes_true(1s, () => screen(game).contains("It set no record."))
     quit_after(game, "")
     expect press(new_game(), "1").contains("It set no record.")
@@ -669,7 +663,7 @@ test "a win that was beaten while the logbook was locked turns out to set no rec
 
 test "that's its verdict when I undo back to it, too" with scenarios {
   on_machine(() => {
-    game = beaten_while_locked(best_win, "{longer_win}rm5")
+    game = beaten_while_locked(winning(:best_1), "{winning(:as_slow_1)}rm5")
     wait(1s)
     expect press(game, "m1u").contains("It set no record.")
   })
@@ -678,7 +672,7 @@ test "that's its verdict when I undo back to it, too" with scenarios {
 test "a win that was made while the logbook was locked keeps the record that it did set"
     with scenarios {
   on_machine(() => {
-    game = beaten_while_locked(gentle_win, quick_win)
+    game = beaten_while_locked(winning(:gentle_2), winning(:quick_2))
     expect becomes_true(1s, () => screen(game).contains("It set a new moves record."))
     expect menu_row(press(game, "m"), 2) == both_records
   })
@@ -686,7 +680,7 @@ test "a win that was made while the logbook was locked keeps the record that it 
 
 test "the menu stops saying that there's no record once it has arrived" with scenarios {
   on_machine(() => {
-    game = beaten_while_locked(best_win, "1md")
+    game = beaten_while_locked(winning(:best_1), "1md")
     menu = press(game, "")
     expect menu_row(menu, 1) == two_stars and not menu.contains("no damage record")
   })
@@ -694,7 +688,7 @@ test "the menu stops saying that there's no record once it has arrived" with sce
 
 test "a replay stops passing for my record once a better one has arrived" with scenarios {
   on_machine(() => {
-    game = beaten_while_locked(best_win, "{longer_win}mv")
+    game = beaten_while_locked(winning(:best_1), "{winning(:as_slow_1)}mv")
     expect press(game, "").contains("Replay of a win that's no longer your moves record")
   })
 }

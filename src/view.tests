@@ -8,7 +8,8 @@ import ./plan { Leg, Maneuver, Plan }
 import ./sprites
 import ./test_helpers/frames { menu_row, shows, text_in_style }
 import ./test_helpers/maps { waited_until }
-import ./test_helpers/solutions { FlightNumber, every_flight, level_of, solution }
+import ./test_helpers/solutions { FlightNumber, attempt_of, every_flight, level_of, solution }
+import /test/wins { Win, par_wins, winning }
 
 fn App.flight(self) -> read Flight { @place().flight() }
 
@@ -730,7 +731,7 @@ test "the score is held back while things fall" {
 }
 
 test "when waiting would deliver, the panel gives the damage that it would dock with" {
-  screen = screen_after(1, "lll.klljhh")
+  screen = screen_after(1, Win.best_1.keys.trim_suffix("fff"))
   expect shows(screen, turn: 10, score: (0, 9))
   expect screen.contains("▌delivered on turn 18\n") and screen.contains("▌with damage 35\n")
   expect not screen_after(1, "").contains("with damage")
@@ -739,7 +740,7 @@ test "when waiting would deliver, the panel gives the damage that it would dock 
 test "each flight is as it was left, even if it has ended" {
   keys = each("hkkkks", "hk\t", "ff", "hkr")
   expect screen_after(2, "{keys}m1llllfm2") == screen_after(2, keys)
-  expect screen_after(2, "{keys}m1lll.klljhhfff\r") == screen_after(2, keys)
+  expect screen_after(2, "{keys}m{winning(:best_1)}\r") == screen_after(2, keys)
 }
 
 test "each flight has its own undo" {
@@ -749,18 +750,18 @@ test "each flight has its own undo" {
 
 test "a win's verdict has its score, the pars and the records that it set" {
   var app = launched(1)
-  expect message_lines(press(edit app, "hllllklljhhfff")) == [
+  expect message_lines(press(edit app, Win.slow_1.keys)) == [
     "Delivered, and the eggs made it! Damage 35 (par 35), moves 11 (par 9).",
     "It set both records. Press Enter for the next flight.",
   ]
-  expect message_in(press(edit app, "rlll.klljhhfff"))
+  expect message_in(press(edit app, "r{Win.best_1.keys}"))
     .contains("moves 9 (par 9). It set both records.")
-  expect message_in(press(edit app, "rhllllklljhhfff"))
+  expect message_in(press(edit app, "r{Win.slow_1.keys}"))
     .contains("moves 11 (par 9). It set no record.")
 }
 
-// Wins flight 2 with (35, 18), and then with (39, 16).
-const two_records = "hkkkksjjj...hhhhhhjllfffr.....hkkkksh.khhhhhjllff"
+// Sets flight 2's damage record, and then a different moves record.
+const two_records = "{Win.gentle_2.keys}r{Win.quick_2.keys}"
 
 test "a win can set just one record" {
   expect message_in(screen_after(2, two_records))
@@ -768,7 +769,7 @@ test "a win can set just one record" {
 }
 
 test "undo comes back to a win with its verdict, but the same win again sets nothing" {
-  won = "lll.klljhhfff"
+  won = Win.best_1.keys
   expect screen_after(1, "{won}ru") == screen_after(1, won)
   expect screen_after(1, "{won}uf").contains("It set no record.")
 }
@@ -779,11 +780,11 @@ test "the menu has each flight's records, pars and stars, which undo and restart
   expect menu_row(empty, 1) == "▶ 1. First Flip – (par 35) – (par 9)"
   expect empty.contains(" 0 of 16 stars") and not empty.contains("★")
 
-  one_star = press(edit app, "1hllllklljhhfffm")
+  one_star = press(edit app, "{winning(:slow_1)}m")
   expect menu_row(one_star, 1) == "▶ 1. First Flip 35 (par 35) ★ 11 (par 9)"
   expect one_star.contains(" 1 of 16 stars")
 
-  two_stars = press(edit app, "1rlll.klljhhfffurm")
+  two_stars = press(edit app, "1r{Win.best_1.keys}urm")
   expect menu_row(two_stars, 1) == "▶ 1. First Flip 35 (par 35) ★ 9 (par 9) ★"
   expect two_stars.contains(" 2 of 16 stars")
 }
@@ -794,30 +795,12 @@ test "the menu gives the turn of a flight that's under way" {
   expect menu_row(screen, 2) == "2. One Strap Short 35 (par 35) ★ 16 (par 16) ★ under way, turn 1"
 }
 
-// For each flight, a win that meets its par for damage, and one that meets its par for moves.
-const par_wins: [(Size, Str, (Int, Int))] = [
-  (1, "lll.klljhhfff", (35, 9)),
-  (2, "hkkkksjjj...hhhhhhjllfff", (35, 18)),
-  (2, ".....hkkkksh.khhhhhjllff", (39, 16)),
-  (3, "llkkkkkkhhhhjjjff", (33, 15)),
-  (3, ".........llkkkkhhhhjjjf", (35, 13)),
-  (4, "......hhkkhlllllllljlkksjjjf", (42, 21)),
-  (4, ".......hhkksllllllljlkkff", (55, 16)),
-  (5, "llkkkhsllll...lljjjjhhff", (48, 19)),
-  (5, ".llkkkhsllllll......hhff", (55, 15)),
-  (6, "lkkhs.....sllkkshff", (37, 12)),
-  (6, ".lkkh.s......skkklsf", (38, 11)),
-  (7, ".........kksjllllj..lffff", (45, 10)),
-  (7, "..........kksjllll..lffff", (46, 9)),
-  (8, ".......khskllkklsh.....jjlllljlkkhk.hsksk...hf", (96, 29)),
-  (8, ".......khskllkklsh....lsksjhjjlllljl..kkfff", (103, 27)),
-]
-
 test "every par can be met, and the verdicts and the menu fit" {
   var app = App.new()
-  for (number, keys, (damage, moves)) in par_wins {
-    screen = press(edit app, "{number}r{keys}")
-    expect screen.contains("Damage {damage} (par") and screen.contains(", moves {moves} (par")
+  for win in par_wins {
+    screen = press(edit app, "{win.flight}r{win.keys}")
+    expect screen.contains("Damage {win.damage} (par")
+      and screen.contains(", moves {win.moves} (par")
     expect not screen.contains("…") and not screen.contains("no record")
     _ = press(edit app, "rfm")
   }
@@ -878,12 +861,13 @@ test "the menu says that there's no record to watch, until I move on" {
 }
 
 test "watching any record ends with its score, and changes nothing" {
-  (number, keys, score) = par_wins[each(0..par_wins.size)]
-  var app = launched(number)
-  menu = press(edit app, "{keys}m1m{"j".repeat(number - 1)}")
+  win = each(par_wins)
+  var app = launched(win.flight)
+  menu = press(edit app, "{win.keys}m1m{"j".repeat(win.flight - 1)}")
   before = copy app
-  docking_turn = level_of(number).plan.docking_turn
-  expect shows(press(edit app, "{each("d", "v")}{" ".repeat(docking_turn)}"), docking_turn, score)
+  docking_turn = level_of(win.flight).plan.docking_turn
+  end = press(edit app, "{each("d", "v")}{" ".repeat(docking_turn)}")
+  expect shows(end, docking_turn, score: (win.damage, win.moves))
   expect press(edit app, "\x1b") == menu and app == before
 }
 
@@ -974,7 +958,7 @@ test "undo takes back a whole run, and nothing before it" {
 
 test "a win with runs sets records, which are replayed a turn at a time" {
   var app = App.new()
-  won = press(edit app, "1L.kLJhhfff")
+  won = press(edit app, winning(:best_1))
   expect shows(won, turn: 18, score: (35, 9)) and won.contains("It set both records.")
   expect press(edit app, run_keys) == won
 
@@ -1067,15 +1051,15 @@ test "whatever is on the screen when records arrive, it then says nothing false 
 ) {
   set_time_limit(120s)
 
-  // This is (35, 11), and what arrives is (35, 9), or a different win of (35, 11).
+  // What arrives is a better win than this one, or a different one with the same score.
   var app = launched(1)
-  _ = press(edit app, if has_won { "L.kLJhhkjfffm" } else { "m" })
+  _ = press(edit app, if has_won { "{Win.as_slow_1.keys}m" } else { "m" })
   app.note_failed_save()
   keys = "dvdv\x1bjk "
   for choice in choices { _ = press(edit app, "{Char(keys[choice % keys.size])}") }
 
   var stored = Logbook.new()
-  _ = stored.records.enter(solutions.played(1, each(">>>.^>>v<<........", "<>>>>^>>v<<.......")))
+  _ = stored.records.enter(attempt_of(each(Win.best_1, :slow_1)))
   app.catch_up(stored, Clock.now())
   screen = press(edit app, "")
   expect not screen.contains("Flight 1 has no") and not screen.contains("It set both")

@@ -7,6 +7,7 @@ import net
 import settings
 import tasks
 import extra/tui
+import ./wins { Win, par_wins }
 
 // `screen` is a terminal emulator.
 type Game { child: exec.Child, terminal: net.ConnId, screen: tui.Pane }
@@ -54,24 +55,17 @@ fn Game.expect_end(edit self) {
 
 fn win_first_flight(edit game: Game) {
   game.press("\r", "Turn 0")
-  game.press("lll klljhhfff", "Delivered")
+  game.press(Win.best_1.keys.replace(".", " "), "Delivered")
 }
 
-// These meet both pars of every other flight, and so make the longest logbook.
-const other_wins = [
-  "2hkkkksjjj...hhhhhhjllfffr.....hkkkksh.khhhhhjllff",
-  "3llkkkkkkhhhhjjjffr.........llkkkkhhhhjjjf",
-  "4......hhkkhlllllllljlkksjjjfr.......hhkksllllllljlkkff",
-  "5llkkkhsllll...lljjjjhhffr.llkkkhsllllll......hhff",
-  "6lkkhs.....sllkkshffr.lkkh.s......skkklsf",
-  "7.........kksjllllj..lffffr..........kksjllll..lffff",
-  "8.......khskllkklsh.....jjlllljlkkhk.hsksk...hfr.......khskllkklsh....lsksjhjjlllljl..kkfff",
-]
-
+// Meeting every par makes the longest logbook.
 fn try_full_logbook() {
   var first = Game("state")
   win_first_flight(edit first)
-  for index, keys in other_wins { first.press("m{keys}m", " {4 + 2 * index} of 16 stars") }
+  for index, win in par_wins[1..] {
+    first.press("m{win.flight}r{win.keys}m", " {3 + index} of 16 stars")
+  }
+
   first.quit()
 
   var second = Game("state")

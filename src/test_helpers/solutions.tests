@@ -2,6 +2,9 @@
 import ../attempt { Attempt }
 import ../flight { Action }
 import ../levels { Level }
+import ../place { Place }
+import ../score { Score }
+import /test/wins { Win }
 
 // Tests count flights from 1, as the menu does. Only what's called a `level_index` counts from 0.
 pub type FlightNumber = Int where 1 <= it <= levels.all.size
@@ -41,5 +44,28 @@ pub fn played(number: FlightNumber, script: Str) -> Attempt {
     _ = attempt.act(action_of(symbol)) catch refusal { panic("{script} is refused: {refusal}") }
   }
 
+  attempt
+}
+
+// Plays a win's keys with no screen, which is far quicker than drawing one for each.
+pub fn attempt_of(win: Win) -> Attempt {
+  var current = Place.new(win.flight - 1)
+  for key in win.keys.chars {
+    match key {
+      'h' => current.point(:left)
+      'j' => current.point(:down)
+      'k' => current.point(:up)
+      'l' => current.point(:right)
+      'J' => current.run(:down)
+      'L' => current.run(:right)
+      's' => current.strap()
+      '.' => current.play(:wait)
+      'f' => current.fast_forward()
+      else => panic("{key} needs a case here")
+    }
+  }
+
+  attempt = current.position.attempt
+  expect attempt.is_won() and attempt.score() == Score { damage: win.damage, moves: win.moves }
   attempt
 }
