@@ -3,115 +3,105 @@ import extra/tui
 import ./flight
 import ./test_helpers/frames { is_red_style }
 import ./test_helpers/maps { drift, hold_of, hop, random_hold, waited_until }
+import ./test_helpers/pictures { Picture }
 import ./test_helpers/solutions { every_flight, played, solution }
 
-fn picture(current: Flight, forecast: Forecast? = none) -> Frame {
+fn frame_of(current: Flight, forecast: Forecast? = none) -> Frame {
   var frame = Frame.new((width, height))
   draw(edit frame, current, forecast)
   frame
 }
 
-// Returns the two rows of one cell.
-fn cell_in(frame: Frame, x: Int, y: Int) -> List<Text> {
-  text = frame.text()
-  text.lines()[1 + 2 * y..3 + 2 * y].map(line => {
-    line.char_list()[1 + 4 * x..5 + 4 * x].map(char => "{char}").join("")
-  })
+fn picture(current: Flight, forecast: Forecast? = none) -> Picture {
+  Picture.of_scene(frame_of(current, forecast))
 }
 
 test "cargo is drawn in its cell, with its tag" {
-  frame = picture(played(1, "").flight)
-  expect cell_in(frame, 7, 2) == ["▛▀▀▜", "▙A▄▟"]
-  expect cell_in(frame, 9, 6) == ["0000", "╘C═╛"]
-  expect cell_in(frame, 10, 6) == ["░░░░", "░░░░"]
+  shown = picture(played(1, "").flight)
+  expect shown.cell(7, 2) == ["▛▀▀▜", "▙A▄▟"]
+  expect shown.cell(9, 6) == ["0000", "╘C═╛"]
+  expect shown.cell(10, 6) == ["░░░░", "░░░░"]
 }
 
 test "eggs show their strap and their cracks" {
-  expect cell_in(picture(played(2, "<^^^^R").flight), 7, 2) == ["00║0", "╘B║╛"]
-  expect cell_in(picture(played(3, "......").flight), 0, 1) == ["%%00", "╘A═╛"]
+  expect picture(played(2, "<^^^^R").flight).cell(7, 2) == ["00║0", "╘B║╛"]
+  expect picture(played(3, "......").flight).cell(0, 1) == ["%%00", "╘A═╛"]
 }
 
 test "the arrows and the deckhand follow the pull" {
-  expect cell_in(picture(played(3, "").flight), 9, 0)[0] == " ↓  "
+  expect picture(played(3, "").flight).cell(9, 0)[0] == " ↓  "
 
   spinning = picture(played(3, ">>^^^^^^<").flight)
-  expect cell_in(spinning, 9, 0)[0] == " →  "
-  expect cell_in(spinning, 4, 0) == [" \\/ ", "╰()╯"]
+  expect spinning.cell(9, 0)[0] == " →  "
+  expect spinning.cell(4, 0) == [" \\/ ", "╰()╯"]
 }
 
 test "an outline shows where a crate will land, and its damage" {
   start = played(1, "").flight
-  expect cell_in(picture(start, preview.forecasts(start)[1]), 10, 2) == ["╭ A╮", "╰15╯"]
+  expect picture(start, preview.forecasts(start)[1]).cell(10, 2) == ["╭ A╮", "╰15╯"]
 }
 
 test "an outline's damage includes the blow from what lands on top" {
   start = Flight.new(hop, hold_of([".......Ce..", ".......##..", ".....@....."]))
-  expect cell_in(picture(start, preview.forecasts(start)[0]), 10, 4) == ["╭ B╮", "╰12╯"]
+  expect picture(start, preview.forecasts(start)[0]).cell(10, 4) == ["╭ B╮", "╰12╯"]
 }
 
-// Returns the style of one character, by its column and row within a cell.
-fn style_in(frame: Frame, cell: Cell, column: Size, row: Size) -> Style {
-  styles = frame.runs()[1 + 2 * cell.y + row]
-    .flat_map(run => List.filled(run.text.char_count(), run.style))
-  styles[1 + 4 * cell.x + column]
+fn is_red(shown: Picture, x: Int, y: Int) -> Bool {
+  shown.style(Cell { x, y }, 2, 0).color == palette.bad.color
 }
 
-fn is_red(frame: Frame, x: Int, y: Int) -> Bool {
-  style_in(frame, Cell { x, y }, 2, 0).color == palette.bad.color
-}
-
-fn previewed(current: Flight, turn: Size) -> Frame {
+fn previewed(current: Flight, turn: Size) -> Picture {
   picture(current, preview.forecasts(current).first_where(each => each.leg.turn == turn))
 }
 
 test "eggs that will be crushed where a crate is now are marked above it, in red" {
-  frame = previewed(played(8, "").flight, turn: 21)
-  expect cell_in(frame, 7, 2) == ["╭A2╮", "▙C▄▟"] and is_red(frame, 7, 2)
+  shown = previewed(played(8, "").flight, turn: 21)
+  expect shown.cell(7, 2) == ["╭A2╮", "▙C▄▟"] and is_red(shown, 7, 2)
 }
 
 test "eggs that are hit where they stand are marked, and still show their strap" {
-  frame = previewed(played(6, ">^^<<^<D^").flight, turn: 19)
-  expect cell_in(frame, 0, 3) == ["╭B1╮", "╘B║╛"] and is_red(frame, 0, 3)
-  expect cell_in(frame, 0, 2) == ["╭ @╮", "╰ 1╯"] and not is_red(frame, 0, 2)
+  shown = previewed(played(6, ">^^<<^<D^").flight, turn: 19)
+  expect shown.cell(0, 3) == ["╭B1╮", "╘B║╛"] and is_red(shown, 0, 3)
+  expect shown.cell(0, 2) == ["╭ @╮", "╰ 1╯"] and not is_red(shown, 0, 2)
 }
 
 test "the deckhand's head shows under a mark" {
-  frame = previewed(played(1, ">>>>^^^^").flight, turn: 13)
-  expect cell_in(frame, 9, 2) == ["A10╮", "╰()╯"] and not is_red(frame, 9, 2)
-  expect cell_in(frame, 10, 2) == ["╭ @╮", "╰11╯"] and is_red(frame, 10, 2)
+  shown = previewed(played(1, ">>>>^^^^").flight, turn: 13)
+  expect shown.cell(9, 2) == ["A10╮", "╰()╯"] and not is_red(shown, 9, 2)
+  expect shown.cell(10, 2) == ["╭ @╮", "╰11╯"] and is_red(shown, 10, 2)
 }
 
 test "a hatch shows under a mark" {
   start = played(1, "").flight
-  expect cell_in(previewed(start, turn: 13), 10, 6) == ["░░C╮", "░░1╯"]
-  expect cell_in(previewed(start, turn: 16), 10, 6) == ["░░C╮", "░15╯"]
-  expect cell_in(previewed(played(1, ">>>>").flight, turn: 16), 10, 6) == ["C15░", "╘C═╛"]
+  expect previewed(start, turn: 13).cell(10, 6) == ["░░C╮", "░░1╯"]
+  expect previewed(start, turn: 16).cell(10, 6) == ["░░C╮", "░15╯"]
+  expect previewed(played(1, ">>>>").flight, turn: 16).cell(10, 6) == ["C15░", "╘C═╛"]
 
   hatch = Cell { x: 10, y: 6 }
-  expect style_in(previewed(start, turn: 16), hatch, 0, 0) == style_in(picture(start), hatch, 0, 0)
+  expect previewed(start, turn: 16).style(hatch, 0, 0) == picture(start).style(hatch, 0, 0)
 }
 
 test "a trail leads from where a fall starts to its outline" {
   start = played(1, "").flight
   (flip, brake) = (previewed(start, turn: 13), previewed(start, turn: 16))
   for x in 8..=9 {
-    expect cell_in(flip, x, 2) == [" ↓  ", " ►► "] and cell_in(brake, x, 2) == [" ↓  ", "    "]
+    expect flip.cell(x, 2) == [" ↓  ", " ►► "] and brake.cell(x, 2) == [" ↓  ", "    "]
   }
 
-  for y in 2..=4 { expect cell_in(brake, 10, y) == [" ↓  ", " ▼▼ "] }
-  expect cell_in(brake, 10, 5) == ["╭ A╮", "╰15╯"]
+  for y in 2..=4 { expect brake.cell(10, y) == [" ↓  ", " ▼▼ "] }
+  expect brake.cell(10, 5) == ["╭ A╮", "╰15╯"]
 
   burn = previewed(played(8, "").flight, turn: 21)
-  for y in 2..=5 { expect cell_in(burn, 2, y) == [" ↓  ", " ▼▼ "] }
-  expect cell_in(burn, 2, 6) == ["╭ B╮", "╰20╯"]
+  for y in 2..=5 { expect burn.cell(2, y) == [" ↓  ", " ▼▼ "] }
+  expect burn.cell(2, 6) == ["╭ B╮", "╰20╯"]
 }
 
 test "a ladder, the pivot and a hatch all show behind a trail" {
   shaft = [".....b.....", ".....|.....", "...........", "....._.....", "...........", "@.........."]
-  frame = previewed(Flight.new(drift, hold_of(shaft)), turn: 4)
-  expect cell_in(frame, 5, 2) == ["├──┤", "├▼▼┤"]
-  expect cell_in(frame, 5, 3) == [" ◖◗ ", " ▼▼ "]
-  expect cell_in(frame, 5, 4) == ["░░░░", "░▼▼░"]
+  shown = previewed(Flight.new(drift, hold_of(shaft)), turn: 4)
+  expect shown.cell(5, 2) == ["├──┤", "├▼▼┤"]
+  expect shown.cell(5, 3) == [" ◖◗ ", " ▼▼ "]
+  expect shown.cell(5, 4) == ["░░░░", "░▼▼░"]
 }
 
 // Returns the WCAG luminance of one of the 240 fixed colors.
@@ -128,21 +118,28 @@ fn luminance(color: Color) -> F64 {
 
 test "the outline of a crate or a box is easy to read on the lighter wall, and unlike cargo" {
   start = Flight.new(hop, hold_of([".......{each("C", "b")}...", ".......#...", ".....@....."]))
-  frame = previewed(start, turn: 1)
+  shown = previewed(start, turn: 1)
   (outline, cargo) =
-    (style_in(frame, Cell { x: 10, y: 4 }, 2, 0), style_in(frame, Cell { x: 7, y: 4 }, 2, 0))
+    (shown.style(Cell { x: 10, y: 4 }, 2, 0), shown.style(Cell { x: 7, y: 4 }, 2, 0))
   expect not outline.dim and outline.background == :numbered(236)
   expect (luminance(outline.color) + 0.05) / (luminance(outline.background) + 0.05) >= 4.5
   expect cargo.bold and not outline.bold
-  expect cell_in(frame, 10, 4)[0] == "╭ A╮" and not cell_in(frame, 7, 4).join("").contains("╭")
+  expect shown.cell(10, 4)[0] == "╭ A╮" and not shown.cell(7, 4).join("").contains("╭")
 }
 
 // `plain` is the picture with no preview.
-fn expect_mark(frame: Frame, plain: Frame, current: Flight, index: Size, body: Body, damage: Int) {
+fn expect_mark(
+  shown: Picture,
+  plain: Picture,
+  current: Flight,
+  index: Size,
+  body: Body,
+  damage: Int,
+) {
   (cell, tag) = (body.cell, sprites.tag(index))
-  (drawn, under) = (cell_in(frame, cell.x, cell.y), cell_in(plain, cell.x, cell.y))
+  (drawn, under) = (shown.cell(cell.x, cell.y), plain.cell(cell.x, cell.y))
   color = if body.is_broken() { palette.bad.color } else { sprites.style_of(body.kind).color }
-  expect style_in(frame, cell, 2, 0).color == color and not style_in(frame, cell, 2, 0).dim
+  expect shown.style(cell, 2, 0).color == color and not shown.style(cell, 2, 0).dim
 
   is_on_hatch = current.hold.deck.at(cell) is :hatch
   occupant = current.hold.index_at(cell) else {
@@ -166,7 +163,7 @@ fn expect_mark(frame: Frame, plain: Frame, current: Flight, index: Size, body: B
   expect drawn[1]
     == if occupant == 0 { under.first_where(row => row.contains("()")) } else { under[1] }
   for column in 0..4 {
-    expect style_in(frame, cell, column, 1) == style_in(plain, cell, column, 1)
+    expect shown.style(cell, column, 1) == plain.style(cell, column, 1)
   }
 }
 
@@ -186,8 +183,8 @@ fn model_trails(cell: Cell, before: hold.Hold, after: hold.Hold) -> List<(Text, 
 }
 
 // The cell has one of these trails, if there are any, and is otherwise as it was.
-fn expect_trail(frame: Frame, plain: Frame, cell: Cell, trails: [(Text, Color)]) {
-  (drawn, under) = (cell_in(frame, cell.x, cell.y), cell_in(plain, cell.x, cell.y))
+fn expect_trail(shown: Picture, plain: Picture, cell: Cell, trails: [(Text, Color)]) {
+  (drawn, under) = (shown.cell(cell.x, cell.y), plain.cell(cell.x, cell.y))
   if trails.is_empty() {
     expect drawn == under
     return
@@ -195,18 +192,18 @@ fn expect_trail(frame: Frame, plain: Frame, cell: Cell, trails: [(Text, Color)])
 
   edges = under[1].char_list()
   expect drawn[0] == under[0] and trails.any(((triangles, color)) => {
-    drawn[1] == "{edges[0]}{triangles}{edges[3]}" and style_in(frame, cell, 1, 1).color == color
+    drawn[1] == "{edges[0]}{triangles}{edges[3]}" and shown.style(cell, 1, 1).color == color
   })
 }
 
 // `before` and `after` are the holds on either side of the maneuver that's previewed.
 fn expect_preview(current: Flight, forecast: Forecast, before: hold.Hold, after: hold.Hold) {
-  (plain, frame) = (picture(current), picture(current, forecast))
+  (plain, shown) = (picture(current), picture(current, forecast))
   var marked = List<Cell>()
   for index, body in after.bodies {
     damage = body.damage - before.bodies[index].damage
     if damage > 0 or body.cell != current.hold.bodies[index].cell {
-      expect_mark(frame, plain, current, index, body, damage)
+      expect_mark(shown, plain, current, index, body, damage)
       marked.push(body.cell)
     }
   }
@@ -222,7 +219,7 @@ fn expect_preview(current: Flight, forecast: Forecast, before: hold.Hold, after:
         []
       }
 
-      expect_trail(frame, plain, cell, trails)
+      expect_trail(shown, plain, cell, trails)
     }
   }
 }
@@ -283,10 +280,10 @@ test "on every turn of every flight, each cell shows what's in it, or this turn'
   number = each(every_flight)
   var current = played(number, "").flight
   for symbol in solution(number).pad_end(current.plan.docking_turn, '.').char_list() {
-    frame = picture(current)
+    shown = picture(current)
     for y in 0..grid.rows {
       for x in 0..grid.columns {
-        (cell, drawn) = (Cell { x, y }, cell_in(frame, x, y))
+        (cell, drawn) = (Cell { x, y }, shown.cell(x, y))
         match current.hold.index_at(cell) {
           some(0) => expect drawn.join("").contains("()")
           some(index) => expect drawn[1].char_list()[1] == sprites.tag(index)
@@ -301,7 +298,7 @@ test "on every turn of every flight, each cell shows what's in it, or this turn'
 }
 
 test "each hatch has its label under it" {
-  expect picture(played(8, "").flight).text().lines()[height - 1].trim_end()
+  expect frame_of(played(8, "").flight).text().lines()[height - 1].trim_end()
     == " hatch       ▝▜█▛▘  ▝▜██▛▘  ▝▜█▛▘    hatch"
 }
 
@@ -312,12 +309,15 @@ test "the back wall is lighter just where the spin pulls sideways" {
 }
 
 // Returns the picture as a terminal with these colors shows it.
-fn as_seen(current: Flight, forecast: Forecast, support: ColorSupport) -> Frame {
+fn as_seen(current: Flight, forecast: Forecast, support: ColorSupport) -> Picture {
   var display = tui.Display.new(tui.Modes { palette: support })
   var pane = tui.Pane.new(width + 1, height, 0)
-  frame = with palette.Colors = palette.Supported { colors: support } { picture(current, forecast) }
+  frame = with palette.Colors = palette.Supported { colors: support } {
+    frame_of(current, forecast)
+  }
+
   _ = pane.push(display.draw(frame).bytes)
-  pane.frame(0)
+  Picture.of_scene(pane.frame(0))
 }
 
 fn expect_just_broken_marks_stand_out(current: Flight, forecast: Forecast) {
@@ -327,27 +327,27 @@ fn expect_just_broken_marks_stand_out(current: Flight, forecast: Forecast) {
       continue
     }
 
-    expect is_red_style(style_in(in_16, body.cell, 2, 0)) == body.is_broken()
-    expect style_in(in_none, body.cell, 2, 0).bold == body.is_broken()
+    expect is_red_style(in_16.style(body.cell, 2, 0)) == body.is_broken()
+    expect in_none.style(body.cell, 2, 0).bold == body.is_broken()
   }
 }
 
 // The sign takes a corner of the cell, and everything else is as it is with all the colors.
 fn expect_sideways_cells_have_signs(current: Flight, forecast: Forecast, support: ColorSupport) {
   (seen, in_256) = (as_seen(current, forecast, support), as_seen(current, forecast, :ansi256))
-  expect not in_256.text().contains("↔")
+  expect not in_256.has('↔')
   for y in 0..grid.rows {
     for x in 0..grid.columns {
       cell = Cell { x, y }
-      var expected = cell_in(in_256, x, y)
+      var expected = in_256.cell(x, y)
       is_empty = current.hold.index_at(cell) is none and current.hold.deck.at(cell) is not :bulkhead
       if is_empty and (x - 5).abs() > (y - 3).abs() {
         expected[1] = "↔{expected[1].char_list()[1..].map(char => "{char}").join("")}"
         expect support is :no_color
-          or style_in(seen, cell, 0, 1).color != style_in(seen, cell, 0, 1).background
+          or seen.style(cell, 0, 1).color != seen.style(cell, 0, 1).background
       }
 
-      expect cell_in(seen, x, y) == expected
+      expect seen.cell(x, y) == expected
     }
   }
 }

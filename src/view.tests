@@ -8,6 +8,7 @@ import ./plan { Leg, Maneuver, Plan }
 import ./sprites
 import ./test_helpers/frames { menu_row, shows, text_in_style }
 import ./test_helpers/maps { waited_until }
+import ./test_helpers/pictures { Picture }
 import ./test_helpers/solutions { FlightNumber, attempt_of, every_flight, level_of, solution }
 import /test/wins { Win, par_wins, winning }
 
@@ -587,14 +588,6 @@ fn turn_in(frame: Frame) -> Size {
   rest.cut(',').0.to_int() else panic("the turn isn't a number")
 }
 
-// Returns what's in the hold's picture at this position, and is the size of a sprite.
-fn sprite_in(frame: Frame, at: (Int, Int)) -> List<Text> {
-  text = frame.text()
-  text.lines()[4 + at.1..6 + at.1].map(line => {
-    line.char_list()[2 + at.0..6 + at.0].map(char => "{char}").join("")
-  })
-}
-
 test "keys lead to marks in occupied cells and on the hatch, and to trails" {
   // Columns and rows count from 1.
   (number, keys, column, row, drawn) = each(
@@ -607,21 +600,20 @@ test "keys lead to marks in occupied cells and on the hatch, and to trails" {
     (1, "\t", 11, 3, " ↓    ▼▼ "),
   )
   var app = launched(number)
-  expect sprite_in(frame_after(edit app, keys), (4 * (column - 1), 2 * (row - 1))).join(" ")
-    == drawn
+  expect Picture.on_screen(frame_after(edit app, keys)).cell(column - 1, row - 1).join(" ") == drawn
 }
 
 // Reads each thing's damage from the panel, and looks for it in the hold.
 fn expect_panel_is_marked(app: App, frame: Frame) {
   forecast = app.place().forecast() else return
-  text = frame.text()
+  (text, picture) = (frame.text(), Picture.on_screen(frame))
   rows = text.lines()[4..19].filter_map(line => line.cut_text("▌").1)
   for index, body in forecast.hold.bodies {
     tag = sprites.tag(index)
     name = if index == 0 { "you " } else { "{body.kind} {tag} " }
     row = rows.first_where(each => each.starts_with(name)) else panic("the panel has no {name}")
     if row.cut_text(" = ").1 is some(damage) {
-      drawn = sprite_in(frame, (4 * body.cell.x, 2 * body.cell.y))
+      drawn = picture.cell(body.cell.x, body.cell.y)
       mark = if app.flight().hold.index_at(body.cell) is none { drawn.join("") } else { drawn[0] }
       expect mark.char_list().filter(char => char is '0'..='9' | '@'..='Z')
         == "{tag}{damage}".char_list()
@@ -630,7 +622,7 @@ fn expect_panel_is_marked(app: App, frame: Frame) {
 
   // Everything can still be seen where it is now.
   for index, body in app.flight().hold.bodies {
-    drawn = sprite_in(frame, (4 * body.cell.x, 2 * body.cell.y))
+    drawn = picture.cell(body.cell.x, body.cell.y)
     expect if index == 0 {
       drawn.join("").contains("()")
     } else {
@@ -681,7 +673,7 @@ fn expect_falls_follow_the_screen(take app: App) {
       expect way.map(pulled => (pulled.dx, pulled.dy)) == step
 
       // The deckhand falls feet first.
-      drawn = sprite_in(frame, (x, y))
+      drawn = Picture.on_screen(frame).sprite_at(x, y)
       if index == 0 {
         expect drawn == sprites.of_body(hold.Body { ..bodies[0], damage: 0 }, 0, way)[..]
       } else {
