@@ -1,22 +1,11 @@
 // These tests run the whole game on terminals that have few colors.
-import extra/tui { Frame }
-import server/scenarios { HostProcess, start_command, wait }
-import ./main
+import server/scenarios
 import ./test_helpers/frames { is_red_style }
+import ./test_helpers/machine { Game, on_machine, start_game }
 import ./test_helpers/pictures { Picture }
 
-fn on_terminal(settings: [Str], scene: fn(HostProcess)) {
-  scenarios.run(main.main, autostart: false, settings: settings + ["HOME=/home/ann"], () => {
-    scene(start_command("", has_terminal: true))
-  })
-}
-
-fn press(game: HostProcess, keys: Str) -> Frame {
-  game.type_text(keys)
-  wait(2s)
-  var pane = tui.Pane.new(80, 24, 0)
-  _ = pane.push(game.terminal_output().bytes)
-  pane.frame(0)
+fn on_terminal(settings: [Str], scene: fn(Game)) {
+  on_machine(settings + ["HOME=/home/ann"], () => scene(start_game()))
 }
 
 fn mark_style(picture: Picture, tag: Char, x: Int, y: Int) -> Style {
@@ -28,7 +17,7 @@ fn mark_style(picture: Picture, tag: Char, x: Int, y: Int) -> Style {
 test "with 16 colors, the mark of crushed eggs is red, and those of a crate and a box aren't"
     with scenarios {
   on_terminal([each("TERM=xterm", "TERM=screen", "TERM=linux")], game => {
-    picture = Picture.on_screen(press(game, "5"))
+    picture = Picture.on_screen(game.frame_after("5"))
     expect is_red_style(mark_style(picture, 'B', 0, 2))
     expect not is_red_style(mark_style(picture, 'A', 7, 0))
     expect not is_red_style(mark_style(picture, 'C', 10, 2))
@@ -38,7 +27,7 @@ test "with 16 colors, the mark of crushed eggs is red, and those of a crate and 
 test "with any colors or none, cells where the flip pulls sideways look different" with scenarios {
   on_terminal([each("TERM=xterm", "NO_COLOR=1", "TERM=xterm-256color")], game => {
     for keys in ["5", "f"] {
-      picture = Picture.on_screen(press(game, keys))
+      picture = Picture.on_screen(game.frame_after(keys))
       expect picture.glyphs(0, 0) == picture.glyphs(1, 0)
       expect picture.glyphs(1, 0) != picture.glyphs(2, 0)
     }
@@ -54,8 +43,8 @@ test "on any terminal, the rules describe the wall and the marks that I see" wit
     ["TERM=xterm-256color", "NO_COLOR=1"],
   )
   on_terminal(settings, game => {
-    picture = Picture.on_screen(press(game, "5"))
-    rules = press(game, "?").text().words().list().join(" ")
+    picture = Picture.on_screen(game.frame_after("5"))
+    rules = game.press("?").words().list().join(" ")
     expect not rules.contains("…")
 
     is_shaded =

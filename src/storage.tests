@@ -1,49 +1,13 @@
 // These tests run whole games on a simulated machine.
-import file_details
-import io
-import extra/tui
 import server/scenarios {
-  HostProcess, becomes_true, main_host, read_file, remove_file, set_disk_fault, write_file,
-  start_command, wait,
+  becomes_true, main_host, read_file, remove_file, set_disk_fault, write_file, wait,
 }
-import ./main
 import ./test_helpers/frames { menu_row, shows }
+import ./test_helpers/machine {
+  Game, hold_lock, logbook_path, new_game, on_machine, on_machine_with_drive, plug_in_drive,
+  saved_logbook, set_denied, start_game, unplug_drive,
+}
 import /test/wins { Win, winning }
-
-const logbook_path = "/state/shipflip/logbook"
-
-fn on_machine(scene: fn()) {
-  scenarios.run(
-    main.main,
-    autostart: false,
-    settings: ["XDG_STATE_HOME=/state", "HOME=/home/ann"],
-    scene,
-  )
-}
-
-fn screen(game: HostProcess) -> Text {
-  var pane = tui.Pane.new(80, 24, 0)
-  _ = pane.push(game.terminal_output().bytes)
-  pane.frame(0).text()
-}
-
-fn new_game() -> HostProcess {
-  game = start_command("", has_terminal: true)
-  expect becomes_true(10s, () => screen(game).contains("Enter fly"))
-  game
-}
-
-// Returns the screen once everything has landed.
-fn press(game: HostProcess, keys: Str) -> Text {
-  game.type_text(keys)
-  wait(2s)
-  screen(game)
-}
-
-fn quit_after(game: HostProcess, keys: Str) {
-  game.type_text("{keys}q")
-  expect game.wait_for_exit(5s) == 0
-}
 
 test "each flight keeps its place, however the game ends" with scenarios {
   on_machine(() => {
@@ -51,27 +15,27 @@ test "each flight keeps its place, however the game ends" with scenarios {
     first.type_text("2hkkkksm1llllf")
     wait(10ms)
     match each("q", "\x03", "hang up", "kill") {
-      "hang up" => first.signal(:hup)
+      "hang up" => first.process.signal(:hup)
       "kill" => {
         wait(990ms)
-        first.signal(:kill)
+        first.process.signal(:kill)
       }
       key => first.type_text(key)
     }
 
-    expect first.wait_for_exit(1s) is not none
+    expect first.process.wait_for_exit(1s) is not none
 
     game = new_game()
-    menu = press(game, "")
+    menu = game.press("")
     expect menu_row(menu, 1) == "▶ 1. First Flip – (par 35) – (par 9) under way, turn 13"
     expect menu_row(menu, 2).ends_with("under way, turn 6")
-    expect shows(press(game, "1"), turn: 13, score: (15, 4))
-    expect shows(press(game, "u"), turn: 12, score: (0, 4))
+    expect shows(game.press("1"), turn: 13, score: (15, 4))
+    expect shows(game.press("u"), turn: 12, score: (0, 4))
 
-    strapped = press(game, "m2")
+    strapped = game.press("m2")
     expect shows(strapped, turn: 6, score: (0, 6))
     expect strapped.contains("╘B║╛") and strapped.contains("Spare straps 0/1")
-    expect press(game, "jjj...hhhhhhjllfff").contains("Damage 35 (par 35), moves 18 (par 16).")
+    expect game.press("jjj...hhhhhhjllfff").contains("Damage 35 (par 35), moves 18 (par 16).")
   })
 }
 
@@ -79,36 +43,36 @@ test "a game comes back to the screen that it left" with scenarios {
   on_machine(() => {
     (number, keys) = each((1, "lll.klljhhfff"), (1, "fff"), (6, "lkkhsf"), (2, "hkr"))
     first = new_game()
-    left = press(first, "{number}{keys}")
-    quit_after(first, "")
-    expect press(new_game(), each("\r", "\x1b")) == left
+    left = first.press("{number}{keys}")
+    first.quit_after("")
+    expect new_game().press(each("\r", "\x1b")) == left
   })
 }
 
 test "after quitting, undo goes back a turn at a time, as far as turn 0" with scenarios {
   on_machine(() => {
-    quit_after(new_game(), "1hhrllf")
+    new_game().quit_after("1hhrllf")
     game = new_game()
-    expect shows(press(game, "1fu"), turn: 4, score: (0, 2))
-    expect shows(press(game, "u"), turn: 3, score: (0, 2))
-    expect shows(press(game, "uuuuu"), turn: 0, score: (0, 0))
+    expect shows(game.press("1fu"), turn: 4, score: (0, 2))
+    expect shows(game.press("u"), turn: 3, score: (0, 2))
+    expect shows(game.press("uuuuu"), turn: 0, score: (0, 0))
   })
 }
 
 test "after quitting, a restart can't be undone" with scenarios {
   on_machine(() => {
-    quit_after(new_game(), "5Lr")
-    expect shows(press(new_game(), "5u"), turn: 0, score: (0, 0))
+    new_game().quit_after("5Lr")
+    expect shows(new_game().press("5u"), turn: 0, score: (0, 0))
   })
 }
 
 test "after quitting, a run is undone a turn at a time, until there's a new one" with scenarios {
   on_machine(() => {
-    quit_after(new_game(), "1L.KLuuuuL.KL")
+    new_game().quit_after("1L.KLuuuuL.KL")
     game = new_game()
-    expect shows(press(game, "1u"), turn: 7, score: (0, 6))
-    expect shows(press(game, "K"), turn: 11, score: (0, 10))
-    expect shows(press(game, "u"), turn: 7, score: (0, 6))
+    expect shows(game.press("1u"), turn: 7, score: (0, 6))
+    expect shows(game.press("K"), turn: 11, score: (0, 10))
+    expect shows(game.press("u"), turn: 7, score: (0, 6))
   })
 }
 
@@ -116,20 +80,20 @@ test "a record is saved by the time its verdict shows" with scenarios {
   on_machine(() => {
     first = new_game()
     first.type_text(winning(:best_1))
-    while not first.terminal_output().contains("Delivered") { wait(1ms) }
-    first.signal(:kill)
-    expect menu_row(screen(new_game()), 1) == "▶ 1. First Flip 35 (par 35) ★ 9 (par 9) ★"
+    while not first.process.terminal_output().contains("Delivered") { wait(1ms) }
+    first.process.signal(:kill)
+    expect menu_row(new_game().screen(), 1) == "▶ 1. First Flip 35 (par 35) ★ 9 (par 9) ★"
   })
 }
 
 test "watching a record leaves the logbook as it was" with scenarios {
   on_machine(() => {
-    quit_after(new_game(), "{winning(:best_1)}\rhk")
-    before = read_file(logbook_path)
+    new_game().quit_after("{winning(:best_1)}\rhk")
+    before = saved_logbook()
     game = new_game()
-    expect shows(press(game, "kd{" ".repeat(18)}"), turn: 18, score: (35, 9))
-    quit_after(game, "")
-    expect before is not none and read_file(logbook_path) == before
+    expect shows(game.press("kd{" ".repeat(18)}"), turn: 18, score: (35, 9))
+    game.quit_after("")
+    expect saved_logbook() == before
   })
 }
 
@@ -140,8 +104,8 @@ test "the logbook is under XDG_STATE_HOME, or else the home folder, and that's a
     ("XDG_STATE_HOME=", "/home/ann/.local/state/shipflip/logbook"),
     ("OTHER=", "/home/ann/.local/state/shipflip/logbook"),
   )
-  scenarios.run(main.main, autostart: false, settings: [setting, "HOME=/home/ann"], () => {
-    quit_after(new_game(), winning(:best_1))
+  on_machine(settings: [setting, "HOME=/home/ann"], () => {
+    new_game().quit_after(winning(:best_1))
     expect main_host().edit_disk(disk => disk.files.keys()) == [path]
   })
 }
@@ -152,25 +116,25 @@ test "with two games, the better records and the last place survive, whichever q
     with scenarios {
   on_machine(() => {
     (one, other) = (new_game(), new_game())
-    expect press(one, winning(:gentle_2)).contains("It set both records.")
-    won = press(other, winning(:quick_2))
+    expect one.press(winning(:gentle_2)).contains("It set both records.")
+    won = other.press(winning(:quick_2))
     expect won.contains("It set a new moves record.")
 
     (first, second) = each((one, other), (other, one))
-    quit_after(first, "")
-    quit_after(second, "")
+    first.quit_after("")
+    second.quit_after("")
 
     third = new_game()
-    expect menu_row(screen(third), 2) == both_records
-    expect press(third, "2") == won and shows(won, turn: 27, score: (39, 16))
+    expect menu_row(third.screen(), 2) == both_records
+    expect third.press("2") == won and shows(won, turn: 27, score: (39, 16))
   })
 }
 
 test "a win that only ties another game's sets no record" with scenarios {
   on_machine(() => {
     (one, other) = (new_game(), new_game())
-    _ = press(one, winning(:gentle_2))
-    expect press(other, winning(:gentle_2)).contains("It set no record.")
+    _ = one.press(winning(:gentle_2))
+    expect other.press(winning(:gentle_2)).contains("It set no record.")
   })
 }
 
@@ -179,10 +143,10 @@ test "the place that was played last is kept, even if it's saved first" with sce
     (one, other) = (new_game(), new_game())
     one.type_text("2h")
     wait(50ms)
-    quit_after(other, "2hk")
-    expect shows(press(one, ""), turn: 1, score: (0, 1))
-    quit_after(one, "")
-    expect menu_row(screen(new_game()), 2).ends_with("under way, turn 2")
+    other.quit_after("2hk")
+    expect shows(one.press(""), turn: 1, score: (0, 1))
+    one.quit_after("")
+    expect menu_row(new_game().screen(), 2).ends_with("under way, turn 2")
   })
 }
 
@@ -190,12 +154,12 @@ test "a game that only looks at a flight leaves another's place alone, and keeps
     with scenarios {
   on_machine(() => {
     (one, other) = (new_game(), new_game())
-    _ = press(one, "2h")
-    quit_after(other, "2hkm3ll")
-    expect shows(press(one, "m3jm1lm2"), turn: 1, score: (0, 1))
-    quit_after(one, "")
+    _ = one.press("2h")
+    other.quit_after("2hkm3ll")
+    expect shows(one.press("m3jm1lm2"), turn: 1, score: (0, 1))
+    one.quit_after("")
 
-    menu = screen(new_game())
+    menu = new_game().screen()
     expect [1, 2, 3].map(number => copy menu_row(menu, number).cut_text("turn ").1)
       == ["1", "2", "2"]
     expect menu_row(menu, 2).starts_with("▶")
@@ -206,16 +170,16 @@ test "two games that save at the same time lose nothing" with scenarios {
   on_machine(() => {
     (one, other) = (new_game(), new_game())
     _ = (
-      press(one, winning(:gentle_2).trim_suffix("f")),
-      press(other, winning(:quick_2).trim_suffix("f")),
+      one.press(winning(:gentle_2).trim_suffix("f")),
+      other.press(winning(:quick_2).trim_suffix("f")),
     )
     simulate(only: [], () => {
       one.type_text("fq")
       other.type_text("fq")
-      expect one.wait_for_exit(1m) == 0 and other.wait_for_exit(1m) == 0
+      expect one.process.wait_for_exit(1m) == 0 and other.process.wait_for_exit(1m) == 0
     })
 
-    expect menu_row(screen(new_game()), 2) == both_records
+    expect menu_row(new_game().screen(), 2) == both_records
   })
 }
 
@@ -223,14 +187,14 @@ const two_stars = "▶ 1. First Flip 35 (par 35) ★ 9 (par 9) ★"
 
 test "a damaged logbook is set aside, and the menu says so once" with scenarios {
   on_machine(() => {
-    quit_after(new_game(), winning(:best_1))
+    new_game().quit_after(winning(:best_1))
     write_file(logbook_path, "junk")
 
     game = new_game()
-    expect screen(game).contains("The logbook was damaged.") and screen(game).contains(" 0 of 16")
-    quit_after(game, winning(:best_1))
+    expect game.screen().contains("The logbook was damaged.") and game.screen().contains(" 0 of 16")
+    game.quit_after(winning(:best_1))
 
-    menu = screen(new_game())
+    menu = new_game().screen()
     expect menu_row(menu, 1) == two_stars and not menu.contains("logbook")
     expect read_file("/state/shipflip/damaged-1") == "junk"
   })
@@ -238,13 +202,12 @@ test "a damaged logbook is set aside, and the menu says so once" with scenarios 
 
 test "what's sound is kept, and new damage doesn't replace what was set aside" with scenarios {
   on_machine(() => {
-    quit_after(new_game(), "2hkm{winning(:best_1)}")
-    damaged =
-      (read_file(logbook_path) else panic("it wasn't saved")).replace(`"up"}],`, `"down"}],`)
+    new_game().quit_after("2hkm{winning(:best_1)}")
+    damaged = saved_logbook().replace(`"up"}],`, `"down"}],`)
     write_file(logbook_path, damaged)
     write_file("/state/shipflip/damaged-1", "junk")
 
-    menu = screen(new_game())
+    menu = new_game().screen()
     expect menu.contains("The logbook was damaged.")
     expect menu_row(menu, 1) == two_stars and not menu.contains("under way")
     expect read_file("/state/shipflip/damaged-1") == "junk"
@@ -255,110 +218,102 @@ test "what's sound is kept, and new damage doesn't replace what was set aside" w
 test "a running game restores a logbook that's damaged or removed" with scenarios {
   on_machine(() => {
     game = new_game()
-    _ = press(game, winning(:best_1))
+    _ = game.press(winning(:best_1))
     is_removed = each(true, false)
     if is_removed { remove_file(logbook_path) } else { write_file(logbook_path, "junk") }
-    _ = press(game, "\rh")
-    expect press(game, "m").contains("The logbook was damaged.") == not is_removed
-    quit_after(game, "")
-    expect press(new_game(), "1").contains("It set both records.")
+    _ = game.press("\rh")
+    expect game.press("m").contains("The logbook was damaged.") == not is_removed
+    game.quit_after("")
+    expect new_game().press("1").contains("It set both records.")
   })
 }
 
 test "with nowhere to save, I can still play, and the verdict and the menu say so" with scenarios {
-  setting = each("XDG_STATE_HOME=/plain", "OTHER=")
-  scenarios.run(
-    main.main,
-    autostart: false,
-    settings: [setting],
-    files: [("/plain", "text")],
-    () => {
-      game = new_game()
-      expect screen(game).contains("The logbook isn't being saved.")
+  on_machine(settings: [each("XDG_STATE_HOME=/plain", "OTHER=")], () => {
+    write_file("/plain", "text")
+    game = new_game()
+    expect game.screen().contains("The logbook isn't being saved.")
 
-      won = press(game, winning(:best_1))
-      expect won.contains("It set both records.") and won.contains("The logbook isn't being saved.")
+    won = game.press(winning(:best_1))
+    expect won.contains("It set both records.") and won.contains("The logbook isn't being saved.")
 
-      menu = press(game, "m")
-      expect menu_row(menu, 1) == two_stars and menu.contains("The logbook isn't being saved.")
-      quit_after(game, "")
-      expect read_file("/plain") == "text"
-    },
-  )
+    menu = game.press("m")
+    expect menu_row(menu, 1) == two_stars and menu.contains("The logbook isn't being saved.")
+    game.quit_after("")
+    expect read_file("/plain") == "text"
+  })
 }
 
 test "once there's room on the disk, everything is saved and the notice goes" with scenarios {
   on_machine(() => {
     game = new_game()
     set_disk_fault(:full)
-    expect press(game, winning(:best_1)).contains("isn't being saved")
+    expect game.press(winning(:best_1)).contains("isn't being saved")
     set_disk_fault(:ok)
-    expect not press(game, "").contains("isn't being saved")
-    game.signal(:kill)
-    expect menu_row(screen(new_game()), 1) == two_stars
+    expect not game.press("").contains("isn't being saved")
+    game.process.signal(:kill)
+    expect menu_row(new_game().screen(), 1) == two_stars
   })
 }
 
 test "damage that can't be set aside is left alone, and all the notices fit" with scenarios {
   on_machine(() => {
-    quit_after(new_game(), winning(:best_1))
-    damaged = "junk\n{read_file(logbook_path) else panic("it wasn't saved")}"
+    new_game().quit_after(winning(:best_1))
+    damaged = "junk\n{saved_logbook()}"
     write_file(logbook_path, damaged)
-    main_host().edit_disk(disk => disk.denied = ["/state/shipflip/damaged-1"])
+    set_denied(["/state/shipflip/damaged-1"])
 
     game = new_game()
-    menu = press(game, "jd")
+    menu = game.press("jd")
     expect menu.contains("was damaged") and menu.contains("isn't being saved")
     expect menu.contains("no damage record") and menu.contains("q quit") and not menu.contains("…")
     expect menu.contains(" 2 of 16 stars")
-    quit_after(game, winning(:gentle_2))
-    expect read_file(logbook_path) == damaged
+    game.quit_after(winning(:gentle_2))
+    expect saved_logbook() == damaged
   })
 }
 
 test "a logbook that can't be read isn't written over" with scenarios {
   on_machine(() => {
-    quit_after(new_game(), winning(:best_1))
-    main_host().edit_disk(disk => disk.denied = [logbook_path])
+    new_game().quit_after(winning(:best_1))
+    set_denied([logbook_path])
     game = new_game()
-    expect press(game, winning(:gentle_2)).contains("isn't being saved")
+    expect game.press(winning(:gentle_2)).contains("isn't being saved")
 
-    main_host().edit_disk(disk => disk.denied = [])
-    expect press(game, "m").contains(" 3 of 16 stars")
+    set_denied([])
+    expect game.press("m").contains(" 3 of 16 stars")
   })
 }
 
 test "a game that's stuck with the lock doesn't stop this one" with scenarios {
   on_machine(() => {
-    quit_after(new_game(), winning(:best_1))
+    new_game().quit_after(winning(:best_1))
     _lock = hold_lock()
     game = new_game()
-    expect screen(game).contains("isn't being saved") and screen(game).contains(" 2 of 16 stars")
+    expect game.screen().contains("isn't being saved") and game.screen().contains(" 2 of 16 stars")
     game.type_text("2hk")
-    expect becomes_true(100ms, () => shows(screen(game), turn: 2, score: (0, 2)))
+    expect becomes_true(100ms, () => shows(game.screen(), turn: 2, score: (0, 2)))
   })
 }
 
 test "whatever fails, a saved record gives way only to a better one" with scenarios {
   on_machine(() => {
-    quit_after(new_game(), winning(:gentle_2))
+    new_game().quit_after(winning(:gentle_2))
     is_damaged = each(false, true)
-    if is_damaged {
-      write_file(logbook_path, "junk\n{read_file(logbook_path) else ""}")
-    }
+    if is_damaged { write_file(logbook_path, "junk\n{saved_logbook()}") }
 
     // The first is worse by both measures, and the second has fewer moves.
     simulate(() => {
       games = [Win.slow_2, :quick_2].map(win => {
-        game = start_command("", has_terminal: true)
+        game = start_game()
         game.type_text("2r{win.keys}q")
         game
       })
 
-      for game in games { _ = game.wait_for_exit(1m) }
+      for game in games { _ = game.process.wait_for_exit(1m) }
     })
 
-    menu = screen(new_game())
+    menu = new_game().screen()
     expect menu_row(menu, 2).starts_with(both_records)
       or menu_row(menu, 2).starts_with("▶ 2. One Strap Short 35 (par 35) ★ 18 (par 16)")
     if is_damaged {
@@ -372,16 +327,16 @@ test "whatever fails, a saved record gives way only to a better one" with scenar
 test "whatever fails, a record whose verdict didn't warn me is kept" with scenarios {
   on_machine(() => {
     game = new_game()
-    _ = press(game, winning(:best_1).trim_suffix("f"))
+    _ = game.press(winning(:best_1).trim_suffix("f"))
     simulate(() => {
       game.type_text("f")
-      _ = becomes_true(1m, () => game.terminal_output().contains("Delivered"))
-      game.signal(:kill)
+      _ = becomes_true(1m, () => game.process.terminal_output().contains("Delivered"))
+      game.process.signal(:kill)
     })
 
-    shown = game.terminal_output()
+    shown = game.process.terminal_output()
     if shown.contains("Delivered") and not shown.contains("isn't being saved") {
-      expect menu_row(screen(new_game()), 1) == two_stars
+      expect menu_row(new_game().screen(), 1) == two_stars
     }
   })
 }
@@ -389,16 +344,14 @@ test "whatever fails, a record whose verdict didn't warn me is kept" with scenar
 test "a signal in the middle of a save loses nothing" with scenarios {
   on_machine(() => {
     game = new_game()
-    _ = press(game, winning(:best_1).trim_suffix("f"))
+    _ = game.press(winning(:best_1).trim_suffix("f"))
     game.type_text("f")
     wait(2ms * each(2..12))
-    game.signal(:term)
-    expect game.wait_for_exit(5s) is not none
-    expect menu_row(screen(new_game()), 1) == two_stars
+    game.process.signal(:term)
+    expect game.process.wait_for_exit(5s) is not none
+    expect menu_row(new_game().screen(), 1) == two_stars
   })
 }
-
-fn saved_logbook() -> Text { read_file(logbook_path) else panic("it wasn't saved") }
 
 // These set both records of flight 1, and leave flight 5 on turn 7.
 const win_and_run = "{winning(:best_1)}m5L"
@@ -411,10 +364,10 @@ fn has_win_and_run(menu: Str) -> Bool {
 
 test "a logbook with CR LF line ends isn't damaged" with scenarios {
   on_machine(() => {
-    quit_after(new_game(), win_and_run)
+    new_game().quit_after(win_and_run)
     write_file(logbook_path, saved_logbook().replace("\n", "\r\n"))
 
-    menu = screen(new_game())
+    menu = new_game().screen()
     expect has_win_and_run(menu) and not menu.contains("logbook")
     expect read_file("/state/shipflip/damaged-1") is none
   })
@@ -422,54 +375,37 @@ test "a logbook with CR LF line ends isn't damaged" with scenarios {
 
 test "a bad line end is damage, but costs no entry" with scenarios {
   on_machine(() => {
-    quit_after(new_game(), win_and_run)
+    new_game().quit_after(win_and_run)
     sound = saved_logbook()
     (first, some(rest)) = sound.cut('\n') else panic("it has no line end")
     damaged = each("{first} {rest}", "{first}{rest}", sound.replace("\n", " "))
     write_file(logbook_path, damaged)
 
     game = new_game()
-    expect has_win_and_run(screen(game)) and screen(game).contains("The logbook was damaged.")
+    expect has_win_and_run(game.screen()) and game.screen().contains("The logbook was damaged.")
     expect read_file("/state/shipflip/damaged-1") == damaged
-    quit_after(game, "")
+    game.quit_after("")
 
-    menu = screen(new_game())
+    menu = new_game().screen()
     expect has_win_and_run(menu) and not menu.contains("logbook")
   })
 }
 
-// The logbook's folder is a link to a drive, which is there to begin with.
-fn on_machine_with_drive(scene: fn()) {
-  on_machine(() => {
-    main_host().run_function(() => {
-      io.make_folders("/drive")
-      io.make_folders("/state")
-      file_details.make_symlink("/drive", at: "/state/shipflip")
-    })
-
-    scene()
-  })
-}
-
-fn unplug_drive() { main_host().run_function(() => io.rename("/drive", "/away")) }
-
-fn plug_in_drive() { main_host().run_function(() => io.rename("/away", "/drive")) }
-
 test "a logbook that turns up late brings its places, but for a flight that I've played"
     with scenarios {
   on_machine_with_drive(() => {
-    quit_after(new_game(), "3llm5L")
+    new_game().quit_after("3llm5L")
     unplug_drive()
     game = new_game()
-    expect shows(press(game, "3.m5"), turn: 0, score: (0, 0))
+    expect shows(game.press("3.m5"), turn: 0, score: (0, 0))
 
     plug_in_drive()
-    expect becomes_true(1s, () => shows(screen(game), turn: 7, score: (0, 7)))
-    expect shows(press(game, "."), turn: 8, score: (0, 7))
+    expect becomes_true(1s, () => shows(game.screen(), turn: 7, score: (0, 7)))
+    expect shows(game.press("."), turn: 8, score: (0, 7))
 
-    this_sitting = press(game, "m")
-    quit_after(game, "")
-    for menu in [this_sitting, screen(new_game())] {
+    this_sitting = game.press("m")
+    game.quit_after("")
+    for menu in [this_sitting, new_game().screen()] {
       expect menu_row(menu, 3).ends_with("turn 1") and menu_row(menu, 5).ends_with("turn 8")
     }
   })
@@ -498,7 +434,7 @@ test "however late the logbook is, each flight has my last play in it, and no ot
   is_unplugged: Bool,
 ) with scenarios {
   on_machine_with_drive(() => {
-    quit_after(new_game(), "1..m2...")
+    new_game().quit_after("1..m2...")
     if is_unplugged { unplug_drive() } else { set_denied(["/drive/logbook", logbook_path]) }
 
     game = new_game()
@@ -510,22 +446,20 @@ test "however late the logbook is, each flight has my last play in it, and no ot
       }
     }
 
-    _ = press(game, "")
+    _ = game.press("")
     if is_unplugged { plug_in_drive() } else { set_denied([]) }
-    expect turns_in_menu(press(game, "")) == turns
+    expect turns_in_menu(game.press("")) == turns
 
     other = new_game()
-    expect turns_in_menu(screen(other)) == turns
-    quit_after(other, "1.m2.m3.")
-    expect turns_in_menu(press(game, "4.m")) == turns
+    expect turns_in_menu(other.screen()) == turns
+    other.quit_after("1.m2.m3.")
+    expect turns_in_menu(game.press("4.m")) == turns
   })
 }
 
-fn set_denied(paths: List<Text>) { main_host().edit_disk(disk => disk.denied = paths) }
-
 test "a late logbook leaves me on the same screen and flight" with scenarios {
   on_machine_with_drive(() => {
-    quit_after(new_game(), "2.m5L")
+    new_game().quit_after("2.m5L")
     unplug_drive()
     game = new_game()
     (keys, heading, way_back) = each(
@@ -533,11 +467,11 @@ test "a late logbook leaves me on the same screen and flight" with scenarios {
       ("2", "2. One Strap Short  ", ""),
       ("2?", "Page 1 of 2", "?"),
     )
-    _ = press(game, keys)
+    _ = game.press(keys)
     plug_in_drive()
-    expect press(game, "").contains(heading)
+    expect game.press("").contains(heading)
 
-    flight = press(game, way_back)
+    flight = game.press(way_back)
     expect flight.contains("2. One Strap Short") and shows(flight, turn: 1, score: (0, 0))
   })
 }
@@ -545,36 +479,32 @@ test "a late logbook leaves me on the same screen and flight" with scenarios {
 test "a logbook that was in reach at the start brings no places later, even if it was locked"
     with scenarios {
   on_machine(() => {
-    quit_after(new_game(), "2.")
+    new_game().quit_after("2.")
     elsewhere = saved_logbook()
-    if each(true, false) { remove_file(logbook_path) } else { quit_after(new_game(), "2r") }
+    if each(true, false) { remove_file(logbook_path) } else { new_game().quit_after("2r") }
 
     lock = hold_lock()
     game = new_game()
     write_file(logbook_path, elsewhere)
     _ = take lock
-    expect turns_in_menu(press(game, "")) == [0, 0, 0]
+    expect turns_in_menu(game.press("")) == [0, 0, 0]
   })
-}
-
-fn hold_lock() -> io.Lock {
-  main_host().run_function(() => io.lock("/state/shipflip/") catch e { panic("{e}") })
 }
 
 test "a late logbook is taken up when it's read, even if it can't be written" with scenarios {
   on_machine_with_drive(() => {
-    quit_after(new_game(), win_and_run)
+    new_game().quit_after(win_and_run)
     if each(true, false) {
       write_file("/drive/logbook", "junk\n{read_file("/drive/logbook") else ""}")
     }
 
     unplug_drive()
     game = new_game()
-    _ = press(game, "j")
+    _ = game.press("j")
     plug_in_drive()
     set_disk_fault(:full)
 
-    menu = press(game, "")
+    menu = game.press("")
     expect has_win_and_run(menu) and menu.contains("isn't being saved")
   })
 }
@@ -583,19 +513,19 @@ const not_saved = "The logbook isn't being saved."
 const last_words = "shipflip: the logbook couldn't be saved"
 
 // Returns the text that's on the terminal once the game has left it.
-fn left_behind(game: HostProcess) -> Text { screen(game).trim() }
+fn left_behind(game: Game) -> Text { game.screen().trim() }
 
 test "a flight says that it isn't being saved, and so does quitting" with scenarios {
   on_machine(() => {
     game = new_game()
     _lock = hold_lock()
     game.type_text("3llK")
-    expect becomes_true(5s, () => screen(game).contains(not_saved))
-    expect screen(game).contains("Running ← does 3 damage to you.")
+    expect becomes_true(5s, () => game.screen().contains(not_saved))
+    expect game.screen().contains("Running ← does 3 damage to you.")
 
     (key, status) = each(("q", 0), ("\x03", 130))
     game.type_text(key)
-    expect game.wait_for_exit(5s) == status and left_behind(game) == last_words
+    expect game.process.wait_for_exit(5s) == status and left_behind(game) == last_words
   })
 }
 
@@ -604,12 +534,12 @@ test "once the lock is released, the notice goes and quitting says nothing" with
     game = new_game()
     lock = hold_lock()
     game.type_text("3llK")
-    expect becomes_true(5s, () => screen(game).contains(not_saved))
+    expect becomes_true(5s, () => game.screen().contains(not_saved))
 
     _ = take lock
-    expect becomes_true(1s, () => not screen(game).contains(not_saved))
-    quit_after(game, "")
-    expect left_behind(game) == "" and turn_in_menu(screen(new_game()), 3) == 4
+    expect becomes_true(1s, () => not game.screen().contains(not_saved))
+    game.quit_after("")
+    expect left_behind(game) == "" and turn_in_menu(new_game().screen(), 3) == 4
   })
 }
 
@@ -626,13 +556,13 @@ test "however and whenever I quit, I'm told just if my place wasn't saved" with 
     wait(each(10ms, 1s, 3s))
     (way, status) = each(("q", 0), ("\x03", 130), ("term", 143), ("hup", 129), ("int", 130))
     match way {
-      "term" => game.signal(:term)
-      "hup" => game.signal(:hup)
-      "int" => game.signal(:int)
+      "term" => game.process.signal(:term)
+      "hup" => game.process.signal(:hup)
+      "int" => game.process.signal(:int)
       key => game.type_text(key)
     }
 
-    expect game.wait_for_exit(5s) == status
+    expect game.process.wait_for_exit(5s) == status
     is_saved = saved_logbook().contains(`"place"`)
     expect is_saved == (obstacle == "none")
     expect left_behind(game) == if is_saved { "" } else { last_words }
@@ -641,13 +571,13 @@ test "however and whenever I quit, I'm told just if my place wasn't saved" with 
 
 // One game saves the first keys. Another, which was already open, then has to take the second keys
 // while the logbook is locked. Returns that game, with the lock just released.
-fn beaten_while_locked(saved_keys: Str, locked_keys: Str) -> HostProcess {
+fn beaten_while_locked(saved_keys: Str, locked_keys: Str) -> Game {
   (one, other) = (new_game(), new_game())
-  quit_after(one, saved_keys)
+  one.quit_after(saved_keys)
   _lock = hold_lock()
   other.type_text(locked_keys)
   wait(5s)
-  expect screen(other).contains(not_saved)
+  expect other.screen().contains(not_saved)
   other
 }
 
@@ -655,9 +585,9 @@ test "a win that was beaten while the logbook was locked turns out to set no rec
     with scenarios {
   on_machine(() => {
     game = beaten_while_locked(winning(:best_1), winning(:as_slow_1))
-    expect becomes_true(1s, () => screen(game).contains("It set no record."))
-    quit_after(game, "")
-    expect press(new_game(), "1").contains("It set no record.")
+    expect becomes_true(1s, () => game.screen().contains("It set no record."))
+    game.quit_after("")
+    expect new_game().press("1").contains("It set no record.")
   })
 }
 
@@ -665,7 +595,7 @@ test "that's its verdict when I undo back to it, too" with scenarios {
   on_machine(() => {
     game = beaten_while_locked(winning(:best_1), "{winning(:as_slow_1)}rm5")
     wait(1s)
-    expect press(game, "m1u").contains("It set no record.")
+    expect game.press("m1u").contains("It set no record.")
   })
 }
 
@@ -673,15 +603,15 @@ test "a win that was made while the logbook was locked keeps the record that it 
     with scenarios {
   on_machine(() => {
     game = beaten_while_locked(winning(:gentle_2), winning(:quick_2))
-    expect becomes_true(1s, () => screen(game).contains("It set a new moves record."))
-    expect menu_row(press(game, "m"), 2) == both_records
+    expect becomes_true(1s, () => game.screen().contains("It set a new moves record."))
+    expect menu_row(game.press("m"), 2) == both_records
   })
 }
 
 test "the menu stops saying that there's no record once it has arrived" with scenarios {
   on_machine(() => {
     game = beaten_while_locked(winning(:best_1), "1md")
-    menu = press(game, "")
+    menu = game.press("")
     expect menu_row(menu, 1) == two_stars and not menu.contains("no damage record")
   })
 }
@@ -689,6 +619,6 @@ test "the menu stops saying that there's no record once it has arrived" with sce
 test "a replay stops passing for my record once a better one has arrived" with scenarios {
   on_machine(() => {
     game = beaten_while_locked(winning(:best_1), "{winning(:as_slow_1)}mv")
-    expect press(game, "").contains("Replay of a win that's no longer your moves record")
+    expect game.press("").contains("Replay of a win that's no longer your moves record")
   })
 }
