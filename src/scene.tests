@@ -4,7 +4,8 @@ import ./flight
 import ./test_helpers/frames { is_red_style }
 import ./test_helpers/maps { drift, hold_of, hop, random_hold, waited_until }
 import ./test_helpers/pictures { Picture }
-import ./test_helpers/solutions { every_flight, played, solution }
+import ./test_helpers/sitting { on_every_turn }
+import ./test_helpers/solutions { every_flight, played }
 
 fn frame_of(current: Flight, forecast: Forecast? = none) -> Frame {
   var frame = Frame.new((width, height))
@@ -246,12 +247,7 @@ fn expect_every_preview(current: Flight) {
 }
 
 test "on every turn of every flight, no preview hides anything" {
-  number = each(every_flight)
-  var current = played(number, "").flight
-  for symbol in solution(number).pad_end(current.plan.docking_turn, '.').chars {
-    expect_every_preview(current)
-    _ = current.act(solutions.action_of(symbol))
-  }
+  on_every_turn(each(every_flight), (edit app, _) => expect_every_preview(app.place().flight()))
 }
 
 test "nor does one hide anything after any play, in any hold" (
@@ -277,9 +273,8 @@ fn model_cell(current: Flight, cell: Cell) -> List<Text> {
 }
 
 test "on every turn of every flight, each cell shows what's in it, or this turn's pull" {
-  number = each(every_flight)
-  var current = played(number, "").flight
-  for symbol in solution(number).pad_end(current.plan.docking_turn, '.').char_list() {
+  on_every_turn(each(every_flight), (edit app, _) => {
+    current = app.place().flight()
     shown = picture(current)
     for y in 0..grid.rows {
       for x in 0..grid.columns {
@@ -292,9 +287,7 @@ test "on every turn of every flight, each cell shows what's in it, or this turn'
         }
       }
     }
-
-    _ = current.act(solutions.action_of(symbol))
-  }
+  })
 }
 
 test "each hatch has its label under it" {

@@ -9,50 +9,12 @@ import ./sprites
 import ./test_helpers/frames { menu_row, shows, text_in_style }
 import ./test_helpers/maps { waited_until }
 import ./test_helpers/pictures { Picture }
+import ./test_helpers/sitting {
+  draw, frame_after, keys_from, launched, on_every_turn, part_way, play, press, render,
+  screen_after,
+}
 import ./test_helpers/solutions { FlightNumber, attempt_of, every_flight, level_of, solution }
 import /test/wins { Win, par_wins, winning }
-
-fn App.flight(self) -> read Flight { @place().flight() }
-
-fn App.play(edit self, action: flight.Action) { @fly(current => current.play(action)) }
-
-fn draw(edit session: ui.Session, edit app: App) -> Frame {
-  session.render((edit provider) => with ui.View = edit provider { show(edit app) })
-}
-
-fn render(edit session: ui.Session, edit app: App) -> Text { draw(edit session, edit app).text() }
-
-// A fall waits while the menu or the rules are up.
-fn is_falling(app: App) -> Bool {
-  if app.rules_page is not none { return false }
-  if app.replay is some(watched) { return watched.place.animation.is_running() }
-  app.menu_choice is none and app.place().animation.is_running()
-}
-
-// Types the keys, and returns the screen once everything has landed.
-fn frame_after(edit app: App, keys: Str) -> Frame {
-  var session = ui.Session.new((80, 24))
-  _ = draw(edit session, edit app)
-  session.send_keys(keys, uses_alt: false)
-  loop {
-    frame = draw(edit session, edit app)
-    if not is_falling(app) { return frame }
-    session.advance(animation.frame_time)
-  }
-}
-
-fn press(edit app: App, keys: Str) -> Text { frame_after(edit app, keys).text() }
-
-fn launched(number: FlightNumber) -> App {
-  var app = App.new()
-  app.choose(number - 1)
-  app
-}
-
-fn screen_after(number: FlightNumber, keys: Str) -> Text {
-  var app = launched(number)
-  press(edit app, keys)
-}
 
 test "every flight can be won from the keyboard, one after another" {
   var app = launched(1)
@@ -167,16 +129,13 @@ table sign_of(maneuver: Maneuver) -> Str {
 test "the screen has the plan right on every turn of every flight" {
   number = each(every_flight)
   schedule = level_of(number).plan
-  script = solution(number).pad_end(schedule.docking_turn + 1, '.')
-  var app = launched(number)
-  for now, symbol in script.char_list() {
+  on_every_turn(number, (edit app, now) => {
     frame = frame_after(edit app, "")
     expect_countdown(frame, schedule, now)
     expect_plan_line(frame, schedule, now)
     expect_track(frame, schedule, now)
     expect frame.text().contains(sign_of(legs_by_turn(schedule)[now].maneuver))
-    app.play(solutions.action_of(symbol))
-  }
+  })
 }
 
 test "a refusal is explained, and takes no turn" {
@@ -244,9 +203,7 @@ test "a restart brings back the opening screen, whatever came before" (
   number: FlightNumber,
   choices: List<u8>,
 ) {
-  keys = "hjklHJKLs.f\tuir"
-  var typed = ""
-  for choice in choices { typed.push_char(Char(keys[choice % keys.size])) }
+  typed = keys_from(choices, "hjklHJKLs.f\tuir").join("")
   expect screen_after(number, "{typed}r") == screen_after(number, "")
 }
 
@@ -271,7 +228,7 @@ test "any keys can be pressed on a screen of any size" (
 test "a small terminal asks for more room, and no turn is played blind" {
   var app = launched(1), session = ui.Session.new(each((79, 24), (80, 23)))
   session.send_keys("l")
-  expect render(edit session, edit app).contains("80 by 24") and app.flight().turn == 0
+  expect render(edit session, edit app).contains("80 by 24") and app.place().flight().turn == 0
 }
 
 test "the preview shows weight times cells, and Tab goes around the maneuvers" {
@@ -330,8 +287,7 @@ test "the outlines are for the same maneuver as the panel" {
 test "on every turn, the preview is of the next maneuver, and Tab visits each later one" {
   number = each(every_flight)
   schedule = level_of(number).plan
-  var app = launched(number)
-  for now, symbol in solution(number).pad_end(schedule.docking_turn, '.').char_list() {
+  on_every_turn(number, (edit app, now) => {
     ahead = schedule.legs.filter(leg => leg.turn > now and leg.maneuver is not :coast)
     var screen = press(edit app, "")
     expect screen.contains("Damage so far") == ahead.is_empty()
@@ -339,9 +295,7 @@ test "on every turn, the preview is of the next maneuver, and Tab visits each la
       expect screen.contains("Preview: {leg.maneuver} on turn {leg.turn}\n")
       screen = press(edit app, "\t")
     }
-
-    app.play(solutions.action_of(symbol))
-  }
+  })
 }
 
 test "the damage that the preview showed is the damage that's done" {
@@ -374,7 +328,7 @@ test "so does a run that would, though its first step is safe" {
   var app = launched(5)
   expect message_in(press(edit app, "llkkkllH")) == "Running → does 5 damage to you."
   expect shows(press(edit app, "L"), turn: 11, score: (10, 11))
-  expect app.flight().hold.deckhand().damage == 5
+  expect app.place().flight().hold.deckhand().damage == 5
 }
 
 test "so does taking off a strap that the eggs need" {
@@ -426,7 +380,7 @@ fn does_more_harm(app: App, command: fn(edit Place)) -> Bool {
   var tried = copy app.place()
   tried.prompt = none
   command(edit tried)
-  idle = waited_until(app.flight(), tried.flight().turn)
+  idle = waited_until(app.place().flight(), tried.flight().turn)
   any index, body in tried.flight().hold.bodies {
     body.kind is :eggs | :deckhand and body.damage > idle.hold.bodies[index].damage
   }
@@ -445,14 +399,6 @@ fn expect_harm_is_on_screen(app: App, screen: Str) {
   }
 }
 
-// Plays some of the way to a win of any flight.
-fn part_way(number: FlightNumber, turns: u8) -> App {
-  script = solution(number).char_list()
-  var app = launched(number)
-  for symbol in script[..turns % (script.size + 1)] { app.play(solutions.action_of(symbol)) }
-  app
-}
-
 test "just the harmful keys are warned of on the screen, whatever else it has to say" (
   number: FlightNumber,
   turns: u8,
@@ -460,9 +406,8 @@ test "just the harmful keys are warned of on the screen, whatever else it has to
 ) {
   set_time_limit(120s)
   var app = part_way(number, turns)
-  keys = "hjklhjklHJKLss.fu\x1b"
-  for choice in choices {
-    screen = press(edit app, "{Char(keys[choice % keys.size])}")
+  for key in keys_from(choices, "hjklhjklHJKLss.fu\x1b") {
+    screen = press(edit app, key)
     expect_harm_is_on_screen(app, screen)
     expect not screen.contains("…")
   }
@@ -470,7 +415,7 @@ test "just the harmful keys are warned of on the screen, whatever else it has to
 
 fn message_after(number: FlightNumber, script: Str) -> Text {
   var app = launched(number)
-  for symbol in script.chars { app.play(solutions.action_of(symbol)) }
+  play(edit app, script)
   message_in(press(edit app, ""))
 }
 
@@ -493,7 +438,7 @@ test "in a crowded spot, no key hides a warning or cuts one off" {
     (7, "...^^<<>>>v>>><<^^<D"),
   )
   var app = launched(number)
-  for symbol in script.chars { app.play(solutions.action_of(symbol)) }
+  play(edit app, script)
   screen = press(edit app, "{each("", "s")}{each("", "h", "j", "k", "l")}")
   expect_harm_is_on_screen(app, screen)
   expect not screen.contains("…")
@@ -614,14 +559,19 @@ fn expect_panel_is_marked(app: App, frame: Frame) {
     row = rows.first_where(each => each.starts_with(name)) else panic("the panel has no {name}")
     if row.cut_text(" = ").1 is some(damage) {
       drawn = picture.cell(body.cell.x, body.cell.y)
-      mark = if app.flight().hold.index_at(body.cell) is none { drawn.join("") } else { drawn[0] }
+      mark = if app.place().flight().hold.index_at(body.cell) is none {
+        drawn.join("")
+      } else {
+        drawn[0]
+      }
+
       expect mark.char_list().filter(char => char is '0'..='9' | '@'..='Z')
         == "{tag}{damage}".char_list()
     }
   }
 
   // Everything can still be seen where it is now.
-  for index, body in app.flight().hold.bodies {
+  for index, body in app.place().flight().hold.bodies {
     drawn = picture.cell(body.cell.x, body.cell.y)
     expect if index == 0 {
       drawn.join("").contains("()")
@@ -639,9 +589,8 @@ test "whatever the panel says is marked in the hold, and nothing is cut off, aft
   choices: List<u8>,
 ) {
   var app = part_way(number, turns)
-  keys = "hjklHJKLs.fu\t\t\t"
-  for choice in choices {
-    frame = frame_after(edit app, "{Char(keys[choice % keys.size])}")
+  for key in keys_from(choices, "hjklHJKLs.fu\t\t\t") {
+    frame = frame_after(edit app, key)
     expect_panel_is_marked(app, frame)
     expect not frame.text().contains("…")
   }
@@ -649,7 +598,7 @@ test "whatever the panel says is marked in the hold, and nothing is cut off, aft
 
 // Watches the replay. Whatever moves has to go the way that the turn on the screen pulls it.
 fn expect_falls_follow_the_screen(take app: App) {
-  (schedule, bodies) = (copy app.flight().plan, copy app.flight().hold.bodies)
+  (schedule, bodies) = (copy app.place().flight().plan, copy app.place().flight().hold.bodies)
   var session = ui.Session.new((80, 24))
   while app.place().animation.is_running() {
     frame = draw(edit session, edit app)
@@ -685,8 +634,9 @@ fn expect_falls_follow_the_screen(take app: App) {
 
 // Waits until the turn before the next maneuver.
 fn on_the_eve(take app: App) -> App {
-  next = app.flight().plan.legs_after(app.flight().turn).first()?.turn else return app
-  for _ in app.flight().turn + 1..next { app.play(:wait) }
+  next =
+    app.place().flight().plan.legs_after(app.place().flight().turn).first()?.turn else return app
+  for _ in app.place().flight().turn + 1..next { play(edit app, ".") }
   app
 }
 
@@ -698,12 +648,12 @@ test "every fall is seen under the pull that caused it, whatever key is pressed"
       for key in "<>^vLRUD.".chars {
         var trial = copy start
         trial.fly(current => current.animation = animation.Animation.still())
-        trial.play(solutions.action_of(key))
+        play(edit trial, "{key}")
         expect_falls_follow_the_screen(trial)
       }
     }
 
-    app.play(solutions.action_of(symbol))
+    play(edit app, "{symbol}")
   }
 }
 
@@ -876,9 +826,9 @@ test "a run stops beside cargo, and the next pushes it one cell" {
   var app = App.new()
   key = each("H", shifted_arrow(:left))
   expect shows(press(edit app, "1{key}"), turn: 2, score: (0, 2))
-  expect app.flight().hold.bodies[2].cell.x == 2
+  expect app.place().flight().hold.bodies[2].cell.x == 2
   expect shows(press(edit app, key), turn: 3, score: (0, 3))
-  expect app.flight().hold.bodies[2].cell.x == 1
+  expect app.place().flight().hold.bodies[2].cell.x == 1
 }
 
 test "a capital, or Shift with an arrow, runs in each direction" {
@@ -896,7 +846,7 @@ test "a run stops at the hull with no refusal, but its first step gets the usual
   var app = App.new()
   arrived = press(edit app, "5L")
   expect shows(arrived, turn: 7, score: (0, 7)) and message_in(arrived) == level_of(5).briefing
-  expect app.flight().hold.deckhand().cell == grid.Cell { x: 10, y: 6 }
+  expect app.place().flight().hold.deckhand().cell == grid.Cell { x: 10, y: 6 }
 
   refused = press(edit app, "L")
   expect shows(refused, turn: 7, score: (0, 7))
@@ -966,7 +916,7 @@ test "a run key only answers the question of which cargo" {
   var app = App.new()
   screen = press(edit app, "5llkkklls{each("L", shifted_arrow(:right))}")
   expect shows(screen, turn: 8, score: (0, 8)) and screen.contains("Spare straps 0/1")
-  expect app.flight().hold.bodies[3].is_strapped and screen == screen_after(5, "llkkkllsl")
+  expect app.place().flight().hold.bodies[3].is_strapped and screen == screen_after(5, "llkkkllsl")
   expect screen_after(5, "llkkkllsH") == screen_after(5, "llkkkllsh")
 }
 
@@ -1007,10 +957,9 @@ test "after any keys, the screen tells of a failed save, and hides nothing to do
 ) {
   set_time_limit(120s)
   var app = part_way(number, turns)
-  keys = "hjklHJKLs.ffu\t\tirm?d \x1b"
-  for choice in choices {
+  for key in keys_from(choices, "hjklHJKLs.ffu\t\tirm?d \x1b") {
     var session = ui.Session.new((80, 24))
-    session.send_keys("{Char(keys[choice % keys.size])}", uses_alt: false)
+    session.send_keys(key, uses_alt: false)
     _ = draw(edit session, edit app)
     expect_notice_hides_nothing(app)
   }
@@ -1019,16 +968,13 @@ test "after any keys, the screen tells of a failed save, and hides nothing to do
 test "so does each preview, on every turn of every flight" {
   number = each(every_flight)
   schedule = level_of(number).plan
-  var app = launched(number)
-  for symbol in solution(number).pad_end(schedule.docking_turn + 1, '.').chars {
+  on_every_turn(number, (edit app, _) => {
     expect_notice_hides_nothing(app)
     for _ in schedule.legs.filter(leg => leg.maneuver is not :coast) {
       _ = press(edit app, "\t")
       expect_notice_hides_nothing(app)
     }
-
-    app.play(solutions.action_of(symbol))
-  }
+  })
 }
 
 test "so does every other screen" {
@@ -1047,8 +993,7 @@ test "whatever is on the screen when records arrive, it then says nothing false 
   var app = launched(1)
   _ = press(edit app, if has_won { "{Win.as_slow_1.keys}m" } else { "m" })
   app.note_failed_save()
-  keys = "dvdv\x1bjk "
-  for choice in choices { _ = press(edit app, "{Char(keys[choice % keys.size])}") }
+  for key in keys_from(choices, "dvdv\x1bjk ") { _ = press(edit app, key) }
 
   var stored = Logbook.new()
   _ = stored.records.enter(attempt_of(each(Win.best_1, :slow_1)))
