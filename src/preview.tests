@@ -16,13 +16,13 @@ test "pushing a box onto the eggs is a risk" {
     .has(Risk { cause: :step(:right), index: 2, damage: 4, breaks_it: true })
 }
 
-test "so is stepping into a crate's path on the last turn before a maneuver" {
+test "stepping into a crate's path on the last turn before a maneuver is a risk" {
   firing_line = hold_of(["........C..", "........#@#"])
   expect risks(Flight.new(hop, firing_line))
     == [Risk { cause: :step(:right), index: 0, damage: 5, breaks_it: false }]
 }
 
-test "so is a run whose first step is safe, but that ends off a ledge" {
+test "a run that ends off a ledge is a risk, though its first step is safe" {
   ledge = Flight.new(levels.all[0].plan, hold_of(["@..........", "###........", "..........."]))
   expect risks(ledge) == [Risk { cause: :run(:right), index: 0, damage: 2, breaks_it: false }]
 }

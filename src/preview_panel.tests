@@ -29,7 +29,7 @@ test "what falls and is then hit has both in its working" {
   ]
 }
 
-test "it foretells a knockout" {
+test "the panel foretells a knockout" {
   start = Flight.new(hop, hold_of([".......C..@", ".......#..#", "..........."]))
   rows = panel(start, preview.forecasts(start)[0])
   expect rows[2..4] == ["you     –     hit 5×2 = 10", " total 0→10: KNOCKED OUT"]
@@ -110,7 +110,7 @@ test "the panel says what waiting then does, in any hold" (seed: u64) {
   }
 }
 
-test "it says so just when waiting wouldn't get as far as the maneuver" (seed: u64) {
+test "the panel has a proviso just when waiting wouldn't get as far as the maneuver" (seed: u64) {
   start = Flight.new(drift, random_hold(seed))
   last_turn = waited_until(start, start.plan.docking_turn).turn
   for forecast in preview.forecasts(start) {
@@ -123,7 +123,7 @@ test "it says so just when waiting wouldn't get as far as the maneuver" (seed: u
   }
 }
 
-test "with no maneuver to preview, it lists the damage so far" {
+test "with no maneuver to preview, the panel lists the damage so far" {
   start = Flight.new(hop, hold_of([".e......C..", ".#...@..#._"]))
   so_far: List<Text> = [
     "Damage so far",

@@ -250,7 +250,7 @@ test "on every turn of every flight, no preview hides anything" {
   on_every_turn(each(every_flight), (edit app, _) => expect_every_preview(app.place().flight()))
 }
 
-test "nor does one hide anything after any play, in any hold" (
+test "no preview hides anything after any play, in any hold" (
   seed: u64,
   actions: [flight.Action; 3],
 ) {

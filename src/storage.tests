@@ -591,7 +591,7 @@ test "a win that was beaten while the logbook was locked turns out to set no rec
   })
 }
 
-test "that's its verdict when I undo back to it, too" with scenarios {
+test "undo comes back to a win that was beaten meanwhile, and it has set no record" with scenarios {
   on_machine(() => {
     game = beaten_while_locked(winning(:best_1), "{winning(:as_slow_1)}rm5")
     wait(1s)

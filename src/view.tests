@@ -241,7 +241,7 @@ test "the preview shows weight times cells, and Tab goes around the maneuvers" {
   expect screen_after(1, "\t\t") == flip
 }
 
-test "the headings stand over their columns, and the longest working fits" {
+test "the panel's headings stand over their columns, and the longest working fits" {
   screen = screen_after(1, "llllkkkk")
   expect screen.lines()[5..7].map(line => copy line.cut_text("▌").1)
     == ["        falls weight×cells", "you     →1    1×1 + hit 5×2 = 11"]
@@ -265,7 +265,7 @@ test "a choice with Tab lasts through undo, but ends when Tab comes round to the
   expect screen.contains("Turn 18,") and screen.contains("Preview: {previewed}")
 }
 
-test "the maneuver that ends the flight is still reached" {
+test "the preview of the maneuver that ends the flight has no proviso" {
   burn = screen_after(8, "\t")
   expect burn.contains("Preview: burn on turn 21") and burn.contains("eggs crushed on turn 21")
   expect not burn.contains("Only if")
@@ -323,7 +323,7 @@ test "a step that would do harm has a warning" {
   expect screen_after(2, "hkkkkl").contains("Going → does 4 damage to eggs B!")
 }
 
-test "so does a run that would, though its first step is safe" {
+test "a run that would do harm has a warning, though its first step is safe" {
   // She'd clamber onto the crate, cross the box, and fall five cells from its far side.
   var app = launched(5)
   expect message_in(press(edit app, "llkkkllH")) == "Running → does 5 damage to you."
@@ -331,7 +331,7 @@ test "so does a run that would, though its first step is safe" {
   expect app.place().flight().hold.deckhand().damage == 5
 }
 
-test "so does taking off a strap that the eggs need" {
+test "taking off a strap that the eggs need has a warning" {
   // She's standing on the eggs, so both would fall three cells.
   (warned, done) = (screen_after(6, "lkkhsf"), screen_after(6, "lkkhsfs"))
   expect message_in(warned)
@@ -965,7 +965,7 @@ test "after any keys, the screen tells of a failed save, and hides nothing to do
   }
 }
 
-test "so does each preview, on every turn of every flight" {
+test "the notice of a failed save hides nothing in any preview, on any turn of any flight" {
   number = each(every_flight)
   schedule = level_of(number).plan
   on_every_turn(number, (edit app, _) => {
@@ -977,7 +977,7 @@ test "so does each preview, on every turn of every flight" {
   })
 }
 
-test "so does every other screen" {
+test "the rules, the menu and a replay tell of a failed save, on a terminal of any size" {
   var app = launched(2)
   _ = press(edit app, each("?", "? ", "md", "{two_records}mv"))
   expect_notice_hides_nothing(app, size: each((80, 24), (120, 40), (60, 20)))
