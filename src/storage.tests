@@ -1,13 +1,15 @@
 // These tests run whole games on a simulated machine.
 import server/scenarios {
-  becomes_true, main_host, read_file, remove_file, set_disk_fault, write_file, wait,
+  becomes_true, main_host, read_file, remove_file, set_disk_fault, wait, write_file,
 }
-import ./test_helpers/frames { menu_row, shows }
+import ./test_helpers/frames {
+  starred_row_2, has_win_and_run, menu_row, not_saved, shows, turn_in_menu, starred_row_1,
+}
 import ./test_helpers/machine {
   Game, hold_lock, logbook_path, new_game, on_machine, on_machine_with_drive, plug_in_drive,
   saved_logbook, set_denied, start_game, unplug_drive,
 }
-import /test/wins { Win, winning }
+import /test/wins { Win, win_and_run, winning }
 
 test "each flight keeps its place, however the game ends" with scenarios {
   on_machine(() => {
@@ -110,8 +112,6 @@ test "the logbook is under XDG_STATE_HOME, or else the home folder, and that's a
   })
 }
 
-const both_records = "▶ 2. One Strap Short 35 (par 35) ★ 16 (par 16) ★"
-
 test "with two games, the better records and the last place survive, whichever quits first"
     with scenarios {
   on_machine(() => {
@@ -125,7 +125,7 @@ test "with two games, the better records and the last place survive, whichever q
     second.quit_after("")
 
     third = new_game()
-    expect menu_row(third.screen(), 2) == both_records
+    expect menu_row(third.screen(), 2) == starred_row_2
     expect third.press("2") == won and shows(won, turn: 27, score: (39, 16))
   })
 }
@@ -179,11 +179,9 @@ test "two games that save at the same time lose nothing" with scenarios {
       expect one.process.wait_for_exit(1m) == 0 and other.process.wait_for_exit(1m) == 0
     })
 
-    expect menu_row(new_game().screen(), 2) == both_records
+    expect menu_row(new_game().screen(), 2) == starred_row_2
   })
 }
-
-const two_stars = "▶ 1. First Flip 35 (par 35) ★ 9 (par 9) ★"
 
 test "a damaged logbook is set aside, and the menu says so once" with scenarios {
   on_machine(() => {
@@ -195,7 +193,7 @@ test "a damaged logbook is set aside, and the menu says so once" with scenarios 
     game.quit_after(winning(:best_1))
 
     menu = new_game().screen()
-    expect menu_row(menu, 1) == two_stars and not menu.contains("logbook")
+    expect menu_row(menu, 1) == starred_row_1 and not menu.contains("logbook")
     expect read_file("/state/shipflip/damaged-1") == "junk"
   })
 }
@@ -209,7 +207,7 @@ test "what's sound is kept, and new damage doesn't replace what was set aside" w
 
     menu = new_game().screen()
     expect menu.contains("The logbook was damaged.")
-    expect menu_row(menu, 1) == two_stars and not menu.contains("under way")
+    expect menu_row(menu, 1) == starred_row_1 and not menu.contains("under way")
     expect read_file("/state/shipflip/damaged-1") == "junk"
     expect read_file("/state/shipflip/damaged-2") == damaged
   })
@@ -238,7 +236,7 @@ test "with nowhere to save, I can still play, and the verdict and the menu say s
     expect won.contains("It set both records.") and won.contains("The logbook isn't being saved.")
 
     menu = game.press("m")
-    expect menu_row(menu, 1) == two_stars and menu.contains("The logbook isn't being saved.")
+    expect menu_row(menu, 1) == starred_row_1 and menu.contains("The logbook isn't being saved.")
     game.quit_after("")
     expect read_file("/plain") == "text"
   })
@@ -252,7 +250,7 @@ test "once there's room on the disk, everything is saved and the notice goes" wi
     set_disk_fault(:ok)
     expect not game.press("").contains("isn't being saved")
     game.process.signal(:kill)
-    expect menu_row(new_game().screen(), 1) == two_stars
+    expect menu_row(new_game().screen(), 1) == starred_row_1
   })
 }
 
@@ -314,7 +312,7 @@ test "whatever fails, a saved record gives way only to a better one" with scenar
     })
 
     menu = new_game().screen()
-    expect menu_row(menu, 2).starts_with(both_records)
+    expect menu_row(menu, 2).starts_with(starred_row_2)
       or menu_row(menu, 2).starts_with("▶ 2. One Strap Short 35 (par 35) ★ 18 (par 16)")
     if is_damaged {
       expect read_file("/state/shipflip/damaged-1")?.starts_with("junk\n") == true
@@ -336,7 +334,7 @@ test "whatever fails, a record whose verdict didn't warn me is kept" with scenar
 
     shown = game.process.terminal_output()
     if shown.contains("Delivered") and not shown.contains("isn't being saved") {
-      expect menu_row(new_game().screen(), 1) == two_stars
+      expect menu_row(new_game().screen(), 1) == starred_row_1
     }
   })
 }
@@ -349,17 +347,8 @@ test "a signal in the middle of a save loses nothing" with scenarios {
     wait(2ms * each(2..12))
     game.process.signal(:term)
     expect game.process.wait_for_exit(5s) is not none
-    expect menu_row(new_game().screen(), 1) == two_stars
+    expect menu_row(new_game().screen(), 1) == starred_row_1
   })
-}
-
-// These set both records of flight 1, and leave flight 5 on turn 7.
-const win_and_run = "{winning(:best_1)}m5L"
-
-fn has_win_and_run(menu: Str) -> Bool {
-  menu_row(menu, 1) == "1. First Flip 35 (par 35) ★ 9 (par 9) ★"
-    and menu.contains(" 2 of 16 stars")
-    and menu_row(menu, 5).ends_with("under way, turn 7")
 }
 
 test "a logbook with CR LF line ends isn't damaged" with scenarios {
@@ -419,12 +408,6 @@ table Visit       | keys: Str | turn: Int? {
   one_turn        | "."       | 1
   undone          | ".u"      | 0
   restarted       | "..r"     | 0
-}
-
-fn turn_in_menu(menu: Str, number: Int) -> Int {
-  row = menu_row(menu, number)
-  turn = row.cut_text("under way, turn ").1 else return 0
-  turn.to_int() else panic("the turn isn't a number")
 }
 
 fn turns_in_menu(menu: Str) -> List<Int> { [1, 2, 3].map(number => turn_in_menu(menu, number)) }
@@ -509,7 +492,6 @@ test "a late logbook is taken up when it's read, even if it can't be written" wi
   })
 }
 
-const not_saved = "The logbook isn't being saved."
 const last_words = "shipflip: the logbook couldn't be saved"
 
 // Returns the text that's on the terminal once the game has left it.
@@ -604,7 +586,7 @@ test "a win that was made while the logbook was locked keeps the record that it 
   on_machine(() => {
     game = beaten_while_locked(winning(:gentle_2), winning(:quick_2))
     expect becomes_true(1s, () => game.screen().contains("It set a new moves record."))
-    expect menu_row(game.press("m"), 2) == both_records
+    expect menu_row(game.press("m"), 2) == starred_row_2
   })
 }
 
@@ -612,7 +594,7 @@ test "the menu stops saying that there's no record once it has arrived" with sce
   on_machine(() => {
     game = beaten_while_locked(winning(:best_1), "1md")
     menu = game.press("")
-    expect menu_row(menu, 1) == two_stars and not menu.contains("no damage record")
+    expect menu_row(menu, 1) == starred_row_1 and not menu.contains("no damage record")
   })
 }
 

@@ -2,19 +2,20 @@
 import extra/tui { Frame }
 import ./grid
 import ./hold
-import ./levels
 import ./logbook { Logbook }
-import ./plan { Leg, Maneuver, Plan }
 import ./sprites
-import ./test_helpers/frames { menu_row, shows, text_in_style }
+import ./test_helpers/frames { menu_row, message_in, message_lines, shows }
 import ./test_helpers/maps { waited_until }
 import ./test_helpers/pictures { Picture }
+import ./test_helpers/plan_checks {
+  expect_countdown, expect_plan_line, expect_track, legs_by_turn, sign_of,
+}
 import ./test_helpers/sitting {
   draw, frame_after, keys_from, launched, on_every_turn, part_way, play, press, render,
   screen_after,
 }
 import ./test_helpers/solutions { FlightNumber, attempt_of, every_flight, level_of, solution }
-import /test/wins { Win, par_wins, winning }
+import /test/wins { Win, par_wins, two_records, winning }
 
 test "every flight can be won from the keyboard, one after another" {
   var app = launched(1)
@@ -62,68 +63,6 @@ test "the plan gives each maneuver's turn, and the track has a mark for every tu
     "Plan burn 0  coast 4  flip 13  brake 16  dock 18",
     "━━━━━━━━━━━━━━━━━━━━▶   ·   ·   ·   ·   ·   ·   ·   ·   ·   ·   ·   ·   ◆",
   ]
-}
-
-// Returns the leg for each turn, up to and including the docking, without the plan's own methods.
-fn legs_by_turn(schedule: Plan) -> List<Leg> {
-  var legs = List.filled(schedule.docking_turn + 1, schedule.legs[0])
-  for leg in schedule.legs {
-    for turn in leg.turn..legs.size { legs[turn] = leg }
-  }
-
-  legs
-}
-
-fn expect_countdown(frame: Frame, schedule: Plan, now: Size) {
-  next = match schedule.legs.first_where(leg => leg.turn > now) {
-    some(leg) => "{leg.maneuver} in {leg.turn - now}"
-    none if now < schedule.docking_turn => "dock in {schedule.docking_turn - now}"
-    none => "docked"
-  }
-
-  expect frame.text().lines()[0].trim().ends_with(" Turn {now}, {next}")
-}
-
-fn expect_plan_line(frame: Frame, schedule: Plan, now: Size) {
-  names = schedule.legs.map(leg => "{leg.maneuver} {leg.turn}").join("  ")
-  expect frame.text().lines()[1].trim() == "Plan {names}  dock {schedule.docking_turn}"
-
-  flying = legs_by_turn(schedule)[now]
-  expect text_in_style(frame, 1, style => style.reverse).trim() == "{flying.maneuver} {flying.turn}"
-
-  // The names are the key to the track's colors.
-  for maneuver in Maneuver.all {
-    color = palette.of_maneuver(maneuver).color
-    alike = schedule.legs.filter(leg => leg.maneuver.pull == maneuver.pull)
-    expect text_in_style(frame, 1, style => style.color == color).words().list().join(" ")
-      == alike.map(leg => "{leg.maneuver} {leg.turn}").join(" ")
-  }
-}
-
-fn expect_track(frame: Frame, schedule: Plan, now: Size) {
-  (legs, width) = (legs_by_turn(schedule), 77 / schedule.docking_turn)
-  expect width > 0
-
-  var marks = List.filled(now, "━".repeat(width))
-  if now < schedule.docking_turn { marks.push("▶".pad_end(width)) }
-  marks.grow_to(schedule.docking_turn, "·".pad_end(width))
-  expect frame.text().lines()[2].trim() == "{marks.join("")}◆"
-
-  for maneuver in Maneuver.all {
-    var alike = " "
-    for turn, mark in marks {
-      alike.add(if legs[turn].maneuver.pull == maneuver.pull { mark } else { " ".repeat(width) })
-    }
-
-    color = palette.of_maneuver(maneuver).color
-    expect text_in_style(frame, 2, style => style.color == color) == alike.trim_end()
-  }
-}
-
-table sign_of(maneuver: Maneuver) -> Str {
-  :burn or :brake => "▝▜██▛▘"
-  :coast          => "engine off"
-  :flip           => "turning end over end"
 }
 
 test "the screen has the plan right on every turn of every flight" {
@@ -314,10 +253,6 @@ test "the damage so far gives each total once" {
     "",
   ]
 }
-
-fn message_lines(screen: Str) -> List<Text> { screen.lines()[20..22].map(line => copy line.trim()) }
-
-fn message_in(screen: Str) -> Text { message_lines(screen).join(" ").trim() }
 
 test "a step that would do harm has a warning" {
   expect screen_after(2, "hkkkkl").contains("Going → does 4 damage to eggs B!")
@@ -701,9 +636,6 @@ test "a win's verdict has its score, the pars and the records that it set" {
   expect message_in(press(edit app, "r{Win.slow_1.keys}"))
     .contains("moves 11 (par 9). It set no record.")
 }
-
-// Sets flight 2's damage record, and then a different moves record.
-const two_records = "{Win.gentle_2.keys}r{Win.quick_2.keys}"
 
 test "a win can set just one record" {
   expect message_in(screen_after(2, two_records))

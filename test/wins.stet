@@ -31,3 +31,9 @@ pub const par_wins =
 
 // Returns the keys that choose the flight in the menu, and then win it.
 pub fn winning(win: Win) -> Text { "{win.flight}{win.keys}" }
+
+// Sets flight 2's damage record, and then a different moves record.
+pub const two_records = "{Win.gentle_2.keys}r{Win.quick_2.keys}"
+
+// These set both records of flight 1, and leave flight 5 on turn 7.
+pub const win_and_run = "{winning(:best_1)}m5L"
