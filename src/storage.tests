@@ -3,7 +3,7 @@ import server/scenarios {
   becomes_true, main_host, read_file, remove_file, set_disk_fault, wait, write_file,
 }
 import ./test_helpers/frames {
-  starred_row_2, has_win_and_run, menu_row, not_saved, shows, turn_in_menu, starred_row_1,
+  has_win_and_run, menu_row, not_saved, shows, starred_row_1, starred_row_2, turn_in_menu,
 }
 import ./test_helpers/machine {
   Game, hold_lock, logbook_path, new_game, on_machine, on_machine_with_drive, plug_in_drive,

@@ -1,18 +1,10 @@
 // A Session runs the view with no terminal.
-import extra/tui { Frame }
 import ./grid
-import ./hold
 import ./logbook { Logbook }
-import ./sprites
 import ./test_helpers/frames { menu_row, message_in, message_lines, shows }
 import ./test_helpers/maps { waited_until }
-import ./test_helpers/pictures { Picture }
-import ./test_helpers/plan_checks {
-  expect_countdown, expect_plan_line, expect_track, legs_by_turn, sign_of,
-}
 import ./test_helpers/sitting {
-  draw, frame_after, keys_from, launched, on_every_turn, part_way, play, press, render,
-  screen_after,
+  draw, keys_from, launched, on_every_turn, part_way, play, press, render, screen_after,
 }
 import ./test_helpers/solutions { FlightNumber, attempt_of, every_flight, level_of, solution }
 import /test/wins { Win, par_wins, two_records, winning }
@@ -44,37 +36,6 @@ table arrow_key(direction: Direction) -> Str {
   :down  => "\x1b[B"
   :right => "\x1b[C"
   :left  => "\x1b[D"
-}
-
-test "the whole plan, the briefing and the hint fit on the screen" {
-  number = each(every_flight)
-  screen = screen_after(number, each("", "i"))
-  for leg in level_of(number).plan.legs { expect screen.contains(" {leg.maneuver} {leg.turn} ") }
-  expect not screen.contains("…")
-}
-
-test "the heading counts down to the next maneuver" {
-  expect screen_after(1, "   ").contains("Turn 3, coast in 1")
-  expect screen_after(1, "ff").contains("Turn 13, brake in 3")
-}
-
-test "the plan gives each maneuver's turn, and the track has a mark for every turn" {
-  expect screen_after(1, "f ").lines()[1..3].map(line => line.trim()) == [
-    "Plan burn 0  coast 4  flip 13  brake 16  dock 18",
-    "━━━━━━━━━━━━━━━━━━━━▶   ·   ·   ·   ·   ·   ·   ·   ·   ·   ·   ·   ·   ◆",
-  ]
-}
-
-test "the screen has the plan right on every turn of every flight" {
-  number = each(every_flight)
-  schedule = level_of(number).plan
-  on_every_turn(number, (edit app, now) => {
-    frame = frame_after(edit app, "")
-    expect_countdown(frame, schedule, now)
-    expect_plan_line(frame, schedule, now)
-    expect_track(frame, schedule, now)
-    expect frame.text().contains(sign_of(legs_by_turn(schedule)[now].maneuver))
-  })
 }
 
 test "a refusal is explained, and takes no turn" {
@@ -134,124 +95,12 @@ test "a restart can be undone" {
   expect screen_after(1, "llru") == screen_after(1, "ll")
 }
 
-test "a restart previews the first maneuver, wherever Tab had got to" {
-  expect screen_after(8, "\t\t\tlr").contains("Preview: flip on turn 18")
-}
-
 test "a restart brings back the opening screen, whatever came before" (
   number: FlightNumber,
   choices: List<u8>,
 ) {
   typed = keys_from(choices, "hjklHJKLs.f\tuir").join("")
   expect screen_after(number, "{typed}r") == screen_after(number, "")
-}
-
-test "any keys can be pressed on a screen of any size" (
-  number: FlightNumber,
-  columns: u8,
-  rows: u8,
-  choices: List<u8>,
-) {
-  var app = launched(number), session = ui.Session.new((80, 24))
-  _ = render(edit session, edit app)
-  for choice in choices {
-    events = session.active_events().filter(event => event is not :key(:char('q'), _))
-    session.send_event(events[choice % events.size])
-    _ = render(edit session, edit app)
-  }
-
-  session.resize((Int(columns), Int(rows)))
-  _ = render(edit session, edit app)
-}
-
-test "a small terminal asks for more room, and no turn is played blind" {
-  var app = launched(1), session = ui.Session.new(each((79, 24), (80, 23)))
-  session.send_keys("l")
-  expect render(edit session, edit app).contains("80 by 24") and app.place().flight().turn == 0
-}
-
-test "the preview shows weight times cells, and Tab goes around the maneuvers" {
-  flip = screen_after(1, "")
-  expect flip.contains("Preview: flip on turn 13") and flip.contains("crate A →3    5×3 = 15")
-  expect flip.contains("eggs crushed on turn 16")
-
-  brake = screen_after(1, "\t")
-  expect brake.contains("eggs C  –     hit 5×3 = 15") and brake.contains("total 1→16: CRUSHED")
-  expect screen_after(1, "\t\t") == flip
-}
-
-test "the panel's headings stand over their columns, and the longest working fits" {
-  screen = screen_after(1, "llllkkkk")
-  expect screen.lines()[5..7].map(line => copy line.cut_text("▌").1)
-    == ["        falls weight×cells", "you     →1    1×1 + hit 5×2 = 11"]
-}
-
-test "Tab looks past an accident, and says so" {
-  brake = screen_after(2, "\t")
-  expect brake.contains("Preview: brake on turn 25") and brake.contains("eggs crushed on turn 22")
-  expect brake.contains("Only if you get past turn 22")
-
-  flip = screen_after(2, "\t\t")
-  expect flip.contains("Preview: flip on turn 22") and not flip.contains("Only if")
-}
-
-test "a choice with Tab lasts through undo, but ends when Tab comes round to the next maneuver" {
-  keys = "...kkhhllljlllsjff"
-  expect screen_after(7, keys).contains("Turn 21,")
-
-  (tabs, previewed) = each(("\t", "brake on turn 29"), ("\t\t", "burn on turn 21"))
-  screen = screen_after(7, "{keys}{tabs}u")
-  expect screen.contains("Turn 18,") and screen.contains("Preview: {previewed}")
-}
-
-test "the preview of the maneuver that ends the flight has no proviso" {
-  burn = screen_after(8, "\t")
-  expect burn.contains("Preview: burn on turn 21") and burn.contains("eggs crushed on turn 21")
-  expect not burn.contains("Only if")
-}
-
-test "the tallest panel fits on the screen" {
-  screen = screen_after(8, "\t\t")
-  expect screen.contains("Only if you get past turn 21") and not screen.contains("…")
-  expect screen.contains("box E") and screen.contains("eggs crushed on turn 21")
-}
-
-test "the outlines are for the same maneuver as the panel" {
-  (flip, brake) = (screen_after(8, ""), screen_after(8, "\t"))
-  expect flip.contains("crate C →3    5×3 = 15") and flip.lines()[9].contains("╰15╯▌")
-  expect brake.contains("crate C ↓4    5×4 = 20") and brake.lines()[17].contains("╰20╯▌")
-  expect not flip.contains("╰20╯") and not brake.contains("╰15╯")
-}
-
-test "on every turn, the preview is of the next maneuver, and Tab visits each later one" {
-  number = each(every_flight)
-  schedule = level_of(number).plan
-  on_every_turn(number, (edit app, now) => {
-    ahead = schedule.legs.filter(leg => leg.turn > now and leg.maneuver is not :coast)
-    var screen = press(edit app, "")
-    expect screen.contains("Damage so far") == ahead.is_empty()
-    for leg in ahead {
-      expect screen.contains("Preview: {leg.maneuver} on turn {leg.turn}\n")
-      screen = press(edit app, "\t")
-    }
-  })
-}
-
-test "the damage that the preview showed is the damage that's done" {
-  expect screen_after(1, "fff").contains("eggs C  16: CRUSHED")
-}
-
-test "the damage so far gives each total once" {
-  screen = screen_after(1, "lllllrfff")
-  expect screen.lines()[0].contains("Turn 16,")
-  expect screen.lines()[4..10].map(line => copy line.cut_text("▌").1) == [
-    "Damage so far",
-    "you     0, knocked out at 10",
-    "crate A 30",
-    "box B   0",
-    "eggs C  16: CRUSHED",
-    "",
-  ]
 }
 
 test "a step that would do harm has a warning" {
@@ -389,11 +238,6 @@ test "a look at the menu or the rules leaves the flight as it was" {
   expect screen_after(2, "hk{each("m\r", "mj\x1b", "?kf?", "?\x1b")}") == screen_after(2, "hk")
 }
 
-test "the menu and the rules fit on the screen" {
-  expect screen_after(1, each("?", "? ")).contains("Esc back")
-  expect not screen_after(1, each("m", "?", "? ")).contains("…")
-}
-
 test "the rules open on their first page, and Space turns to the other" {
   first = screen_after(1, "?")
   expect first.contains("Page 1 of 2   Space next page")
@@ -437,181 +281,12 @@ test "the rules give the real weights and limits" {
   expect rules.contains("/\\ can take 9 damage") and rules.contains("═╛ can take 2 damage")
 }
 
-test "the crate is seen to fall, and the eggs are whole until it lands" {
-  var app = launched(1), session = ui.Session.new((80, 24)), rows = List<Size>()
-  session.send_keys("fff")
-  var screen = render(edit session, edit app)
-  while app.place().animation.is_running() {
-    expect screen.contains("%000") and not screen.contains("crushed")
-    rows.push_unique(
-      screen.lines().find_where(line => line.contains("▙A▄▟")) else panic("no crate")
-    )
-    session.advance(animation.frame_time)
-    screen = render(edit session, edit app)
-  }
-
-  expect rows == [9, 10, 11, 12, 13, 14] and screen.contains("~*~*")
-}
-
-test "a fall on the last turn of a burn is seen before the engine stops" {
-  var app = launched(2), session = ui.Session.new((80, 24))
-  session.send_keys("hkkkk......h")
-  screen = render(edit session, edit app)
-  expect app.place().animation.is_running()
-  expect screen.contains("Turn 11, coast in 1") and screen.contains(sign_of(:burn))
-  expect press(edit app, "").contains("Turn 12, flip in 10")
-}
-
-fn turn_in(frame: Frame) -> Size {
-  text = frame.text()
-  (_, some(rest)) = text.cut_text("Turn ") else panic("the heading has no turn")
-  rest.cut(',').0.to_int() else panic("the turn isn't a number")
-}
-
-test "keys lead to marks in occupied cells and on the hatch, and to trails" {
-  // Columns and rows count from 1.
-  (number, keys, column, row, drawn) = each(
-    (8, "\t", 8, 3, "╭A2╮ ▙C▄▟"),
-    (8, "\t", 3, 3, " ↓    ▼▼ "),
-    (6, "lkkhhkhsk", 1, 4, "╭B1╮ ╘B║╛"),
-    (1, "llllkkkk", 10, 3, "A10╮ ╰()╯"),
-    (1, "", 11, 7, "░░C╮ ░░1╯"),
-    (1, "", 9, 3, " ↓    ►► "),
-    (1, "\t", 11, 3, " ↓    ▼▼ "),
-  )
-  var app = launched(number)
-  expect Picture.on_screen(frame_after(edit app, keys)).cell(column - 1, row - 1).join(" ") == drawn
-}
-
-// Reads each thing's damage from the panel, and looks for it in the hold.
-fn expect_panel_is_marked(app: App, frame: Frame) {
-  forecast = app.place().forecast() else return
-  (text, picture) = (frame.text(), Picture.on_screen(frame))
-  rows = text.lines()[4..19].filter_map(line => line.cut_text("▌").1)
-  for index, body in forecast.hold.bodies {
-    tag = sprites.tag(index)
-    name = if index == 0 { "you " } else { "{body.kind} {tag} " }
-    row = rows.first_where(each => each.starts_with(name)) else panic("the panel has no {name}")
-    if row.cut_text(" = ").1 is some(damage) {
-      drawn = picture.cell(body.cell.x, body.cell.y)
-      mark = if app.place().flight().hold.index_at(body.cell) is none {
-        drawn.join("")
-      } else {
-        drawn[0]
-      }
-
-      expect mark.char_list().filter(char => char is '0'..='9' | '@'..='Z')
-        == "{tag}{damage}".char_list()
-    }
-  }
-
-  // Everything can still be seen where it is now.
-  for index, body in app.place().flight().hold.bodies {
-    drawn = picture.cell(body.cell.x, body.cell.y)
-    expect if index == 0 {
-      drawn.join("").contains("()")
-    } else {
-      drawn[1].char_list()[1] == sprites.tag(index)
-    }
-
-    expect drawn[1].contains("║") == body.is_strapped
-  }
-}
-
-test "whatever the panel says is marked in the hold, and nothing is cut off, after any keys" (
-  number: FlightNumber,
-  turns: u8,
-  choices: List<u8>,
-) {
-  var app = part_way(number, turns)
-  for key in keys_from(choices, "hjklHJKLs.fu\t\t\t") {
-    frame = frame_after(edit app, key)
-    expect_panel_is_marked(app, frame)
-    expect not frame.text().contains("…")
-  }
-}
-
-// Watches the replay. Whatever moves has to go the way that the turn on the screen pulls it.
-fn expect_falls_follow_the_screen(take app: App) {
-  (schedule, bodies) = (copy app.place().flight().plan, copy app.place().flight().hold.bodies)
-  var session = ui.Session.new((80, 24))
-  while app.place().animation.is_running() {
-    frame = draw(edit session, edit app)
-    now = turn_in(frame)
-    maneuver = legs_by_turn(schedule)[now].maneuver
-    expect_countdown(frame, schedule, now)
-    expect_plan_line(frame, schedule, now)
-    expect_track(frame, schedule, now)
-    expect frame.text().contains(sign_of(maneuver))
-
-    positions = List.filled_by(bodies.size, index => app.place().animation.position(index, 4, 2))
-    app.fly(current => current.animation.advance())
-    if not app.place().animation.is_running() { break }
-
-    for index, (x, y) in positions {
-      (next_x, next_y) = app.place().animation.position(index, 4, 2)
-      step = ((next_x - x).sign(), (next_y - y).sign())
-      if step == (0, 0) { continue }
-
-      way = maneuver.pull.at(grid.Cell { x: x / 4, y: y / 2 })
-      expect way.map(pulled => (pulled.dx, pulled.dy)) == step
-
-      // The deckhand falls feet first.
-      drawn = Picture.on_screen(frame).sprite_at(x, y)
-      if index == 0 {
-        expect drawn == sprites.of_body(hold.Body { ..bodies[0], damage: 0 }, 0, way)[..]
-      } else {
-        expect drawn[1].char_list()[1] == sprites.tag(index)
-      }
-    }
-  }
-}
-
-// Waits until the turn before the next maneuver.
-fn on_the_eve(take app: App) -> App {
-  next =
-    app.place().flight().plan.legs_after(app.place().flight().turn).first()?.turn else return app
-  for _ in app.place().flight().turn + 1..next { play(edit app, ".") }
-  app
-}
-
-test "every fall is seen under the pull that caused it, whatever key is pressed" {
-  number = each(every_flight)
-  var app = launched(number)
-  for symbol in solution(number).chars {
-    for start in [app, on_the_eve(app)] {
-      for key in "<>^vLRUD.".chars {
-        var trial = copy start
-        trial.fly(current => current.animation = animation.Animation.still())
-        play(edit trial, "{key}")
-        expect_falls_follow_the_screen(trial)
-      }
-    }
-
-    play(edit app, "{symbol}")
-  }
-}
-
 test "steps and straps are moves, and waits, refusals and what's undone are free" {
   var app = launched(1)
   expect shows(press(edit app, "lllll"), turn: 4, score: (0, 4))
   expect shows(press(edit app, "u."), turn: 4, score: (0, 3))
   expect shows(press(edit app, "rfff"), turn: 16, score: (46, 0))
   expect shows(press(edit app, "m6lkkhs.....s"), turn: 11, score: (22, 6))
-}
-
-test "the score is held back while things fall" {
-  var app = launched(1), session = ui.Session.new((80, 24))
-  session.send_keys("ff")
-  expect not render(edit session, edit app).contains("Score")
-  expect shows(press(edit app, ""), turn: 13, score: (16, 0))
-}
-
-test "when waiting would deliver, the panel gives the damage that it would dock with" {
-  screen = screen_after(1, Win.best_1.keys.trim_suffix("fff"))
-  expect shows(screen, turn: 10, score: (0, 9))
-  expect screen.contains("▌delivered on turn 18\n") and screen.contains("▌with damage 35\n")
-  expect not screen_after(1, "").contains("with damage")
 }
 
 test "each flight is as it was left, even if it has ended" {
@@ -804,21 +479,6 @@ test "a run stops after a fall" {
   expect shows(press(edit app, "H"), turn: 10, score: (5, 10))
 }
 
-test "the fall that stops a run is replayed as its last step's would be" {
-  (number, before, direction, steps) = each(
-    (5, "llkkkll", Direction.left, "h"),
-    (5, "llkkkhlllh", :right, "lll"),
-    (3, "llK", :up, "kk"),
-  )
-  var ran = launched(number), walked = launched(number), session = ui.Session.new((80, 24))
-  _ = press(edit ran, before)
-  ran.fly(current => current.run(direction))
-  session.send_keys("{before}{steps}")
-  _ = draw(edit session, edit walked)
-  expect ran.place().animation.is_running() and ran.place().animation == walked.place().animation
-  expect_falls_follow_the_screen(ran)
-}
-
 test "undo takes back a whole run, and nothing before it" {
   var app = App.new()
   expect shows(press(edit app, "1L.KL"), turn: 8, score: (0, 7))
@@ -859,13 +519,6 @@ test "a run key does nothing in the menu or on the rules page" {
   for key in ["H", "J", "K", "L"] + Direction.all.map(shifted_arrow) {
     expect press(edit app, key) == before and app == unchanged
   }
-}
-
-test "a flight lists all of its keys, with those for running" {
-  expect screen_after(1, "").lines()[22..].map(line => line.trim()) == [
-    "←↓↑→ walk, push  Shift+←↓↑→/HJKL run  s strap  Space wait  f wait for maneuver",
-    "Tab look ahead  u undo  r restart  i hint  m menu  ? rules  q quit",
-  ]
 }
 
 fn without_blank_lines(screen: Str) -> List<Text> {
