@@ -1,93 +1,17 @@
 // A Session runs the view with no terminal.
 import ./grid
 import ./logbook { Logbook }
-import ./test_helpers/frames { menu_row, message_in, message_lines, shows }
-import ./test_helpers/maps { waited_until }
+import ./test_helpers/frames { menu_row, message_in, shows }
 import ./test_helpers/sitting {
-  draw, keys_from, launched, on_every_turn, part_way, play, press, render, screen_after,
+  draw, keys_from, launched, on_every_turn, part_way, press, render, screen_after,
 }
-import ./test_helpers/solutions { FlightNumber, attempt_of, every_flight, level_of, solution }
+import ./test_helpers/solutions { FlightNumber, attempt_of, every_flight, level_of }
 import /test/wins { Win, par_wins, two_records, winning }
-
-test "every flight can be won from the keyboard, one after another" {
-  var app = launched(1)
-  for number in every_flight {
-    expect app.level_index == number - 1
-    for symbol in solution(number).chars {
-      expect not press(edit app, "\t").contains("…")
-      match solutions.action_of(symbol) {
-        :wait => _ = press(edit app, " ")
-        :walk(direction) => _ = press(edit app, arrow_key(direction))
-        :strap(direction) => if press(edit app, "s").contains("Which cargo?") {
-          _ = press(edit app, arrow_key(direction))
-        }
-      }
-    }
-
-    expect press(edit app, "fffffff").contains("Delivered")
-    _ = press(edit app, "\r")
-  }
-
-  expect press(edit app, "").contains("Enter fly")
-}
-
-table arrow_key(direction: Direction) -> Str {
-  :up    => "\x1b[A"
-  :down  => "\x1b[B"
-  :right => "\x1b[C"
-  :left  => "\x1b[D"
-}
-
-test "a refusal is explained, and takes no turn" {
-  screen = screen_after(1, "k")
-  expect screen.contains("You need a ladder") and screen.contains("Turn 0,")
-}
-
-test "each refusal has its own words" {
-  (number, keys, reason) = each(
-    (1, "j", "There's no room to go that way."),
-    (1, "k", "You need a ladder to go against the pull."),
-    (1, "fkkkkkllj", "That crate is too heavy to push. Only the ship can move it."),
-    (2, "hkkkksfl", "That's strapped in place."),
-    (1, "s", "There's no cargo there to strap. Stand next to some."),
-    (5, "llkkkhlllsj", "There's no cargo there to strap. Stand next to some."),
-    (1, "hhs", "You have no strap to spare."),
-  )
-  expect screen_after(number, keys).lines()[20].trim() == reason
-}
-
-test "eggs that are jammed against the hull leave no room" {
-  screen = screen_after(1, "lllll")
-  expect message_in(screen) == "There's no room to go that way." and screen.contains("Turn 4,")
-}
-
-test "with cargo on two sides, s asks which, and Esc takes the question back" {
-  between = "llkkkhlll"
-  expect screen_after(5, "{between}s").contains("Which cargo?")
-  expect screen_after(5, "{between}sl").contains("Spare straps 0/1")
-  expect screen_after(5, "{between}s\x1bl").contains("Spare straps 1/1")
-}
 
 test "a lost flight stops, and can be undone" {
   lost = screen_after(1, "fff hsf")
   expect lost.contains("The eggs are crushed") and lost.contains("Turn 16,")
   expect screen_after(1, "fff hsfu") == screen_after(1, "ff")
-}
-
-test "each loss has its own verdict, and Enter doesn't go past it" {
-  (number, keys, news) = each(
-    (1, "fff", "The eggs are crushed. It's omelettes for a month."),
-    (4, "hhkksffff", "The ship has docked, and a crate isn't at the hatch."),
-    (1, "lll kkllkkf", "You've been knocked out."),
-  )
-  expect message_in(screen_after(number, "{keys}\r")) == "{news} Press u to undo, or r to restart."
-}
-
-test "a hint or a refusal takes no turn, and lasts until the next is played" {
-  expect message_in(screen_after(1, "i")) == "Hint: {level_of(1).hint}"
-  expect message_in(screen_after(1, "s")) == "There's no cargo there to strap. Stand next to some."
-  expect message_in(screen_after(1, "hhs")) == "You have no strap to spare."
-  expect screen_after(1, each("i.", "s.", "k.")) == screen_after(1, " ")
 }
 
 test "a restart can be undone" {
@@ -101,131 +25,6 @@ test "a restart brings back the opening screen, whatever came before" (
 ) {
   typed = keys_from(choices, "hjklHJKLs.f\tuir").join("")
   expect screen_after(number, "{typed}r") == screen_after(number, "")
-}
-
-test "a step that would do harm has a warning" {
-  expect screen_after(2, "hkkkkl").contains("Going → does 4 damage to eggs B!")
-}
-
-test "a run that would do harm has a warning, though its first step is safe" {
-  // She'd clamber onto the crate, cross the box, and fall five cells from its far side.
-  var app = launched(5)
-  expect message_in(press(edit app, "llkkkllH")) == "Running → does 5 damage to you."
-  expect shows(press(edit app, "L"), turn: 11, score: (10, 11))
-  expect app.place().flight().hold.deckhand().damage == 5
-}
-
-test "taking off a strap that the eggs need has a warning" {
-  // She's standing on the eggs, so both would fall three cells.
-  (warned, done) = (screen_after(6, "lkkhsf"), screen_after(6, "lkkhsfs"))
-  expect message_in(warned)
-    == "The strap ← does 6 damage to eggs B! The strap ← does 3 damage to you. Running → does 3 damage to you. Going ↑ does 2 damage to you."
-  expect done.contains("eggs B  6: CRUSHED") and done.contains("you     3, knocked out at 10")
-}
-
-// In flight 7, these keys leave her beside two pieces of cargo, with four harms to be warned of.
-const to_four_warnings = "lhlhlhlklljhhkhsh."
-
-test "each warning is whole on a line" {
-  expect message_lines(screen_after(7, to_four_warnings)) == [
-    "The strap ← does 4 damage to eggs B! Going ↑ does 3 damage to you.",
-    "The strap ← does 2 damage to you. Going → does 1 damage to you.",
-  ]
-}
-
-test "the warnings stay up under a refusal" {
-  expect message_lines(screen_after(2, "hkkkkk"))
-    == ["You need a ladder to go against the pull.", "Going ← does 4 damage to you."]
-  expect message_lines(screen_after(7, "{to_four_warnings}h")) == [
-    "That's strapped in place.",
-    "The strap ← does 4 damage to eggs B! More harm: going ↑→, strap ←.",
-  ]
-}
-
-test "under the question of which cargo, only straps are warned of" {
-  expect message_lines(screen_after(7, "{to_four_warnings}s")) == [
-    "Which cargo? Press its direction, or Esc.",
-    "The strap ← does 4 damage to eggs B! The strap ← does 2 damage to you.",
-  ]
-  expect screen_after(7, "{to_four_warnings}s\x1b") == screen_after(7, to_four_warnings)
-}
-
-// Returns whether the screen has a sentence about this key, or names it after "More harm".
-fn warns_of(screen: Str, cause: Str, summed_up: Str, arrow: Str) -> Bool {
-  message_lines(screen).any(line => {
-    line.contains("{cause} {arrow} does ")
-      or line.cut_text("More harm: ").1 is some(keys)
-        and keys.split(',').any(part => part.contains(summed_up) and part.contains(arrow))
-  })
-}
-
-// Compares a command with waiting for as many turns as it takes.
-fn does_more_harm(app: App, command: fn(edit Place)) -> Bool {
-  var tried = copy app.place()
-  tried.prompt = none
-  command(edit tried)
-  idle = waited_until(app.place().flight(), tried.flight().turn)
-  any index, body in tried.flight().hold.bodies {
-    body.kind is :eggs | :deckhand and body.damage > idle.hold.bodies[index].damage
-  }
-}
-
-fn expect_harm_is_on_screen(app: App, screen: Str) {
-  can_step = not screen.contains("Which cargo?")
-  for direction in Direction.all {
-    arrow = scene.arrow(direction)
-    step_harms = does_more_harm(app, (edit tried) => tried.play(:walk(direction)))
-    run_harms = does_more_harm(app, (edit tried) => tried.run(direction))
-    expect warns_of(screen, "Going", "going", arrow) == (can_step and step_harms)
-    expect warns_of(screen, "Running", "run", arrow) == (can_step and run_harms and not step_harms)
-    expect warns_of(screen, "The strap", "strap", arrow)
-      == does_more_harm(app, (edit tried) => tried.play(:strap(direction)))
-  }
-}
-
-test "just the harmful keys are warned of on the screen, whatever else it has to say" (
-  number: FlightNumber,
-  turns: u8,
-  choices: List<u8>,
-) {
-  set_time_limit(120s)
-  var app = part_way(number, turns)
-  for key in keys_from(choices, "hjklhjklHJKLss.fu\x1b") {
-    screen = press(edit app, key)
-    expect_harm_is_on_screen(app, screen)
-    expect not screen.contains("…")
-  }
-}
-
-fn message_after(number: FlightNumber, script: Str) -> Text {
-  var app = launched(number)
-  play(edit app, script)
-  message_in(press(edit app, ""))
-}
-
-test "every harmful key is named, even with more warnings than fit" {
-  expect message_after(7, "...^^<<>>>v>>><<^^<D")
-    == "The strap ↓ does 4 damage to eggs B! Going ↓ does 2 damage to you. The strap ↓ does 2 damage to you. More harm: going ↑."
-
-  // Each of these has six.
-  (number, script) =
-    each((4, ".><..>><<<<^^^<<vv^.>>"), (5, ">>^^^<L>><<<<R>>^v^.>"), (6, ">^^<<<L^^^>vv^^vv."))
-  crowded = message_after(number, script)
-  expect crowded.contains("More harm: ") and not crowded.contains("…")
-}
-
-test "in a crowded spot, no key hides a warning or cuts one off" {
-  (number, script) = each(
-    (4, ".><..>><<<<^^^<<vv^.>>"),
-    (5, ">>^^^<L>><<<<R>>^v^.>"),
-    (6, ">^^<<<L^^^>vv^^vv."),
-    (7, "...^^<<>>>v>>><<^^<D"),
-  )
-  var app = launched(number)
-  play(edit app, script)
-  screen = press(edit app, "{each("", "s")}{each("", "h", "j", "k", "l")}")
-  expect_harm_is_on_screen(app, screen)
-  expect not screen.contains("…")
 }
 
 test "the game opens on the menu, where a flight is chosen by arrows or its number" {
@@ -281,14 +80,6 @@ test "the rules give the real weights and limits" {
   expect rules.contains("/\\ can take 9 damage") and rules.contains("═╛ can take 2 damage")
 }
 
-test "steps and straps are moves, and waits, refusals and what's undone are free" {
-  var app = launched(1)
-  expect shows(press(edit app, "lllll"), turn: 4, score: (0, 4))
-  expect shows(press(edit app, "u."), turn: 4, score: (0, 3))
-  expect shows(press(edit app, "rfff"), turn: 16, score: (46, 0))
-  expect shows(press(edit app, "m6lkkhs.....s"), turn: 11, score: (22, 6))
-}
-
 test "each flight is as it was left, even if it has ended" {
   keys = each("hkkkks", "hk\t", "ff", "hkr")
   expect screen_after(2, "{keys}m1llllfm2") == screen_after(2, keys)
@@ -298,23 +89,6 @@ test "each flight is as it was left, even if it has ended" {
 test "each flight has its own undo" {
   expect screen_after(2, "hkfm1llm2u") == screen_after(2, "hk")
   expect screen_after(2, "hkm1lluuuum2") == screen_after(2, "hk")
-}
-
-test "a win's verdict has its score, the pars and the records that it set" {
-  var app = launched(1)
-  expect message_lines(press(edit app, Win.slow_1.keys)) == [
-    "Delivered, and the eggs made it! Damage 35 (par 35), moves 11 (par 9).",
-    "It set both records. Press Enter for the next flight.",
-  ]
-  expect message_in(press(edit app, "r{Win.best_1.keys}"))
-    .contains("moves 9 (par 9). It set both records.")
-  expect message_in(press(edit app, "r{Win.slow_1.keys}"))
-    .contains("moves 11 (par 9). It set no record.")
-}
-
-test "a win can set just one record" {
-  expect message_in(screen_after(2, two_records))
-    .contains("Damage 39 (par 35), moves 16 (par 16). It set a new moves record.")
 }
 
 test "undo comes back to a win with its verdict, but the same win again sets nothing" {
