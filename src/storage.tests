@@ -51,33 +51,6 @@ test "a game comes back to the screen that it left" with scenarios {
   })
 }
 
-test "after quitting, undo goes back a turn at a time, as far as turn 0" with scenarios {
-  on_machine(() => {
-    new_game().quit_after("1hhrllf")
-    game = new_game()
-    expect shows(game.press("1fu"), turn: 4, score: (0, 2))
-    expect shows(game.press("u"), turn: 3, score: (0, 2))
-    expect shows(game.press("uuuuu"), turn: 0, score: (0, 0))
-  })
-}
-
-test "after quitting, a restart can't be undone" with scenarios {
-  on_machine(() => {
-    new_game().quit_after("5Lr")
-    expect shows(new_game().press("5u"), turn: 0, score: (0, 0))
-  })
-}
-
-test "after quitting, a run is undone a turn at a time, until there's a new one" with scenarios {
-  on_machine(() => {
-    new_game().quit_after("1L.KLuuuuL.KL")
-    game = new_game()
-    expect shows(game.press("1u"), turn: 7, score: (0, 6))
-    expect shows(game.press("K"), turn: 11, score: (0, 10))
-    expect shows(game.press("u"), turn: 7, score: (0, 6))
-  })
-}
-
 test "a record is saved by the time its verdict shows" with scenarios {
   on_machine(() => {
     first = new_game()

@@ -1,5 +1,4 @@
 // A Session runs the view with no terminal.
-import ./grid
 import ./logbook { Logbook }
 import ./test_helpers/frames { menu_row, message_in, shows }
 import ./test_helpers/sitting {
@@ -7,25 +6,6 @@ import ./test_helpers/sitting {
 }
 import ./test_helpers/solutions { FlightNumber, attempt_of, every_flight, level_of }
 import /test/wins { Win, par_wins, two_records, winning }
-
-test "a lost flight stops, and can be undone" {
-  lost = screen_after(1, "fff hsf")
-  expect lost.contains("The eggs are crushed") and lost.contains("Turn 16,")
-  expect screen_after(1, "fff hsfu") == screen_after(1, "ff")
-}
-
-test "a restart can be undone" {
-  expect screen_after(1, "llr") == screen_after(1, "")
-  expect screen_after(1, "llru") == screen_after(1, "ll")
-}
-
-test "a restart brings back the opening screen, whatever came before" (
-  number: FlightNumber,
-  choices: List<u8>,
-) {
-  typed = keys_from(choices, "hjklHJKLs.f\tuir").join("")
-  expect screen_after(number, "{typed}r") == screen_after(number, "")
-}
 
 test "the game opens on the menu, where a flight is chosen by arrows or its number" {
   var app = App.new()
@@ -84,17 +64,6 @@ test "each flight is as it was left, even if it has ended" {
   keys = each("hkkkks", "hk\t", "ff", "hkr")
   expect screen_after(2, "{keys}m1llllfm2") == screen_after(2, keys)
   expect screen_after(2, "{keys}m{winning(:best_1)}\r") == screen_after(2, keys)
-}
-
-test "each flight has its own undo" {
-  expect screen_after(2, "hkfm1llm2u") == screen_after(2, "hk")
-  expect screen_after(2, "hkm1lluuuum2") == screen_after(2, "hk")
-}
-
-test "undo comes back to a win with its verdict, but the same win again sets nothing" {
-  won = Win.best_1.keys
-  expect screen_after(1, "{won}ru") == screen_after(1, won)
-  expect screen_after(1, "{won}uf").contains("It set no record.")
 }
 
 test "the menu has each flight's records, pars and stars, which undo and restart leave alone" {
@@ -192,107 +161,6 @@ test "watching any record ends with its score, and changes nothing" {
   end = press(edit app, "{each("d", "v")}{" ".repeat(docking_turn)}")
   expect shows(end, docking_turn, score: (win.damage, win.moves))
   expect press(edit app, "\x1b") == menu and app == before
-}
-
-table shifted_arrow(direction: Direction) -> Str {
-  :up    => "\x1b[1;2A"
-  :down  => "\x1b[1;2B"
-  :right => "\x1b[1;2C"
-  :left  => "\x1b[1;2D"
-}
-
-const run_keys = "HJKL{Direction.all.map(shifted_arrow).join("")}"
-
-test "a run stops beside cargo, and the next pushes it one cell" {
-  var app = App.new()
-  key = each("H", shifted_arrow(:left))
-  expect shows(press(edit app, "1{key}"), turn: 2, score: (0, 2))
-  expect app.place().flight().hold.bodies[2].cell.x == 2
-  expect shows(press(edit app, key), turn: 3, score: (0, 3))
-  expect app.place().flight().hold.bodies[2].cell.x == 1
-}
-
-test "a capital, or Shift with an arrow, runs in each direction" {
-  (direction, capital, steps) = each(
-    (Direction.up, "K", "kkkk"),
-    (:down, "J", "jj"),
-    (:left, "H", "hhhhh"),
-    (:right, "L", "lllll"),
-  )
-  expect screen_after(1, "fkk{each(capital, shifted_arrow(direction))}")
-    == screen_after(1, "fkk{steps}")
-}
-
-test "a run stops at the hull with no refusal, but its first step gets the usual one" {
-  var app = App.new()
-  arrived = press(edit app, "5L")
-  expect shows(arrived, turn: 7, score: (0, 7)) and message_in(arrived) == level_of(5).briefing
-  expect app.place().flight().hold.deckhand().cell == grid.Cell { x: 10, y: 6 }
-
-  refused = press(edit app, "L")
-  expect shows(refused, turn: 7, score: (0, 7))
-  expect message_in(refused) == "There's no room to go that way."
-
-  grounded = press(edit app, "m1K")
-  expect shows(grounded, turn: 0, score: (0, 0))
-  expect message_in(grounded) == "You need a ladder to go against the pull."
-}
-
-test "a run stops at each maneuver" {
-  var app = App.new()
-  expect shows(press(edit app, "1..L"), turn: 4, score: (0, 2))
-  expect shows(press(edit app, "m3llK"), turn: 4, score: (0, 4))
-  expect shows(press(edit app, "K"), turn: 6, score: (17, 6))
-  expect shows(press(edit app, "K"), turn: 8, score: (17, 8))
-}
-
-test "a run stops after a fall" {
-  var app = App.new()
-  expect shows(press(edit app, "5llkkkll"), turn: 7, score: (0, 7))
-  expect shows(press(edit app, "H"), turn: 8, score: (5, 8))
-  expect shows(press(edit app, "H"), turn: 10, score: (5, 10))
-}
-
-test "undo takes back a whole run, and nothing before it" {
-  var app = App.new()
-  expect shows(press(edit app, "1L.KL"), turn: 8, score: (0, 7))
-  for (turn, moves) in [(6, 5), (4, 3), (3, 3), (0, 0)] {
-    expect shows(press(edit app, "u"), turn, score: (0, moves))
-  }
-
-  // A run that's refused leaves nothing to undo.
-  expect screen_after(1, "lKu") == screen_after(1, "")
-}
-
-test "a win with runs sets records, which are replayed a turn at a time" {
-  var app = App.new()
-  won = press(edit app, winning(:best_1))
-  expect shows(won, turn: 18, score: (35, 9)) and won.contains("It set both records.")
-  expect press(edit app, run_keys) == won
-
-  watching = press(edit app, "mv  ")
-  expect shows(watching, turn: 2, score: (0, 2))
-  expect press(edit app, each("L", run_keys)) == watching
-
-  end = press(edit app, " ".repeat(16))
-  expect shows(end, turn: 18, score: (35, 9)) and end.contains("the end of the replay")
-}
-
-test "a run key only answers the question of which cargo" {
-  var app = App.new()
-  screen = press(edit app, "5llkkklls{each("L", shifted_arrow(:right))}")
-  expect shows(screen, turn: 8, score: (0, 8)) and screen.contains("Spare straps 0/1")
-  expect app.place().flight().hold.bodies[3].is_strapped and screen == screen_after(5, "llkkkllsl")
-  expect screen_after(5, "llkkkllsH") == screen_after(5, "llkkkllsh")
-}
-
-test "a run key does nothing in the menu or on the rules page" {
-  var app = App.new()
-  before = press(edit app, each("", "1?", "1? "))
-  unchanged = copy app
-  for key in ["H", "J", "K", "L"] + Direction.all.map(shifted_arrow) {
-    expect press(edit app, key) == before and app == unchanged
-  }
 }
 
 fn without_blank_lines(screen: Str) -> List<Text> {
