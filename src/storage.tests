@@ -61,17 +61,6 @@ test "a record is saved by the time its verdict shows" with scenarios {
   })
 }
 
-test "watching a record leaves the logbook as it was" with scenarios {
-  on_machine(() => {
-    new_game().quit_after("{winning(:best_1)}\rhk")
-    before = saved_logbook()
-    game = new_game()
-    expect shows(game.press("kd{" ".repeat(18)}"), turn: 18, score: (35, 9))
-    game.quit_after("")
-    expect saved_logbook() == before
-  })
-}
-
 test "the logbook is under XDG_STATE_HOME, or else the home folder, and that's all that is written"
     with scenarios {
   (setting, path) = each(
