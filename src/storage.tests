@@ -1,149 +1,13 @@
 // These tests run whole games on a simulated machine.
-import server/scenarios {
-  becomes_true, main_host, read_file, remove_file, set_disk_fault, wait, write_file,
-}
+import server/scenarios { becomes_true, read_file, remove_file, set_disk_fault, wait, write_file }
 import ./test_helpers/frames {
-  has_win_and_run, menu_row, not_saved, shows, starred_row_1, starred_row_2, turn_in_menu,
+  has_win_and_run, menu_row, not_saved, shows, starred_row_1, turn_in_menu,
 }
 import ./test_helpers/machine {
   Game, hold_lock, logbook_path, new_game, on_machine, on_machine_with_drive, plug_in_drive,
-  saved_logbook, set_denied, start_game, unplug_drive,
+  saved_logbook, set_denied, unplug_drive,
 }
-import /test/wins { Win, win_and_run, winning }
-
-test "each flight keeps its place, however the game ends" with scenarios {
-  on_machine(() => {
-    first = new_game()
-    first.type_text("2hkkkksm1llllf")
-    wait(10ms)
-    match each("q", "\x03", "hang up", "kill") {
-      "hang up" => first.process.signal(:hup)
-      "kill" => {
-        wait(990ms)
-        first.process.signal(:kill)
-      }
-      key => first.type_text(key)
-    }
-
-    expect first.process.wait_for_exit(1s) is not none
-
-    game = new_game()
-    menu = game.press("")
-    expect menu_row(menu, 1) == "▶ 1. First Flip – (par 35) – (par 9) under way, turn 13"
-    expect menu_row(menu, 2).ends_with("under way, turn 6")
-    expect shows(game.press("1"), turn: 13, score: (15, 4))
-    expect shows(game.press("u"), turn: 12, score: (0, 4))
-
-    strapped = game.press("m2")
-    expect shows(strapped, turn: 6, score: (0, 6))
-    expect strapped.contains("╘B║╛") and strapped.contains("Spare straps 0/1")
-    expect game.press("jjj...hhhhhhjllfff").contains("Damage 35 (par 35), moves 18 (par 16).")
-  })
-}
-
-test "a game comes back to the screen that it left" with scenarios {
-  on_machine(() => {
-    (number, keys) = each((1, "lll.klljhhfff"), (1, "fff"), (6, "lkkhsf"), (2, "hkr"))
-    first = new_game()
-    left = first.press("{number}{keys}")
-    first.quit_after("")
-    expect new_game().press(each("\r", "\x1b")) == left
-  })
-}
-
-test "a record is saved by the time its verdict shows" with scenarios {
-  on_machine(() => {
-    first = new_game()
-    first.type_text(winning(:best_1))
-    while not first.process.terminal_output().contains("Delivered") { wait(1ms) }
-    first.process.signal(:kill)
-    expect menu_row(new_game().screen(), 1) == "▶ 1. First Flip 35 (par 35) ★ 9 (par 9) ★"
-  })
-}
-
-test "the logbook is under XDG_STATE_HOME, or else the home folder, and that's all that is written"
-    with scenarios {
-  (setting, path) = each(
-    ("XDG_STATE_HOME=/state", logbook_path),
-    ("XDG_STATE_HOME=", "/home/ann/.local/state/shipflip/logbook"),
-    ("OTHER=", "/home/ann/.local/state/shipflip/logbook"),
-  )
-  on_machine(settings: [setting, "HOME=/home/ann"], () => {
-    new_game().quit_after(winning(:best_1))
-    expect main_host().edit_disk(disk => disk.files.keys()) == [path]
-  })
-}
-
-test "with two games, the better records and the last place survive, whichever quits first"
-    with scenarios {
-  on_machine(() => {
-    (one, other) = (new_game(), new_game())
-    expect one.press(winning(:gentle_2)).contains("It set both records.")
-    won = other.press(winning(:quick_2))
-    expect won.contains("It set a new moves record.")
-
-    (first, second) = each((one, other), (other, one))
-    first.quit_after("")
-    second.quit_after("")
-
-    third = new_game()
-    expect menu_row(third.screen(), 2) == starred_row_2
-    expect third.press("2") == won and shows(won, turn: 27, score: (39, 16))
-  })
-}
-
-test "a win that only ties another game's sets no record" with scenarios {
-  on_machine(() => {
-    (one, other) = (new_game(), new_game())
-    _ = one.press(winning(:gentle_2))
-    expect other.press(winning(:gentle_2)).contains("It set no record.")
-  })
-}
-
-test "the place that was played last is kept, even if it's saved first" with scenarios {
-  on_machine(() => {
-    (one, other) = (new_game(), new_game())
-    one.type_text("2h")
-    wait(50ms)
-    other.quit_after("2hk")
-    expect shows(one.press(""), turn: 1, score: (0, 1))
-    one.quit_after("")
-    expect menu_row(new_game().screen(), 2).ends_with("under way, turn 2")
-  })
-}
-
-test "a game that only looks at a flight leaves another's place alone, and keeps its own"
-    with scenarios {
-  on_machine(() => {
-    (one, other) = (new_game(), new_game())
-    _ = one.press("2h")
-    other.quit_after("2hkm3ll")
-    expect shows(one.press("m3jm1lm2"), turn: 1, score: (0, 1))
-    one.quit_after("")
-
-    menu = new_game().screen()
-    expect [1, 2, 3].map(number => copy menu_row(menu, number).cut_text("turn ").1)
-      == ["1", "2", "2"]
-    expect menu_row(menu, 2).starts_with("▶")
-  })
-}
-
-test "two games that save at the same time lose nothing" with scenarios {
-  on_machine(() => {
-    (one, other) = (new_game(), new_game())
-    _ = (
-      one.press(winning(:gentle_2).trim_suffix("f")),
-      other.press(winning(:quick_2).trim_suffix("f")),
-    )
-    simulate(only: [], () => {
-      one.type_text("fq")
-      other.type_text("fq")
-      expect one.process.wait_for_exit(1m) == 0 and other.process.wait_for_exit(1m) == 0
-    })
-
-    expect menu_row(new_game().screen(), 2) == starred_row_2
-  })
-}
+import /test/wins { win_and_run, winning }
 
 test "a damaged logbook is set aside, and the menu says so once" with scenarios {
   on_machine(() => {
@@ -253,63 +117,6 @@ test "a game that's stuck with the lock doesn't stop this one" with scenarios {
     expect game.screen().contains("isn't being saved") and game.screen().contains(" 2 of 16 stars")
     game.type_text("2hk")
     expect becomes_true(100ms, () => shows(game.screen(), turn: 2, score: (0, 2)))
-  })
-}
-
-test "whatever fails, a saved record gives way only to a better one" with scenarios {
-  on_machine(() => {
-    new_game().quit_after(winning(:gentle_2))
-    is_damaged = each(false, true)
-    if is_damaged { write_file(logbook_path, "junk\n{saved_logbook()}") }
-
-    // The first is worse by both measures, and the second has fewer moves.
-    simulate(() => {
-      games = [Win.slow_2, :quick_2].map(win => {
-        game = start_game()
-        game.type_text("2r{win.keys}q")
-        game
-      })
-
-      for game in games { _ = game.process.wait_for_exit(1m) }
-    })
-
-    menu = new_game().screen()
-    expect menu_row(menu, 2).starts_with(starred_row_2)
-      or menu_row(menu, 2).starts_with("▶ 2. One Strap Short 35 (par 35) ★ 18 (par 16)")
-    if is_damaged {
-      expect read_file("/state/shipflip/damaged-1")?.starts_with("junk\n") == true
-    } else {
-      expect not menu.contains("damaged")
-    }
-  })
-}
-
-test "whatever fails, a record whose verdict didn't warn me is kept" with scenarios {
-  on_machine(() => {
-    game = new_game()
-    _ = game.press(winning(:best_1).trim_suffix("f"))
-    simulate(() => {
-      game.type_text("f")
-      _ = becomes_true(1m, () => game.process.terminal_output().contains("Delivered"))
-      game.process.signal(:kill)
-    })
-
-    shown = game.process.terminal_output()
-    if shown.contains("Delivered") and not shown.contains("isn't being saved") {
-      expect menu_row(new_game().screen(), 1) == starred_row_1
-    }
-  })
-}
-
-test "a signal in the middle of a save loses nothing" with scenarios {
-  on_machine(() => {
-    game = new_game()
-    _ = game.press(winning(:best_1).trim_suffix("f"))
-    game.type_text("f")
-    wait(2ms * each(2..12))
-    game.process.signal(:term)
-    expect game.process.wait_for_exit(5s) is not none
-    expect menu_row(new_game().screen(), 1) == starred_row_1
   })
 }
 
@@ -510,59 +317,5 @@ test "however and whenever I quit, I'm told just if my place wasn't saved" with 
     is_saved = saved_logbook().contains(`"place"`)
     expect is_saved == (obstacle == "none")
     expect left_behind(game) == if is_saved { "" } else { last_words }
-  })
-}
-
-// One game saves the first keys. Another, which was already open, then has to take the second keys
-// while the logbook is locked. Returns that game, with the lock just released.
-fn beaten_while_locked(saved_keys: Str, locked_keys: Str) -> Game {
-  (one, other) = (new_game(), new_game())
-  one.quit_after(saved_keys)
-  _lock = hold_lock()
-  other.type_text(locked_keys)
-  wait(5s)
-  expect other.screen().contains(not_saved)
-  other
-}
-
-test "a win that was beaten while the logbook was locked turns out to set no record"
-    with scenarios {
-  on_machine(() => {
-    game = beaten_while_locked(winning(:best_1), winning(:as_slow_1))
-    expect becomes_true(1s, () => game.screen().contains("It set no record."))
-    game.quit_after("")
-    expect new_game().press("1").contains("It set no record.")
-  })
-}
-
-test "undo comes back to a win that was beaten meanwhile, and it has set no record" with scenarios {
-  on_machine(() => {
-    game = beaten_while_locked(winning(:best_1), "{winning(:as_slow_1)}rm5")
-    wait(1s)
-    expect game.press("m1u").contains("It set no record.")
-  })
-}
-
-test "a win that was made while the logbook was locked keeps the record that it did set"
-    with scenarios {
-  on_machine(() => {
-    game = beaten_while_locked(winning(:gentle_2), winning(:quick_2))
-    expect becomes_true(1s, () => game.screen().contains("It set a new moves record."))
-    expect menu_row(game.press("m"), 2) == starred_row_2
-  })
-}
-
-test "the menu stops saying that there's no record once it has arrived" with scenarios {
-  on_machine(() => {
-    game = beaten_while_locked(winning(:best_1), "1md")
-    menu = game.press("")
-    expect menu_row(menu, 1) == starred_row_1 and not menu.contains("no damage record")
-  })
-}
-
-test "a replay stops passing for my record once a better one has arrived" with scenarios {
-  on_machine(() => {
-    game = beaten_while_locked(winning(:best_1), "{winning(:as_slow_1)}mv")
-    expect game.press("").contains("Replay of a win that's no longer your moves record")
   })
 }

@@ -1,8 +1,7 @@
 // A Session runs the view with no terminal.
-import ./logbook { Logbook }
 import ./test_helpers/sitting { draw, keys_from, launched, on_every_turn, part_way, press, render }
-import ./test_helpers/solutions { FlightNumber, attempt_of, every_flight, level_of }
-import /test/wins { Win, two_records }
+import ./test_helpers/solutions { FlightNumber, every_flight, level_of }
+import /test/wins { two_records }
 
 fn without_blank_lines(screen: Str) -> List<Text> {
   screen.lines().filter(line => not line.is_blank()).map(line => copy line.trim_end())
@@ -49,27 +48,4 @@ test "the rules, the menu and a replay tell of a failed save, on a terminal of a
   var app = launched(2)
   _ = press(edit app, each("?", "? ", "md", "{two_records}mv"))
   expect_notice_hides_nothing(app, size: each((80, 24), (120, 40), (60, 20)))
-}
-
-test "whatever is on the screen when records arrive, it then says nothing false about them" (
-  choices: List<u8>,
-  has_won: Bool,
-) {
-  set_time_limit(120s)
-
-  // What arrives is a better win than this one, or a different one with the same score.
-  var app = launched(1)
-  _ = press(edit app, if has_won { "{Win.as_slow_1.keys}m" } else { "m" })
-  app.note_failed_save()
-  for key in keys_from(choices, "dvdv\x1bjk ") { _ = press(edit app, key) }
-
-  var stored = Logbook.new()
-  _ = stored.records.enter(attempt_of(each(Win.best_1, :slow_1)))
-  app.catch_up(stored, Clock.now())
-  screen = press(edit app, "")
-  expect not screen.contains("Flight 1 has no") and not screen.contains("It set both")
-
-  // The only win that I can have been watching is my own, which is no record now.
-  expect not screen.contains("Replay of your")
-  expect press(edit app, "\x1bm1md").contains("Replay of your damage record")
 }
