@@ -1,5 +1,5 @@
 // A damaged logbook: what's kept, what's set aside, and what the menu says.
-import server/scenarios { read_file, remove_file, write_file }
+import server/scenarios { main_host, read_file, remove_file, write_file }
 import ../test_helpers/frames { has_win_and_run, menu_row, starred_row_1 }
 import ../test_helpers/machine { logbook_path, new_game, on_machine, saved_logbook, set_denied }
 import /test/wins { win_and_run, winning }
@@ -31,6 +31,22 @@ test "what's sound is kept, and new damage doesn't replace what was set aside" w
     expect menu_row(menu, 1) == starred_row_1 and not menu.contains("under way")
     expect read_file("/state/shipflip/damaged-1") == "junk"
     expect read_file("/state/shipflip/damaged-2") == damaged
+  })
+}
+
+test "the same damage is told of each time, but set aside only once" with scenarios {
+  on_machine(() => {
+    for damage in ["junk", "junk", "more junk"] {
+      expect read_file("/state/shipflip/damaged-2") is none
+      write_file(logbook_path, damage)
+      game = new_game()
+      expect game.screen().contains("The logbook was damaged.")
+      game.quit_after("")
+      expect read_file("/state/shipflip/damaged-1") == "junk"
+    }
+
+    expect read_file("/state/shipflip/damaged-2") == "more junk"
+    expect main_host().edit_disk(disk => disk.files.size) == 3
   })
 }
 

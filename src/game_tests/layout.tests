@@ -1,6 +1,7 @@
 // What fits on the screen, and terminals of other sizes.
 import extra/term_ui as ui
-import ../test_helpers/sitting { launched, render, screen_after }
+import ../test_helpers/frames { text_in_style }
+import ../test_helpers/sitting { draw, launched, render, screen_after }
 import ../test_helpers/solutions { FlightNumber, every_flight, level_of }
 
 test "the whole plan, the briefing and the hint fit on the screen" {
@@ -26,6 +27,14 @@ test "a small terminal asks for more room, and no turn is played blind" {
   var app = launched(1), session = ui.Session.new(each((79, 24), (80, 23)))
   session.send_keys("l")
   expect render(edit session, edit app).contains("80 by 24") and app.place().flight().turn == 0
+}
+
+test "a larger terminal has the same text in its middle, and no other" {
+  var app = launched(1), session = ui.Session.new((120, 40))
+  larger = draw(edit session, edit app)
+  moved = screen_after(1, "").lines().map(line => copy (" ".repeat(20) + line).trim_end())
+  margin = List<Text>.filled(8, "")
+  expect List.filled_by(40, row => text_in_style(larger, row, _ => true)) == margin + moved + margin
 }
 
 test "any keys can be pressed on a screen of any size" (

@@ -1,6 +1,6 @@
 // Refusals, the hint, and the question of which cargo to strap.
-import ../test_helpers/frames { message_in }
-import ../test_helpers/sitting { screen_after }
+import ../test_helpers/frames { message_in, message_lines }
+import ../test_helpers/sitting { launched, press, screen_after }
 import ../test_helpers/solutions { level_of }
 
 test "a refusal is explained, and takes no turn" {
@@ -38,4 +38,21 @@ test "a hint or a refusal takes no turn, and lasts until the next is played" {
   expect message_in(screen_after(1, "s")) == "There's no cargo there to strap. Stand next to some."
   expect message_in(screen_after(1, "hhs")) == "You have no strap to spare."
   expect screen_after(1, each("i.", "s.", "k.")) == screen_after(1, " ")
+}
+
+test "Esc takes away a hint or a refusal, and leaves the warning" {
+  var app = launched(2)
+  warning = "Going ← does 4 damage to you."
+  expect message_in(press(edit app, "hkkkki")) == "Hint: {level_of(2).hint}"
+
+  uncovered = press(edit app, "\x1b")
+  expect message_lines(uncovered) == [warning, ""] and uncovered.contains("Turn 5,")
+  expect message_lines(press(edit app, "k"))
+    == ["You need a ladder to go against the pull.", warning]
+  expect press(edit app, "\x1b") == uncovered
+}
+
+test "a hint covers the verdict, until Esc brings that back" {
+  expect message_in(screen_after(1, "fffi")) == "Hint: {level_of(1).hint}"
+  expect message_in(screen_after(1, "fffi\x1b")).starts_with("The eggs are crushed.")
 }

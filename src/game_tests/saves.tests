@@ -1,6 +1,6 @@
 // Where the logbook is kept, and when places and records reach it.
 import server/scenarios { becomes_true, main_host, read_file, wait, write_file }
-import ../test_helpers/frames { menu_row, shows, starred_row_1, starred_row_2 }
+import ../test_helpers/frames { menu_row, shows, starred_row_1, starred_row_2, turn_in_menu }
 import ../test_helpers/machine { logbook_path, new_game, on_machine, saved_logbook, start_game }
 import /test/wins { Win, winning }
 
@@ -14,6 +14,23 @@ test "the logbook is under XDG_STATE_HOME, or else the home folder, and that's a
   on_machine(settings: [setting, "HOME=/home/ann"], () => {
     new_game().quit_after(winning(:best_1))
     expect main_host().edit_disk(disk => disk.files.keys()) == [path]
+  })
+}
+
+// Players have logbooks like this one, so it has to go on loading just as it's written here.
+const saved_lines = [
+  `2d1f5b62 {"place":{"level_index":0,"actions":[{"walk":"right"},"wait"],"records_set":[],"at":"2027-01-08T00:00:00Z"}}`,
+  `6340fda8 {"end":1}`,
+]
+
+test "a logbook in the format of January 2027 loads, and isn't damaged" with scenarios {
+  on_machine(() => {
+    write_file(logbook_path, "{saved_lines.join("\n")}\n")
+    game = new_game()
+    menu = game.press("")
+    expect turn_in_menu(menu, 1) == 2 and not menu.contains("logbook")
+    expect main_host().edit_disk(disk => disk.files.keys()) == [logbook_path]
+    expect shows(game.press("1"), turn: 2, score: (0, 1))
   })
 }
 
@@ -44,6 +61,16 @@ test "each flight keeps its place, however the game ends" with scenarios {
     expect shows(strapped, turn: 6, score: (0, 6))
     expect strapped.contains("╘B║╛") and strapped.contains("Spare straps 0/1")
     expect game.press("jjj...hhhhhhjllfff").contains("Damage 35 (par 35), moves 18 (par 16).")
+  })
+}
+
+test "my place is saved before Ctrl-Z suspends the game" with scenarios {
+  on_machine(() => {
+    game = new_game()
+    game.type_text("5L\x1a")
+    wait(100ms)
+    game.process.signal(:kill)
+    expect turn_in_menu(new_game().screen(), 5) == 7
   })
 }
 

@@ -59,6 +59,11 @@ test "a win can set just one record" {
     .contains("Damage 39 (par 35), moves 16 (par 16). It set a new moves record.")
 }
 
+test "a win of the last flight offers shore leave, and no next flight" {
+  expect message_lines(screen_after(8, Win.quick_8.keys))[1]
+    == "It set both records. That was the last flight. Enjoy your shore leave."
+}
+
 test "each loss has its own verdict, and Enter doesn't go past it" {
   (number, keys, news) = each(
     (1, "fff", "The eggs are crushed. It's omelettes for a month."),

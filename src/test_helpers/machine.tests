@@ -5,8 +5,7 @@ import extra/tui { Frame }
 import server/scenarios { HostProcess, becomes_true, main_host, read_file, start_command, wait }
 import ../main
 
-pub const logbook_folder = "/state/shipflip"
-pub const logbook_path = "{logbook_folder}/logbook"
+pub const logbook_path = "/state/shipflip/logbook"
 
 const usual_settings: [Str] = ["XDG_STATE_HOME=/state", "HOME=/home/ann"]
 
