@@ -4,6 +4,7 @@ import ./levels
 import ./logbook { Dated, Logbook }
 import ./place { Place }
 import ./replay { Replay }
+import ./saving { Saving }
 import ./score { Measure }
 
 pub type RulesPage = first | second
@@ -21,27 +22,21 @@ pub type App {
   // There's one for each level.
   pub readonly places: List<Place>,
   pub readonly book: Logbook,
-  // The logbook was out of reach at the start, and hasn't been read since.
-  awaits_logbook: Bool,
-  // The last command set a record, and there has been no try at saving it.
-  pub readonly has_new_record: Bool = false,
-  // The wins that have seemed to set a record since the logbook was last read.
-  unjudged_wins: List<Attempt> = [],
-  // This is false from a save that fails until one works.
-  pub readonly is_being_saved: Bool = true,
-  pub was_damaged: Bool = false,
+  pub readonly saving: Saving,
 }
 
-// `stored` is none if the logbook is out of reach.
-pub fn App.new(take stored: Logbook? = none) -> App {
-  awaits_logbook = stored is none
-  book = stored else Logbook.new()
+pub fn App.new(take book: Logbook) -> App {
   level_index = book.last_flight?.value else 0
   places = List.filled_by(levels.all.size, index => {
     if book.places.get(index) is some(saved) { Place.at(saved.value) } else { Place.new(index) }
   })
 
-  App { menu_choice: level_index, level_index, places, book, awaits_logbook }
+  App { menu_choice: level_index, level_index, places, book, saving: Saving.new() }
+}
+
+// Starts from nothing, because the logbook is out of reach.
+pub fn App.awaiting_logbook() -> App {
+  App { ..App.new(Logbook.new()), saving: Saving.awaiting_logbook() }
 }
 
 pub fn App.place(self) -> read Place { @places[@level_index] }
@@ -53,8 +48,7 @@ pub fn App.fly(edit self, command: fn(edit Place)) {
   command(edit current)
   if current.position == before { return }
 
-  @has_new_record = current.enter_in(edit @book.records)
-  if @has_new_record { @unjudged_wins.push(current.position.attempt) }
+  if current.enter_in(edit @book.records) { @saving.note_record(current.position.attempt) }
   @book.put_place(Dated { value: current.position, at: Clock.now() })
   @note_last_flight()
 }
@@ -89,25 +83,13 @@ pub fn App.go_on(edit self) {
   if levels.is_last(@level_index) { @open_menu() } else { @choose(@level_index + 1) }
 }
 
-pub fn App.needs_saving(self) -> Bool { @book.has_news() or not @is_being_saved }
+pub fn App.needs_saving(self) -> Bool { @book.has_news() or @saving.is_failing }
 
 // Takes in what's on the disk. Its places count only if it was out of reach until now.
 pub fn App.catch_up(edit self, take stored: Logbook, now: Moment) {
-  if @awaits_logbook {
-    for level_index, saved in stored.places {
-      if not @book.places.has(level_index) { @places[level_index].show(saved.value) }
-    }
-
-    @awaits_logbook = false
-  }
-
-  // A win is judged just once, since it may be among the stored records after this.
-  for win in replace(edit @unjudged_wins, []) {
-    edit flown = @places[win.level_index]
-    flown.judge(win, stored.records)
-    @book.put_place(Dated { value: flown.position, at: @book.places[win.level_index].at })
-  }
-
+  if @saving.awaits_logbook { @take_up_places(stored) }
+  @judge_wins(stored)
+  @saving.note_read()
   @book = @book.merged_into(stored, now)
   if (@menu_choice, @missing_record) is (some(choice), some(measure))
       and @book.records.get(choice, measure) is not none {
@@ -115,9 +97,27 @@ pub fn App.catch_up(edit self, take stored: Logbook, now: Moment) {
   }
 }
 
-pub fn App.note_save(edit self) {
-  @book.mark_saved()
-  (@has_new_record, @is_being_saved) = (false, true)
+// A flight that has been played in this sitting keeps that play.
+fn App.take_up_places(edit self, stored: Logbook) {
+  for level_index, saved in stored.places {
+    if not @book.places.has(level_index) { @places[level_index].show(saved.value) }
+  }
 }
 
-pub fn App.note_failed_save(edit self) { (@has_new_record, @is_being_saved) = (false, false) }
+// A verdict that's corrected has to be saved, but it isn't new play, so its place keeps its date.
+fn App.judge_wins(edit self, stored: Logbook) {
+  for win in @saving.unjudged_wins {
+    edit flown = @places[win.level_index]
+    flown.judge(win, stored.records)
+    @book.put_place(Dated { value: flown.position, at: @book.places[win.level_index].at })
+  }
+}
+
+pub fn App.note_damage(edit self) { @saving.note_damage() }
+
+pub fn App.note_save(edit self) {
+  @book.mark_saved()
+  @saving.note_save(has_failed: false)
+}
+
+pub fn App.note_failed_save(edit self) { @saving.note_save(has_failed: true) }

@@ -20,7 +20,7 @@ data Stop { flight: Flight, moves: Int = 0 }
 // For each level, the model is a list of all that undo can reach, which ends with the present. Each
 // of those is a list of its turns.
 test "a sitting agrees with a plain list of flights" (level: u8, commands: List<Command>) {
-  var app = App.new(), index = level % levels.all.size
+  var app = App.awaiting_logbook(), index = level % levels.all.size
   var models = List.filled_by(levels.all.size, at => List.filled(1, opening(at)))
   app.choose(index)
   for command in commands {

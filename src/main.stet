@@ -32,7 +32,7 @@ fn sitting() -> (ui.Ending, Bool) {
   )
 
   as_cleanup(() => storage.flush(edit app))
-  (ending, app.is_being_saved)
+  (ending, not app.saving.is_failing)
 }
 
 // Takes over the terminal for a sitting, and then puts it back.

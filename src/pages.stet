@@ -41,11 +41,11 @@ pub fn menu(app: App, selected: levels.Index) {
     style: palette.strong,
     align: :center,
   )
-  if app.was_damaged {
+  if app.saving.was_damaged {
     notice("The logbook was damaged. Whatever was still sound has been kept.")
   }
 
-  saving_notice(app.is_being_saved)
+  saving_notice(not app.saving.is_failing)
   if app.missing_record is some(measure) {
     notice("Flight {selected + 1} has no {measure} record yet.")
   }

@@ -18,15 +18,15 @@ const patience = 2s
 // set any damage aside and to find out whether saving works.
 pub fn open() -> App {
   reading = read_if_in_reach() catch _ { none }
-  var app = App.new(reading?.book)
-  app.was_damaged = reading?.is_damaged == true
+  var app = if reading is some(stored) { App.new(stored.book) } else { App.awaiting_logbook() }
+  if reading?.is_damaged == true { app.note_damage() }
   save(edit app, patience)
   app
 }
 
 // Call this after the view in each pass, so that a record is saved before its verdict is painted.
 pub fn keep_up(edit app: App) {
-  if app.has_new_record { save(edit app, patience) }
+  if app.saving.has_new_record { save(edit app, patience) }
 
   // The timer stops while the game is suspended. The key still goes on to suspend it.
   ui.intercept_keys(event => {
@@ -36,7 +36,7 @@ pub fn keep_up(edit app: App) {
 
   // A retry doesn't wait, or a game that's stuck with the lock would keep this one frozen.
   if app.needs_saving() and ui.every("save", save_period) {
-    save(edit app, if app.is_being_saved { patience } else { 0s })
+    save(edit app, if app.saving.is_failing { 0s } else { patience })
   }
 }
 
@@ -64,7 +64,7 @@ fn merge_and_write(edit app: App, wait: Duration) {
   stored = read(home)
   app.catch_up(stored.book, Clock.now())
   if stored.is_damaged {
-    app.was_damaged = true
+    app.note_damage()
     set_aside(home, io.read("{home}/logbook"))
   }
 

@@ -43,7 +43,7 @@ pub fn show(edit app: App) {
   ui.column(height: :fill, style: palette.plain, () => ui.with_size((columns, rows) => {
     if columns < screen_width or rows < screen_height {
       ui.text("Please make the terminal {screen_width} by {screen_height}, or press q to quit.")
-      return pages.saving_notice(app.is_being_saved)
+      return pages.saving_notice(not app.saving.is_failing)
     }
 
     margins = ((columns - screen_width) / 2 + 1, (rows - screen_height) / 2)
@@ -54,7 +54,7 @@ pub fn show(edit app: App) {
 }
 
 fn current_screen(edit app: App) {
-  is_being_saved = app.is_being_saved
+  is_being_saved = not app.saving.is_failing
   if app.rules_page is some(page) {
     pages.rules(page, is_being_saved)
     if ui.is_pressed(:char(' ')) {

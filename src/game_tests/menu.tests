@@ -1,13 +1,12 @@
 // Choosing a flight, and the records, pars and stars in the menu.
-import ../app { App }
 import ../levels
 import ../score { Measure }
 import ../test_helpers/frames { menu_row }
-import ../test_helpers/sitting { press, screen_after }
+import ../test_helpers/sitting { at_menu, press, screen_after }
 import /test/wins { Win, par_wins, two_records, winning }
 
 test "the game opens on the menu, where a flight is chosen by arrows or its number" {
-  var app = App.new()
+  var app = at_menu()
   expect press(edit app, "").contains("8. The Long Way Home")
   expect press(edit app, each("8", "k\r")).contains("Turn 0") and app.level_index == 7
 }
@@ -29,7 +28,7 @@ test "the menu gives the turn of a flight that's under way" {
 }
 
 test "the menu has each flight's records, pars and stars, which undo and restart leave alone" {
-  var app = App.new()
+  var app = at_menu()
   empty = press(edit app, "")
   expect menu_row(empty, 1) == "▶ 1. First Flip – (par 35) – (par 9)"
   expect empty.contains(" 0 of 16 stars") and not empty.contains("★")
@@ -44,7 +43,7 @@ test "the menu has each flight's records, pars and stars, which undo and restart
 }
 
 test "every par can be met, and the verdicts and the menu fit" {
-  var app = App.new()
+  var app = at_menu()
   for win in par_wins {
     screen = press(edit app, "{win.flight}r{win.keys}")
     expect screen.contains("Damage {win.damage} (par")

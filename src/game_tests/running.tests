@@ -1,8 +1,7 @@
 // The keys for running, and where a run stops.
-import ../app { App }
 import ../grid { Direction }
 import ../test_helpers/frames { message_in, shows }
-import ../test_helpers/sitting { press, screen_after }
+import ../test_helpers/sitting { at_menu, press, screen_after }
 import ../test_helpers/solutions { level_of }
 import /test/wins { winning }
 
@@ -27,7 +26,7 @@ test "a capital, or Shift with an arrow, runs in each direction" {
 }
 
 test "a run stops beside cargo, and the next pushes it one cell" {
-  var app = App.new()
+  var app = at_menu()
   key = each("H", shifted_arrow(:left))
   expect shows(press(edit app, "1{key}"), turn: 2, score: (0, 2))
   expect app.place().flight().hold.bodies[2].cell.x == 2
@@ -36,7 +35,7 @@ test "a run stops beside cargo, and the next pushes it one cell" {
 }
 
 test "a run stops at the hull with no refusal, but its first step gets the usual one" {
-  var app = App.new()
+  var app = at_menu()
   arrived = press(edit app, "5L")
   expect shows(arrived, turn: 7, score: (0, 7)) and message_in(arrived) == level_of(5).briefing
   expect app.place().flight().hold.deckhand().cell == grid.Cell { x: 10, y: 6 }
@@ -51,7 +50,7 @@ test "a run stops at the hull with no refusal, but its first step gets the usual
 }
 
 test "a run stops at each maneuver" {
-  var app = App.new()
+  var app = at_menu()
   expect shows(press(edit app, "1..L"), turn: 4, score: (0, 2))
   expect shows(press(edit app, "m3llK"), turn: 4, score: (0, 4))
   expect shows(press(edit app, "K"), turn: 6, score: (17, 6))
@@ -59,14 +58,14 @@ test "a run stops at each maneuver" {
 }
 
 test "a run stops after a fall" {
-  var app = App.new()
+  var app = at_menu()
   expect shows(press(edit app, "5llkkkll"), turn: 7, score: (0, 7))
   expect shows(press(edit app, "H"), turn: 8, score: (5, 8))
   expect shows(press(edit app, "H"), turn: 10, score: (5, 10))
 }
 
 test "a win with runs sets records, which are replayed a turn at a time" {
-  var app = App.new()
+  var app = at_menu()
   won = press(edit app, winning(:best_1))
   expect shows(won, turn: 18, score: (35, 9)) and won.contains("It set both records.")
   expect press(edit app, run_keys) == won
@@ -80,7 +79,7 @@ test "a win with runs sets records, which are replayed a turn at a time" {
 }
 
 test "a run key only answers the question of which cargo" {
-  var app = App.new()
+  var app = at_menu()
   screen = press(edit app, "5llkkklls{each("L", shifted_arrow(:right))}")
   expect shows(screen, turn: 8, score: (0, 8)) and screen.contains("Spare straps 0/1")
   expect app.place().flight().hold.bodies[3].is_strapped and screen == screen_after(5, "llkkkllsl")
@@ -88,7 +87,7 @@ test "a run key only answers the question of which cargo" {
 }
 
 test "a run key does nothing in the menu or on the rules page" {
-  var app = App.new()
+  var app = at_menu()
   before = press(edit app, each("", "1?", "1? "))
   unchanged = copy app
   for key in ["H", "J", "K", "L"] + Direction.all.map(shifted_arrow) {

@@ -1,9 +1,8 @@
 // Undo and restart, in one sitting and after quitting.
 import server/scenarios
-import ../app { App }
 import ../test_helpers/frames { shows }
 import ../test_helpers/machine { new_game, on_machine }
-import ../test_helpers/sitting { keys_from, press, screen_after }
+import ../test_helpers/sitting { at_menu, keys_from, press, screen_after }
 import ../test_helpers/solutions { FlightNumber }
 import /test/wins { Win }
 
@@ -14,7 +13,7 @@ test "a lost flight stops, and can be undone" {
 }
 
 test "undo takes back a whole run, and nothing before it" {
-  var app = App.new()
+  var app = at_menu()
   expect shows(press(edit app, "1L.KL"), turn: 8, score: (0, 7))
   for (turn, moves) in [(6, 5), (4, 3), (3, 3), (0, 0)] {
     expect shows(press(edit app, "u"), turn, score: (0, moves))

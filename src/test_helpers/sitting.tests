@@ -3,6 +3,7 @@ import extra/term_ui as ui
 import extra/tui { Frame }
 import ../animation
 import ../app { App }
+import ../logbook { Logbook }
 import ../view
 import ./solutions { FlightNumber, action_of, level_of, solution }
 
@@ -35,8 +36,11 @@ pub fn frame_after(edit app: App, keys: Str) -> Frame {
 
 pub fn press(edit app: App, keys: Str) -> Text { frame_after(edit app, keys).text() }
 
+// Starts a sitting with nothing in the logbook.
+pub fn at_menu() -> App { App.new(Logbook.new()) }
+
 pub fn launched(number: FlightNumber) -> App {
-  var app = App.new()
+  var app = at_menu()
   app.choose(number - 1)
   app
 }
