@@ -2,6 +2,7 @@
 import ./attempt { Attempt }
 import ./levels
 import ./logbook { Dated, Logbook }
+import ./menu { Menu }
 import ./place { Place }
 import ./replay { Replay }
 import ./saving { Saving }
@@ -10,10 +11,8 @@ import ./score { Measure }
 pub type RulesPage = first | second
 
 pub type App {
-  // The level that's highlighted, while the menu is open.
-  pub readonly menu_choice: levels.Index?,
-  // The record that was asked for, if the highlighted level doesn't have it.
-  pub readonly missing_record: Measure? = none,
+  // This is none while the menu is closed.
+  pub readonly menu: Menu?,
   // This covers the menu, which stays open behind it.
   pub replay: Replay? = none,
   // The rules cover everything else, while they're open.
@@ -31,7 +30,7 @@ pub fn App.new(take book: Logbook) -> App {
     if book.places.get(index) is some(saved) { Place.at(saved.value) } else { Place.new(index) }
   })
 
-  App { menu_choice: level_index, level_index, places, book, saving: Saving.new() }
+  App { menu: Menu { choice: level_index }, level_index, places, book, saving: Saving.new() }
 }
 
 // Starts from nothing, because the logbook is out of reach.
@@ -53,18 +52,14 @@ pub fn App.fly(edit self, command: fn(edit Place)) {
   @note_last_flight()
 }
 
-pub fn App.open_menu(edit self) { @menu_choice = @level_index }
+pub fn App.open_menu(edit self) { @menu = Menu { choice: @level_index } }
 
-pub fn App.move_choice(edit self, rows: Int) {
-  if @menu_choice is some(choice) { @menu_choice = (choice + rows).floor_mod(levels.all.size) }
-  @missing_record = none
-}
+pub fn App.move_choice(edit self, rows: Int) { @menu = @menu?.moved_by(rows) }
 
 // Goes to a flight, which is as it was left.
 pub fn App.choose(edit self, level_index: levels.Index) {
   @level_index = level_index
-  @menu_choice = none
-  @missing_record = none
+  @menu = none
   @note_last_flight()
 }
 
@@ -74,7 +69,7 @@ fn App.note_last_flight(edit self) {
 
 pub fn App.watch(edit self, level_index: levels.Index, measure: Measure) {
   @replay = @book.records.get(level_index, measure).map(record => Replay.new(record, measure))
-  @missing_record = if @replay is none { measure } else { none }
+  @menu = Menu { choice: level_index, wanted: if @replay is none { measure } else { none } }
 }
 
 // If this flight is won, goes on to the next, or to the menu after the last.
@@ -91,10 +86,6 @@ pub fn App.catch_up(edit self, take stored: Logbook, now: Moment) {
   @judge_wins(stored)
   @saving.note_read()
   @book = @book.merged_into(stored, now)
-  if (@menu_choice, @missing_record) is (some(choice), some(measure))
-      and @book.records.get(choice, measure) is not none {
-    @missing_record = none
-  }
 }
 
 // A flight that has been played in this sitting keeps that play.

@@ -68,7 +68,7 @@ test "a sitting agrees with a plain list of flights" (level: u8, commands: List<
       }
       :quit_and_return => {
         app = App.new(logbook_file.decode(logbook_file.encode(app.book).bytes).book)
-        expect app.menu_choice == index
+        expect app.menu?.choice == index
         for edit reach in models {
           last = copy reach[reach.size - 1]
           reach = List.filled_by(last.size, turn => copy last[..turn + 1])

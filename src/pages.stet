@@ -5,6 +5,7 @@ import ./app { App, RulesPage }
 import ./grid
 import ./hold { Body, Kind }
 import ./levels
+import ./menu { Menu }
 import ./palette
 import ./records
 import ./score { Measure }
@@ -20,7 +21,7 @@ const banner = [
 
 pub const not_saved = "The logbook isn't being saved."
 
-pub fn menu(app: App, selected: levels.Index) {
+pub fn show_menu(app: App, menu: Menu) {
   ui.column(
     padding: (0, 1),
     () => for line in banner { ui.label(line, style: palette.of_maneuver(:burn)) },
@@ -30,8 +31,8 @@ pub fn menu(app: App, selected: levels.Index) {
     ui.label(" {in_columns("", [" Least damage", " Fewest moves"])}", style: palette.faint)
     for index in 0..levels.all.size {
       row = flight_row(app, index)
-      ui.label("{if index == selected { "▶" } else { " " }}{row}", style: Style {
-        reverse: index == selected,
+      ui.label("{if index == menu.choice { "▶" } else { " " }}{row}", style: Style {
+        reverse: index == menu.choice,
       })
     }
   })
@@ -46,8 +47,8 @@ pub fn menu(app: App, selected: levels.Index) {
   }
 
   saving_notice(not app.saving.is_failing)
-  if app.missing_record is some(measure) {
-    notice("Flight {selected + 1} has no {measure} record yet.")
+  if menu.missing_record(app.book.records) is some(measure) {
+    notice("Flight {menu.choice + 1} has no {measure} record yet.")
   }
 
   ui.spacer()
@@ -83,7 +84,7 @@ fn in_columns(title: Str, cells: [Text]) -> Text {
   title.pad_end(26) + cells.map(cell => cell.pad_end(16)).join("")
 }
 
-pub fn rules(page: RulesPage, is_being_saved: Bool) {
+pub fn show_rules(page: RulesPage, is_being_saved: Bool) {
   ui.column(gap: 1, () => match page {
     :first => rules_of_the_ship()
     :second => rules_of_play()

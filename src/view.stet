@@ -56,7 +56,7 @@ pub fn show(edit app: App) {
 fn current_screen(edit app: App) {
   is_being_saved = not app.saving.is_failing
   if app.rules_page is some(page) {
-    pages.rules(page, is_being_saved)
+    pages.show_rules(page, is_being_saved)
     if ui.is_pressed(:char(' ')) {
       app.rules_page = if page is :first { :second } else { :first }
     }
@@ -65,9 +65,9 @@ fn current_screen(edit app: App) {
   } else if edit app.replay is some(watched) {
     replay_screen(edit watched, app.book.records, is_being_saved)
     if ui.is_pressed(:escape) { app.replay = none }
-  } else if app.menu_choice is some(choice) {
-    pages.menu(app, choice)
-    menu_keys(edit app, choice)
+  } else if app.menu is some(menu) {
+    pages.show_menu(app, menu)
+    menu_keys(edit app, menu.choice)
   } else {
     app.fly(current => flight_screen(edit current, is_being_saved))
     if ui.is_pressed(:char('m')) { app.open_menu() }

@@ -19,7 +19,7 @@ pub fn render(edit session: ui.Session, edit app: App) -> Text {
 fn is_falling(app: App) -> Bool {
   if app.rules_page is not none { return false }
   if app.replay is some(watched) { return watched.place.animation.is_running() }
-  app.menu_choice is none and app.place().animation.is_running()
+  app.menu is none and app.place().animation.is_running()
 }
 
 // Types the keys, and returns the screen once everything has landed.
