@@ -2,10 +2,9 @@
 import extra/term_ui as ui
 import extra/tui { Run }
 import ./flight { Flight }
-import ./grid { Direction }
 import ./hold { Body, Fall }
 import ./palette
-import ./preview { Forecast, Risk }
+import ./preview { Forecast }
 import ./scene
 import ./sprites
 
@@ -53,7 +52,11 @@ pub fn show(current: Flight, forecast: Forecast?) {
 }
 
 fn entry(body: Body, index: Size, details: Run) {
-  title = Run { text: name(body, index).pad_end(name_width), style: sprites.style_of(body.kind) }
+  title = Run {
+    text: sprites.name(body, index).pad_end(name_width),
+    style: sprites.style_of(body.kind),
+  }
+
   ui.styled_text([title, details], wraps: false)
 }
 
@@ -67,10 +70,6 @@ fn standing(body: Body, added: Size) -> Run? {
   } else {
     Run { text: "{total}, {fate} at {limit}", style: palette.faint }
   }
-}
-
-fn name(body: Body, index: Size) -> Text {
-  if body.kind is :deckhand { "you" } else { "{body.kind} {sprites.tag(index)}" }
 }
 
 fn working(fall: Fall) -> Text {
@@ -99,51 +98,4 @@ fn prospects(current: Flight) {
       ui.label("with damage {preview.damage_on_docking(current)}", style: palette.good)
     }
   })
-}
-
-// Warns of each key that would do harm, worst first. It's empty if none would. If there's
-// not `room` for a sentence about each harm, the last one names the keys for all the rest.
-// `only_straps` is for when a direction can't be a step.
-pub fn warnings(current: Flight, room: Size, only_straps: Bool = false) -> List<Run> {
-  require room > 0
-
-  risks = preview.risks(current)
-    .filter(risk => risk.cause is :strap(_) or not only_straps)
-    .sorted_by(risk => (not risk.breaks_it, -risk.damage))
-  if risks.size <= room { return risks.map(risk => warning(current, risk)) }
-  risks[..room - 1].map(risk => warning(current, risk)) + [summary(risks[room - 1..])]
-}
-
-fn warning(current: Flight, risk: Risk) -> Run {
-  action = match risk.cause {
-    :step(direction) => "Going {scene.arrow(direction)}"
-    :run(direction) => "Running {scene.arrow(direction)}"
-    :strap(direction) => "The strap {scene.arrow(direction)}"
-  }
-
-  victim = name(current.hold.bodies[risk.index], risk.index)
-  sentence("{action} does {risk.damage} damage to {victim}", is_grave: risk.breaks_it)
-}
-
-fn summary(risks: [Risk]) -> Run {
-  var steps = "", runs = "", straps = ""
-  for direction in Direction.all {
-    if risks.any(risk => risk.cause == :step(direction)) { steps.add(scene.arrow(direction)) }
-    if risks.any(risk => risk.cause == :run(direction)) { runs.add(scene.arrow(direction)) }
-    if risks.any(risk => risk.cause == :strap(direction)) { straps.add(scene.arrow(direction)) }
-  }
-
-  var keys = List<Text>()
-  if not steps.is_empty() { keys.push("going {steps}") }
-  if not runs.is_empty() { keys.push("run {runs}") }
-  if not straps.is_empty() { keys.push("strap {straps}") }
-  sentence("More harm: {keys.join(", ")}", is_grave: risks.any(risk => risk.breaks_it))
-}
-
-fn sentence(words: Str, is_grave: Bool) -> Run {
-  if is_grave {
-    Run { text: "{words}! ", style: palette.bad }
-  } else {
-    Run { text: "{words}. ", style: palette.caution }
-  }
 }

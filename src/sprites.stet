@@ -12,6 +12,11 @@ pub type Sprite = [Text; height]
 // The letter that names a piece of cargo, in the hold and in the preview. The deckhand's is @.
 pub fn tag(index: Size) -> Char { Char(u8(Int('@') + index)) }
 
+// What the panel and the warnings call a thing.
+pub fn name(body: Body, index: Size) -> Text {
+  if body.kind is :deckhand { "you" } else { "{body.kind} {tag(index)}" }
+}
+
 pub fn of_body(body: Body, index: Size, down: Direction?) -> Sprite {
   match body.kind {
     :deckhand => deckhand(down, if body.is_broken() { "xx" } else { "()" })

@@ -3,10 +3,9 @@ import extra/term_ui as ui
 import extra/tui { Key, Run }
 import ./animation
 import ./app { App }
-import ./flight { Flight, Outcome }
 import ./grid { Direction }
-import ./hold { Refusal }
 import ./levels
+import ./messages
 import ./pages
 import ./palette
 import ./place { Place }
@@ -15,27 +14,15 @@ import ./preview_panel
 import ./records { Records }
 import ./replay { Replay }
 import ./scene
-import ./score { Measure }
 
 const screen_width = 80
 const screen_height = 24
-const message_height = 2
-const warnings_per_line = 2
 
 table keys_for(direction: Direction) -> (Key, Key, Key) {
   :up    => (:up, :char('k'), :char('K'))
   :down  => (:down, :char('j'), :char('J'))
   :left  => (:left, :char('h'), :char('H'))
   :right => (:right, :char('l'), :char('L'))
-}
-
-table explain(refusal: Refusal) -> Str {
-  :blocked   => "There's no room to go that way."
-  :no_ladder => "You need a ladder to go against the pull."
-  :too_heavy => "That crate is too heavy to push. Only the ship can move it."
-  :strapped  => "That's strapped in place."
-  :no_cargo  => "There's no cargo there to strap. Stand next to some."
-  :no_straps => "You have no strap to spare."
 }
 
 // This runs again after every key or timer, so it changes the state only inside a handler.
@@ -92,7 +79,7 @@ fn menu_keys(edit app: App, choice: Size) {
 }
 
 fn flight_screen(edit place: Place, is_being_saved: Bool) {
-  ship(edit place, is_being_saved, message)
+  ship(edit place, is_being_saved, messages.in_flight)
   key_line([
     ("←↓↑→", "walk, push"),
     ("Shift+←↓↑→/HJKL", "run"),
@@ -113,13 +100,7 @@ fn flight_screen(edit place: Place, is_being_saved: Bool) {
 }
 
 fn replay_screen(edit watched: Replay, records: Records, is_being_saved: Bool) {
-  ship(edit watched.place, is_being_saved, shown => {
-    if shown.position.attempt.is_won() {
-      [Run { text: "Delivered. That's the end of the replay.", style: palette.good }]
-    } else {
-      []
-    }
-  })
+  ship(edit watched.place, is_being_saved, messages.in_replay)
 
   whose = if watched.is_still_record(records) { "your" } else { "a win that's no longer your" }
   ui.label("Replay of {whose} {watched.measure} record", style: palette.caution)
@@ -143,7 +124,7 @@ fn ship(edit place: Place, is_being_saved: Bool, message_for: fn(Place) -> List<
   if place.animation.is_running() { return falling_cargo(edit place, is_being_saved) }
 
   resting_cargo(place, is_being_saved)
-  ui.column(height: :fixed(message_height), () => ui.styled_text(message_for(place)))
+  ui.column(height: :fixed(messages.height), () => ui.styled_text(message_for(place)))
 }
 
 // The preview, the score and the verdict are held back until everything has landed.
@@ -153,7 +134,7 @@ fn falling_cargo(edit place: Place, is_being_saved: Bool) {
     hold: (edit frame) => scene.draw_falling(edit frame, place.flight(), place.animation),
     panel: () => {},
   )
-  ui.column(height: :fixed(message_height), () => {})
+  ui.column(height: :fixed(messages.height), () => {})
 
   if ui.every("fall", animation.frame_time) { place.animation.advance() }
 }
@@ -257,76 +238,6 @@ fn flight_plan(schedule: Plan, now: Size) {
 
   track.push(Run { text: "◆", style: palette.good })
   ui.styled_text(track, wraps: false)
-}
-
-fn message(place: Place) -> List<Run> {
-  match place.prompt {
-    some(:refused(refusal)) => above_warnings(explain(refusal), place.flight(), only_straps: false)
-    some(:which_cargo) =>
-      above_warnings("Which cargo? Press its direction, or Esc.", place.flight(), only_straps: true)
-    some(:hint) => [Run { text: "Hint: ", style: palette.good }, Run { text: place.level().hint }]
-    none if place.flight().outcome() is some(outcome) => verdict(outcome, place)
-    none => {
-      warnings = preview_panel.warnings(place.flight(), room: message_height * warnings_per_line)
-      if warnings.is_empty() { [Run { text: place.level().briefing }] } else { in_lines(warnings) }
-    }
-  }
-}
-
-fn above_warnings(notice: Str, current: Flight, only_straps: Bool) -> List<Run> {
-  warnings = preview_panel.warnings(current, room: warnings_per_line, only_straps: only_straps)
-  [Run { text: "{notice}\n", style: palette.caution }] + warnings
-}
-
-// Left to wrap by itself, a line would end in the middle of a warning.
-fn in_lines(warnings: [Run]) -> List<Run> {
-  var runs = List<Run>()
-  for index, warning in warnings {
-    if index > 0 and index % warnings_per_line == 0 { runs.push(Run { text: "\n" }) }
-    runs.push(warning)
-  }
-
-  runs
-}
-
-fn verdict(outcome: Outcome, place: Place) -> List<Run> {
-  news = match outcome {
-    :delivered => "Delivered, and the eggs made it!"
-    :missed_hatch => "The ship has docked, and a crate isn't at the hatch."
-    :eggs_crushed => "The eggs are crushed. It's omelettes for a month."
-    :knocked_out => "You've been knocked out."
-  }
-
-  if outcome is not :delivered {
-    return [
-      Run { text: news, style: palette.bad },
-      Run { text: "\nPress u to undo, or r to restart." },
-    ]
-  }
-
-  (score, par) = (place.position.attempt.score(), place.level().par)
-  advice = if levels.is_last(place.level_index()) {
-    "That was the last flight. Enjoy your shore leave."
-  } else {
-    "Press Enter for the next flight."
-  }
-
-  [
-    Run { text: news, style: palette.good },
-    Run {
-      text: " Damage {score.damage} (par {par.damage}), moves {score.moves} (par {par.moves}).\n",
-    },
-    records_news(place.position.records_set),
-    Run { text: " {advice}" },
-  ]
-}
-
-fn records_news(records_set: [Measure]) -> Run {
-  match records_set {
-    [] => Run { text: "It set no record." }
-    [measure] => Run { text: "It set a new {measure} record.", style: palette.good }
-    else => Run { text: "It set both records.", style: palette.good }
-  }
 }
 
 fn key_line(keys: [(Str, Str)]) {
