@@ -6,6 +6,7 @@ import ./grid
 import ./hold { Body, Kind }
 import ./levels
 import ./menu { Menu }
+import ./notices
 import ./palette
 import ./records
 import ./score { Measure }
@@ -18,8 +19,6 @@ const banner = [
   "        ░▒▓▛▀▀▜█                                               █▛▀▘",
   " ·             ▝▀▀▀▀▀▀▀▀▀▀▀▀▀▀▀▀▀▀▀▀▀▀▀▀▀▀▀▀▀▀▀▀▀▀▀▀▀▀▀▀▀▀▀▀▀▀▀▘     ·",
 ]
-
-pub const not_saved = "The logbook isn't being saved."
 
 pub fn show_menu(app: App, menu: Menu) {
   ui.column(
@@ -43,12 +42,12 @@ pub fn show_menu(app: App, menu: Menu) {
     align: :center,
   )
   if app.saving.was_damaged {
-    notice("The logbook was damaged. Whatever was still sound has been kept.")
+    notices.show("The logbook was damaged. Whatever was still sound has been kept.")
   }
 
-  saving_notice(not app.saving.is_failing)
+  notices.show_if_failing(app.saving)
   if menu.missing_record(app.book.records) is some(measure) {
-    notice("Flight {menu.choice + 1} has no {measure} record yet.")
+    notices.show("Flight {menu.choice + 1} has no {measure} record yet.")
   }
 
   ui.spacer()
@@ -58,12 +57,6 @@ pub fn show_menu(app: App, menu: Menu) {
     align: :center,
   )
 }
-
-pub fn saving_notice(is_being_saved: Bool) {
-  if not is_being_saved { notice(not_saved) }
-}
-
-fn notice(words: Str) { ui.label(words, style: palette.caution, align: :center) }
 
 fn flight_row(app: App, index: levels.Index) -> Text {
   level = levels.all[index]
@@ -84,14 +77,14 @@ fn in_columns(title: Str, cells: [Text]) -> Text {
   title.pad_end(26) + cells.map(cell => cell.pad_end(16)).join("")
 }
 
-pub fn show_rules(page: RulesPage, is_being_saved: Bool) {
+pub fn show_rules(app: App, page: RulesPage) {
   ui.column(gap: 1, () => match page {
     :first => rules_of_the_ship()
     :second => rules_of_play()
   })
 
   ui.spacer()
-  saving_notice(is_being_saved)
+  notices.show_if_failing(app.saving)
   turning = if page is :first {
     "Page 1 of 2   Space next page"
   } else {

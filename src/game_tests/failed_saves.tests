@@ -3,7 +3,6 @@ import io
 import extra/term_ui as ui
 import server/scenarios { becomes_true, read_file, set_disk_fault, wait, write_file }
 import ../app { App }
-import ../pages
 import ../test_helpers/frames { menu_row, not_saved, shows, starred_row_1, turn_in_menu }
 import ../test_helpers/machine {
   Game, hold_lock, logbook_path, new_game, on_machine, saved_logbook, set_denied,
@@ -132,8 +131,8 @@ fn expect_notice_hides_nothing(app: App, size: (Int, Int) = (80, 24)) {
   failing.note_failed_save()
   var session = ui.Session.new(size)
   (usual, noticed) = (render(edit session, edit saved), render(edit session, edit failing))
-  expect not usual.contains(pages.not_saved) and noticed.count(pages.not_saved) == 1
-  expect without_blank_lines(noticed.replace(pages.not_saved, "")) == without_blank_lines(usual)
+  expect not usual.contains(not_saved) and noticed.count(not_saved) == 1
+  expect without_blank_lines(noticed.replace(not_saved, "")) == without_blank_lines(usual)
 }
 
 test "after any keys, the screen tells of a failed save, and hides nothing to do so" (
