@@ -142,7 +142,7 @@ fn legend(edit frame: Frame) {
   for index, kind in Kind.all {
     (column, row) = (index % 2 * 39, index / 2 * 3)
     for offset, line in sprites.of_body(Body { kind, cell: grid.pivot }, index, :down) {
-      frame.put(column, row + offset, line, sprites.style_of(kind))
+      frame.put(column, row + offset, line, palette.of_kind(kind))
     }
 
     remark = match kind.limit {

@@ -5,7 +5,6 @@ import ./flight { Flight }
 import ./hold { Body, Fall }
 import ./palette
 import ./preview { Forecast }
-import ./scene
 import ./sprites
 
 // The longest working, such as "5×4 + hit 5×4 = 40", just fits after these two columns.
@@ -31,7 +30,7 @@ pub fn show(current: Flight, forecast: Forecast?) {
     for index, body in ahead.hold.bodies {
       fall = ahead.falls[index]
       path = if fall.own.cells > 0 and ahead.leg.maneuver.pull.at(fall.from) is some(direction) {
-        "{scene.arrow(direction)}{fall.own.cells}"
+        "{sprites.arrow(direction)}{fall.own.cells}"
       } else {
         "–"
       }
@@ -54,7 +53,7 @@ pub fn show(current: Flight, forecast: Forecast?) {
 fn entry(body: Body, index: Size, details: Run) {
   title = Run {
     text: sprites.name(body, index).pad_end(name_width),
-    style: sprites.style_of(body.kind),
+    style: palette.of_kind(body.kind),
   }
 
   ui.styled_text([title, details], wraps: false)

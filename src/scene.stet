@@ -17,16 +17,6 @@ const inner_height = grid.rows * sprites.height
 pub const width = inner_width + 2
 pub const height = inner_height + 3
 
-const hatch_shade = 78
-const strap_style = Style { color: palette.space, background: :numbered(226), bold: true }
-
-pub table arrow(direction: Direction) -> Str {
-  :up    => "↑"
-  :down  => "↓"
-  :left  => "←"
-  :right => "→"
-}
-
 pub fn draw(edit frame: Frame, current: Flight, forecast: Forecast?) {
   draw_ship(edit frame, current, current.turn)
   if forecast is some(ahead) { draw_trails(edit frame, ahead) }
@@ -82,16 +72,10 @@ fn draw_hull(edit frame: Frame, maneuver: Maneuver) {
 
 fn draw_tile(edit frame: Frame, deck: Deck, cell: Cell, pull: Pull) {
   tile = deck.at(cell)
-  (top, bottom, shade) = match tile {
-    :open => (" {pull.at(cell).map(arrow) else "·"}  ", "    ", 240)
-    :bulkhead => ("████", "████", 60)
-    :ladder => ("├──┤", "├──┤", 66)
-    :hatch => ("░░░░", "░░░░", hatch_shade)
-  }
-
   (column, row) = corner(cell)
-  style = Style { color: :numbered(u8(shade)), background: back_wall(cell) }
-  sprite: Sprite = if tile is :bulkhead { [top, bottom] } else { on_back_wall([top, bottom], cell) }
+  style = palette.of_tile(tile, back_wall(cell))
+  var sprite = sprites.of_tile(tile, pull.at(cell))
+  if tile is not :bulkhead { sprite = on_back_wall(sprite, cell) }
   put(edit frame, (column, row), sprite, style)
 
   // The label is under the hull, where cargo can't cover it.
@@ -106,7 +90,7 @@ fn draw_tile(edit frame: Frame, deck: Deck, cell: Cell, pull: Pull) {
 fn draw_trails(edit frame: Frame, forecast: Forecast) {
   for index, fall in forecast.falls {
     way = forecast.leg.maneuver.pull.at(fall.from) else continue
-    color = sprites.style_of(forecast.hold.bodies[index].kind).color
+    color = palette.of_kind(forecast.hold.bodies[index].kind).color
     for step in 0..fall.own.cells {
       cell = Cell { x: fall.from.x + step * way.dx, y: fall.from.y + step * way.dy }
       (column, row) = corner(cell)
@@ -123,13 +107,7 @@ fn draw_marks(edit frame: Frame, current: Flight, forecast: Forecast) {
   for index, fall in forecast.falls {
     if fall.to == current.hold.bodies[index].cell and fall.damage() == 0 { continue }
 
-    body = forecast.hold.bodies[index]
-    style = Style {
-      color: if body.is_broken() { palette.bad.color } else { sprites.style_of(body.kind).color },
-      background: back_wall(fall.to),
-      bold: body.is_broken(),
-    }
-
+    style = palette.of_mark(forecast.hold.bodies[index], back_wall(fall.to))
     is_on_hatch = current.hold.deck.at(fall.to) is :hatch
     (column, row) = corner(fall.to)
     if current.hold.index_at(fall.to) is some(occupant) {
@@ -149,26 +127,28 @@ fn draw_marks(edit frame: Frame, current: Flight, forecast: Forecast) {
 
 // Whatever shows of a hatch keeps the hatch's color.
 fn put_mark(edit frame: Frame, at: (Int, Int), lines: [Text], style: Style) {
-  hatch = Style { color: :numbered(hatch_shade), background: style.background }
+  hatch = palette.of_tile(:hatch, style.background)
   for down, line in lines {
-    for across, symbol in line.char_list() {
-      frame.put(at.0 + across, at.1 + down, "{symbol}", if symbol == '░' { hatch } else { style })
+    for across, char in line.char_list() {
+      symbol = "{char}"
+      is_hatch = symbol == sprites.hatch
+      frame.put(at.0 + across, at.1 + down, symbol, if is_hatch { hatch } else { style })
     }
   }
 }
 
 fn draw_body(edit frame: Frame, body: Body, index: Size, at: (Int, Int), pull: Pull) {
   put(edit frame, at, sprites.of_body(body, index, pull.at(body.cell)), body_style(body))
-  if body.is_strapped { put(edit frame, (at.0 + 2, at.1), ["║", "║"], strap_style) }
+  if body.is_strapped { put(edit frame, (at.0 + 2, at.1), ["║", "║"], palette.strap) }
 }
 
 fn body_style(body: Body) -> Style {
-  Style { ..sprites.style_of(body.kind), background: back_wall(body.cell) }
+  Style { ..palette.of_kind(body.kind), background: back_wall(body.cell) }
 }
 
 // The back wall is painted lighter where the spin pulls sideways.
 fn back_wall(cell: Cell) -> Color {
-  :numbered(if spins_sideways(cell) { 236 } else { 233 })
+  if spins_sideways(cell) { palette.lighter_wall } else { palette.darker_wall }
 }
 
 // Returns what to draw in an empty cell. If the wall's shade can't be seen, it needs a sign.

@@ -139,7 +139,7 @@ fn expect_mark(
 ) {
   (cell, tag) = (body.cell, sprites.tag(index))
   (drawn, under) = (shown.cell(cell.x, cell.y), plain.cell(cell.x, cell.y))
-  color = if body.is_broken() { palette.bad.color } else { sprites.style_of(body.kind).color }
+  color = if body.is_broken() { palette.bad.color } else { palette.of_kind(body.kind).color }
   expect shown.style(cell, 2, 0).color == color and not shown.style(cell, 2, 0).dim
 
   is_on_hatch = current.hold.deck.at(cell) is :hatch
@@ -173,7 +173,7 @@ fn model_trails(cell: Cell, before: hold.Hold, after: hold.Hold) -> List<(Text, 
   var trails = List<(Text, Color)>()
   for index, body in after.bodies {
     (from, to) = (before.bodies[index].cell, body.cell)
-    color = sprites.style_of(body.kind).color
+    color = palette.of_kind(body.kind).color
     if cell.x == from.x and from.y >= cell.y > to.y { trails.push(("▲▲", color)) }
     if cell.x == from.x and from.y <= cell.y < to.y { trails.push(("▼▼", color)) }
     if cell.y == from.y and from.x >= cell.x > to.x { trails.push(("◄◄", color)) }
@@ -267,7 +267,7 @@ fn model_cell(current: Flight, cell: Cell) -> List<Text> {
     :bulkhead => ["████", "████"]
     :ladder => ["├──┤", "├──┤"]
     :hatch => ["░░░░", "░░░░"]
-    :open if current.pull().at(cell) is some(way) => [" {arrow(way)}  ", "    "]
+    :open if current.pull().at(cell) is some(way) => [" {sprites.arrow(way)}  ", "    "]
     :open => [" ·  ", "    "]
   }
 }

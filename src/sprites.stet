@@ -1,13 +1,16 @@
 // What each thing in the hold looks like. Each has its own shape, so the game works without color.
-import extra/tui { Color, Style }
 import ./grid { Direction }
-import ./hold { Body, Kind }
-import ./palette
+import ./hold { Body, Tile }
 
 pub const width = 4
 pub const height = 2
 
 pub type Sprite = [Text; height]
+
+// A hatch is filled with this, and nothing else uses it, so it also tells where one shows through a
+// mark.
+pub const hatch = "░"
+const hatch_row = hatch.repeat(width)
 
 // The letter that names a piece of cargo, in the hold and in the preview. The deckhand's is @.
 pub fn tag(index: Size) -> Char { Char(u8(Int('@') + index)) }
@@ -26,11 +29,28 @@ pub fn of_body(body: Body, index: Size, down: Direction?) -> Sprite {
   }
 }
 
+// An open cell shows the way that things fall there.
+pub fn of_tile(tile: Tile, down: Direction?) -> Sprite {
+  match tile {
+    :open => [" {down.map(arrow) else "·"}  ", "    "]
+    :bulkhead => ["████", "████"]
+    :ladder => ["├──┤", "├──┤"]
+    :hatch => [hatch_row, hatch_row]
+  }
+}
+
+pub table arrow(direction: Direction) -> Str {
+  :up    => "↑"
+  :down  => "↓"
+  :left  => "←"
+  :right => "→"
+}
+
 // The preview's mark in an empty cell. A hatch shows in place of its left side.
 pub fn outline(index: Size, damage: Size, is_on_hatch: Bool) -> Sprite {
   number = "{damage}".pad_start(2)
   if is_on_hatch {
-    ["░░{tag(index)}╮", "░{number.replace(" ", "░")}╯"]
+    ["{hatch}{hatch}{tag(index)}╮", "{hatch}{number.replace(" ", hatch)}╯"]
   } else {
     ["╭ {tag(index)}╮", "╰{number}╯"]
   }
@@ -38,7 +58,7 @@ pub fn outline(index: Size, damage: Size, is_on_hatch: Bool) -> Sprite {
 
 // The preview's mark in one row, for a cell that's occupied. A hatch shows in place of its corners.
 pub fn label(index: Size, damage: Size, is_on_hatch: Bool) -> Text {
-  (left, right) = if is_on_hatch { ("░", "░") } else { ("╭", "╮") }
+  (left, right) = if is_on_hatch { (hatch, hatch) } else { ("╭", "╮") }
   "{if damage < 10 { left } else { "" }}{tag(index)}{damage}{right}"
 }
 
@@ -60,18 +80,6 @@ pub table trail(way: Direction) -> Str {
   :down  => "▼▼"
   :left  => "◄◄"
   :right => "►►"
-}
-
-pub fn style_of(kind: Kind) -> Style {
-  color: Color = match kind {
-    :deckhand => :numbered(123)
-    :eggs => :numbered(230)
-    :box if palette.has_shades() => :numbered(180)
-    :box => :yellow  // Of 16 colors, the nearest to its tan is the red that means broken.
-    :crate => :numbered(208)
-  }
-
-  Style { ..palette.strong, color }
 }
 
 // Her feet point toward whatever is the floor.

@@ -4,7 +4,6 @@ import ./flight { Flight }
 import ./grid { Direction }
 import ./palette
 import ./preview { Risk }
-import ./scene
 import ./sprites
 
 const sentences_per_line = 2
@@ -36,9 +35,9 @@ fn sentences(current: Flight, room: Size, only_straps: Bool = false) -> List<Run
 
 fn warning(current: Flight, risk: Risk) -> Run {
   action = match risk.cause {
-    :step(direction) => "Going {scene.arrow(direction)}"
-    :run(direction) => "Running {scene.arrow(direction)}"
-    :strap(direction) => "The strap {scene.arrow(direction)}"
+    :step(direction) => "Going {sprites.arrow(direction)}"
+    :run(direction) => "Running {sprites.arrow(direction)}"
+    :strap(direction) => "The strap {sprites.arrow(direction)}"
   }
 
   victim = sprites.name(current.hold.bodies[risk.index], risk.index)
@@ -48,9 +47,9 @@ fn warning(current: Flight, risk: Risk) -> Run {
 fn summary(risks: [Risk]) -> Run {
   var steps = "", runs = "", straps = ""
   for direction in Direction.all {
-    if risks.any(risk => risk.cause == :step(direction)) { steps.add(scene.arrow(direction)) }
-    if risks.any(risk => risk.cause == :run(direction)) { runs.add(scene.arrow(direction)) }
-    if risks.any(risk => risk.cause == :strap(direction)) { straps.add(scene.arrow(direction)) }
+    if risks.any(risk => risk.cause == :step(direction)) { steps.add(sprites.arrow(direction)) }
+    if risks.any(risk => risk.cause == :run(direction)) { runs.add(sprites.arrow(direction)) }
+    if risks.any(risk => risk.cause == :strap(direction)) { straps.add(sprites.arrow(direction)) }
   }
 
   var keys = List<Text>()

@@ -2,7 +2,7 @@
 import ../app { App }
 import ../grid { Direction }
 import ../place { Place }
-import ../scene
+import ../sprites
 import ../test_helpers/frames { message_in, message_lines, shows }
 import ../test_helpers/maps { waited_until }
 import ../test_helpers/sitting { keys_from, launched, part_way, play, press, screen_after }
@@ -78,7 +78,7 @@ fn does_more_harm(app: App, command: fn(edit Place)) -> Bool {
 fn expect_harm_is_on_screen(app: App, screen: Str) {
   can_step = not screen.contains("Which cargo?")
   for direction in Direction.all {
-    arrow = scene.arrow(direction)
+    arrow = sprites.arrow(direction)
     step_harms = does_more_harm(app, (edit tried) => tried.play(:walk(direction)))
     run_harms = does_more_harm(app, (edit tried) => tried.run(direction))
     expect warns_of(screen, "Going", "going", arrow) == (can_step and step_harms)
