@@ -91,7 +91,7 @@ pub fn App.catch_up(edit self, take stored: Logbook, now: Moment) {
 // A flight that has been played in this sitting keeps that play.
 fn App.take_up_places(edit self, stored: Logbook) {
   for level_index, saved in stored.places {
-    if not @book.places.has(level_index) { @places[level_index].show(saved.value) }
+    if not @book.places.has(level_index) { @places[level_index].go_to(saved.value) }
   }
 }
 

@@ -1,7 +1,7 @@
 // One try at a level: what the deckhand has done since turn 0, and where that has led.
 must only panic explicitly
 
-import ./flight { Action, Flight, TurnReport, after, stepped }
+import ./flight { Action, Flight, TurnReport, after_playing, stepped }
 import ./grid { Direction }
 import ./levels
 import ./score { Score }
@@ -18,7 +18,7 @@ pub type Attempt {
 // For claims: where the rules lead from a level's start, or none if they don't allow these actions.
 spec fn flown(level_index: levels.Index, actions: [Action]) -> Flight? {
   last = actions.last() else return start_of(level_index)
-  after(try flown(level_index, actions[..actions.size - 1]), last)
+  after_playing(try flown(level_index, actions[..actions.size - 1]), last)
 }
 
 fn start_of(level_index: levels.Index) -> Flight? { levels.all[level_index].launch() }
@@ -101,6 +101,19 @@ pub fn Attempt.run(edit self, direction: Direction) -> TurnReport {
   report = @flight.run(direction)
   proof flies_as_steps(@level_index, @actions, direction, @flight.turn - first_turn)
   @actions.grow_by(@flight.turn - first_turn, :walk(direction))
+  report
+}
+
+// Waits until the next maneuver has happened, or the flight has ended. Reports the last turn.
+pub fn Attempt.wait_for_maneuver(edit self) -> TurnReport {
+  require @flight.outcome() is none
+
+  leg = @flight.plan.leg_on(@flight.turn)
+  var report = @act(:wait)
+  while @flight.outcome() is none and @flight.plan.leg_on(@flight.turn) == leg {
+    report = @act(:wait)
+  }
+
   report
 }
 

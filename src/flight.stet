@@ -89,7 +89,7 @@ pub fn Flight.run(edit self, direction: Direction) -> TurnReport {
   claim terminates
 
   // It's refused just when its first step is. Otherwise it ends where its steps would.
-  claim fails == (after(old self, :walk(direction)) is none)
+  claim fails == (after_playing(old self, :walk(direction)) is none)
   claim if fails {
     self == old self
   } else {
@@ -161,11 +161,11 @@ spec fn accounts_for(report: TurnReport, before: Hold, now: Hold) -> Bool {
 // For claims: the flight after this many steps, taken one at a time, or none if one isn't allowed.
 pub spec fn stepped(start: Flight, direction: Direction, steps: Int) -> Flight? {
   if steps <= 0 { return start }
-  after(try stepped(start, direction, steps - 1), :walk(direction))
+  after_playing(try stepped(start, direction, steps - 1), :walk(direction))
 }
 
 // For claims: the flight after an action, or none if that isn't allowed.
-pub fn after(take current: Flight, action: Action) -> Flight? {
+pub fn after_playing(take current: Flight, action: Action) -> Flight? {
   if current.outcome() is not none { return none }
   _ = current.act(action) catch _ { return none }
   current

@@ -9,7 +9,8 @@ import ./preview { Forecast }
 import ./records { Records }
 import ./score { Measure }
 
-// What the game has to say, until the next command.
+// What the game has to say. It lasts until the next turn, undo or restart, unless Esc clears it or
+// another takes its place.
 pub type Prompt = refused(Refusal) | which_cargo | hint
 
 // What undo goes back to. A win has the records that it set at the time, for its verdict.
@@ -89,6 +90,10 @@ pub fn Place.strap(edit self) {
 
 pub fn Place.play(edit self, action: Action) { @carry_out((edit next) => next.act(action)) }
 
+// However many turns it waits, that's one step to undo.
+pub fn Place.fast_forward(edit self) { @carry_out((edit next) => next.wait_for_maneuver()) }
+
+// Plays a command's turns as one step to undo, or says why it's refused.
 fn Place.carry_out(edit self, command: fn(edit Attempt) -> TurnReport fails Refusal) {
   if @flight().outcome() is not none { return }
 
@@ -98,24 +103,9 @@ fn Place.carry_out(edit self, command: fn(edit Attempt) -> TurnReport fails Refu
     return
   }
 
-  @advance_to(next)
+  @history.push(Frozen.of(@position))
+  @go_to(Position { attempt: next })
   @animation = Animation.of(report)
-}
-
-// Waits until the next maneuver has happened, or the ship has docked. That's one step to undo.
-pub fn Place.fast_forward(edit self) {
-  if @flight().outcome() is not none { return }
-
-  leg = @flight().plan.leg_on(@flight().turn)
-  var next = @position.attempt
-  loop {
-    report = next.act(:wait) catch _ { panic("waiting is never refused") }
-    if next.flight.outcome() is not none or next.flight.plan.leg_on(next.flight.turn) != leg {
-      @advance_to(next)
-      @animation = Animation.of(report)
-      return
-    }
-  }
 }
 
 // Only the history is kept, so that a restart can be undone too.
@@ -128,9 +118,9 @@ pub fn Place.restart(edit self) {
 // The history isn't saved, so what was played in an earlier sitting is undone a turn at a time.
 pub fn Place.undo(edit self) {
   if @history.pop() is some(earlier) {
-    @show(earlier.value)
+    @go_to(earlier.value)
   } else if @flight().turn > 0 {
-    @show(Position { attempt: @position.attempt.a_turn_earlier() })
+    @go_to(Position { attempt: @position.attempt.a_turn_earlier() })
   }
 }
 
@@ -155,13 +145,8 @@ fn Position.judge_against(edit self, others: Records) {
   @records_set.retain(measure => others.is_beaten_by(@attempt, measure))
 }
 
-fn Place.advance_to(edit self, take next: Attempt) {
-  @history.push(Frozen.of(@position))
-  @show(Position { attempt: next })
-}
-
 // Goes to a position, and adds nothing to undo.
-pub fn Place.show(edit self, take shown: Position) {
+pub fn Place.go_to(edit self, take shown: Position) {
   @position = shown
   @animation = Animation.still()
   @prompt = none
