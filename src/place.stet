@@ -1,4 +1,6 @@
 // Where the player is in one flight, and what the player can do there.
+part place_proof
+
 import ./animation { Animation }
 import ./attempt { Attempt }
 import ./flight { Action, Flight, TurnReport }
@@ -64,17 +66,6 @@ pub fn Place.point(edit self, direction: Direction) {
 pub fn Place.run(edit self, direction: Direction) {
   if @prompt == :which_cargo { return @point(direction) }
   @carry_out((edit next) => next.run(direction))
-}
-
-// Runs, undoes that, and returns whether all is as it was, with as much left to undo. The game
-// never calls this. It's here for its claim, which covers every place.
-pub fn undoes_a_run(start: Place, direction: Direction) -> Bool {
-  claim result
-
-  var place = copy start
-  place.run(direction)
-  if place.position != start.position { place.undo() }
-  place.position == start.position and place.history == start.history
 }
 
 // Asks which cargo only if there's a choice.
