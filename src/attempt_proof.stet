@@ -8,6 +8,8 @@ spec fn flown(level_index: levels.Index, actions: [Action]) -> Flight? {
   after_playing(try flown(level_index, actions[..actions.size - 1]), last)
 }
 
+// A launch panics on a bad map, so a spec function can't call it directly. The result is optional
+// because a proof then reads a call that doesn't return as none.
 fn start_of(level_index: levels.Index) -> Flight? { levels.all[level_index].launch() }
 
 // Playing an attempt's actions again gives that very attempt, as when it's loaded.

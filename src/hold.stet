@@ -77,6 +77,8 @@ pub fn Hold.new(map: [Str], straps: Size) -> Hold {
 
 pub fn Hold.deckhand(self) -> Body { @bodies[0] }
 
+// Nothing limits the number of bodies, so a sum of Ints can't be proved to fit. One of i128s can,
+// which leaves only the explicit panic that this file allows.
 pub fn Hold.damage(self) -> Int {
   Int.of(@bodies.sum(body => i128(body.damage))) else panic("no flight does 2^63 damage")
 }

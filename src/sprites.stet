@@ -7,8 +7,7 @@ pub const height = 2
 
 pub type Sprite = [Text; height]
 
-// A hatch is filled with this, and nothing else uses it, so it also tells where one shows through a
-// mark.
+// A hatch is filled with this. In a mark, it stands just where a hatch shows through.
 pub const hatch = "░"
 const hatch_row = hatch.repeat(width)
 
