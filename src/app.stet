@@ -1,5 +1,4 @@
 // The state of a sitting: the menu, the player's place in each flight, and the logbook.
-import ./attempt { Attempt }
 import ./levels
 import ./logbook { Dated, Logbook }
 import ./menu { Menu }

@@ -15,13 +15,13 @@ test "with nowhere to save, I can still play, and the verdict and the menu say s
   on_machine(settings: [each("XDG_STATE_HOME=/plain", "OTHER=")], () => {
     write_file("/plain", "text")
     game = new_game()
-    expect game.screen().contains("The logbook isn't being saved.")
+    expect game.screen().contains(not_saved)
 
     won = game.press(winning(:best_1))
-    expect won.contains("It set both records.") and won.contains("The logbook isn't being saved.")
+    expect won.contains("It set both records.") and won.contains(not_saved)
 
     menu = game.press("m")
-    expect menu_row(menu, 1) == starred_row_1 and menu.contains("The logbook isn't being saved.")
+    expect menu_row(menu, 1) == starred_row_1 and menu.contains(not_saved)
     game.quit_after("")
     expect read_file("/plain") == "text"
   })

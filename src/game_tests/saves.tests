@@ -76,7 +76,7 @@ test "my place is saved before Ctrl-Z suspends the game" with scenarios {
 
 test "a game comes back to the screen that it left" with scenarios {
   on_machine(() => {
-    (number, keys) = each((1, "lll.klljhhfff"), (1, "fff"), (6, "lkkhsf"), (2, "hkr"))
+    (number, keys) = each((1, Win.best_1.keys), (1, "fff"), (6, "lkkhsf"), (2, "hkr"))
     first = new_game()
     left = first.press("{number}{keys}")
     first.quit_after("")
