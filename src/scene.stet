@@ -2,7 +2,7 @@
 import extra/tui { Color, Frame, Style }
 import ./animation { Animation }
 import ./flight { Flight }
-import ./grid { Cell, Direction }
+import ./grid { Cell }
 import ./hold { Body, Deck }
 import ./palette
 import ./plan { Maneuver }
