@@ -1,13 +1,25 @@
 # Before the Ship Flips
 
-A turn-based puzzle game for the terminal. A space freighter has to coast, turn end over end and fire its engine to slow down, and you're its only deckhand. Crates are too heavy to push, so use each maneuver to drop them in front of the hatch by the time the ship docks, and don't crush the eggs. There are eight flights.
+This is a turn-based puzzle game for the terminal, with eight flights to solve. A space freighter has to coast, turn end over end and fire its engine to slow down, and you're its only deckhand. Every crate has to be in front of a hatch when the ship docks. Crates are too heavy to push, so you arrange the hold and let each maneuver drop them there, without crushing the eggs or knocking yourself out.
+
+## Building and starting
+You need the Stet toolchain, and a UTF-8 terminal of at least 80 by 24. The game also works with 16 colors, or with NO_COLOR.
 
     stet build
     tmp/main
 
-It needs a UTF-8 terminal of at least 80 by 24. It can be played with 16 colors, or with NO_COLOR.
+## A first flight
+The game opens on its menu. Type these keys to win flight 1, and mind the capitals:
 
-| Key | |
+    1L.kLJhhfff
+
+`1` chooses the flight, and `L` runs right, up to the eggs. The dot waits a turn, and the engine stops. `kLJ` floats you over the eggs, and `hh` pushes them to where the flip won't throw them. `fff` waits for the flip, the brake and the docking. If that's your first win, the verdict is:
+
+    Delivered, and the eggs made it! Damage 35 (par 35), moves 9 (par 9).
+    It set both records. Press Enter for the next flight.
+
+## How to play
+| Key | What it does |
 |-|-|
 | arrows, or `h` `j` `k` `l` | walk, climb, float or push |
 | Shift with an arrow, or `H` `J` `K` `L` | run |
@@ -22,75 +34,47 @@ It needs a UTF-8 terminal of at least 80 by 24. It can be played with 16 colors,
 | Space in the rules | the other page |
 | Space, `u`, Esc in a replay | the next turn, back a turn, the menu |
 
-Loose things fall down in a burn or a brake, float in a coast, and fall away from the pivot in a flip. A fall does weight × cells in damage, both to what fell and to what it lands on, and damage adds up. The preview marks where things will end up, draws a trail along each fall, and works out the damage.
+Loose things fall down in a burn or a brake, float in a coast, and fall away from the pivot in a flip. A fall does weight × cells in damage, both to what fell and to what it lands on, and damage adds up. A strap holds cargo where it is, but there are never enough of them. The preview marks where things will end up, draws a trail along each fall, and works out the damage.
 
-| | Weight | Damage |
+| Thing | Weight | Damage |
 |-|-|-|
 | you | 1 | knocked out at 10 |
 | eggs | 1 | crushed at 3 |
 | box | 2 | only dents |
 | crate | 5 | only dents |
 
-## Running
-A run's first step is the one that the plain key would take, even a push or a clamber, and it can be refused as usual. Then she carries on that way, a turn and a move for each step. She stops short of a step that would be refused, push or clamber, and she stops after any fall or maneuver, even the start of a coast, or when the flight ends. She carries on into harm, such as off a ledge, but a warning says so first.
+### Running
+A run's first step is the one that the plain key would take. It may push, clamber onto something that won't move, or be refused. Then you carry on that way, at a turn and a move for each step. You stop short of a step that would be refused, push or clamber. You also stop after any fall or maneuver, even the start of a coast, or when the flight ends. A run carries on into harm, such as off a ledge, but a warning says so first. Undo takes back the whole run.
 
-Undo takes back the whole run. After quitting, and in a replay, it goes a turn at a time.
+### The score
+Your score is the damage to everything, dents too, and your moves. A move is a step, or a strap put on or taken back. Waits, refusals and what you undo are free. Each flight has two records, which only a win can set: the least damage and the fewest moves. A tie goes by the other number, and a full tie keeps the old record. Each record earns a star if it's at or under its par.
 
-## The score and the logbook
-Your score is the damage to everything, dents too, and your moves: steps, and straps put on or taken back. Waits, refusals and what you undo are free. Each flight has two records, which only a win can set: the least damage and the fewest moves. A tie goes by the other number, and a full tie keeps the old record. Each record earns a star if it's at or under its par.
+### The logbook
+Your records, and your place in each flight, are saved in `$XDG_STATE_HOME/shipflip/logbook`, or else `~/.local/state/shipflip/logbook`. The game can write nowhere but that folder. The folder may be a link, but the game can neither read nor save a logbook that links out of it. Undo's history isn't saved, so after quitting it goes back a turn at a time, as far as turn 0, and a restart can't be undone.
 
-Records, and your place in each flight, are saved in `$XDG_STATE_HOME/shipflip/logbook`, or else `~/.local/state/shipflip/logbook`. The game can write nowhere but that folder. The folder may be a link, but the logbook itself may not link out of it: the game can neither read nor save one that does. Undo's history isn't saved, so after quitting it goes back a turn at a time, as far as turn 0, and a restart can't be undone.
-
-If the logbook is out of reach at the start, its records and places arrive when it does, but a flight that you've played meanwhile keeps that play. Two games can run at once. If the logbook is damaged, the game keeps what's sound, and puts an unchanged copy beside it, as `damaged-1`, `damaged-2` and so on. CR LF line ends aren't damage.
+Two games can run at once. If the logbook is out of reach at the start, its records and places arrive when it does, but a flight that you've played meanwhile keeps that play. If it's damaged, the game keeps what's sound, and puts an unchanged copy beside it, as `damaged-1`, `damaged-2` and so on. The same damage is copied only once.
 
 From a save that fails until one works, the screen says "The logbook isn't being saved." If the save on quitting fails, however you quit, the game prints `shipflip: the logbook couldn't be saved` on standard error, and its exit status is the same as ever.
 
 ## What's proved
-All of the proofs stop short of the keys and the screen. That a key does the right thing, and that the screen shows the result, are only tested.
+`stet prove` proves these for any hold and any flight plan.
+- Each maneuver happens on its turn. Loose things fall straight along the pull until something stops them, and nothing vanishes, shares a cell or passes through anything.
+- A fall does weight × cells in damage, to what fell and to what it lands on.
+- A step or a strap does just what the rules allow, or is refused for the true reason. Strapped cargo never moves, a push never moves a crate, and you can't use more straps than there are.
+- A run ends where its steps would, and stops just as described above.
+- If you only wait, the forecasts behind the preview come true until the flight ends, and it ends as they foretold.
+- A flight is won just when the ship docks with every crate at a hatch, no eggs crushed and you conscious.
 
-These are about the rules, for any hold and any plan.
-- A step, a strap or a wait takes exactly one turn, or is refused and changes nothing. On every turn, everything loose has landed under the pull that the plan gives for that turn, and waiting changes nothing until that pull changes.
-- The preview comes true. If you only wait, each maneuver has exactly the falls and the damage that were forecast, on its turn, and nothing changes in between. The flight ends as "If you only wait from here" says, on the turn that it says, and a delivery has the damage that it says. That leaves out the forecasts for after the eggs are crushed or the deckhand is knocked out, since those never happen. Choosing which forecast to show is only tested.
-- A loose thing falls only straight along the pull in its own cell. In the spin, that's a direction that leads farthest from the pivot.
-- Every fall ends, and only when something stops it. Nothing passes through a bulkhead, strapped cargo or anything else in its way, and the deckhand never falls past a ladder.
-- When things fall, each takes damage of its weight times the cells it fell, plus the same for whatever ends up directly on top of it. The weights and cells in a forecast are those same ones. A step or a strap does no damage by itself.
-- A step takes the deckhand one cell, or onto what's beside her if that won't move, she has room and she isn't weightless. It's refused just when she can do neither, or would go against the pull with no ladder. She pushes only the loose eggs or box whose cell she takes, by one cell.
-- A run is refused just when its first step is, and then changes nothing. Otherwise it leaves the same turn and hold as its steps would, taken one at a time. It stops at the first of these, and no sooner: something has fallen, a maneuver has happened, the flight has ended, or the next step would be refused, push or clamber.
-- A strap goes on or comes off only the cargo next to her, in the direction chosen. That's refused just when there's no cargo there, or it needs a strap and none is spare.
-- A refused step or strap has the true reason: no room, no ladder, a crate, strapped cargo, no cargo there or no spare strap. The refusal of `s` with no cargo on any side is only tested.
-- Strapped cargo never moves, a push never moves a crate, and no more straps are in use than are on board.
-- Nothing vanishes, shares a cell or is ever inside a bulkhead.
-- A flight is won exactly when the ship has docked with every crate at a hatch, no eggs crushed and the deckhand conscious. It ends before docking exactly when eggs are crushed or she's knocked out.
-- Playing a turn, running and making a forecast all come to an end. They can't panic in the game's own code, unless a count of turns or damage passes 2^56, or the flight is already over.
-
-These are about the score and the logbook, for the eight flights.
-- The score is the sum of everything's damage, and the number of steps and straps that led there.
-- A run is kept as its steps, so it has their score. An undo straight after a run takes it all back, and leaves all that came before it still to be undone. Undoing back to a run after more play or a restart is only tested.
-- Every record is a real win of its own flight.
-- Playing the actions of a record or a place again from turn 0, as loading does, gives exactly the same turn, hold and score. That's refused just when the rules don't allow those actions. Stepping through a replay is only tested.
-- Entering a win sets just the records that it beats, with ties as above, and changes no other. That every win is entered, and that a new record is then kept and saved, are only tested.
-- A save writes only after it has taken the lock and read the logbook, and each record that it read stays or gives way to a better one. If it noticed damage, it writes only after setting that aside has succeeded.
-
-The rest of saving and loading is only tested: that records and places reach the file and come back from it, that damage is noticed and copied exactly, that the lock lasts until the write, and that a kill can't tear the file.
+It proves these for the eight flights.
+- The score counts all the damage and every move, and an undo straight after a run takes back just that run.
+- Every record is a real win of its flight, and playing its actions again gives the same hold and score.
+- A save takes the lock and reads the logbook before it writes, and keeps each record that it read unless it has a better one. If it noticed damage, it writes only after setting that aside has succeeded.
 
 ## What's only tested
-- The screen has the plan, the track, the countdown and the hold right, and previews the right maneuver, on every turn of a win of each flight.
-- The marks, the trails and the panel show what waiting then does, in generated holds. Just the previews past an accident say "Only if".
-- Every mark and trail is drawn, and hides no thing or strap, in each preview on every turn of a win of each flight, and in generated holds. A hatch shows through a mark, and a ladder, a hatch and the pivot show behind a trail.
-- With 16 colors or none, just a broken thing's mark is red or bold, and each empty cell shows whether the flip pulls sideways, in generated holds. The rules page describes what each kind of terminal shows.
-- After generated keys, the damage in the panel is marked in the hold, and nothing is cut off at 80 by 24.
-- Just the keys that do more harm than waiting, runs included, have warnings, worst first, in generated holds and after generated play. That they're on the screen and fit, also under a refusal or "Which cargo?", is tested after generated keys and in crowded positions.
-- Undo, restart, `f`, runs, the count of moves, changing flights and coming back from a saved logbook agree with a model, after generated play. A restart brings back the opening screen, after generated keys.
-- A fall is replayed on the turn and along the pull that it fell under, for every key on each turn of a win of each flight.
-- The keys for running, also at "Which cargo?" and where they do nothing, and the replay of the fall that stops a run, by examples.
-- Reading a map, the weights above, the pull of each maneuver, and that a diagonal falls up or down in the spin.
-- Every flight can be won from the keyboard, can't be won by waiting, and has too few straps.
-- Every par can be met from the keyboard, and watching each of those wins ends with its score and changes nothing. The stars, and the score on the screen, in the verdict and in the menu, are tested by examples.
-- Each win's verdict names just the records that it set, after generated wins by two games among failed saves, also when undo or the next sitting comes back to it.
-- A logbook with a changed byte, a lost line, a lost end, junk or an impossible entry counts as damaged, and only its sound entries are used. Every intact entry is kept, whatever has become of its line ends.
-- On a simulated machine: when records and places are saved, whose place is kept with two games or a late logbook, and the notices. No saved record is lost or made worse by a kill, a power cut, a failing disk or two games saving at once. The built game is tried with a full logbook, long junk, a drive that arrives late and nowhere to save.
-- Every screen tells of a failed save and hides nothing to do so, after generated keys and in each preview of a win of each flight. Each way of quitting prints its line just if the place wasn't saved.
-- The other keys, the messages, the menu, the rules page, the rest of the animation and the handling of the terminal, by examples.
+The proofs stop short of the keys, the screen and the file itself. `stet test --scripts` tries those with examples, generated play and the built game.
+- Tests check what each key does, including the rest of undo, and all that the screen shows, such as the preview, the warnings and the verdicts.
+- They check the weights, which pull each maneuver has, that every flight can be won and that every par can be met.
+- They check that wins and places reach the logbook and come back, and that damage is noticed and copied. On a simulated machine, no saved record is lost to a kill, a power cut, a failing disk or a second game.
 
-## What's checked as it runs
-A flight's map is checked for its size, its symbols and a deckhand when it's launched, and the order of a plan when the plan is made. A logbook's entries are checked against their checksums and the rules whenever it's read.
+## Changing it
+AGENTS.md says where things are in the code, and NOTES.md has the finer rules.
